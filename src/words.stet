@@ -1,0 +1,108 @@
+// Finds the words in a line of Welsh.
+import unicode
+
+// A word as someone wrote it.
+pub data Form {
+  word: Text,  // in lower case
+  is_capitalized: Bool,
+}
+
+// A word where it stands in a line.
+pub data Token {
+  written: Text,
+  previous: Text?,  // the word or contraction just before it, unless punctuation comes between
+}
+
+// These are words of their own that lean on the one before, as in "i'r" and "mae'n".
+const contractions: List<Text> = ["r", "n", "i", "u", "w", "m", "th", "ch"]
+
+pub fn Form.of(written: Str) -> Form {
+  word = unicode.nfc(unicode.lower(written))
+  Form { is_capitalized: word != written, word }
+}
+
+// Returns `typed` as it would be read in an article, or none if that isn't as one whole word.
+pub fn single_word(typed: Str) -> Text? {
+  [token] = tokens(typed) else return none
+  if token.written == normalize(typed) { token.written } else { none }
+}
+
+pub fn tokens(line: Str) -> List<Token> {
+  var found = List<Token>(), previous: Text? = none
+  text = normalize(line)
+  for chunk in unicode.words(text) {
+    if is_address(chunk) {
+      previous = none
+      continue
+    }
+
+    for (gap, run) in runs(chunk) {
+      if not gap.trim_chars("'").is_empty() { previous = none }
+      if run.is_empty() { continue }
+      if run.char_list().any(c => unicode.is_digit(c)) {
+        previous = none
+        continue
+      }
+
+      found.push(Token { written: without_contractions(run), previous })
+      previous = last_word(run)
+    }
+  }
+
+  found
+}
+
+// Word processors curl apostrophes, hide hyphens in words and have two ways to write an accent.
+pub fn normalize(text: Str) -> Text {
+  var plain = ""
+  for c in text.chars {
+    match c {
+      '’' | '‘' | 'ʼ' => plain.push('\'')
+      '\u{2010}' | '\u{2011}' => plain.push('-')
+      else => if not unicode.is_default_ignorable(c) { plain.push_char(c) }
+    }
+  }
+
+  unicode.nfc(plain)
+}
+
+fn is_address(chunk: Str) -> Bool {
+  chunk.has('@') or chunk.contains("://") or chunk.contains("www.")
+}
+
+// Splits text that has no spaces into runs of letters and digits, each with the punctuation that
+// comes before it. One hyphen or apostrophe inside a run is part of it. The last run may be empty.
+fn runs(chunk: Str) -> List<(Str, Str)> {
+  var found = List<(Str, Str)>(), rest = chunk
+  while not rest.is_empty() {
+    (gap, start) = unicode.split_prefix_where(rest, c => not starts_run(c))
+    rest = skip_letters(start)
+    while rest.get(0) is some('-' | '\'') and rest[1..].first_chars(1).char_list().any(starts_run) {
+      rest = skip_letters(rest[1..])
+    }
+
+    found.push((gap, start[..start.size - rest.size]))
+  }
+
+  found
+}
+
+fn starts_run(c: Char) -> Bool { unicode.is_letter(c) or unicode.is_digit(c) }
+
+fn skip_letters(text: Str) -> Str {
+  unicode.split_prefix_where(text, c => starts_run(c) or is_accent(c)).1
+}
+
+pub fn is_accent(c: Char) -> Bool { unicode.category(c) == :nonspacing_mark }
+
+fn without_contractions(run: Str) -> Str {
+  var rest = run
+  while rest.cut_last('\'') is (before, some(after)) and is_contraction(after) { rest = before }
+  rest
+}
+
+fn last_word(run: Str) -> Text {
+  if run.cut_last('\'') is (_, some(after)) and is_contraction(after) { "'{after}" } else { run }
+}
+
+fn is_contraction(letters: Str) -> Bool { contractions.has(letters.lower_ascii()) }

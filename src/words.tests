@@ -1,0 +1,53 @@
+fn written(line: Str) -> Text { tokens(line).map(token => token.written).join(" ") }
+
+fn previous(line: Str) -> Text { tokens(line).map(token => token.previous else "_").join(" ") }
+
+test "punctuation separates words" {
+  expect written("“Bore da,” meddai—yn llon...iawn (wir)!") == "Bore da meddai yn llon iawn wir"
+  expect written(" -- ' ") == ""
+}
+
+test "a contraction is cut off, and other apostrophes and hyphens stay inside a word" {
+  expect written("Mae’n mynd i'r dre a'i'r llyfrau'r") == "Mae mynd i dre a llyfrau"
+  expect written("'di ca'l O'Brien Pen-y-bont de--gogledd")
+    == "di ca'l O'Brien Pen-y-bont de gogledd"
+}
+
+test "numbers and addresses aren't words" {
+  expect written("y 3ydd 1990au S4C post@papur.cymru (www.papur.cymru) https://a.cymru/b da")
+    == "y da"
+}
+
+test "a word is the same however its accents and hidden hyphens were typed" {
+  expect written("\u{feff}dw\u{302}r pen\u{ad}tref") == "dŵr pentref"
+  expect Form.of("TŶ") == Form { word: "tŷ", is_capitalized: true }
+  expect Form.of("tŷ") == Form { word: "tŷ", is_capitalized: false }
+}
+
+test "the word before doesn't reach across punctuation or a number" {
+  expect previous("dy gath, a'i chi. O 5 fil") == "_ dy _ 'i _ _"
+}
+
+test "a ruling can only name one whole word" {
+  expect single_word("ca’l") == "ca'l"
+  expect single_word(each("", "dau air", "cath.", "i'r", "3ydd")) is none
+}
+
+table Piece  | text: Str {
+  letter     | "a"
+  capital    | "İ"
+  r          | "r"
+  accent     | "\u{302}"
+  apostrophe | "’"
+  hyphen     | "-"
+  hidden     | "\u{ad}"
+  digit      | "1"
+  space      | " "
+  stop       | "."
+}
+
+test "any word that's found can be typed in a ruling" (pieces: List<Piece>, other: Text) {
+  for token in tokens(pieces.map(piece => piece.text).join("") + other) {
+    expect single_word(token.written) == token.written
+  }
+}
