@@ -1,0 +1,28 @@
+// The Welsh alphabet, in which some letters are written with two characters.
+import unicode
+import ./words
+
+// The alphabet's own pairs, and those that nasal changes make (mh, nh and the end of ngh).
+const pairs: List<Text> = ["ch", "dd", "ff", "gh", "ll", "mh", "ng", "nh", "ph", "rh", "th"]
+
+// Returns true if putting these side by side makes one letter of two, as c and hwaer would.
+pub fn fuses(start: Str, rest: Str) -> Bool {
+  pairs.any(pair => start.ends_with(pair[..1]) and rest.starts_with(pair[1..]))
+}
+
+// Returns a lower-case word's first letter, without its accent.
+pub fn first(word: Str) -> Text {
+  pairs.first_where(pair => word.starts_with(pair)) else without_accents(word.first_chars(1))
+}
+
+pub fn without_accents(word: Str) -> Text {
+  var plain = ""
+  for c in unicode.nfd(word).chars {
+    if not words.is_accent(c) { plain.push_char(c) }
+  }
+
+  plain
+}
+
+expect fuses("c", "hwaer") and fuses("ng", "hath") and not fuses("c", "ath") and not fuses("", "h")
+expect [first("llaw"), first("law"), first("ŵr"), first("")] == ["ll", "l", "w", ""]
