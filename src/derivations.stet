@@ -1,0 +1,68 @@
+// Works backward from a form to every base word that the tables could have made it from.
+import ./letters
+import ./tables { Change, Ending, Tables }
+
+// Without this, words such as "a" and "o" would be the base of too much.
+const min_stem_chars = 2
+
+// One way to make a form: give `base` the ending, and then change its first letters.
+pub data Derivation { base: Text, change: Change? = none, ending: Ending? = none }
+
+pub fn Derivation.is_unchanged(self) -> Bool { @change is none and @ending is none }
+
+// Returns the steps, as in "soft c→g, -od". It's empty if there are none.
+pub fn Derivation.steps(self) -> Text {
+  var steps = List<Text>()
+  if @change is some(change) {
+    steps.push(
+      if change.from.is_empty() {
+        "adds {change.to}"
+      } else if change.to.is_empty() {
+        "{change.kind}, drops {change.from}"
+      } else {
+        "{change.kind} {change.from}→{change.to}"
+      }
+    )
+  }
+
+  if @ending is some(ending) { steps.push("-{ending.added}") }
+  steps.join(", ")
+}
+
+pub fn of(word: Str, tables: Tables) -> List<Derivation> {
+  // Whatever the tables say, a word is a form of itself.
+  claim result.has(Derivation { base: word })
+
+  var found = with_endings_undone(word, none, tables.endings)
+  for change in tables.changes {
+    if undo_change(change, word) is some(unchanged) {
+      found.append(with_endings_undone(unchanged, change, tables.endings))
+    }
+  }
+
+  found
+}
+
+fn with_endings_undone(word: Str, change: Change?, endings: [Ending]) -> List<Derivation> {
+  var found: List<Derivation> = [Derivation { base: word, change }]
+  for ending in endings {
+    if word.strip_suffix(ending.added) is some(stem) and stem.char_count() >= min_stem_chars {
+      found.push(Derivation { base: "{stem}{ending.replaced}", change, ending })
+    }
+  }
+
+  found
+}
+
+fn undo_change(change: Change, word: Str) -> Text? {
+  rest = try word.strip_prefix(change.to)
+  if rest.is_empty() or letters.fuses(change.from, rest) or letters.fuses(change.to, rest) {
+    return none
+  }
+
+  if not change.next_letters.is_empty() and not change.next_letters.has(letters.first(rest)) {
+    return none
+  }
+
+  "{change.from}{rest}"
+}
