@@ -1,0 +1,88 @@
+// The volunteers' rulings. Derived forms are never stored, so none can outlive its word's ruling.
+import unicode
+
+pub type Kind = word | name(written: Text) | dialect(columnist: Text) | slip(correction: Text?)
+
+pub data Ruling {
+  word: Text,  // in lower case
+  kind: Kind,
+}
+
+// Names are apart from the paper's other words, since Haf and haf can both be right.
+pub type Scope = paper | names | columnist(key: Text)
+
+// What a ruling is about. Each subject has at most one.
+pub data Subject { word: Text, scope: Scope }
+
+pub type Book { pub readonly rulings: Map<Subject, Ruling> }
+  claim every subject, ruling in @rulings { ruling.subject() == subject }
+
+pub data AlreadyRuled { ruling: Ruling }
+pub data NotRuled { subject: Subject }
+
+// Two bylines name the same columnist if they have the same key.
+pub fn columnist_key(name: Str) -> Text { unicode.name_key(unicode.words(name).join(" ")) }
+
+pub fn Ruling.subject(self) -> Subject {
+  scope: Scope = match @kind {
+    :word | :slip(_) => :paper
+    :name(_) => :names
+    :dialect(columnist) => :columnist(columnist_key(columnist))
+  }
+
+  Subject { word: @word, scope }
+}
+
+pub fn Book.new() -> Book { Book { rulings: Map() } }
+
+// Returns false if the book says this already. Fails if it says something else.
+pub fn Book.add(edit self, ruling: Ruling) -> Bool {
+  // No ruling is lost or replaced, and only this one is added.
+  claim every subject, was in old @rulings { @rulings.get(subject) == was }
+  claim every other: Subject {
+    other == ruling.subject() or @rulings.get(other) == (old @rulings).get(other)
+  }
+
+  claim if not (old @rulings).has(ruling.subject()) {
+    succeeds and result and @rulings.get(ruling.subject()) == ruling
+  }
+
+  subject = ruling.subject()
+  if @rulings.get(subject) is some(earlier) {
+    // Two dialect rulings on one subject differ only in how the columnist's name was typed.
+    if earlier == ruling or earlier.kind is :dialect(_) { return false }
+    fail AlreadyRuled { ruling: earlier }
+  }
+
+  @rulings[subject] = ruling
+  true
+}
+
+pub fn Book.withdraw(edit self, subject: Subject) -> Ruling {
+  // That ruling goes, and no other is touched.
+  claim succeeds == (old @rulings).has(subject)
+  claim not @rulings.has(subject)
+  claim every other: Subject {
+    other == subject or @rulings.get(other) == (old @rulings).get(other)
+  }
+
+  @rulings.swap_remove(subject) else fail NotRuled { subject }
+}
+
+pub fn Book.sorted_rulings(self) -> List<Ruling> {
+  @rulings.values().sorted_by(ruling => (ruling.word, ruling.description()))
+}
+
+pub fn Ruling.spelling(self) -> Text {
+  if @kind is :name(written) { written } else { @word }
+}
+
+pub fn Ruling.description(self) -> Text {
+  match @kind {
+    :word => "a word"
+    :name(_) => "a name"
+    :dialect(columnist) => "a dialect spelling for {columnist}"
+    :slip(some(correction)) => "a slip for {correction}"
+    :slip(none) => "a slip"
+  }
+}
