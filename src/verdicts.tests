@@ -1,0 +1,58 @@
+import ./samples { book_of, starter_tables }
+
+fn verdict(rulings: Book, written: Str, columnist: Text? = none) -> Text {
+  match judge(rulings, starter_tables(), Usage { form: Form.of(written), columnist }) {
+    :accepted(found) => spellings(found)
+    :slip(slip, others) => "slip {spellings([slip] + others)}"
+    :lower_case_name(name) => "write {name.spelling()}"
+    :unfamiliar => "?"
+  }
+}
+
+fn spellings(found: [Reading]) -> Text {
+  distinct_bases(found).map(reading => reading.ruling.spelling()).join(" ")
+}
+
+test "a word settles its derived forms, and not the word that it could come from" {
+  expect verdict(book_of([("cath", :word)]), each("cath", "Gath", "nghathod", "CHATH")) == "cath"
+  expect verdict(book_of([("gath", :word)]), "cath") == "?"
+}
+
+test "a form keeps both of its base words" {
+  rulings = book_of([("bawr", :word), ("mawr", :word), ("gar", :word), ("car", :word)])
+  expect verdict(rulings, "fawr") == "bawr mawr"
+  expect verdict(rulings, "gar") == "gar car"
+}
+
+test "a name needs its capital, and changes its first letters but takes no ending" {
+  rulings = book_of([("bangor", :name("Bangor"))])
+  expect verdict(rulings, each("Bangor", "Mangor", "FANGOR")) == "Bangor"
+  expect verdict(rulings, "bangor") == "write Bangor"
+  expect verdict(rulings, each("fangor", "Bangorau")) == "?"
+}
+
+test "a dialect spelling is for its own columnist alone" {
+  rulings = book_of([("moyn", :dialect("Dai"))])
+  expect verdict(rulings, each("moyn", "foyn", "moynodd"), "dai") == "moyn"
+  expect verdict(rulings, each("moyn", "foyn", "moynodd"), each(some("mair"), none)) == "?"
+}
+
+test "a slip is caught even where the tables would derive it" {
+  rulings = book_of([("cath", :word), ("cathau", :slip("cathod"))])
+  expect verdict(rulings, each("cathau", "gathau")) == "slip cathau cath"
+  expect verdict(rulings, "cathod") == "cath"
+}
+
+test "a slip gives way to a closer ruling" {
+  rulings = book_of([
+    ("tim", :slip("tîm")),
+    ("tim", :name("Tim")),
+    ("tim", :dialect("Dai")),
+    ("dim", :word),
+  ])
+
+  expect verdict(rulings, each("tim", "thim"), "mair") == "slip tim"
+  expect verdict(rulings, each("tim", "thim"), "dai") == "tim"
+  expect verdict(rulings, "Tim") == "Tim"
+  expect verdict(rulings, "dim") == "dim"
+}
