@@ -1,7 +1,11 @@
 // The volunteers' rulings. Derived forms are never stored, so none can outlive its word's ruling.
 import unicode
+import ./words
 
-pub type Kind = word | name(written: Text) | dialect(columnist: Text) | slip(correction: Text?)
+// Two bylines name the same columnist if they have the same key.
+pub data Columnist { name: Text, key: Text }
+
+pub type Kind = word | name(written: Text) | dialect(Columnist) | slip(correction: Text?)
 
 pub data Ruling {
   word: Text,  // in lower case
@@ -20,14 +24,18 @@ pub type Book { pub readonly rulings: Map<Subject, Ruling> }
 pub data AlreadyRuled { ruling: Ruling }
 pub data NotRuled { subject: Subject }
 
-// Two bylines name the same columnist if they have the same key.
-pub fn columnist_key(name: Str) -> Text { unicode.name_key(unicode.words(name).join(" ")) }
+// Returns none if the name is blank.
+pub fn Columnist.named(typed: Str) -> Columnist? {
+  plain = words.normalize(typed)
+  name = unicode.words(plain).join(" ")
+  if name.is_empty() { none } else { Columnist { key: unicode.name_key(name), name } }
+}
 
 pub fn Ruling.subject(self) -> Subject {
   scope: Scope = match @kind {
     :word | :slip(_) => :paper
     :name(_) => :names
-    :dialect(columnist) => :columnist(columnist_key(columnist))
+    :dialect(columnist) => :columnist(columnist.key)
   }
 
   Subject { word: @word, scope }
@@ -81,7 +89,7 @@ pub fn Ruling.description(self) -> Text {
   match @kind {
     :word => "a word"
     :name(_) => "a name"
-    :dialect(columnist) => "a dialect spelling for {columnist}"
+    :dialect(columnist) => "a dialect spelling for {columnist.name}"
     :slip(some(correction)) => "a slip for {correction}"
     :slip(none) => "a slip"
   }

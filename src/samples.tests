@@ -1,5 +1,5 @@
 // Values that several modules' tests share.
-import ./book { Book, Kind, Ruling }
+import ./book { Book, Columnist, Kind, Ruling }
 import ./tables { Tables }
 
 pub fn starter_tables() -> Tables {
@@ -14,3 +14,5 @@ pub fn book_of(rulings: [(Str, Kind)]) -> Book {
   for (word, kind) in rulings { _ = made.add(Ruling { word, kind }) }
   made
 }
+
+pub fn dialect_of(name: Str) -> Kind { :dialect(Columnist.named(name) else panic("no name")) }

@@ -1,4 +1,4 @@
-import ./samples { book_of, starter_tables }
+import ./samples { book_of, dialect_of, starter_tables }
 
 fn verdict(rulings: Book, written: Str, columnist: Text? = none) -> Text {
   match judge(rulings, starter_tables(), Usage { form: Form.of(written), columnist }) {
@@ -32,7 +32,7 @@ test "a name needs its capital, and changes its first letters but takes no endin
 }
 
 test "a dialect spelling is for its own columnist alone" {
-  rulings = book_of([("moyn", :dialect("Dai"))])
+  rulings = book_of([("moyn", dialect_of("Dai"))])
   expect verdict(rulings, each("moyn", "foyn", "moynodd"), "dai") == "moyn"
   expect verdict(rulings, each("moyn", "foyn", "moynodd"), each(some("mair"), none)) == "?"
 }
@@ -47,7 +47,7 @@ test "a slip gives way to a closer ruling" {
   rulings = book_of([
     ("tim", :slip("tîm")),
     ("tim", :name("Tim")),
-    ("tim", :dialect("Dai")),
+    ("tim", dialect_of("Dai")),
     ("dim", :word),
   ])
 
