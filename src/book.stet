@@ -1,4 +1,5 @@
 // The volunteers' rulings. Derived forms are never stored, so none can outlive its word's ruling.
+import json { Json }
 import unicode
 import ./words
 
@@ -11,6 +12,8 @@ pub data Ruling {
   word: Text,  // in lower case
   kind: Kind,
 }
+
+pub Ruling is Json
 
 // Names are apart from the paper's other words, since Haf and haf can both be right.
 pub type Scope = paper | names | columnist(key: Text)

@@ -1,9 +1,21 @@
 // The wordbook's folder. Each command holds its lock, so commands take turns.
 import io
+import json { Json }
+import ./book { Book, Ruling }
+import ./problem { Problem }
 import ./tables { Tables }
 
-// A reason to stop, in words for the user.
-pub data Problem { message: Text }
+// An open folder, which is locked until this is dropped.
+pub type Folder {
+  path: Path,
+  lock: io.Lock,
+  pub readonly grammar: Tables,
+  pub readonly rulings: Book,
+}
+
+data SavedRulings { rulings: List<Ruling> }
+
+SavedRulings is Json { is_saved = true }
 
 // Makes the folder and any table that's missing. Returns the names of the tables that it made.
 pub fn create(path: Path) -> List<Text> {
@@ -19,4 +31,47 @@ pub fn create(path: Path) -> List<Text> {
   }
 
   made
+}
+
+pub fn open(path: Path) -> Folder {
+  lock = io.lock("{path}/") catch io.Error { reason: :missing, .. } {
+    fail Problem { message: "there's no wordbook at {path}. Make one with `wordbook init`" }
+  }
+
+  Folder { grammar: read_tables(path), rulings: read_rulings(path), path, lock }
+}
+
+pub fn Folder.save_rulings(self, rulings: Book) {
+  saved = SavedRulings { rulings: rulings.sorted_rulings() }
+  io.save("{@path}/rulings.json", json.pretty(json.encode(saved)) + "\n")
+}
+
+fn read_tables(path: Path) -> Tables {
+  var grammar = Tables {}
+  grammar.add_changes(io.read_text("{path}/changes.txt")) catch tables.BadRow(row) {
+    fail Problem { message: "{path}/changes.txt:{row.line_number}: {row.problem}" }
+  }
+
+  grammar.add_endings(io.read_text("{path}/endings.txt")) catch tables.BadRow(row) {
+    fail Problem { message: "{path}/endings.txt:{row.line_number}: {row.problem}" }
+  }
+
+  grammar
+}
+
+fn read_rulings(path: Path) -> Book {
+  file: Path = "{path}/rulings.json"
+  var rulings = Book.new()
+  contents = io.read(file) catch io.Error { reason: :missing, .. } { return rulings }
+  saved = json.decode_saved<SavedRulings>(contents) catch e {
+    fail Problem { message: "{file} is damaged: {e}" }
+  }
+
+  for ruling in saved.rulings {
+    _ = rulings.add(ruling) catch _ {
+      fail Problem { message: "{file} is damaged: it has two rulings on {ruling.word}" }
+    }
+  }
+
+  rulings
 }

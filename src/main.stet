@@ -1,7 +1,10 @@
 // The command line. README.md says how it's used.
 import cli
 import io
-import ./folder
+import printf
+import system
+import ./commands
+import ./problem { Problem }
 
 // Builds a Welsh paper's own word list, issue by issue.
 data Options {
@@ -11,27 +14,57 @@ data Options {
 
 type Command =
   | init  // make the folder, with tables of changes and endings to start from
+  | accept(words: Words)  // accept base words, and so their derived forms
+  | name(names: Words)  // accept names
+  | dialect(words: Words, Dialect)  // accept spellings for one columnist
+  | reject(words: Words, Reject)  // remember slips
+  | list  // print every ruling
+
+type Words = List<Text> where it.size > 0
+
+data Dialect {
+  columnist: Text,  // the name in the columnist's byline
+}
+
+data Reject {
+  correction: Text?,  // what should be written instead
+}
 
 Options is cli.Cli { book as "--book FOLDER", command as "COMMAND" }
+Dialect is cli.Cli { columnist as "--by COLUMNIST" }
+Reject is cli.Cli { correction as "--for CORRECTION" }
 
-// Returns what to print.
 fn run(options: Options) -> Text {
   path = options.book?.path() else "wordbook"
   match options.command {
-    :init => {
-      made = folder.create(path)
-      if made.is_empty() {
-        "Both tables are there already.\n"
-      } else {
-        "Wrote {made.join(" and ")}.\n"
-      }
-    }
+    :init => commands.init(path)
+    :accept(words) => commands.accept(path, words)
+    :name(names) => commands.accept_names(path, names)
+    :dialect(words, dialect) => commands.accept_dialect(path, words, dialect.columnist)
+    :reject(words, reject) => commands.reject(path, words, reject.correction)
+    :list => commands.list(path)
   }
+}
+
+// Bylines come from other people's files, and mustn't be able to control the terminal.
+fn printable(output: Str) -> Text {
+  output.split('\n').map(line => printf.replace_control_chars(line)).join("\n")
 }
 
 fn main() -> u8 {
   options = cli.read<Options>("wordbook") catch e { return cli.report(e) }
-  output = run(options) catch e { return io.report(1, "wordbook: {e}") }
-  io.write_stdout(output) catch e { return io.report(3, "wordbook: the output was lost: {e}") }
+  output = run(options) catch e {
+    message = match e {
+      Problem(problem) => problem.message
+      io.Error(failure) => "{failure.unquoted()}"
+    }
+
+    return io.report(1, "wordbook: {system.unquoted_line(message)}")
+  }
+
+  io.write_stdout(printable(output)) catch e {
+    return io.report(3, "wordbook: the output was lost: {e}")
+  }
+
   0
 }

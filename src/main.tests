@@ -1,11 +1,26 @@
 // These tests run the real main on a simulated machine.
-import server/scenarios { CommandResult, read_file, run_command, write_file }
+import server/scenarios {
+  check_all_or_nothing, check_concurrent, read_file, run_command, write_file,
+}
 
 // Runs a command that has to succeed, and returns what it printed.
 fn output_of(command: Str) -> Text {
   ran = run_command(command)
   expect (ran.exit_code, ran.stderr) == (0, "")
   ran.stdout
+}
+
+// Runs a command that has to be refused, and returns its message.
+fn refusal_of(command: Str) -> Text {
+  ran = run_command(command)
+  expect (ran.exit_code, ran.stdout) == (1, "")
+  ran.stderr.trim_prefix("wordbook: ").trim_suffix("\n")
+}
+
+fn expect_lines(command: Str, lines: [Str]) { expect output_of(command).lines() == lines }
+
+fn run_all(command_lines: [Str]) {
+  for command in command_lines { _ = output_of(command) }
 }
 
 fn with_wordbook(scene: fn()) {
@@ -20,5 +35,67 @@ test "init leaves the volunteers' own tables alone" with scenarios {
     write_file("wordbook/endings.txt", "au\n")
     expect output_of("init") == "Both tables are there already.\n"
     expect read_file("wordbook/endings.txt") == "au\n"
+  })
+}
+
+test "each kind of ruling is remembered" with scenarios {
+  with_wordbook(() => {
+    expect_lines("accept Cath cath", ["cath is now a word.", "cath is already a word."])
+    run_all(["name Bangor", "dialect moyn --by 'Dai  Jones'", "reject cathau --for cathod"])
+    expect_lines("list", [
+      "Bangor  a name",
+      "cath    a word",
+      "cathau  a slip for cathod",
+      "moyn    a dialect spelling for Dai Jones",
+    ])
+  })
+}
+
+test "if one ruling is refused, none is saved" with scenarios {
+  with_wordbook(() => {
+    run_all(["reject cathau"])
+    expect refusal_of("accept ci cathau") == "cathau is already a slip. Withdraw that ruling first"
+    expect refusal_of("accept ci 'dau air'").starts_with(`"dau air" isn't one word.`)
+    expect refusal_of("name Mair bangor") == "the name bangor needs a capital letter"
+    expect refusal_of("dialect moyn --by ' '") == "the columnist's name is blank"
+    expect_lines("list", ["cathau  a slip"])
+  })
+}
+
+test "a missing or damaged wordbook is reported and left alone" with scenarios {
+  with_wordbook(() => {
+    expect refusal_of("accept ci --book x")
+      == "there's no wordbook at x. Make one with `wordbook init`"
+
+    write_file("wordbook/rulings.json", `{"rulings": [`)
+    expect refusal_of("accept ci").starts_with("wordbook/rulings.json is damaged: ")
+    expect read_file("wordbook/rulings.json") == `{"rulings": [`
+
+    write_file("wordbook/endings.txt", "au\n1\n")
+    expect refusal_of("list") == `wordbook/endings.txt:2: "1" isn't letters`
+  })
+}
+
+table Concurrent | arguments: Str {
+  accept         | "accept ci mam"
+  name           | "name Bangor"
+  reject         | "reject ci"
+  list           | "list"
+}
+
+test "two commands at once act as if one ran after the other" (
+  first: Concurrent,
+  second: Concurrent,
+) with scenarios {
+  with_wordbook(() => {
+    run_all(["accept cath"])
+    check_concurrent(first.arguments, second.arguments)
+  })
+}
+
+test "whatever fails, rulings are saved whole or not at all" with scenarios {
+  with_wordbook(() => {
+    run_all(["accept cath"])
+    check_all_or_nothing("accept ci mam", reads: ["list"])
   })
 }

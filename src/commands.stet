@@ -1,0 +1,76 @@
+// What each command does. They return the text to print.
+import unicode
+import ./book { Columnist, Kind, Ruling }
+import ./folder
+import ./problem { Problem }
+import ./words { Form }
+
+pub fn init(path: Path) -> Text {
+  made = folder.create(path)
+  if made.is_empty() { "Both tables are there already.\n" } else { "Wrote {made.join(" and ")}.\n" }
+}
+
+pub fn accept(path: Path, typed: [Text]) -> Text { record(path, rulings_on(typed, :word)) }
+
+pub fn accept_names(path: Path, typed: [Text]) -> Text {
+  record(path, typed.map(name => name_ruling(name)))
+}
+
+pub fn accept_dialect(path: Path, typed: [Text], columnist: Str) -> Text {
+  record(path, rulings_on(typed, :dialect(parse_columnist(columnist))))
+}
+
+pub fn reject(path: Path, typed: [Text], correction: Text?) -> Text {
+  record(path, rulings_on(typed, :slip(correction)))
+}
+
+pub fn list(path: Path) -> Text {
+  opened = folder.open(path)
+  rows: List<List<Text>> =
+    opened.rulings.sorted_rulings().map(ruling => [ruling.spelling(), ruling.description()])
+  unicode.format_table(rows, [])
+}
+
+// Saves all of the rulings, or none if one is refused.
+fn record(path: Path, new_rulings: [Ruling]) -> Text {
+  opened = folder.open(path)
+  var rulings = copy opened.rulings, output = ""
+  for ruling in new_rulings {
+    is_new = rulings.add(ruling) catch book.AlreadyRuled { ruling: earlier } {
+      fail Problem {
+        message: "{earlier.spelling()} is already {earlier.description()}. Withdraw that ruling first",
+      }
+    }
+
+    output.add(
+      "{ruling.spelling()} is {if is_new { "now" } else { "already" }} {ruling.description()}.\n"
+    )
+  }
+
+  opened.save_rulings(rulings)
+  output
+}
+
+fn rulings_on(typed: [Text], kind: Kind) -> List<Ruling> {
+  typed.map(word => Ruling { word: Form.of(parse_word(word)).word, kind })
+}
+
+fn name_ruling(typed: Str) -> Ruling {
+  written = parse_word(typed)
+  form = Form.of(written)
+  if not form.is_capitalized {
+    fail Problem { message: "the name {written} needs a capital letter" }
+  }
+
+  Ruling { word: form.word, kind: :name(written) }
+}
+
+fn parse_word(typed: Str) -> Text {
+  words.single_word(typed) else fail Problem {
+    message: "\"{typed}\" isn't one word. Give each word by itself, with no digits or contractions",
+  }
+}
+
+fn parse_columnist(typed: Str) -> Columnist {
+  Columnist.named(typed) else fail Problem { message: "the columnist's name is blank" }
+}

@@ -1,0 +1,2 @@
+// A reason to stop, in words for the user.
+pub data Problem { message: Text }
