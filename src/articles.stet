@@ -1,0 +1,58 @@
+// Reads an issue's articles, and notes who used each form and where.
+import ./book { Columnist }
+import ./problem { Problem }
+import ./verdicts { Usage }
+import ./words { Form, Token }
+
+const byline_labels: List<Text> = ["gan", "awdur", "by"]
+
+pub data Sighting { file: Text, line_number: Int, columnist: Columnist?, token: Token }
+
+// Each list has at least one sighting, and they're in the order that they were read.
+pub type Issue { pub readonly sightings: Map<Usage, List<Sighting>> }
+
+pub fn Issue.new() -> Issue { Issue { sightings: Map() } }
+
+pub fn Issue.add_article(edit self, file: Str, text: Str) {
+  // Some older editors end their lines with CR alone.
+  plain = words.normalize(text).replace("\r\n", "\n").replace("\r", "\n")
+  lines = plain.lines()
+  columnist = columnist_of(file, lines)
+  for index, line in lines {
+    if byline(line) is not none { continue }
+    for token in words.tokens(line) {
+      usage = Usage { form: Form.of(token.written), columnist: columnist?.key }
+      @sightings.get_or_insert(usage, [])
+        .push(Sighting { file, line_number: index + 1, columnist, token })
+    }
+  }
+}
+
+// Two bylines are refused, since a guess could give one columnist the other's dialect.
+fn columnist_of(file: Str, lines: [Str]) -> Columnist? {
+  var found: Columnist? = none
+  for index, line in lines {
+    columnist = byline(line) else continue
+    if found is some(first) and first.key != columnist.key {
+      fail Problem {
+        message: "{file}:{index + 1}: a second byline. Put each article in its own file",
+      }
+    }
+
+    found = columnist
+  }
+
+  found
+}
+
+fn byline(line: Str) -> Columnist? {
+  (label, name) = line.cut(':')
+  if byline_labels.has(label.trim().lower_ascii()) { Columnist.named(try name) } else { none }
+}
+
+// Returns the form with the word before it, which is often what changed it.
+pub fn Sighting.phrase(self) -> Text {
+  if @token.previous is some(previous) { "{previous} {@token.written}" } else { @token.written }
+}
+
+pub fn Sighting.place(self) -> Text { "{@file}:{@line_number}" }

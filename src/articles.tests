@@ -1,0 +1,30 @@
+fn summary(text: Str) -> List<Text> {
+  var issue = Issue.new()
+  issue.add_article("a", text)
+  issue.sightings.map((usage, sightings) => {
+    places = sightings.map(sighting => "{sighting.place()} {sighting.phrase()}").join(", ")
+    "{usage.form.word} by {usage.columnist else "nobody"}: {places}"
+  })
+}
+
+test "each form is noted where it stands, whatever ends the lines" {
+  expect summary(["dy gath", "", "gath"].join(each("\n", "\r\n", "\r")))
+    == ["dy by nobody: a:1 dy", "gath by nobody: a:1 dy gath, a:3 gath"]
+}
+
+test "a byline covers the whole article, and isn't itself checked" {
+  expect summary("Pennawd\n{each("Gan", "AWDUR ", "by")}: Siân  Huws\nmoyn")
+    == ["pennawd by siân huws: a:1 Pennawd", "moyn by siân huws: a:3 moyn"]
+  expect summary("\u{feff}Gan: Dai\nmoyn") == ["moyn by dai: a:2 moyn"]
+}
+
+test "a line with no colon or no name isn't a byline" {
+  expect summary("Gan\nGan:") == ["gan by nobody: a:1 Gan, a:2 Gan"]
+}
+
+test "an article has one columnist" {
+  expect summary("Gan: Dai\nGan: DAI") == []
+  expect summary("Gan: Dai\nmoyn\nGan: Mair") fails Problem {
+    message: "a:3: a second byline. Put each article in its own file",
+  }
+}
