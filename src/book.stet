@@ -1,6 +1,7 @@
 // The volunteers' rulings. Derived forms are never stored, so none can outlive its word's ruling.
 import json { Json }
 import unicode
+import ./letters
 import ./words
 
 // Two bylines name the same columnist if they have the same key.
@@ -81,7 +82,7 @@ pub fn Book.withdraw(edit self, subject: Subject) -> Ruling {
 }
 
 pub fn Book.sorted_rulings(self) -> List<Ruling> {
-  @rulings.values().sorted_by(ruling => (ruling.word, ruling.description()))
+  @rulings.values().sorted_by(ruling => (letters.sort_key(ruling.word), ruling.description()))
 }
 
 pub fn Ruling.spelling(self) -> Text {

@@ -24,5 +24,8 @@ pub fn without_accents(word: Str) -> Text {
   plain
 }
 
+// Keeps ŵr beside wr in a sorted list, and not after z.
+pub fn sort_key(word: Str) -> (Text, Text) { (without_accents(word), word) }
+
 expect fuses("c", "hwaer") and fuses("ng", "hath") and not fuses("c", "ath") and not fuses("", "h")
 expect [first("llaw"), first("law"), first("ŵr"), first("")] == ["ll", "l", "w", ""]

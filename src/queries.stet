@@ -1,0 +1,113 @@
+// Groups the unfamiliar forms under their likely base words.
+import ./articles { Sighting }
+import ./book { Book }
+import ./derivations { Derivation }
+import ./letters
+import ./tables { Tables, Trigger }
+import ./verdicts { Usage }
+import ./words { Form }
+
+pub data Query { base: Text, forms: List<NewForm> }
+
+pub data NewForm {
+  word: Text,
+  sightings: List<Sighting>,  // only those by writers for whom it's unfamiliar
+  bases: List<Derivation>,
+}
+
+// What an issue's new forms say in favor of a base word.
+data Evidence {
+  forms: Set<Text> = Set(),
+  is_triggered: Bool = false,  // a form came after a word that causes its change
+  is_written: Bool = false,    // it's one of the forms itself
+}
+
+pub fn of(rulings: Book, grammar: Tables, sightings: Map<Usage, List<Sighting>>) -> List<Query> {
+  forms = new_forms(rulings, grammar, sightings)
+  evidence = weigh(forms, grammar)
+  var groups = Map<Text, List<NewForm>>()
+  for form in take forms {
+    groups.get_or_insert(likely_base(form, evidence), []).push(form)
+  }
+
+  groups
+    .map((base, members) => Query {
+      base,
+      forms: members.sorted_by(form => (form.word != base, form.word)),
+    })
+    .sorted_by(query => letters.sort_key(query.base))
+}
+
+fn new_forms(
+  rulings: Book,
+  grammar: Tables,
+  sightings: Map<Usage, List<Sighting>>,
+) -> List<NewForm> {
+  var unfamiliar = Map<Text, List<Usage>>()
+  for usage, _ in sightings {
+    if verdicts.judge(rulings, grammar, usage) is :unfamiliar {
+      unfamiliar.get_or_insert(usage.form.word, []).push(usage)
+    }
+  }
+
+  unfamiliar.map((word, usages) => NewForm {
+    word,
+    sightings: usages.flat_map(usage => sightings[usage]),
+    bases: possible_bases(rulings, grammar, word, usages),
+  })
+}
+
+// Leaves out any base that's settled for one of these writers, so that it isn't asked about again.
+pub fn possible_bases(
+  rulings: Book,
+  grammar: Tables,
+  word: Str,
+  usages: [Usage],
+) -> List<Derivation> {
+  derivations.of(word, grammar).filter(derivation => usages.all(usage => {
+    base = Usage { ..usage, form: Form { ..usage.form, word: derivation.base } }
+    verdicts.judge(rulings, grammar, base) is :unfamiliar
+  }))
+}
+
+fn weigh(forms: [NewForm], grammar: Tables) -> Map<Text, Evidence> {
+  var by_base = Map<Text, Evidence>()
+  for form in forms {
+    for derivation in form.bases {
+      edit evidence = by_base.get_or_insert(derivation.base, Evidence {})
+      _ = evidence.forms.add(form.word)
+      if derivation.is_unchanged() { evidence.is_written = true }
+      if is_triggered(derivation, form.sightings, grammar) { evidence.is_triggered = true }
+    }
+  }
+
+  by_base
+}
+
+fn is_triggered(derivation: Derivation, sightings: [Sighting], grammar: Tables) -> Bool {
+  change = derivation.change else return false
+
+  // A dropped letter leaves no trace, so "i ysgol" is no sign of a word "gysgol".
+  if change.to.is_empty() { return false }
+  sightings.any(sighting => {
+    previous = sighting.token.previous else return false
+    grammar.triggers.has(Trigger { word: Form.of(previous).word, kind: change.kind })
+  })
+}
+
+// A tie goes to the base that comes first in the tables.
+fn likely_base(form: NewForm, by_base: Map<Text, Evidence>) -> Text {
+  best = form.bases.min_by(derivation => {
+    evidence = by_base[derivation.base]
+    (-evidence.forms.size, not evidence.is_triggered, not evidence.is_written)
+  }) else panic("an unfamiliar form is one of its own possible bases")
+
+  best.base
+}
+
+// Returns each possible base word once, apart from the form itself and the one that it's under.
+pub fn Query.other_bases(self, form: NewForm) -> List<Text> {
+  Set.of(form.bases.map(derivation => derivation.base))
+    .keys()
+    .filter(base => base != @base and base != form.word)
+}

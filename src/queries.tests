@@ -1,0 +1,40 @@
+import ./articles { Issue }
+import ./samples { book_of, dialect_of, starter_tables }
+
+fn grouped(text: Str, rulings: Book = Book.new()) -> List<Text> {
+  var issue = Issue.new()
+  issue.add_article("a", text)
+  of(rulings, starter_tables(), issue.sightings).map(query => {
+    forms = query.forms.map(form => ([form.word] + query.other_bases(form)).join("|"))
+    "{query.base}: {forms.join(" ")}"
+  })
+}
+
+test "forms are grouped under the base word that explains most of them" {
+  expect grouped("nghath, Gath, gath, cathod, ci") == ["cath: cathod gath nghath", "ci: ci"]
+  expect grouped("canodd, ganu") == ["canu: canodd|can|cano|cani ganu"]
+}
+
+test "a base word that's in the issue wins a tie, and the other is still shown" {
+  expect grouped("fam, mam") == ["mam: mam|bam fam|bam"]
+}
+
+test "the word before helps to guess a base, and rules none out" {
+  rulings = book_of([("fy", :word), ("dy", :word), ("i", :word)])
+  expect grouped("nghath", rulings) == ["nghath: nghath|cath"]
+  expect grouped("Fy nghath", rulings) == ["cath: nghath"]
+  expect grouped("dy fara", rulings) == ["bara: fara|mara"]
+  expect grouped("i ysgol", rulings) == ["ysgol: ysgol|gysgol"]
+}
+
+test "a settled word is never offered as a base" {
+  rulings = book_of([("cahth", :slip(none)), ("siôn", :name("Siôn")), ("ci", :word)])
+  expect grouped("cahthau, cahthod, Siônau, ciauod", rulings)
+    == ["cahthau: cahthau", "cahthod: cahthod", "ciauod: ciauod", "siônau: siônau"]
+}
+
+test "a dialect spelling is only asked about for other writers" {
+  rulings = book_of([("sboner", dialect_of("Dai"))])
+  expect grouped("Gan: Dai\nsboner", rulings) == []
+  expect grouped("Gan: Mair\nsboner", rulings) == ["sboner: sboner"]
+}
