@@ -1,13 +1,22 @@
 // What each command does. They return the text to print.
 import unicode
+import ./articles { Issue }
 import ./book { Columnist, Kind, Ruling }
 import ./folder
 import ./problem { Problem }
+import ./report
 import ./words { Form }
 
 pub fn init(path: Path) -> Text {
   made = folder.create(path)
   if made.is_empty() { "Both tables are there already.\n" } else { "Wrote {made.join(" and ")}.\n" }
+}
+
+pub fn check(path: Path, issue: Issue) -> Text {
+  opened = folder.open(path)
+  word_count = issue.sightings.values().sum(sightings => sightings.size)
+  "Read {word_count.with_noun("word", "words")}.\n"
+    + report.of(opened.rulings, opened.grammar, issue)
 }
 
 pub fn accept(path: Path, typed: [Text]) -> Text { record(path, rulings_on(typed, :word)) }

@@ -3,6 +3,7 @@ import cli
 import io
 import printf
 import system
+import ./articles { Issue }
 import ./commands
 import ./problem { Problem }
 
@@ -14,12 +15,14 @@ data Options {
 
 type Command =
   | init  // make the folder, with tables of changes and endings to start from
+  | check(articles: Files)  // print the queries about an issue's articles
   | accept(words: Words)  // accept base words, and so their derived forms
   | name(names: Words)  // accept names
   | dialect(words: Words, Dialect)  // accept spellings for one columnist
   | reject(words: Words, Reject)  // remember slips
   | list  // print every ruling
 
+type Files = List<cli.File> where it.size > 0
 type Words = List<Text> where it.size > 0
 
 data Dialect {
@@ -38,12 +41,19 @@ fn run(options: Options) -> Text {
   path = options.book?.path() else "wordbook"
   match options.command {
     :init => commands.init(path)
+    :check(files) => commands.check(path, read_issue(files))
     :accept(words) => commands.accept(path, words)
     :name(names) => commands.accept_names(path, names)
     :dialect(words, dialect) => commands.accept_dialect(path, words, dialect.columnist)
     :reject(words, reject) => commands.reject(path, words, reject.correction)
     :list => commands.list(path)
   }
+}
+
+fn read_issue(files: [cli.File]) -> Issue {
+  var issue = Issue.new()
+  for file in files { issue.add_article(file.text(), io.read_text(file.path())) }
+  issue
 }
 
 // Bylines come from other people's files, and mustn't be able to control the terminal.

@@ -99,3 +99,51 @@ test "whatever fails, rulings are saved whole or not at all" with scenarios {
     check_all_or_nothing("accept ci mam", reads: ["list"])
   })
 }
+
+test "check asks about new words, and no longer once they're settled" with scenarios {
+  with_wordbook(() => {
+    write_file("a", "Gan: Mair\ndy gath, dy gath, fy nghath\no Fangor")
+    write_file("b", "cath")
+    run_all(["accept dy fy o"])
+    expect_lines("check a b", [
+      "Read 9 words.",
+      "",
+      "New words (2)",
+      `  Bangor  Fangor   a:3 "o Fangor" by Mair   or from Mangor`,
+      `  cath    cath     b:1 "cath"`,
+      `          gath ×2  a:2 "dy gath" by Mair`,
+      `          nghath   a:2 "fy nghath" by Mair`,
+    ])
+
+    run_all(["accept cath", "name Bangor"])
+    expect_lines("check a b", ["Read 9 words.", "", "No new words."])
+  })
+}
+
+test "check shows each slip's places, and both of a form's base words" with scenarios {
+  with_wordbook(() => {
+    write_file("a", "cathau, fodd\nCathau, gathau, bangor\ncathau")
+    run_all(["accept cath bodd modd", "name Bangor", "reject cathau --for cathod"])
+    expect_lines("check a", [
+      "Read 6 words.",
+      "",
+      "No new words.",
+      "",
+      "Slips to correct (3)",
+      "  bangor     the name is written Bangor                                               a:2",
+      "  cathau ×3  a slip for cathod                                                        a:1, a:2, a:3",
+      "  gathau     from cathau (soft c→g), a slip for cathod, or from cath (soft c→g, -au)  a:2",
+      "",
+      "Forms with more than one base word (1)",
+      `  fodd  bodd (soft b→f) or modd (soft m→f)  a:1 "fodd"`,
+    ])
+  })
+}
+
+test "an article that can't be read stops the check" with scenarios {
+  with_wordbook(() => {
+    write_file("latin1", [0x74, 0xe2, 0x6e])
+    expect refusal_of("check missing") == "missing: no such file or folder"
+    expect refusal_of("check latin1").contains("UTF-8")
+  })
+}

@@ -1,0 +1,129 @@
+// Lays out what's printed about an issue.
+import unicode
+import ./articles { Issue, Sighting }
+import ./book { Book }
+import ./letters
+import ./queries { Query }
+import ./tables { Tables }
+import ./verdicts { Reading, Verdict }
+import ./words { Form }
+
+type Row = List<Text>
+
+pub fn of(rulings: Book, grammar: Tables, issue: Issue) -> Text {
+  asked = queries.of(rulings, grammar, issue.sightings)
+  var slips = Remarks(), doubles = Remarks()
+  for usage, sightings in issue.sightings {
+    verdict = verdicts.judge(rulings, grammar, usage)
+    if correction(verdict) is some(remark) { slips.add(usage.form.word, remark, sightings) }
+    if both_bases(verdict) is some(remark) { doubles.add(usage.form.word, remark, sightings) }
+  }
+
+  (if asked.is_empty() { "\nNo new words.\n" } else { "" })
+    + section("New words", asked.size, asked.flat_map(query => query_rows(query)))
+    + section("Slips to correct", slips.size(), slips.rows(every_place))
+    + section("Forms with more than one base word", doubles.size(), doubles.rows(first_place))
+}
+
+// One form can get different remarks, as when only one columnist has a ruling on it.
+type Remarks { by_word: Map<(Text, Text), List<Sighting>> }
+
+fn Remarks.new() -> Remarks { Remarks { by_word: Map() } }
+
+fn Remarks.size(self) -> Int { @by_word.size }
+
+fn Remarks.add(edit self, word: Text, remark: Text, sightings: [Sighting]) {
+  @by_word.get_or_insert((word, remark), []).extend(sightings)
+}
+
+fn Remarks.rows(self, places: fn([Sighting]) -> Text) -> List<Row> {
+  @by_word.keys().sorted_by(key => letters.sort_key(key.0)).map(key => {
+    sightings = @by_word[key]
+    row: Row = [counted(key.0, sightings), key.1, places(sightings)]
+    row
+  })
+}
+
+fn correction(verdict: Verdict) -> Text? {
+  match verdict {
+    :slip(slip, others) => {
+      if slip.derivation.is_unchanged() { return slip.ruling.description() }
+      remark = "from {described(slip)}, {slip.ruling.description()}"
+      if others.is_empty() { remark } else { "{remark}, or from {alternatives(others)}" }
+    }
+    :lower_case_name(name) => "the name is written {name.spelling()}"
+    :accepted(_) | :unfamiliar => none
+  }
+}
+
+fn both_bases(verdict: Verdict) -> Text? {
+  :accepted(found) = verdict else return none
+  if verdicts.distinct_bases(found).size > 1 { alternatives(found) } else { none }
+}
+
+fn alternatives(found: [Reading]) -> Text {
+  verdicts.distinct_bases(found).map(reading => described(reading)).join(" or ")
+}
+
+fn described(reading: Reading) -> Text {
+  base = reading.ruling.spelling()
+  if reading.derivation.is_unchanged() { base } else { "{base} ({reading.derivation.steps()})" }
+}
+
+// The base word is only printed on its first row.
+fn query_rows(query: Query) -> List<Row> {
+  var rows = List<Row>()
+  for form in query.forms {
+    base = if rows.is_empty() {
+      cased(query.base, query.forms.flat_map(each => each.sightings))
+    } else {
+      ""
+    }
+
+    var row: Row = [base, counted(form.word, form.sightings), first_place(form.sightings)]
+    others = query.other_bases(form).map(other => cased(other, form.sightings))
+    if not others.is_empty() { row.push("or from {others.join(", ")}") }
+    rows.push(row)
+  }
+
+  rows
+}
+
+fn section(title: Str, count: Int, rows: [Row]) -> Text {
+  if rows.is_empty() { return "" }
+  table = unicode.format_table(rows, [])
+  "\n{title} ({count})\n" + table.lines().map(line => "  {line}\n").join("")
+}
+
+fn counted(word: Str, sightings: [Sighting]) -> Text {
+  shown = cased(word, sightings)
+  if sightings.size == 1 { shown } else { "{shown} ×{sightings.size}" }
+}
+
+// A word that always had a capital may be a name, so it keeps one.
+fn cased(word: Str, sightings: [Sighting]) -> Text {
+  if not sightings.all(sighting => Form.of(sighting.token.written).is_capitalized) { return word }
+  if sightings.first_where(sighting => Form.of(sighting.token.written).word == word) is some(same) {
+    return same.token.written
+  }
+
+  initial = word.first_chars(1)
+  unicode.upper(initial) + word[initial.size..]
+}
+
+// A form that only one columnist uses may be dialect, so that columnist is named.
+fn first_place(sightings: [Sighting]) -> Text {
+  first = sightings[0]
+  place = "{first.place()} \"{first.phrase()}\""
+  if first.columnist is some(columnist)
+      and sightings.all(other => other.columnist?.key == columnist.key) {
+    "{place} by {columnist.name}"
+  } else {
+    place
+  }
+}
+
+fn every_place(sightings: [Sighting]) -> Text {
+  in_order = sightings.sorted_by(sighting => (sighting.file, sighting.line_number))
+  Set.of(in_order.map(sighting => sighting.place())).keys().join(", ")
+}
