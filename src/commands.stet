@@ -1,8 +1,10 @@
 // What each command does. They return the text to print.
+import io
 import unicode
 import ./articles { Issue }
 import ./book { Columnist, Kind, Ruling }
 import ./folder
+import ./history { IssueNumber, Record }
 import ./problem { Problem }
 import ./report
 import ./words { Form }
@@ -12,11 +14,14 @@ pub fn init(path: Path) -> Text {
   if made.is_empty() { "Both tables are there already.\n" } else { "Wrote {made.join(" and ")}.\n" }
 }
 
-pub fn check(path: Path, issue: Issue) -> Text {
+pub fn check(path: Path, number: IssueNumber, issue: Issue, is_dry_run: Bool) -> Text {
+  claim if is_dry_run { io.save never called }
+
   opened = folder.open(path)
   word_count = issue.sightings.values().sum(sightings => sightings.size)
-  "Read {word_count.with_noun("word", "words")}.\n"
-    + report.of(opened.rulings, opened.grammar, issue)
+  findings = report.of(opened.rulings, opened.grammar, issue)
+  if not is_dry_run { opened.save_issue(number, Record.of(issue)) }
+  "Issue {number}: {word_count.with_noun("word", "words")}.\n{findings}"
 }
 
 pub fn accept(path: Path, typed: [Text]) -> Text { record(path, rulings_on(typed, :word)) }

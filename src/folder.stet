@@ -2,6 +2,7 @@
 import io
 import json { Json }
 import ./book { Book, Ruling }
+import ./history { History, IssueNumber, Record }
 import ./problem { Problem }
 import ./tables { Tables }
 
@@ -46,6 +47,33 @@ pub fn Folder.save_rulings(self, rulings: Book) {
   io.save("{@path}/rulings.json", json.pretty(json.encode(saved)) + "\n")
 }
 
+// Replaces any earlier record of that issue.
+pub fn Folder.save_issue(self, number: IssueNumber, record: Record) {
+  io.make_folders("{@path}/issues")
+  io.save("{@path}/issues/{number}.json", json.pretty(json.encode(record)) + "\n")
+}
+
+pub fn Folder.read_history(self, is_wanted: fn(IssueNumber) -> Bool) -> History {
+  var past = History.new()
+  names = io.list_names("{@path}/issues") catch io.Error { reason: :missing, .. } { return past }
+  for number in names.filter_map(name => issue_number(name)).filter(is_wanted) {
+    file: Path = "{@path}/issues/{number}.json"
+    past.add(number, decode<Record>(file, io.read(file)))
+  }
+
+  past
+}
+
+// Returns none for a file that we didn't name, such as an editor's backup.
+fn issue_number(file_name: Str) -> IssueNumber? {
+  number = try IssueNumber.of(try file_name.trim_suffix(".json").to_int())
+  if file_name == "{number}.json" { number } else { none }
+}
+
+fn decode<T: Json + Owned>(file: Path, contents: [u8]) -> T {
+  json.decode_saved<T>(contents) catch e { fail Problem { message: "{file} is damaged: {e}" } }
+}
+
 fn read_tables(path: Path) -> Tables {
   var grammar = Tables {}
   grammar.add_changes(io.read_text("{path}/changes.txt")) catch tables.BadRow(row) {
@@ -63,11 +91,7 @@ fn read_rulings(path: Path) -> Book {
   file: Path = "{path}/rulings.json"
   var rulings = Book.new()
   contents = io.read(file) catch io.Error { reason: :missing, .. } { return rulings }
-  saved = json.decode_saved<SavedRulings>(contents) catch e {
-    fail Problem { message: "{file} is damaged: {e}" }
-  }
-
-  for ruling in saved.rulings {
+  for ruling in decode<SavedRulings>(file, contents).rulings {
     _ = rulings.add(ruling) catch _ {
       fail Problem { message: "{file} is damaged: it has two rulings on {ruling.word}" }
     }

@@ -5,6 +5,7 @@ import printf
 import system
 import ./articles { Issue }
 import ./commands
+import ./history { IssueNumber }
 import ./problem { Problem }
 
 // Builds a Welsh paper's own word list, issue by issue.
@@ -15,15 +16,20 @@ data Options {
 
 type Command =
   | init  // make the folder, with tables of changes and endings to start from
-  | check(articles: Files)  // print the queries about an issue's articles
-  | accept(words: Words)  // accept base words, and so their derived forms
-  | name(names: Words)  // accept names
+  // report on an issue, and record its spellings
+  | check(issue: IssueNumber, articles: Files, Check)
+  | accept(words: Words)            // accept base words, and so their derived forms
+  | name(names: Words)              // accept names
   | dialect(words: Words, Dialect)  // accept spellings for one columnist
-  | reject(words: Words, Reject)  // remember slips
-  | list  // print every ruling
+  | reject(words: Words, Reject)    // remember slips
+  | list                            // print every ruling
 
 type Files = List<cli.File> where it.size > 0
 type Words = List<Text> where it.size > 0
+
+data Check {
+  dry_run: Bool,  // record nothing
+}
 
 data Dialect {
   columnist: Text,  // the name in the columnist's byline
@@ -41,7 +47,7 @@ fn run(options: Options) -> Text {
   path = options.book?.path() else "wordbook"
   match options.command {
     :init => commands.init(path)
-    :check(files) => commands.check(path, read_issue(files))
+    :check(number, files, check) => commands.check(path, number, read_issue(files), check.dry_run)
     :accept(words) => commands.accept(path, words)
     :name(names) => commands.accept_names(path, names)
     :dialect(words, dialect) => commands.accept_dialect(path, words, dialect.columnist)

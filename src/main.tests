@@ -100,13 +100,13 @@ test "whatever fails, rulings are saved whole or not at all" with scenarios {
   })
 }
 
-test "check asks about new words, and no longer once they're settled" with scenarios {
+test "check 1 asks about new words, and no longer once they're settled" with scenarios {
   with_wordbook(() => {
     write_file("a", "Gan: Mair\ndy gath, dy gath, fy nghath\no Fangor")
     write_file("b", "cath")
     run_all(["accept dy fy o"])
-    expect_lines("check a b", [
-      "Read 9 words.",
+    expect_lines("check 1 a b", [
+      "Issue 1: 9 words.",
       "",
       "New words (2)",
       `  Bangor  Fangor   a:3 "o Fangor" by Mair   or from Mangor`,
@@ -116,7 +116,7 @@ test "check asks about new words, and no longer once they're settled" with scena
     ])
 
     run_all(["accept cath", "name Bangor"])
-    expect_lines("check a b", ["Read 9 words.", "", "No new words."])
+    expect_lines("check 1 a b", ["Issue 1: 9 words.", "", "No new words."])
   })
 }
 
@@ -124,8 +124,8 @@ test "check shows each slip's places, and both of a form's base words" with scen
   with_wordbook(() => {
     write_file("a", "cathau, fodd\nCathau, gathau, bangor\ncathau")
     run_all(["accept cath bodd modd", "name Bangor", "reject cathau --for cathod"])
-    expect_lines("check a", [
-      "Read 6 words.",
+    expect_lines("check 1 a", [
+      "Issue 1: 6 words.",
       "",
       "No new words.",
       "",
@@ -143,7 +143,17 @@ test "check shows each slip's places, and both of a form's base words" with scen
 test "an article that can't be read stops the check" with scenarios {
   with_wordbook(() => {
     write_file("latin1", [0x74, 0xe2, 0x6e])
-    expect refusal_of("check missing") == "missing: no such file or folder"
-    expect refusal_of("check latin1").contains("UTF-8")
+    expect refusal_of("check 1 missing") == "missing: no such file or folder"
+    expect refusal_of("check 1 latin1").contains("UTF-8")
+  })
+}
+
+test "an issue's record is replaced when it's checked again, but not by a dry run" with scenarios {
+  with_wordbook(() => {
+    write_file("a", "cath")
+    write_file("b", "ci")
+    run_all(["check 7 a", "check 7 b", "check 7 a --dry-run"])
+    record = read_file("wordbook/issues/7.json") else ""
+    expect record.contains(`"ci": 1`) and not record.contains("cath")
   })
 }

@@ -1,10 +1,7 @@
-import ./articles { Issue }
-import ./samples { book_of, dialect_of, starter_tables }
+import ./samples { book_of, dialect_of, issue_of, starter_tables }
 
 fn grouped(text: Str, rulings: Book = Book.new()) -> List<Text> {
-  var issue = Issue.new()
-  issue.add_article("a", text)
-  of(rulings, starter_tables(), issue.sightings).map(query => {
+  of(rulings, starter_tables(), issue_of(text).sightings).map(query => {
     forms = query.forms.map(form => ([form.word] + query.other_bases(form)).join("|"))
     "{query.base}: {forms.join(" ")}"
   })

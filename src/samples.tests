@@ -1,4 +1,6 @@
 // Values that several modules' tests share.
+import ./articles { Issue }
+import ./history { History, Record }
 import ./book { Book, Columnist, Kind, Ruling }
 import ./tables { Tables }
 
@@ -16,3 +18,16 @@ pub fn book_of(rulings: [(Str, Kind)]) -> Book {
 }
 
 pub fn dialect_of(name: Str) -> Kind { :dialect(Columnist.named(name) else panic("no name")) }
+
+// Each issue is one article, and they're numbered from 1.
+pub fn history_of(issues: [Str]) -> History {
+  var past = History.new()
+  for index, text in issues { past.add(index + 1, Record.of(issue_of(text))) }
+  past
+}
+
+pub fn issue_of(text: Str) -> Issue {
+  var issue = Issue.new()
+  issue.add_article("a", text)
+  issue
+}
