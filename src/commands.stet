@@ -19,7 +19,8 @@ pub fn check(path: Path, number: IssueNumber, issue: Issue, is_dry_run: Bool) ->
 
   opened = folder.open(path)
   word_count = issue.sightings.values().sum(sightings => sightings.size)
-  findings = report.of(opened.rulings, opened.grammar, issue)
+  past = opened.read_history(other => other < number)
+  findings = report.of(opened.rulings, opened.grammar, past, issue)
   if not is_dry_run { opened.save_issue(number, Record.of(issue)) }
   "Issue {number}: {word_count.with_noun("word", "words")}.\n{findings}"
 }

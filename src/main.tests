@@ -80,6 +80,8 @@ table Concurrent | arguments: Str {
   accept         | "accept ci mam"
   name           | "name Bangor"
   reject         | "reject ci"
+  check          | "check 1 a"
+  check_next     | "check 2 b"
   list           | "list"
 }
 
@@ -88,6 +90,8 @@ test "two commands at once act as if one ran after the other" (
   second: Concurrent,
 ) with scenarios {
   with_wordbook(() => {
+    write_file("a", "ci tîm")
+    write_file("b", "ci tim")
     run_all(["accept cath"])
     check_concurrent(first.arguments, second.arguments)
   })
@@ -155,5 +159,35 @@ test "an issue's record is replaced when it's checked again, but not by a dry ru
     run_all(["check 7 a", "check 7 b", "check 7 a --dry-run"])
     record = read_file("wordbook/issues/7.json") else ""
     expect record.contains(`"ci": 1`) and not record.contains("cath")
+  })
+}
+
+test "an issue is compared with those that have lower numbers" with scenarios {
+  with_wordbook(() => {
+    write_file("a", "e-bost")
+    write_file("b", "ebost")
+    run_all(["accept e-bost ebost", "check 9 a", "check 11 b"])
+    write_file("wordbook/issues/9.json~", "not a record")
+    for _ in 0..2 {
+      expect_lines("check 10 b", [
+        "Issue 10: 1 word.",
+        "",
+        "No new words.",
+        "",
+        "Spellings that depart from earlier issues (1)",
+        "  ebost  earlier e-bost ×1, last in issue 9  b:1",
+      ])
+    }
+
+    write_file("wordbook/issues/9.json", "")
+    expect refusal_of("check 10 b").starts_with("wordbook/issues/9.json is damaged: ")
+  })
+}
+
+test "whatever fails, an issue is recorded whole or not at all" with scenarios {
+  with_wordbook(() => {
+    write_file("a", "tîm")
+    write_file("b", "tim")
+    check_all_or_nothing("check 1 a", reads: ["check 2 b --dry-run"])
   })
 }

@@ -2,6 +2,8 @@
 import unicode
 import ./articles { Issue, Sighting }
 import ./book { Book }
+import ./departures { Departure, Precedents }
+import ./history { History }
 import ./letters
 import ./queries { Query }
 import ./tables { Tables }
@@ -10,18 +12,27 @@ import ./words { Form }
 
 type Row = List<Text>
 
-pub fn of(rulings: Book, grammar: Tables, issue: Issue) -> Text {
+pub fn of(rulings: Book, grammar: Tables, past: History, issue: Issue) -> Text {
   asked = queries.of(rulings, grammar, issue.sightings)
-  var slips = Remarks(), doubles = Remarks()
+  precedents = Precedents.of(rulings, grammar, past)
+  var slips = Remarks(), departed = Remarks(), doubles = Remarks()
   for usage, sightings in issue.sightings {
     verdict = verdicts.judge(rulings, grammar, usage)
     if correction(verdict) is some(remark) { slips.add(usage.form.word, remark, sightings) }
     if both_bases(verdict) is some(remark) { doubles.add(usage.form.word, remark, sightings) }
+    if precedents.departure(grammar, usage, verdict) is some(departure) {
+      departed.add(usage.form.word, earlier_spelling(departure), sightings)
+    }
   }
 
   (if asked.is_empty() { "\nNo new words.\n" } else { "" })
     + section("New words", asked.size, asked.flat_map(query => query_rows(query)))
     + section("Slips to correct", slips.size(), slips.rows(every_place))
+    + section(
+      "Spellings that depart from earlier issues",
+      departed.size(),
+      departed.rows(every_place),
+    )
     + section("Forms with more than one base word", doubles.size(), doubles.rows(first_place))
 }
 
@@ -54,6 +65,10 @@ fn correction(verdict: Verdict) -> Text? {
     :lower_case_name(name) => "the name is written {name.spelling()}"
     :accepted(_) | :unfamiliar => none
   }
+}
+
+fn earlier_spelling(departure: Departure) -> Text {
+  "earlier {departure.earlier} ×{departure.uses.count}, last in issue {departure.uses.last_issue}"
 }
 
 fn both_bases(verdict: Verdict) -> Text? {
