@@ -2,11 +2,12 @@
 import io
 import unicode
 import ./articles { Issue }
-import ./book { Columnist, Kind, Ruling }
+import ./book { Columnist, Kind, Ruling, Scope, Subject }
 import ./folder
 import ./history { IssueNumber, Record }
 import ./problem { Problem }
 import ./report
+import ./standing
 import ./words { Form }
 
 pub fn init(path: Path) -> Text {
@@ -37,6 +38,28 @@ pub fn accept_dialect(path: Path, typed: [Text], columnist: Str) -> Text {
 
 pub fn reject(path: Path, typed: [Text], correction: Text?) -> Text {
   record(path, rulings_on(typed, :slip(correction)))
+}
+
+pub fn withdraw(path: Path, typed: Str, is_name: Bool, columnist: Text?) -> Text {
+  scope: Scope = if columnist is some(name) {
+    :columnist(parse_columnist(name).key)
+  } else if is_name {
+    :names
+  } else {
+    :paper
+  }
+
+  subject = Subject { word: Form.of(parse_word(typed)).word, scope }
+  opened = folder.open(path)
+  past = opened.read_history(_ => true)
+  var rulings = copy opened.rulings
+  withdrawn = rulings.withdraw(subject) catch _ {
+    fail Problem { message: standing.nothing_to_withdraw(opened.rulings, opened.grammar, subject) }
+  }
+
+  opened.save_rulings(rulings)
+  "{withdrawn.spelling()} is no longer {withdrawn.description()}.\n"
+    + standing.after_withdrawal(opened.rulings, rulings, subject, opened.grammar, past)
 }
 
 pub fn list(path: Path) -> Text {

@@ -22,6 +22,7 @@ type Command =
   | name(names: Words)              // accept names
   | dialect(words: Words, Dialect)  // accept spellings for one columnist
   | reject(words: Words, Reject)    // remember slips
+  | withdraw(word: Text, Withdraw)  // withdraw a ruling, and so its derived forms
   | list                            // print every ruling
 
 type Files = List<cli.File> where it.size > 0
@@ -39,9 +40,15 @@ data Reject {
   correction: Text?,  // what should be written instead
 }
 
+data Withdraw {
+  is_name: Bool,     // withdraw the ruling that it's a name
+  columnist: Text?,  // withdraw this columnist's dialect spelling
+} where not is_name or columnist is none, "give --name or --by, but not both"
+
 Options is cli.Cli { book as "--book FOLDER", command as "COMMAND" }
 Dialect is cli.Cli { columnist as "--by COLUMNIST" }
 Reject is cli.Cli { correction as "--for CORRECTION" }
+Withdraw is cli.Cli { is_name as "--name", columnist as "--by COLUMNIST" }
 
 fn run(options: Options) -> Text {
   path = options.book?.path() else "wordbook"
@@ -52,6 +59,7 @@ fn run(options: Options) -> Text {
     :name(names) => commands.accept_names(path, names)
     :dialect(words, dialect) => commands.accept_dialect(path, words, dialect.columnist)
     :reject(words, reject) => commands.reject(path, words, reject.correction)
+    :withdraw(word, withdraw) => commands.withdraw(path, word, withdraw.is_name, withdraw.columnist)
     :list => commands.list(path)
   }
 }

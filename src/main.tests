@@ -82,6 +82,7 @@ table Concurrent | arguments: Str {
   reject         | "reject ci"
   check          | "check 1 a"
   check_next     | "check 2 b"
+  withdraw       | "withdraw cath"
   list           | "list"
 }
 
@@ -100,7 +101,7 @@ test "two commands at once act as if one ran after the other" (
 test "whatever fails, rulings are saved whole or not at all" with scenarios {
   with_wordbook(() => {
     run_all(["accept cath"])
-    check_all_or_nothing("accept ci mam", reads: ["list"])
+    check_all_or_nothing(each("accept ci mam", "withdraw cath"), reads: ["list"])
   })
 }
 
@@ -189,5 +190,59 @@ test "whatever fails, an issue is recorded whole or not at all" with scenarios {
     write_file("a", "tîm")
     write_file("b", "tim")
     check_all_or_nothing("check 1 a", reads: ["check 2 b --dry-run"])
+  })
+}
+
+test "withdrawing a word reopens its forms, except those that another ruling gives" with scenarios {
+  with_wordbook(() => {
+    write_file("a", "modd, Moddion, foddion, fodd, mam")
+    run_all(["accept modd bodd moddion mam", "check 1 a"])
+    expect_lines("withdraw modd", [
+      "modd is no longer a word.",
+      "Its forms in the recorded issues:",
+      "  fodd     stays settled by bodd (a word)",
+      "  foddion  stays settled by bodd (a word) and moddion (a word)",
+      "  modd     stays settled by bodd (a word)",
+      "  moddion  stays settled by moddion (a word) and bodd (a word)",
+    ])
+
+    expect_lines("withdraw bodd", [
+      "bodd is no longer a word.",
+      "Its forms in the recorded issues:",
+      "  fodd     will be asked about again",
+      "  foddion  stays settled by moddion (a word)",
+      "  modd     will be asked about again",
+      "  moddion  stays settled by moddion (a word)",
+    ])
+
+    expect output_of("check 2 a").lines()[2..5] == [
+      "New words (1)",
+      `  modd  modd  a:1 "modd"  or from bodd`,
+      `        fodd  a:1 "fodd"  or from bodd`,
+    ]
+  })
+}
+
+test "a name and a dialect spelling are withdrawn by themselves" with scenarios {
+  with_wordbook(() => {
+    run_all(["accept haf", "name Haf", "dialect haf --by Dai", "dialect haf --by Mair"])
+    expect_lines("withdraw haf --by dai", [
+      "haf is no longer a dialect spelling for Dai.",
+      "No recorded issue used it.",
+    ])
+
+    run_all(["withdraw Haf --name"])
+    expect_lines("list", ["haf  a dialect spelling for Mair", "haf  a word"])
+    expect run_command("withdraw haf --name --by Mair").exit_code == 2
+  })
+}
+
+test "only a ruling can be withdrawn, and not one of its forms" with scenarios {
+  with_wordbook(() => {
+    run_all(["accept cath", "name Bangor"])
+    expect refusal_of("withdraw ci") == "there's no such ruling on ci"
+    expect refusal_of("withdraw gath")
+      == "there's no such ruling on gath. Did you mean `withdraw cath`?"
+    expect refusal_of("withdraw Bangor").ends_with("Did you mean `withdraw Bangor --name`?")
   })
 }

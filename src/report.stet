@@ -106,8 +106,12 @@ fn query_rows(query: Query) -> List<Row> {
 
 fn section(title: Str, count: Int, rows: [Row]) -> Text {
   if rows.is_empty() { return "" }
+  "\n{title} ({count})\n" + indented_table(rows)
+}
+
+pub fn indented_table(rows: [List<Text>]) -> Text {
   table = unicode.format_table(rows, [])
-  "\n{title} ({count})\n" + table.lines().map(line => "  {line}\n").join("")
+  table.lines().map(line => "  {line}\n").join("")
 }
 
 fn counted(word: Str, sightings: [Sighting]) -> Text {

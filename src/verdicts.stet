@@ -86,6 +86,12 @@ fn is_standing_slip(reading: Reading, accepted: [Reading]) -> Bool {
     )
 }
 
+// Returns true if the form is the subject's word or one of its derived forms, for this writer.
+pub fn is_reached_by(rulings: Book, grammar: Tables, usage: Usage, subject: Subject) -> Bool {
+  found = readings(rulings, derivations.of(usage.form.word, grammar), usage)
+  found.any(reading => reading.ruling.subject() == subject)
+}
+
 fn readings(rulings: Book, candidates: [Derivation], usage: Usage) -> List<Reading> {
   claim every reading: Reading {
     result.has(reading)
