@@ -8,6 +8,7 @@ import ./history { IssueNumber, Record }
 import ./problem { Problem }
 import ./report
 import ./standing
+import ./verdicts { Usage }
 import ./words { Form }
 
 pub fn init(path: Path) -> Text {
@@ -60,6 +61,16 @@ pub fn withdraw(path: Path, typed: Str, is_name: Bool, columnist: Text?) -> Text
   opened.save_rulings(rulings)
   "{withdrawn.spelling()} is no longer {withdrawn.description()}.\n"
     + standing.after_withdrawal(opened.rulings, rulings, subject, opened.grammar, past)
+}
+
+pub fn explain(path: Path, typed: Str, columnist: Text?) -> Text {
+  usage = Usage {
+    form: Form.of(parse_word(typed)),
+    columnist: columnist.map(name => parse_columnist(name).key),
+  }
+
+  opened = folder.open(path)
+  standing.explanation(opened.rulings, opened.grammar, usage)
 }
 
 pub fn list(path: Path) -> Text {

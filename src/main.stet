@@ -23,6 +23,7 @@ type Command =
   | dialect(words: Words, Dialect)  // accept spellings for one columnist
   | reject(words: Words, Reject)    // remember slips
   | withdraw(word: Text, Withdraw)  // withdraw a ruling, and so its derived forms
+  | explain(form: Text, Explain)    // show how a form comes from its base words
   | list                            // print every ruling
 
 type Files = List<cli.File> where it.size > 0
@@ -45,10 +46,15 @@ data Withdraw {
   columnist: Text?,  // withdraw this columnist's dialect spelling
 } where not is_name or columnist is none, "give --name or --by, but not both"
 
+data Explain {
+  columnist: Text?,  // who wrote it
+}
+
 Options is cli.Cli { book as "--book FOLDER", command as "COMMAND" }
 Dialect is cli.Cli { columnist as "--by COLUMNIST" }
 Reject is cli.Cli { correction as "--for CORRECTION" }
 Withdraw is cli.Cli { is_name as "--name", columnist as "--by COLUMNIST" }
+Explain is cli.Cli { columnist as "--by COLUMNIST" }
 
 fn run(options: Options) -> Text {
   path = options.book?.path() else "wordbook"
@@ -60,6 +66,7 @@ fn run(options: Options) -> Text {
     :dialect(words, dialect) => commands.accept_dialect(path, words, dialect.columnist)
     :reject(words, reject) => commands.reject(path, words, reject.correction)
     :withdraw(word, withdraw) => commands.withdraw(path, word, withdraw.is_name, withdraw.columnist)
+    :explain(form, explain) => commands.explain(path, form, explain.columnist)
     :list => commands.list(path)
   }
 }

@@ -246,3 +246,23 @@ test "only a ruling can be withdrawn, and not one of its forms" with scenarios {
     expect refusal_of("withdraw Bangor").ends_with("Did you mean `withdraw Bangor --name`?")
   })
 }
+
+test "explain shows each way to a form" with scenarios {
+  with_wordbook(() => {
+    run_all(["accept gardd", "dialect ardd --by Dai", "reject cathau", "name Bangor"])
+    expect_lines("explain ardd --by Dai", [
+      "ardd is accepted.",
+      "  ardd (a dialect spelling for Dai)  as it stands",
+      "  gardd (a word)                     soft, drops g",
+    ])
+
+    expect_lines("explain hafal", [
+      "hafal is new. Its base word could be:",
+      "  hafal  as it stands",
+      "  afal   adds h",
+    ])
+
+    expect_lines("explain gathau", ["gathau is reported as a slip.", "  cathau (a slip)  soft c→g"])
+    expect_lines("explain bangor", ["bangor is the name Bangor without its capital."])
+  })
+}

@@ -1,11 +1,35 @@
 // Tells a volunteer where forms stand with the rulings, outside an issue's report.
 import ./book { Book, Ruling, Subject }
-import ./derivations
+import ./derivations { Derivation }
 import ./history { History }
 import ./letters
+import ./queries
 import ./report
 import ./tables { Tables }
-import ./verdicts { Usage, Verdict }
+import ./verdicts { Reading, Usage, Verdict }
+
+// Says what a form is taken for, and how it comes from each of its base words.
+pub fn explanation(rulings: Book, grammar: Tables, usage: Usage) -> Text {
+  word = usage.form.word
+  match verdicts.judge(rulings, grammar, usage) {
+    :accepted(found) => "{word} is accepted.\n" + reading_table(found)
+    :slip(slip, others) => "{word} is reported as a slip.\n" + reading_table([slip] + others)
+    :lower_case_name(name) => "{word} is the name {name.spelling()} without its capital.\n"
+    :unfamiliar => {
+      bases = queries.possible_bases(rulings, grammar, word, [usage])
+      "{word} is new. Its base word could be:\n"
+        + report.indented_table(bases.map(found => [found.base, how(found)]))
+    }
+  }
+}
+
+fn reading_table(found: [Reading]) -> Text {
+  report.indented_table(found.map(reading => [titled(reading.ruling), how(reading.derivation)]))
+}
+
+fn how(derivation: Derivation) -> Text {
+  if derivation.is_unchanged() { "as it stands" } else { derivation.steps() }
+}
 
 // Lists the recorded forms that the withdrawn ruling gave, and what each of them is now.
 pub fn after_withdrawal(
