@@ -2,6 +2,7 @@
 import server/scenarios {
   check_all_or_nothing, check_concurrent, read_file, run_command, write_file,
 }
+import ./model { Entry, Step, Writer, Written }
 
 // Runs a command that has to succeed, and returns what it printed.
 fn output_of(command: Str) -> Text {
@@ -264,5 +265,50 @@ test "explain shows each way to a form" with scenarios {
 
     expect_lines("explain gathau", ["gathau is reported as a slip.", "  cathau (a slip)  soft c→g"])
     expect_lines("explain bangor", ["bangor is the name Bangor without its capital."])
+  })
+}
+
+// Returns the model's forms that are named in a report's section, before any place is.
+fn forms_in(report: Str, title: Str) -> Set<Text> {
+  section = report.split_text("\n\n").first_where(part => part.starts_with(title)) else return Set()
+  named = section.lower_ascii().split_in(ascii_set(" ,\n")).filter(word => model.forms.has(word))
+  Set.of(named.map(word => Text(word)))
+}
+
+fn expect_report_as_modeled(written: Written, entries: [Entry]) {
+  byline = if written.writer == :unsigned { "" } else { "Gan: {written.writer}\n" }
+  write_file(
+    "a",
+    byline + if written.has_capital { written.form.upper_ascii() } else { written.form },
+  )
+  report = output_of("check 1 a")
+
+  asked = forms_in(report, "New words")
+  expect asked.has(written.form) == written.is_asked_about(entries)
+  for form in asked { expect Written { ..written, form }.is_asked_about(entries) }
+
+  bases = written.accepted_bases(entries)
+  shown = forms_in(report, "Forms with more").union(forms_in(report, "Slips"))
+  is_rejected = report.contains("{written.form}  a slip")
+    or report.contains("{written.form.upper_ascii()}  a slip")
+  if bases.size > 1 and not is_rejected { expect shown.has_all(bases) }
+  if bases.size < 2 { expect not report.contains("Forms with more") }
+}
+
+test "after any rulings and withdrawals, reports agree with the model" (
+  steps: List<Step>,
+  writer: Writer,
+  has_capital: Bool,
+) with scenarios {
+  set_time_limit(120s)
+  with_wordbook(() => {
+    var entries = List<Entry>()
+    for step in steps {
+      expect run_command(step.command()).exit_code == if step.apply(edit entries) { 0 } else { 1 }
+    }
+
+    for form in model.forms {
+      expect_report_as_modeled(Written { form, has_capital, writer }, entries)
+    }
   })
 }

@@ -1,0 +1,79 @@
+// A plain model of the rules in NOTES.md. It lists each word's forms by hand, and calls none of the
+// program's code.
+
+// The words are chosen so that their forms overlap in every way.
+pub table Word | capitalized: Str | changed: Str     | with_ending: Str {
+  bodd         | "Bodd"           | "bodd fodd modd" | "boddau foddau moddau"
+  modd         | "Modd"           | "modd fodd"      | "moddau foddau"
+  fodd         | "Fodd"           | "fodd"           | "foddau"
+  moddau       | "Moddau"         | "moddau foddau"  | ""
+}
+
+pub const forms: List<Text> = ["bodd", "fodd", "modd", "boddau", "foddau", "moddau"]
+
+pub type Writer = dai | mair | unsigned
+pub type Sort = word | slip | name | dai | mair
+pub data Entry { word: Word, sort: Sort }
+pub type Step = rule(Entry) | withdraw(Entry)
+
+pub fn Step.command(self) -> Text {
+  match self {
+    :rule(entry) => match entry.sort {
+      :word => "accept {entry.word}"
+      :slip => "reject {entry.word}"
+      :name => "name {entry.word.capitalized}"
+      :dai | :mair => "dialect {entry.word} --by {entry.sort}"
+    }
+    :withdraw(entry) => match entry.sort {
+      :word | :slip => "withdraw {entry.word}"
+      :name => "withdraw {entry.word} --name"
+      :dai | :mair => "withdraw {entry.word} --by {entry.sort}"
+    }
+  }
+}
+
+// Returns false if the step has to be refused.
+pub fn Step.apply(self, edit entries: List<Entry>) -> Bool {
+  match self {
+    :rule(entry) => {
+      if entries.any(other => other != entry and competes(entry, other)) { return false }
+      entries.push_unique(entry)
+      true
+    }
+    :withdraw(entry) => {
+      was_there = entries.any(other => competes(entry, other))
+      entries.retain(other => not competes(entry, other))
+      was_there
+    }
+  }
+}
+
+fn competes(a: Entry, b: Entry) -> Bool {
+  a == b or (a.word == b.word and a.sort is :word | :slip and b.sort is :word | :slip)
+}
+
+pub data Written { form: Text, has_capital: Bool, writer: Writer }
+
+fn Entry.gives(self, written: Written) -> Bool {
+  is_changed = @word.changed.words().has(written.form)
+  is_derived = is_changed or @word.with_ending.words().has(written.form)
+  match @sort {
+    :word => is_derived
+    :slip => is_changed
+    :name => is_changed and written.has_capital
+    :dai => is_derived and written.writer == :dai
+    :mair => is_derived and written.writer == :mair
+  }
+}
+
+pub fn Written.is_asked_about(self, entries: [Entry]) -> Bool {
+  not entries.any(entry => entry.gives(self) or (entry.sort == :name and entry.word.name == @form))
+}
+
+pub fn Written.accepted_bases(self, entries: [Entry]) -> Set<Text> {
+  Set.of(
+    entries
+      .filter(entry => entry.sort != :slip and entry.gives(self))
+      .map(entry => Text(entry.word.name))
+  )
+}
