@@ -28,3 +28,5 @@ test "an article has one columnist" {
     message: "a:3: a second byline. Put each article in its own file",
   }
 }
+
+expect summary("i’r ardd")[1] == "ardd by nobody: a:1 i'r ardd"

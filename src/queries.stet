@@ -90,8 +90,8 @@ fn is_triggered(derivation: Derivation, sightings: [Sighting], grammar: Tables) 
   // A dropped letter leaves no trace, so "i ysgol" is no sign of a word "gysgol".
   if change.to.is_empty() { return false }
   sightings.any(sighting => {
-    previous = sighting.token.previous else return false
-    grammar.triggers.has(Trigger { word: Form.of(previous).word, kind: change.kind })
+    word = sighting.token.governing_word() else return false
+    grammar.triggers.has(Trigger { word, kind: change.kind })
   })
 }
 

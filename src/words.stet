@@ -10,7 +10,7 @@ pub data Form {
 // A word where it stands in a line.
 pub data Token {
   written: Text,
-  previous: Text?,  // the word or contraction just before it, unless punctuation comes between
+  previous: Text?,  // the word just before it, with any contraction, unless there's punctuation
 }
 
 // These are words of their own that lean on the one before, as in "i'r" and "mae'n".
@@ -45,7 +45,7 @@ pub fn tokens(line: Str) -> List<Token> {
       }
 
       found.push(Token { written: without_contractions(run), previous })
-      previous = last_word(run)
+      previous = Text(run)
     }
   }
 
@@ -101,8 +101,10 @@ fn without_contractions(run: Str) -> Str {
   rest
 }
 
-fn last_word(run: Str) -> Text {
-  if run.cut_last('\'') is (_, some(after)) and is_contraction(after) { "'{after}" } else { run }
+// Returns the word that could have changed this one's first letters. After "a'i", that's "'i".
+pub fn Token.governing_word(self) -> Text? {
+  word = Form.of(try @previous).word
+  if word.cut_last('\'') is (_, some(after)) and is_contraction(after) { "'{after}" } else { word }
 }
 
 fn is_contraction(letters: Str) -> Bool { contractions.has(letters.lower_ascii()) }

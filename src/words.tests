@@ -1,6 +1,8 @@
 fn written(line: Str) -> Text { tokens(line).map(token => token.written).join(" ") }
 
-fn previous(line: Str) -> Text { tokens(line).map(token => token.previous else "_").join(" ") }
+fn previous(line: Str) -> Text {
+  tokens(line).map(token => token.governing_word() else "_").join(" ")
+}
 
 test "punctuation separates words" {
   expect written("“Bore da,” meddai—yn llon...iawn (wir)!") == "Bore da meddai yn llon iawn wir"
@@ -25,7 +27,7 @@ test "a word is the same however its accents and hidden hyphens were typed" {
 }
 
 test "the word before doesn't reach across punctuation or a number" {
-  expect previous("dy gath, a'i chi. O 5 fil") == "_ dy _ 'i _ _"
+  expect previous("Dy gath, a'i chi. O 5 fil") == "_ dy _ 'i _ _"
 }
 
 test "a ruling can only name one whole word" {
