@@ -1,0 +1,44 @@
+#!/bin/sh
+# Tries the built program, $PROGRAM, on thirty years of a monthly paper, and on odd articles.
+set -eu
+
+# Prints $1 made-up words from a vocabulary of 30,000, with the usual few very common ones. Each
+# starts with $2, so that "c" gives base words and "g" gives their soft forms.
+words() {
+  awk -v count="$1" -v start="$2" -v is_list="${3:-}" 'BEGIN {
+    split("ab ed il om un wr ys et ig an", syllables, " ")
+    srand(1)
+    for (i = 0; i < count; i++) {
+      n = is_list ? i : int(30000 ^ rand()) - 1
+      word = start
+      do { word = word syllables[n % 10 + 1]; n = int(n / 10) } while (n > 0)
+      printf "%s%s", word, (i % 12 == 11 ? "\n" : " ")
+    }
+  }'
+}
+
+"$PROGRAM" init > /dev/null
+words 30000 c list | xargs "$PROGRAM" accept > /dev/null
+test "$("$PROGRAM" list | wc -l)" -eq 30000
+
+words 30000 g > usual.txt
+"$PROGRAM" check 1 usual.txt > report
+grep -qx 'No new words.' report
+for number in $(seq 2 360); do cp wordbook/issues/1.json "wordbook/issues/$number.json"; done
+
+words 200000 ngh > bumper.txt
+echo 'câb' >> bumper.txt
+"$PROGRAM" check 361 bumper.txt > report
+grep -qx 'New words (1)' report
+grep -q 'câb  earlier cab ×[0-9]*, last in issue 360' report
+
+"$PROGRAM" withdraw cab > report
+test "$(grep -c 'will be asked about again' report)" -eq 2
+
+# Every word is new in the first of these. The second is one word of a million letters.
+words 200000 s > new.txt
+head -c 1000000 /dev/zero | tr '\0' a > long.txt
+for article in new.txt long.txt; do
+  "$PROGRAM" check 362 "$article" --dry-run > report
+  grep -q '^New words' report
+done
