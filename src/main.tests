@@ -312,3 +312,11 @@ test "after any rulings and withdrawals, reports agree with the model" (
     }
   })
 }
+
+test "a byline can't control the terminal" with scenarios {
+  with_wordbook(() => {
+    write_file("a", "Gan: \u{1b}[2J\nci")
+    expect not output_of("check 1 a").contains("\u{1b}")
+    expect not output_of("dialect ci --by '\u{1b}[2J'").contains("\u{1b}")
+  })
+}

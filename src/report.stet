@@ -10,6 +10,8 @@ import ./tables { Tables }
 import ./verdicts { Reading, Verdict }
 import ./words { Form }
 
+const max_aligned_bytes = 200
+
 type Row = List<Text>
 
 pub fn of(rulings: Book, grammar: Tables, past: History, issue: Issue) -> Text {
@@ -109,9 +111,24 @@ fn section(title: Str, count: Int, rows: [Row]) -> Text {
   "\n{title} ({count})\n" + indented_table(rows)
 }
 
+// A row with a huge cell is laid out by itself, or every other row would be padded to match it.
 pub fn indented_table(rows: [List<Text>]) -> Text {
-  table = unicode.format_table(rows, [])
-  table.lines().map(line => "  {line}\n").join("")
+  aligned = unicode.format_table(rows.filter(is_narrow), [])
+  var lines = aligned.split('\n'), table = ""
+  for row in rows {
+    if is_narrow(row) {
+      table.add("  {lines.next() else panic("each row has a line")}\n")
+    } else {
+      table.add("  {unicode.format_table([row], [])}")
+    }
+  }
+
+  table
+}
+
+// The last cell is never padded, so it may be any size.
+fn is_narrow(row: Row) -> Bool {
+  row[..row.size - 1].all(cell => cell.size <= max_aligned_bytes)
 }
 
 fn counted(word: Str, sightings: [Sighting]) -> Text {

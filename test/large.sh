@@ -38,7 +38,6 @@ test "$(grep -c 'will be asked about again' report)" -eq 2
 # Every word is new in the first of these. The second is one word of a million letters.
 words 200000 s > new.txt
 head -c 1000000 /dev/zero | tr '\0' a > long.txt
-for article in new.txt long.txt; do
-  "$PROGRAM" check 362 "$article" --dry-run > report
-  grep -q '^New words' report
-done
+"$PROGRAM" check 362 new.txt long.txt --dry-run > report
+grep -q '^New words' report
+test "$(wc -c < report)" -lt 10000000
