@@ -12,3 +12,29 @@
 4. A dialect spelling that we accept for one columnist never becomes the rule for anyone else.
 5. Withdrawing a word withdraws exactly its derived forms. A form that another word also gives stays settled.
 6. No ruling is lost or replaced behind our backs, even by a crash or by two of us working at once.
+
+## Other rules
+Reading
+- Case, curly apostrophes, hidden hyphens and the way that an accent was typed don't matter, except that a name needs a capital. Accents do matter.
+- The contractions 'r, 'n, 'i, 'u, 'w, 'm, 'th and 'ch are cut off and not checked. Other apostrophes and hyphens inside a word are part of it.
+- Bylines, web and mail addresses, and words with digits aren't checked.
+- A byline covers its whole file, and a file that names two columnists is refused. Case and spacing don't matter in a columnist's name.
+
+Forms
+- A form has at most one change and one ending, and keeps at least two characters before the ending.
+- A change never splits or makes a letter such as ch, dd or ll, so *llaw* isn't a form of *gllaw*.
+- Grammar isn't checked. A changed form is accepted after any word.
+- A new form goes under the base word that explains the most new forms. Ties go to one that the word before suggests, then to one that's in the issue, and then to the tables' order.
+
+Rulings
+- Changing a ruling, or a slip's correction, takes a withdrawal first. Repeating one does nothing. If one word in a command is refused, none is saved.
+- A word and a name can share a spelling, as *haf* and *Haf* do. A name in lower case is listed as a slip if no other ruling covers it.
+- Names and slips change their first letters, but take no endings.
+- A rejected form is a slip even if the tables derive it from an accepted word, and it's shown with no base word. Its changed forms are shown with both the slip and that word.
+- A slip gives way to a ruling that accepts the very form, and to a name or a dialect spelling that's spelled as the slip is.
+
+Departures
+- Two spellings are alike if they differ only in accents, hyphens, apostrophes, a doubled n or r, or a last f. A new form is also like a word that's one character away, if both have at least six.
+- A new form departs from a like spelling that earlier issues used more often, and is still asked about.
+- An accepted word departs only if no earlier issue used it, and only from an accepted spelling. A columnist's own dialect spelling never departs.
+- Earlier issues are judged by today's rulings. Slips and other columnists' dialect spellings are no precedent, and an accepted form counts as a use of each of its base words.

@@ -1,7 +1,45 @@
 #!/bin/sh
-# Tries the built program, $PROGRAM, in an empty folder.
+# Runs README.md's example with the built program, $PROGRAM, in an empty folder.
 set -eu
 
-"$PROGRAM" init --book papur
-test -s papur/changes.txt
-test -s papur/endings.txt
+wordbook() { "$PROGRAM" "$@"; }
+
+{
+  wordbook init
+  printf 'Gan: Mair\ndy gath, fy nghath\ntîm, isio\n' > mair.txt
+  wordbook check 1 mair.txt
+  wordbook accept cath dy fy tîm > /dev/null
+  wordbook dialect isio --by Mair
+  printf 'Gan: Dai\ncathod, tim, isio\n' > dai.txt
+  wordbook check 2 dai.txt
+} > printed
+
+diff - printed <<'END'
+Wrote changes.txt and endings.txt.
+Issue 1: 6 words.
+
+New words (5)
+  cath  gath    mair.txt:2 "dy gath" by Mair
+        nghath  mair.txt:2 "fy nghath" by Mair
+  dy    dy      mair.txt:2 "dy" by Mair         or from ty
+  fy    fy      mair.txt:2 "fy" by Mair         or from by, my
+  isio  isio    mair.txt:3 "isio" by Mair       or from gisio
+  tîm   tîm     mair.txt:3 "tîm" by Mair
+isio is now a dialect spelling for Mair.
+Issue 2: 3 words.
+
+New words (2)
+  isio  isio  dai.txt:2 "isio" by Dai  or from gisio
+  tim   tim   dai.txt:2 "tim" by Dai
+
+Spellings that depart from earlier issues (1)
+  tim  earlier tîm ×1, last in issue 1  dai.txt:2
+END
+
+# Volunteers who rule at the same moment don't lose each other's rulings.
+wordbook init --book papur > /dev/null
+for word in un dau tri pedwar pump chwech saith wyth; do
+  wordbook accept "$word" --book papur > /dev/null &
+done
+wait
+test "$(wordbook list --book papur | wc -l)" -eq 8
