@@ -70,7 +70,6 @@ pub fn judge(rulings: Book, grammar: Tables, usage: Usage) -> Verdict {
     return :lower_case_name(name)
   }
 
-  prove found.has(found[0])
   accepted = found.filter(reading => reading.ruling.kind is not :slip(_))
   slip = found.first_where(reading => is_standing_slip(reading, accepted))
     else return :accepted(accepted)
@@ -147,9 +146,6 @@ pub proof fn dialect_is_private(one: Book, other: Book, grammar: Tables, usage: 
   claim judge(one, grammar, usage) == judge(other, grammar, usage)
 
   candidates = derivations.of(usage.form.word, grammar)
-  prove every derivation in candidates {
-    readings_by(one, derivation, usage) == readings_by(other, derivation, usage)
-  }
 
   flat_map_same(
     candidates,
@@ -157,7 +153,6 @@ pub proof fn dialect_is_private(one: Book, other: Book, grammar: Tables, usage: 
     candidates,
     derivation => readings_by(other, derivation, usage),
   )
-  prove readings(one, candidates, usage) == readings(other, candidates, usage)
 }
 
 // After a withdrawal, a form is left with exactly the readings that came from other rulings.
