@@ -268,6 +268,52 @@ test "explain shows each way to a form" with scenarios {
   })
 }
 
+test "a base word is shown even if it's spelled like a settled form or a name" with scenarios {
+  with_wordbook(() => {
+    write_file(
+      "wordbook/changes.txt",
+      "soft p b\nsoft t d\nsoft b f\nsoft d dd\nsoft m f\nsoft after am o\n",
+    )
+    write_file("wordbook/endings.txt", "au\niau\n")
+    write_file("a.txt", "am ddeg, o flas, deg, blas\n")
+    write_file("b.txt", "o fryn, bryniau, llythrau, Bryn\n")
+    write_file("c.txt", "Bryniau\n")
+
+    run_all(["accept am o teg plas"])
+    expect_lines("check 1 a.txt", [
+      "Issue 1: 6 words.",
+      "",
+      "New words (2)",
+      `  blas  flas  a.txt:1 "o flas"   or from mlas`,
+      `  deg   ddeg  a.txt:1 "am ddeg"`,
+    ])
+
+    expect_lines("explain flas", [
+      "flas is new. Its base word could be:",
+      "  flas  as it stands",
+      "  blas  soft b→f",
+      "  mlas  soft m→f",
+    ])
+
+    run_all(["name Bryn", "reject llythr --for llythyr"])
+    expect_lines("check 2 b.txt --dry-run", [
+      "Issue 2: 5 words.",
+      "",
+      "New words (2)",
+      `  bryn      bryniau   b.txt:1 "bryniau"   or from bryni, pryniau, pryni, pryn`,
+      `            fryn      b.txt:1 "o fryn"    or from mryn`,
+      `  llythrau  llythrau  b.txt:1 "llythrau"`,
+    ])
+
+    expect_lines("check 2 c.txt --dry-run", [
+      "Issue 2: 1 word.",
+      "",
+      "New words (1)",
+      `  Bryniau  Bryniau  c.txt:1 "Bryniau"  or from Bryni, bryn, Pryniau, Pryni, Pryn`,
+    ])
+  })
+}
+
 // Returns the model's forms that are named in a report's section, before any place is.
 fn forms_in(report: Str, title: Str) -> Set<Text> {
   section = report.split_text("\n\n").first_where(part => part.starts_with(title)) else return Set()

@@ -1,3 +1,4 @@
+import ./book { Kind }
 import ./samples { book_of, dialect_of, issue_of, starter_tables }
 
 fn grouped(text: Str, rulings: Book = Book.new()) -> List<Text> {
@@ -22,6 +23,12 @@ test "the word before helps to guess a base, and rules none out" {
   expect grouped("Fy nghath", rulings) == ["cath: nghath"]
   expect grouped("dy fara", rulings) == ["bara: fara|mara"]
   expect grouped("i ysgol", rulings) == ["ysgol: ysgol|gysgol"]
+}
+
+test "accepting one word hides no base word of another" {
+  rulings = book_of(["am", "o", "teg", "plas", "para", "tŵr"].map(word => (word, Kind.word)))
+  expect grouped("am ddeg, o flas, o fara, o ddŵr", rulings)
+    == ["bara: fara|mara", "blas: flas|mlas", "deg: ddeg", "dŵr: ddŵr"]
 }
 
 test "a settled word is never offered as a base" {
