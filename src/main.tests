@@ -314,31 +314,91 @@ test "a base word is shown even if it's spelled like a settled form or a name" w
   })
 }
 
-// Returns the model's forms that are named in a report's section, before any place is.
-fn forms_in(report: Str, title: Str) -> Set<Text> {
-  section = report.split_text("\n\n").first_where(part => part.starts_with(title)) else return Set()
-  named = section.lower_ascii().split_in(ascii_set(" ,\n")).filter(word => model.forms.has(word))
+// Returns the rows under a report's heading.
+fn rows_in(report: Str, title: Str) -> List<Str> {
+  section = report.split_text("\n\n").first_where(part => part.starts_with(title)) else return []
+  section.lines()[1..]
+}
+
+// Returns the model's words that are named in a report's section.
+fn words_in(report: Str, title: Str) -> Set<Text> {
+  rows = rows_in(report, title).join(" ").lower_ascii()
+  named = rows.split_in(ascii_set(" ,")).filter(word => model.Word.from_name(word) is not none)
   Set.of(named.map(word => Text(word)))
 }
 
-fn expect_report_as_modeled(written: Written, entries: [Entry]) {
-  byline = if written.writer == :unsigned { "" } else { "Gan: {written.writer}\n" }
-  write_file(
-    "a",
-    byline + if written.has_capital { written.form.upper_ascii() } else { written.form },
-  )
-  report = output_of("check 1 a")
+// Checks an article that has each form on a line of its own. A form that's "" leaves a blank line.
+fn report_on(forms: [Text], has_capital: Bool, writer: Writer) -> Text {
+  text = forms.join("\n")
+  byline = if writer == :unsigned { "" } else { "Gan: {writer}\n" }
+  write_file("a", byline + if has_capital { text.upper_ascii() } else { text })
+  output_of("check 1 a")
+}
 
-  asked = forms_in(report, "New words")
-  expect asked.has(written.form) == written.is_asked_about(entries)
-  for form in asked { expect Written { ..written, form }.is_asked_about(entries) }
+// Expects one row for each new form and none for any other, and that each shows its base words.
+fn expect_queries_as_modeled(report: Str, article: [Written], entries: [Entry]) {
+  var asked = List<Text>(), heading = ""
+  for row in rows_in(report, "New words") {
+    words = row.cut_text(" a:").0.words().list()
+    if words.size == 2 { heading = words[0] }
+    form = words[words.size - 1].lower_ascii()
+    asked.push(form)
+
+    written = article.first_where(each => each.form == form) else panic("{form} wasn't written")
+    others = (row.cut_text("or from ").1 else "").replace(",", "")
+    shown = "{heading} {words[words.size - 1]} {others}".words().map(base => Text(base))
+    expect Set.of(shown.map(base => base.lower_ascii())) == written.offered_bases(entries)
+    for base in shown {
+      is_name = model.has_entry(entries, base.lower_ascii(), :name)
+      expect (base == base.lower_ascii()) == (is_name or not written.has_capital)
+    }
+  }
+
+  new = article.filter(written => written.is_asked_about(entries))
+  expect asked.sorted() == new.map(written => written.form).sorted()
+}
+
+fn expect_explanation_as_modeled(written: Written, entries: [Entry]) {
+  typed = if written.has_capital { written.form.upper_ascii() } else { written.form }
+  by = if written.writer == :unsigned { "" } else { " --by {written.writer}" }
+  explanation = output_of("explain {typed}{by}")
+  rows = rows_in(explanation, "{written.form} is new.")
+  expect Set.of(rows.map(row => Text(row.trim().cut(' ').0)))
+    == if written.is_asked_about(entries) { written.offered_bases(entries) } else { Set() }
+}
+
+// The settled forms in an article make no difference to how its new ones are grouped.
+fn expect_grouping_as_modeled(has_capital: Bool, writer: Writer, entries: [Entry]) {
+  article = model.forms.map(form => Written { form, has_capital, writer })
+  report = report_on(model.forms, has_capital, writer)
+  expect_queries_as_modeled(report, article, entries)
+
+  just_new: List<Text> =
+    article.map(written => if written.is_asked_about(entries) { written.form } else { "" })
+  without_settled = report_on(just_new, has_capital, writer)
+  expect rows_in(report, "New words") == rows_in(without_settled, "New words")
+}
+
+fn expect_report_as_modeled(written: Written, entries: [Entry]) {
+  report = report_on([written.form], written.has_capital, written.writer)
+  expect_queries_as_modeled(report, [written], entries)
 
   bases = written.accepted_bases(entries)
-  shown = forms_in(report, "Forms with more").union(forms_in(report, "Slips"))
+  shown = words_in(report, "Forms with more").union(words_in(report, "Slips"))
   is_rejected = report.contains("{written.form}  a slip")
     or report.contains("{written.form.upper_ascii()}  a slip")
   if bases.size > 1 and not is_rejected { expect shown.has_all(bases) }
   if bases.size < 2 { expect not report.contains("Forms with more") }
+}
+
+fn expect_all_as_modeled(has_capital: Bool, writer: Writer, entries: [Entry]) {
+  for form in model.forms {
+    written = Written { form, has_capital, writer }
+    expect_report_as_modeled(written, entries)
+    expect_explanation_as_modeled(written, entries)
+  }
+
+  expect_grouping_as_modeled(has_capital, writer, entries)
 }
 
 test "after any rulings and withdrawals, reports agree with the model" (
@@ -353,9 +413,17 @@ test "after any rulings and withdrawals, reports agree with the model" (
       expect run_command(step.command()).exit_code == if step.apply(edit entries) { 0 } else { 1 }
     }
 
-    for form in model.forms {
-      expect_report_as_modeled(Written { form, has_capital, writer }, entries)
-    }
+    expect_all_as_modeled(has_capital, writer, entries)
+  })
+}
+
+// Drawn steps tend to settle every form, which leaves no new one to show.
+test "after any one ruling, reports agree with the model" with scenarios {
+  entry = Entry { word: each(model.Word.all), sort: each(model.Sort.all) }
+  has_capital = each(false, true)
+  with_wordbook(() => {
+    run_all([Step.rule(entry).command()])
+    expect_all_as_modeled(has_capital, :dai, [entry])
   })
 }
 

@@ -4,12 +4,24 @@
 // The words are chosen so that their forms overlap in every way.
 pub table Word | capitalized: Str | changed: Str     | with_ending: Str {
   bodd         | "Bodd"           | "bodd fodd modd" | "boddau foddau moddau"
+  podd         | "Podd"           | "podd bodd"      | "poddau boddau"
   modd         | "Modd"           | "modd fodd"      | "moddau foddau"
   fodd         | "Fodd"           | "fodd"           | "foddau"
   moddau       | "Moddau"         | "moddau foddau"  | ""
 }
 
 pub const forms: List<Text> = ["bodd", "fodd", "modd", "boddau", "foddau", "moddau"]
+
+// Every base word that the starter tables allow.
+table allowed_bases(form: Str) -> Str {
+  "bodd"   => "bodd podd"
+  "fodd"   => "fodd bodd modd"
+  "modd"   => "modd bodd"
+  "boddau" => "boddau bodd poddau podd"
+  "foddau" => "foddau fodd boddau bodd moddau modd"
+  "moddau" => "moddau modd boddau bodd"
+  else     => panic("not one of the model's forms")
+}
 
 pub type Writer = dai | mair | unsigned
 pub type Sort = word | slip | name | dai | mair
@@ -66,8 +78,18 @@ fn Entry.gives(self, written: Written) -> Bool {
   }
 }
 
+pub fn has_entry(entries: [Entry], word: Str, sort: Sort) -> Bool {
+  entries.any(entry => entry.word.name == word and entry.sort == sort)
+}
+
 pub fn Written.is_asked_about(self, entries: [Entry]) -> Bool {
-  not entries.any(entry => entry.gives(self) or (entry.sort == :name and entry.word.name == @form))
+  not entries.any(entry => entry.gives(self)) and not has_entry(entries, @form, :name)
+}
+
+// The base words that a new form has to be shown with, including the form itself.
+pub fn Written.offered_bases(self, entries: [Entry]) -> Set<Text> {
+  allowed = allowed_bases(@form).words().map(base => Text(base))
+  Set.of(allowed.filter(base => not has_entry(entries, base, :slip)))
 }
 
 pub fn Written.accepted_bases(self, entries: [Entry]) -> Set<Text> {

@@ -22,11 +22,51 @@ data Evidence {
   is_written: Bool = false,    // it's one of the forms itself
 }
 
+// Whether the word is unfamiliar for someone who wrote it.
+spec fn is_new(
+  rulings: Book,
+  grammar: Tables,
+  usages: Map<Usage, List<Sighting>>,
+  word: Text,
+) -> Bool {
+  any usage, _ in usages {
+    usage.form.word == word and verdicts.judge(rulings, grammar, usage) is :unfamiliar
+  }
+}
+
+// Whether these are all the bases that the tables allow, apart from those that were rejected.
+spec fn are_its_bases(rulings: Book, grammar: Tables, word: Str, bases: [Derivation]) -> Bool {
+  every derivation: Derivation {
+    is_rejected = any _, ruling in rulings.rulings {
+      ruling.word == derivation.base and ruling.kind is :slip(_)
+    }
+
+    bases.has(derivation) == (derivations.of(word, grammar).has(derivation) and not is_rejected)
+  }
+}
+
 pub fn of(rulings: Book, grammar: Tables, sightings: Map<Usage, List<Sighting>>) -> List<Query> {
+  // Only a new form gets a row. It has all of its base words, and goes under one of them.
+  claim every query in result {
+    every form in query.forms {
+      is_new(rulings, grammar, sightings, form.word)
+        and are_its_bases(rulings, grammar, form.word, form.bases)
+        and form.bases.any(derivation => derivation.base == query.base)
+    }
+  }
+
   forms = new_forms(rulings, grammar, sightings)
   evidence = weigh(forms, grammar)
   var groups = Map<Text, List<NewForm>>()
   for form in take forms {
+    invariant every base, members in groups {
+      every member in members {
+        is_new(rulings, grammar, sightings, member.word)
+          and are_its_bases(rulings, grammar, member.word, member.bases)
+          and member.bases.any(derivation => derivation.base == base)
+      }
+    }
+
     groups.get_or_insert(likely_base(form, evidence), []).push(form)
   }
 
@@ -43,8 +83,15 @@ fn new_forms(
   grammar: Tables,
   sightings: Map<Usage, List<Sighting>>,
 ) -> List<NewForm> {
+  claim every form in result {
+    is_new(rulings, grammar, sightings, form.word)
+      and are_its_bases(rulings, grammar, form.word, form.bases)
+  }
+
   var unfamiliar = Map<Text, List<Usage>>()
   for usage, _ in sightings {
+    invariant every word, _ in unfamiliar { is_new(rulings, grammar, sightings, word) }
+
     if verdicts.judge(rulings, grammar, usage) is :unfamiliar {
       unfamiliar.get_or_insert(usage.form.word, []).push(usage)
     }
@@ -64,6 +111,8 @@ pub fn possible_bases(
   word: Str,
   usages: [Usage],
 ) -> List<Derivation> {
+  claim are_its_bases(rulings, grammar, word, result)
+
   derivations.of(word, grammar).filter(derivation => usages.all(usage => {
     base = Usage { ..usage, form: Form { ..usage.form, word: derivation.base } }
     verdicts.judge(rulings, grammar, base) is :unfamiliar
