@@ -1,17 +1,16 @@
 # Notes
 
 ## Open questions
-- **Does a dialect spelling override a slip?** Here it does, for that columnist alone. It's still a slip for everyone else.
-- **Should a derived form stay settled when the table row that derived it is deleted?** Here it doesn't, since that's how a wrong row is mended. A word that has its own ruling stays settled whatever the tables say.
-- **Which possible base words are shown?** For a settled form, all the accepted ones. For a new form, all that the tables allow, apart from those that are settled already.
+None.
 
 ## What must always hold
-1. A word that we've settled is never asked about again, unless we withdraw its ruling.
+1. A word that we've settled is never asked about again, unless we withdraw its ruling. A settled form never gets a row among the new words. Offering its spelling as a base word isn't asking about it.
 2. A word that's really new is always asked about.
-3. A form with two possible base words is shown with both.
+3. A form with two possible base words is shown with both. For a new form, that holds whatever we've ruled about other words.
 4. A dialect spelling that we accept for one columnist never becomes the rule for anyone else.
 5. Withdrawing a word withdraws exactly its derived forms. A form that another word also gives stays settled.
 6. No ruling is lost or replaced behind our backs, even by a crash or by two of us working at once.
+7. A rejected slip is never offered as a base word.
 
 ## Other rules
 Reading
@@ -24,14 +23,17 @@ Forms
 - A form has at most one change and one ending, and keeps at least two characters before the ending.
 - A change never splits or makes a letter such as ch, dd or ll, so *llaw* isn't a form of *gllaw*.
 - Grammar isn't checked. A changed form is accepted after any word.
-- A new form goes under the base word that explains the most new forms. Ties go to one that the word before suggests, then to one that's in the issue, and then to the tables' order.
+- A settled form is shown with its accepted base words. A new form is shown with every base word that the tables allow, even one that's spelled like a settled form. Only a base word that has itself been rejected is left out, even if a name or a dialect spelling is spelled the same.
+- A base word that's spelled like an accepted name is offered as an ordinary word, always in lower case.
+- A new form goes under the base word that explains the most new forms. Ties go to one that the word before suggests, then to one that's itself a new form in the issue, and then to the tables' order. Settled forms count for nothing.
+- Deleting a table row reopens the forms that only it gave. A word that has its own ruling stays settled whatever the tables say.
 
 Rulings
 - Changing a ruling, or a slip's correction, takes a withdrawal first. Repeating one does nothing. If one word in a command is refused, none is saved.
 - A word and a name can share a spelling, as *haf* and *Haf* do. A name in lower case is listed as a slip if no other ruling covers it.
 - Names and slips change their first letters, but take no endings.
 - A rejected form is a slip even if the tables derive it from an accepted word, and it's shown with no base word. Its changed forms are shown with both the slip and that word.
-- A slip gives way to a ruling that accepts the very form, and to a name or a dialect spelling that's spelled as the slip is.
+- A slip gives way to a ruling that accepts the very form, and to a name or a dialect spelling that's spelled as the slip is. A dialect spelling overrides it for that columnist alone.
 
 Departures
 - Two spellings are alike if they differ only in accents, hyphens, apostrophes, a doubled n or r, or a last f. A new form is also like a word that's one character away, if both have at least six.

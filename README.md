@@ -33,7 +33,7 @@ Build it with `stet build`, and copy tmp/main onto your PATH as `wordbook`.
     Spellings that depart from earlier issues (1)
       tim  earlier tîm ×1, last in issue 1  dai.txt:2
 
-Each query shows the likely base word, the form that was written, where it first came, and its other possible base words. The list starts empty, so the first issue's is long.
+Each query shows the likely base word, the form that was written, where it first came, and its other possible base words. Those are all that the tables allow, apart from rejected slips, so *flas* is shown with *blas* even after *plas* is accepted. The list starts empty, so the first issue's is long.
 
 | Command | What it does |
 |-|-|
@@ -55,8 +55,9 @@ Everything is kept in ./wordbook, or in `--book FOLDER`. Volunteers edit changes
 These hold for any rulings and any tables.
 - A word that has a ruling is never judged to be new for a writer whom the ruling is for. A form is accepted or called a slip exactly when a ruling covers one of the base words that were found for it.
 - An accepted form comes with every accepted base word that was found for it, and no other.
+- A query has only forms that are new for someone who wrote them. Each comes with every base word that was found for it, except those that have themselves been rejected as slips, and is filed under one of them. `explain` gets its base words from the same function.
 - Rulings for one columnist make no difference to the verdict on anyone else's form.
 - A new ruling never replaces or removes another. A withdrawal removes that one ruling, and takes from each form just the base word that it gave.
 
 ## What's only tested
-Splitting articles into words, reading bylines and tables, finding a form's base words, choosing between a slip and an accepted word, grouping the queries, finding departures (where a dialect spelling is a precedent for nobody else), and what's printed. Reports are compared with a plain model after random rulings and withdrawals. Saving is tested with simulated crashes, power cuts and two commands at once.
+Splitting articles into words, reading bylines and tables, finding a form's base words, choosing between a slip and an accepted word, that every new form gets a query, choosing which base word heads it, finding departures (where a dialect spelling is a precedent for nobody else), and what's printed. Reports are compared with a plain model after random rulings and withdrawals. Saving is tested with simulated crashes, power cuts and two commands at once.

@@ -1,11 +1,10 @@
 // Groups the unfamiliar forms under their likely base words.
 import ./articles { Sighting }
-import ./book { Book }
+import ./book { Book, Subject }
 import ./derivations { Derivation }
 import ./letters
 import ./tables { Tables, Trigger }
 import ./verdicts { Usage }
-import ./words { Form }
 
 pub data Query { base: Text, forms: List<NewForm> }
 
@@ -100,23 +99,18 @@ fn new_forms(
   unfamiliar.map((word, usages) => NewForm {
     word,
     sightings: usages.flat_map(usage => sightings[usage]),
-    bases: possible_bases(rulings, grammar, word, usages),
+    bases: possible_bases(rulings, grammar, word),
   })
 }
 
-// Leaves out any base that's settled for one of these writers, so that it isn't asked about again.
-pub fn possible_bases(
-  rulings: Book,
-  grammar: Tables,
-  word: Str,
-  usages: [Usage],
-) -> List<Derivation> {
+// Offering a base word isn't asking about it, so it may be spelled like a settled form.
+pub fn possible_bases(rulings: Book, grammar: Tables, word: Str) -> List<Derivation> {
   claim are_its_bases(rulings, grammar, word, result)
 
-  derivations.of(word, grammar).filter(derivation => usages.all(usage => {
-    base = Usage { ..usage, form: Form { ..usage.form, word: derivation.base } }
-    verdicts.judge(rulings, grammar, base) is :unfamiliar
-  }))
+  derivations.of(word, grammar).filter(derivation => {
+    ruling = rulings.rulings.get(Subject { word: derivation.base, scope: :paper })
+    ruling?.kind is not some(:slip(_))
+  })
 }
 
 fn weigh(forms: [NewForm], grammar: Tables) -> Map<Text, Evidence> {

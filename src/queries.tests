@@ -31,10 +31,25 @@ test "accepting one word hides no base word of another" {
     == ["bara: fara|mara", "blas: flas|mlas", "deg: ddeg", "dŵr: ddŵr"]
 }
 
-test "a settled word is never offered as a base" {
+test "a rejected slip is the only base word that's left out" {
   rulings = book_of([("cahth", :slip(none)), ("siôn", :name("Siôn")), ("ci", :word)])
   expect grouped("cahthau, cahthod, Siônau, ciauod", rulings)
-    == ["cahthau: cahthau", "cahthod: cahthod", "ciauod: ciauod", "siônau: siônau"]
+    == ["cahthau: cahthau", "cahthod: cahthod", "ciauod: ciauod|ciau", "siônau: siônau|siôn"]
+  expect grouped("gahthau", rulings) == ["gahthau: gahthau|gahth|cahthau"]
+}
+
+test "a slip isn't offered even if a name or a dialect spelling is spelled like it" {
+  rulings = book_of([("tim", :slip("tîm")), ("tim", :name("Tim")), ("tim", dialect_of("Dai"))])
+  expect grouped("Gan: Mair\nTimau, timod", rulings) == ["timau: timau", "timod: timod"]
+}
+
+test "a form of a dialect spelling is offered to its own columnist too" {
+  rulings = book_of([("teg", dialect_of("Dai")), ("am", :word)])
+  expect grouped("Gan: {each("Dai", "Mair")}\nam ddeg", rulings) == ["deg: ddeg"]
+}
+
+test "a settled form in the article doesn't win a tie" {
+  expect grouped("ddeg, deg", book_of([("teg", :word)])) == ["ddeg: ddeg|deg"]
 }
 
 test "a dialect spelling is only asked about for other writers" {

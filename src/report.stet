@@ -1,7 +1,7 @@
 // Lays out what's printed about an issue.
 import unicode
 import ./articles { Issue, Sighting }
-import ./book { Book }
+import ./book { Book, Subject }
 import ./departures { Departure, Precedents }
 import ./history { History }
 import ./letters
@@ -28,7 +28,7 @@ pub fn of(rulings: Book, grammar: Tables, past: History, issue: Issue) -> Text {
   }
 
   (if asked.is_empty() { "\nNo new words.\n" } else { "" })
-    + section("New words", asked.size, asked.flat_map(query => query_rows(query)))
+    + section("New words", asked.size, asked.flat_map(query => query_rows(rulings, query)))
     + section("Slips to correct", slips.size(), slips.rows(every_place))
     + section(
       "Spellings that depart from earlier issues",
@@ -88,17 +88,17 @@ fn described(reading: Reading) -> Text {
 }
 
 // The base word is only printed on its first row.
-fn query_rows(query: Query) -> List<Row> {
+fn query_rows(rulings: Book, query: Query) -> List<Row> {
   var rows = List<Row>()
   for form in query.forms {
     base = if rows.is_empty() {
-      cased(query.base, query.forms.flat_map(each => each.sightings))
+      cased_base(rulings, query.base, query.forms.flat_map(each => each.sightings))
     } else {
       ""
     }
 
     var row: Row = [base, counted(form.word, form.sightings), first_place(form.sightings)]
-    others = query.other_bases(form).map(other => cased(other, form.sightings))
+    others = query.other_bases(form).map(other => cased_base(rulings, other, form.sightings))
     if not others.is_empty() { row.push("or from {others.join(", ")}") }
     rows.push(row)
   }
@@ -134,6 +134,12 @@ fn is_narrow(row: Row) -> Bool {
 fn counted(word: Str, sightings: [Sighting]) -> Text {
   shown = cased(word, sightings)
   if sightings.size == 1 { shown } else { "{shown} ×{sightings.size}" }
+}
+
+// A base word that's spelled like an accepted name is offered as an ordinary word.
+fn cased_base(rulings: Book, base: Str, sightings: [Sighting]) -> Text {
+  is_name = rulings.rulings.has(Subject { word: base, scope: :names })
+  if is_name { base } else { cased(base, sightings) }
 }
 
 // A word that always had a capital may be a name, so it keeps one.

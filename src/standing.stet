@@ -16,7 +16,7 @@ pub fn explanation(rulings: Book, grammar: Tables, usage: Usage) -> Text {
     :slip(slip, others) => "{word} is reported as a slip.\n" + reading_table([slip] + others)
     :lower_case_name(name) => "{word} is the name {name.spelling()} without its capital.\n"
     :unfamiliar => {
-      bases = queries.possible_bases(rulings, grammar, word, [usage])
+      bases = queries.possible_bases(rulings, grammar, word)
       "{word} is new. Its base word could be:\n"
         + report.indented_table(bases.map(found => [found.base, how(found)]))
     }
