@@ -20,7 +20,7 @@ Reading
 - A byline covers its whole file, and a file that names two columnists is refused. Case and spacing don't matter in a columnist's name.
 
 Forms
-- A form has at most one change and one ending, and keeps at least two characters before the ending.
+- A form has at most one ending and then one change. At least two of the base word's characters come before the ending, and a change never replaces the whole word.
 - A change never splits or makes a letter such as ch, dd or ll, so *llaw* isn't a form of *gllaw*.
 - Grammar isn't checked. A changed form is accepted after any word.
 - A settled form is shown with its accepted base words. A new form is shown with every base word that the tables allow, even one that's spelled like a settled form. Only a base word that has itself been rejected is left out, even if a name or a dialect spelling is spelled the same.

@@ -29,9 +29,42 @@ pub fn Derivation.steps(self) -> Text {
   steps.join(", ")
 }
 
+// Whether rows of these tables turn the derivation's base word into `form`. This reads the tables
+// forward, as a volunteer does, and the code below reads them backward.
+pub spec fn gives(tables: Tables, derivation: Derivation, form: Str) -> Bool {
+  (if derivation.ending is some(ending) { tables.endings.has(ending) })
+    and (if derivation.change is some(change) { tables.changes.has(change) })
+    and any unchanged: Text {
+      ending_gives(derivation.ending, derivation.base, unchanged)
+        and change_gives(derivation.change, unchanged, form)
+    }
+}
+
+spec fn ending_gives(row: Ending?, base: Str, form: Str) -> Bool {
+  ending = row else return form == base
+  any stem: Text {
+    base == stem + ending.replaced and form == stem + ending.added and stem.char_count() >= 2
+  }
+}
+
+spec fn change_gives(row: Change?, unchanged: Str, form: Str) -> Bool {
+  change = row else return form == unchanged
+  any rest: Text {
+    unchanged == change.from + rest
+      and form == change.to + rest
+      and rest.size > 0
+      and not letters.meet_in_one_letter(change.from, rest)
+      and not letters.meet_in_one_letter(change.to, rest)
+      and (change.next_letters.is_empty() or change.next_letters.has(letters.first(rest)))
+  }
+}
+
 pub fn of(word: Str, tables: Tables) -> List<Derivation> {
-  // Whatever the tables say, a word is a form of itself.
-  claim result.has(Derivation { base: word })
+  // These are all the ways in which the tables make the word, and no others.
+  claim every derivation: Derivation { result.has(derivation) == gives(tables, derivation, word) }
+
+  // Whatever the tables say, a word is a form of itself, and that comes first.
+  claim result.first() == Derivation { base: word }
 
   var found = with_endings_undone(word, none, tables.endings)
   for change in tables.changes {
@@ -44,6 +77,14 @@ pub fn of(word: Str, tables: Tables) -> List<Derivation> {
 }
 
 fn with_endings_undone(word: Str, change: Change?, endings: [Ending]) -> List<Derivation> {
+  claim result.first() == Derivation { base: word, change }
+  claim every derivation: Derivation {
+    result.has(derivation)
+      == (derivation.change == change
+        and (if derivation.ending is some(ending) { endings.has(ending) })
+        and ending_gives(derivation.ending, derivation.base, word))
+  }
+
   var found: List<Derivation> = [Derivation { base: word, change }]
   for ending in endings {
     if word.strip_suffix(ending.added) is some(stem) and stem.char_count() >= min_stem_chars {
@@ -55,6 +96,10 @@ fn with_endings_undone(word: Str, change: Change?, endings: [Ending]) -> List<De
 }
 
 fn undo_change(change: Change, word: Str) -> Text? {
+  claim every unchanged: Text {
+    (result == unchanged) == change_gives(change, unchanged, word)
+  }
+
   rest = try word.strip_prefix(change.to)
   if rest.is_empty() or letters.fuses(change.from, rest) or letters.fuses(change.to, rest) {
     return none

@@ -73,3 +73,26 @@ test "a base word is found for exactly the forms that a grammar book gives it" {
     }
   }
 }
+
+fn bases_by(changes: Str, endings: Str, word: Str) -> Text {
+  var own = Tables {}
+  own.add_changes(changes)
+  own.add_endings(endings)
+  of(word, own).map(found => found.base).join(" ")
+}
+
+// The arguments are changes.txt, endings.txt and a form.
+test bases_by {
+  "", "", "gathod"                   => "gathod"
+  "soft c g\nsoft g ng", "", "ngath" => "ngath gath"
+  "soft c g\nsoft g c", "", "cath"   => "cath gath"
+  "plural a e", "ydd", "efonydd"     => "efonydd efon afonydd afon"
+  "long ŵ w", "ôd â", "wrôd"         => "wrôd wrâ ŵrôd ŵrâ"
+  "", "au", "ŵau"                    => "ŵau"
+  "", "- yn", "plant"                => "plant plantyn"
+  "", "au\nod", "cathodau"           => "cathodau cathod"
+  "soft g - before o", "au", "oau"   => "oau goau go"
+  "soft g - before l", "", "llaw"    => "llaw"
+  "h - h before a", "", "hâr"        => "hâr âr"
+  "h - h before c", "", "hchwaer"    => "hchwaer"
+}

@@ -5,8 +5,20 @@ import ./words
 // The alphabet's own pairs, and those that nasal changes make (mh, nh and the end of ngh).
 const pairs: List<Text> = ["ch", "dd", "ff", "gh", "ll", "mh", "ng", "nh", "ph", "rh", "th"]
 
+// Whether the last character of `start` and the first of `rest` are read as one letter.
+pub spec fn meet_in_one_letter(start: [u8], rest: [u8]) -> Bool {
+  match (start.last(), rest.first()) {
+    (some('c' | 'g' | 'm' | 'n' | 'p' | 'r' | 't'), some('h')) => true
+    (some('d'), some('d')) | (some('f'), some('f')) | (some('l'), some('l')) => true
+    (some('n'), some('g')) => true
+    else => false
+  }
+}
+
 // Returns true if putting these side by side makes one letter of two, as c and hwaer would.
 pub fn fuses(start: Str, rest: Str) -> Bool {
+  claim result == meet_in_one_letter(start, rest)
+
   pairs.any(pair => start.ends_with(pair[..1]) and rest.starts_with(pair[1..]))
 }
 
