@@ -14,8 +14,7 @@ pub type Issue { pub readonly sightings: Map<Usage, List<Sighting>> }
 pub fn Issue.new() -> Issue { Issue { sightings: Map() } }
 
 pub fn Issue.add_article(edit self, file: Str, text: Str) {
-  // Some older editors end their lines with CR alone.
-  plain = words.normalize(text).replace("\r\n", "\n").replace("\r", "\n")
+  plain = words.normalize_file(text)
   lines = plain.lines()
   columnist = columnist_of(file, lines)
   for index, line in lines {

@@ -83,7 +83,7 @@ fn parse_letters(line_number: Int, cell: Str) -> Text {
 // Returns the lower-case cells of each line that has any, by its line number.
 fn rows(text: Str) -> Map<Int, List<Text>> {
   var found = Map<Int, List<Text>>()
-  plain = words.Form.of(words.normalize(text)).word
+  plain = words.Form.of(words.normalize_file(text)).word
   for index, line in plain.lines() {
     cells = line.cut('#').0.words().map(cell => Text(cell))
     if not cells.is_empty() { found[index + 1] = cells }

@@ -38,7 +38,55 @@ test "a bad row is refused with its line number" {
   expect endings("au\n{each("-", "u u", "au, iau")}") fails BadRow { line_number: 2, .. }
 }
 
+test "a line may end with CR alone" {
+  expect endings("au\rod") == endings("au\nod")
+  expect changes("# Meddal\rsoft c g").changes == [Change { kind: "soft", from: "c", to: "g" }]
+}
+
 test "the starter tables can be read" {
   expect changes(starter_changes).changes.size == 19
   expect endings(starter_endings).has(Ending { added: "odd", replaced: "u" })
+}
+
+// The proofs start from the rows, so these two tests cover the way from a file to its rows.
+table Cell | typed: Str  | meant: Str {
+  nothing  | "-"         | ""
+  letter   | "c"         | "c"
+  capitals | "NGH-"      | "ngh"
+  accent   | "-W\u{302}" | "ŵ"
+}
+
+table LineEnd | text: Str {
+  plain       | "\n"
+  windows     | "\r\n"
+  old_mac     | "\r"
+  remark      | "\t# c g\n\n"
+}
+
+test "any rows of changes are read as they were meant" (drawn: List<(Cell, Cell, Bool, LineEnd)>) {
+  var text = "", meant = List<Change>()
+  for (from, to, is_limited, end) in drawn {
+    if from == to { continue }
+    text.add(
+      "Soft {from.typed}\t{to.typed}{if is_limited { " before a LL" } else { "" }}{end.text}"
+    )
+    next_letters: List<Text> = if is_limited { ["a", "ll"] } else { [] }
+    meant.push_unique(Change { kind: "soft", from: from.meant, to: to.meant, next_letters })
+  }
+
+  expect changes(text) == Tables { changes: meant }
+}
+
+test "any rows of endings are read as they were meant" (drawn: List<(Cell, List<Cell>, LineEnd)>) {
+  var text = "", meant = List<Ending>()
+  for (added, listed, end) in drawn {
+    replaced: List<Cell> = if listed.is_empty() { [:nothing] } else { listed }
+    if replaced.has(added) { continue }
+    text.add("{added.typed} {listed.map(cell => cell.typed).join(" ")}{end.text}")
+    for cell in replaced {
+      meant.push_unique(Ending { added: added.meant, replaced: cell.meant })
+    }
+  }
+
+  expect endings(text) == meant
 }

@@ -66,6 +66,11 @@ pub fn normalize(text: Str) -> Text {
   unicode.nfc(plain)
 }
 
+// Some older editors also end their lines with CR alone.
+pub fn normalize_file(text: Str) -> Text {
+  normalize(text).replace("\r\n", "\n").replace("\r", "\n")
+}
+
 fn is_address(chunk: Str) -> Bool {
   chunk.has('@') or chunk.contains("://") or chunk.contains("www.")
 }
