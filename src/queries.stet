@@ -40,27 +40,63 @@ spec fn are_its_bases(rulings: Book, grammar: Tables, word: Str, bases: [Derivat
       ruling.word == derivation.base and ruling.kind is :slip(_)
     }
 
-    bases.has(derivation) == (derivations.of(word, grammar).has(derivation) and not is_rejected)
+    bases.has(derivation) == (derivations.gives(grammar, derivation, word) and not is_rejected)
   }
 }
 
+// Whether the form has every place where it was unfamiliar, and none by a writer who has it
+// settled.
+spec fn has_its_places(
+  rulings: Book,
+  grammar: Tables,
+  usages: Map<Usage, List<Sighting>>,
+  form: NewForm,
+) -> Bool {
+  every sighting: Sighting {
+    form.sightings.has(sighting) == any usage, places in usages {
+      usage.form.word == form.word
+        and verdicts.judge(rulings, grammar, usage) is :unfamiliar
+        and places.has(sighting)
+    }
+  }
+}
+
+spec fn rows_for(word: Text, forms: [NewForm]) -> Int { forms.count(form => form.word == word) }
+
 pub fn of(rulings: Book, grammar: Tables, sightings: Map<Usage, List<Sighting>>) -> List<Query> {
-  // Only a new form gets a row. It has all of its base words, and goes under one of them.
+  // A new form gets exactly one row, and any other word gets none.
+  claim every word: Text {
+    result.sum(query => rows_for(word, query.forms))
+      == if is_new(rulings, grammar, sightings, word) { 1 } else { 0 }
+  }
+
+  // A row has all of its form's places and base words, and goes under one of those.
   claim every query in result {
     every form in query.forms {
-      is_new(rulings, grammar, sightings, form.word)
+      has_its_places(rulings, grammar, sightings, form)
         and are_its_bases(rulings, grammar, form.word, form.bases)
         and form.bases.any(derivation => derivation.base == query.base)
     }
   }
 
+  // No base word heads two queries, or an empty one.
+  claim result.all_distinct(query => query.base)
+  claim every query in result { query.forms.size > 0 }
+
   forms = new_forms(rulings, grammar, sightings)
   evidence = weigh(forms, grammar)
   var groups = Map<Text, List<NewForm>>()
-  for form in take forms {
+  spec all_forms = forms
+  for at, form in take forms {
+    invariant every word: Text {
+      groups.entry_list().sum(group => rows_for(word, group.value))
+        == rows_for(word, all_forms[..at])
+    }
+
+    invariant every _, members in groups { members.size > 0 }
     invariant every base, members in groups {
       every member in members {
-        is_new(rulings, grammar, sightings, member.word)
+        has_its_places(rulings, grammar, sightings, member)
           and are_its_bases(rulings, grammar, member.word, member.bases)
           and member.bases.any(derivation => derivation.base == base)
       }
@@ -69,12 +105,22 @@ pub fn of(rulings: Book, grammar: Tables, sightings: Map<Usage, List<Sighting>>)
     groups.get_or_insert(likely_base(form, evidence), []).push(form)
   }
 
-  groups
-    .map((base, members) => Query {
-      base,
-      forms: members.sorted_by(form => (form.word != base, form.word)),
-    })
-    .sorted_by(query => letters.sort_key(query.base))
+  queries = groups.map((base, members) => query_of(base, members))
+  prove every word: Text {
+    queries.sum(query => rows_for(word, query.forms))
+      == groups.entry_list().sum(group => rows_for(word, group.value))
+  } by {
+    same_rows(word, queries, groups.entry_list())
+  }
+
+  queries.sorted_by(query => letters.sort_key(query.base))
+}
+
+// The base word itself comes first, if it was written.
+fn query_of(base: Text, members: [NewForm]) -> Query {
+  claim every word: Text { rows_for(word, result.forms) == rows_for(word, members) }
+
+  Query { base, forms: members.sorted_by(form => (form.word != base, form.word)) }
 }
 
 fn new_forms(
@@ -82,25 +128,63 @@ fn new_forms(
   grammar: Tables,
   sightings: Map<Usage, List<Sighting>>,
 ) -> List<NewForm> {
+  claim every word: Text {
+    rows_for(word, result) == if is_new(rulings, grammar, sightings, word) { 1 } else { 0 }
+  }
+
   claim every form in result {
-    is_new(rulings, grammar, sightings, form.word)
+    has_its_places(rulings, grammar, sightings, form)
       and are_its_bases(rulings, grammar, form.word, form.bases)
+  }
+
+  unfamiliar_usages(rulings, grammar, sightings).map((word, usages) => NewForm {
+    word,
+    sightings: usages.flat_map(usage => sightings[usage]),
+    bases: possible_bases(rulings, grammar, word),
+  })
+}
+
+fn unfamiliar_usages(
+  rulings: Book,
+  grammar: Tables,
+  sightings: Map<Usage, List<Sighting>>,
+) -> Map<Text, List<Usage>> {
+  claim every word: Text {
+    result.has(word) == is_new(rulings, grammar, sightings, word)
+  }
+
+  claim every word, usages in result {
+    every usage: Usage {
+      usages.has(usage)
+        == (sightings.has(usage)
+          and usage.form.word == word
+          and verdicts.judge(rulings, grammar, usage) is :unfamiliar)
+    }
   }
 
   var unfamiliar = Map<Text, List<Usage>>()
   for usage, _ in sightings {
     invariant every word, _ in unfamiliar { is_new(rulings, grammar, sightings, word) }
+    invariant every done, _ in sightings {
+      if not _rest.has(done) and verdicts.judge(rulings, grammar, done) is :unfamiliar {
+        unfamiliar.get(done.form.word) is some(usages) and usages.has(done)
+      }
+    }
+
+    invariant every word, usages in unfamiliar {
+      every done in usages {
+        sightings.has(done)
+          and done.form.word == word
+          and verdicts.judge(rulings, grammar, done) is :unfamiliar
+      }
+    }
 
     if verdicts.judge(rulings, grammar, usage) is :unfamiliar {
       unfamiliar.get_or_insert(usage.form.word, []).push(usage)
     }
   }
 
-  unfamiliar.map((word, usages) => NewForm {
-    word,
-    sightings: usages.flat_map(usage => sightings[usage]),
-    bases: possible_bases(rulings, grammar, word),
-  })
+  unfamiliar
 }
 
 // Offering a base word isn't asking about it, so it may be spelled like a settled form.
@@ -150,7 +234,26 @@ fn likely_base(form: NewForm, by_base: Map<Text, Evidence>) -> Text {
 
 // Returns each possible base word once, apart from the form itself and the one that it's under.
 pub fn Query.other_bases(self, form: NewForm) -> List<Text> {
+  claim every base: Text {
+    result.has(base)
+      == (form.bases.any(derivation => derivation.base == base)
+        and base != @base
+        and base != form.word)
+  }
+
   Set.of(form.bases.map(derivation => derivation.base))
     .keys()
     .filter(base => base != @base and base != form.word)
+}
+
+proof fn same_rows(word: Text, queries: [Query], groups: [MapEntry<Text, List<NewForm>>]) {
+  require queries.size == groups.size
+  require every i, query in queries {
+    rows_for(word, query.forms) == rows_for(word, groups[i].value)
+  }
+
+  claim queries.sum(query => rows_for(word, query.forms))
+    == groups.sum(group => rows_for(word, group.value))
+
+  if queries.size > 0 { same_rows(word, queries[1..], groups[1..]) }
 }
