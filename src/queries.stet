@@ -36,11 +36,9 @@ spec fn is_new(
 // Whether these are all the bases that the tables allow, apart from those that were rejected.
 spec fn are_its_bases(rulings: Book, grammar: Tables, word: Str, bases: [Derivation]) -> Bool {
   every derivation: Derivation {
-    is_rejected = any _, ruling in rulings.rulings {
-      ruling.word == derivation.base and ruling.kind is :slip(_)
-    }
-
-    bases.has(derivation) == (derivations.gives(grammar, derivation, word) and not is_rejected)
+    bases.has(derivation)
+      == (derivations.gives(grammar, derivation, word)
+        and not verdicts.is_rejected(rulings, derivation.base))
   }
 }
 

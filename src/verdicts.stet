@@ -34,33 +34,102 @@ spec fn is_in_force(rulings: Book, usage: Usage, reading: Reading) -> Bool {
     }
 }
 
-pub fn judge(rulings: Book, grammar: Tables, usage: Usage) -> Verdict {
-  spec candidates = derivations.of(usage.form.word, grammar)
+// Whether the tables make this form from the reading's word, and its ruling is in force for it.
+spec fn reaches(rulings: Book, grammar: Tables, usage: Usage, reading: Reading) -> Bool {
+  derivations.gives(grammar, reading.derivation, usage.form.word)
+    and is_in_force(rulings, usage, reading)
+}
 
+// Whether a slip reaches the form, and gives way to no ruling. It gives way to one that accepts the
+// very form, and to a name or a dialect spelling that's spelled as the slip is.
+spec fn slip_stands(rulings: Book, grammar: Tables, usage: Usage, slip: Reading) -> Bool {
+  slip.ruling.kind is :slip(_) and reaches(rulings, grammar, usage, slip) and every other: Reading {
+    if reaches(rulings, grammar, usage, other) {
+      match other.ruling.kind {
+        :word => other.ruling.word != usage.form.word
+        :name(_) | :dialect(_) =>
+          other.ruling.word != usage.form.word and other.ruling.word != slip.ruling.word
+        :slip(_) => true
+      }
+    }
+  }
+}
+
+// Whether the paper has rejected this very word.
+pub spec fn is_rejected(rulings: Book, word: Text) -> Bool {
+  any _, ruling in rulings.rulings { ruling.word == word and ruling.kind is :slip(_) }
+}
+
+// Whether this very form has been accepted for this writer.
+spec fn is_accepted(rulings: Book, usage: Usage) -> Bool {
+  any _, ruling in rulings.rulings {
+    ruling.word == usage.form.word and match ruling.kind {
+      :word => true
+      :name(_) => usage.form.is_capitalized
+      :dialect(columnist) => usage.columnist == columnist.key
+      :slip(_) => false
+    }
+  }
+}
+
+pub fn judge(rulings: Book, grammar: Tables, usage: Usage) -> Verdict {
   // A word that has a ruling is never unfamiliar, whatever the tables say.
   claim every _, ruling in rulings.rulings {
     if ruling.word == usage.form.word and is_for(ruling, usage) { result is not :unfamiliar }
   }
 
-  // A form is accepted or a slip exactly when some ruling reaches it.
-  claim (result is :accepted(_) | :slip(_, _)) == any reading: Reading {
-    candidates.has(reading.derivation) and is_in_force(rulings, usage, reading)
+  // Whatever the tables and the other rulings say, nobody is told to correct a word that was
+  // accepted for them, and otherwise a rejected word is reported as the slip that it is.
+  claim if is_accepted(rulings, usage) { result is :accepted(_) }
+  claim if is_rejected(rulings, usage.form.word) and not is_accepted(rulings, usage) {
+    result is :slip(slip, _) and slip.derivation == Derivation { base: usage.form.word }
   }
 
-  // An accepted form comes with every accepted word that gives it, and no other.
+  // A form is accepted or a slip exactly when some ruling reaches it.
+  claim (result is :accepted(_) | :slip(_, _))
+    == any reading: Reading { reaches(rulings, grammar, usage, reading) }
+
+  // It's a slip exactly when some slip stands, and it comes with such a slip.
+  claim if result is :slip(slip, _) { slip_stands(rulings, grammar, usage, slip) }
+  claim every slip: Reading {
+    if slip_stands(rulings, grammar, usage, slip) { result is :slip(_, _) }
+  }
+
+  // Either way it comes with every accepted word that gives it, and no other.
   claim if result is :accepted(bases) | :slip(_, bases) {
     every reading: Reading {
       bases.has(reading)
-        == (candidates.has(reading.derivation)
-          and is_in_force(rulings, usage, reading)
-          and reading.ruling.kind is not :slip(_))
+        == (reaches(rulings, grammar, usage, reading) and reading.ruling.kind is not :slip(_))
     }
+  }
+
+  claim if result is :accepted(bases) { bases.size > 0 }
+
+  // The only other form that isn't asked about is a name without its capital.
+  claim if result is :lower_case_name(name) {
+    not usage.form.is_capitalized
+      and name.kind is :name(_)
+      and name.word == usage.form.word
+      and rulings.rulings.get(name.subject()) == name
   }
 
   found = readings(rulings, derivations.of(usage.form.word, grammar), usage)
   prove every _, ruling in rulings.rulings {
     if ruling.word == usage.form.word and is_for(ruling, usage) and ruling.kind is not :name(_) {
       found.has(Reading { ruling, derivation: Derivation { base: usage.form.word } })
+    }
+  }
+
+  prove every reading: Reading {
+    found.has(reading) == reaches(rulings, grammar, usage, reading)
+  }
+
+  prove every reading in found {
+    if reading.ruling.word == usage.form.word {
+      found.has(Reading {
+        ruling: reading.ruling,
+        derivation: Derivation { base: usage.form.word },
+      })
     }
   }
 
@@ -71,6 +140,26 @@ pub fn judge(rulings: Book, grammar: Tables, usage: Usage) -> Verdict {
   }
 
   accepted = found.filter(reading => reading.ruling.kind is not :slip(_))
+  prove every reading in found {
+    is_standing_slip(reading, accepted) == slip_stands(rulings, grammar, usage, reading)
+  }
+
+  prove every _, ruling in rulings.rulings {
+    if ruling.word == usage.form.word
+        and is_for(ruling, usage)
+        and (ruling.kind is not :name(_) or usage.form.is_capitalized) {
+      found.has(Reading { ruling, derivation: Derivation { base: usage.form.word } })
+    }
+  }
+
+  prove if is_rejected(rulings, usage.form.word) {
+    found[0].ruling.kind is :slip(_) and found[0].derivation == Derivation { base: usage.form.word }
+  }
+
+  prove if is_rejected(rulings, usage.form.word) and not is_accepted(rulings, usage) {
+    slip_stands(rulings, grammar, usage, found[0])
+  }
+
   slip = found.first_where(reading => is_standing_slip(reading, accepted))
     else return :accepted(accepted)
   :slip(slip, others: accepted)
@@ -87,6 +176,10 @@ fn is_standing_slip(reading: Reading, accepted: [Reading]) -> Bool {
 
 // Returns true if the form is the subject's word or one of its derived forms, for this writer.
 pub fn is_reached_by(rulings: Book, grammar: Tables, usage: Usage, subject: Subject) -> Bool {
+  claim result == any reading: Reading {
+    reaches(rulings, grammar, usage, reading) and reading.ruling.subject() == subject
+  }
+
   found = readings(rulings, derivations.of(usage.form.word, grammar), usage)
   found.any(reading => reading.ruling.subject() == subject)
 }
@@ -97,10 +190,41 @@ fn readings(rulings: Book, candidates: [Derivation], usage: Usage) -> List<Readi
       == (candidates.has(reading.derivation) and is_in_force(rulings, usage, reading))
   }
 
-  candidates.flat_map(derivation => readings_by(rulings, derivation, usage))
+  // A slip on the first candidate comes first.
+  claim if candidates.first() is some(derivation)
+      and derivation.ending is none
+      and is_rejected(rulings, derivation.base) {
+    result.first() is some(first)
+      and first.derivation == derivation
+      and first.ruling.kind is :slip(_)
+  }
+
+  found = candidates.flat_map(derivation => readings_by(rulings, derivation, usage))
+  prove if candidates.size > 0 {
+    readings_by(rulings, candidates[0], usage).is_prefix_of(found)
+  } by {
+    flat_map_join(
+      candidates[..1],
+      candidates[1..],
+      derivation => readings_by(rulings, derivation, usage),
+    )
+  }
+
+  found
 }
 
 fn readings_by(rulings: Book, derivation: Derivation, usage: Usage) -> List<Reading> {
+  claim every reading: Reading {
+    result.has(reading)
+      == (reading.derivation == derivation and is_in_force(rulings, usage, reading))
+  }
+
+  claim if derivation.ending is none and is_rejected(rulings, derivation.base) {
+    result.first() is some(first)
+      and first.derivation == derivation
+      and first.ruling.kind is :slip(_)
+  }
+
   var found = List<Reading>()
   add_reading(edit found, rulings, :paper, derivation)
   if usage.form.is_capitalized { add_reading(edit found, rulings, :names, derivation) }
@@ -125,6 +249,9 @@ pub fn distinct_bases(found: [Reading]) -> List<Reading> {
   claim every reading in found {
     any kept in result { kept.ruling.word == reading.ruling.word }
   }
+
+  claim every kept in result { found.has(kept) }
+  claim result.all_distinct(kept => kept.ruling.word)
 
   var distinct = List<Reading>()
   for reading in found {
