@@ -320,11 +320,17 @@ fn rows_in(report: Str, title: Str) -> List<Str> {
   section.lines()[1..]
 }
 
-// Returns the model's words that are named in a report's section.
-fn words_in(report: Str, title: Str) -> Set<Text> {
-  rows = rows_in(report, title).join(" ").lower_ascii()
-  named = rows.split_in(ascii_set(" ,")).filter(word => model.Word.from_name(word) is not none)
-  Set.of(named.map(word => Text(word)))
+// Returns the model's words that are named in a text, in order.
+fn words_in(text: Str) -> List<Text> {
+  plain = text.lower_ascii()
+  plain.split_in(ascii_set(" ,"))
+    .filter_map(word => model.Word.from_name(word))
+    .map(word => Text(word.name))
+}
+
+// Returns the second column of a report's section, which is what it says about each form.
+fn remarks_in(report: Str, title: Str) -> List<Text> {
+  rows_in(report, title).map(row => Text((row.trim().cut(' ').1 else "").cut_text(" a:").0.trim()))
 }
 
 // Checks an article that has each form on a line of its own. A form that's "" leaves a blank line.
@@ -362,9 +368,24 @@ fn expect_explanation_as_modeled(written: Written, entries: [Entry]) {
   typed = if written.has_capital { written.form.upper_ascii() } else { written.form }
   by = if written.writer == :unsigned { "" } else { " --by {written.writer}" }
   explanation = output_of("explain {typed}{by}")
-  rows = rows_in(explanation, "{written.form} is new.")
-  expect Set.of(rows.map(row => Text(row.trim().cut(' ').0)))
-    == if written.is_asked_about(entries) { written.offered_bases(entries) } else { Set() }
+  standing = written.standing(entries)
+  expect explanation.lines()[0]
+    == "{written.form} is " + match standing {
+      :new => "new. Its base word could be:"
+      :accepted => "accepted."
+      :rejected | :changed_slip => "reported as a slip."
+      :lower_case_name => "the name {capitalized(written.form)} without its capital."
+    }
+
+  var bases = explanation.lines()[1..].map(row => row.trim().cut(' ').0.lower_ascii())
+  if standing == :rejected { expect bases.remove(0) == written.form }
+  if standing == :changed_slip { expect written.slips(entries).has(bases.remove(0)) }
+  expect Set.of(bases)
+    == if standing == :new {
+      written.offered_bases(entries)
+    } else {
+      written.accepted_bases(entries)
+    }
 }
 
 // The settled forms in an article make no difference to how its new ones are grouped.
@@ -383,13 +404,26 @@ fn expect_report_as_modeled(written: Written, entries: [Entry]) {
   report = report_on([written.form], written.has_capital, written.writer)
   expect_queries_as_modeled(report, [written], entries)
 
-  bases = written.accepted_bases(entries)
-  shown = words_in(report, "Forms with more").union(words_in(report, "Slips"))
-  is_rejected = report.contains("{written.form}  a slip")
-    or report.contains("{written.form.upper_ascii()}  a slip")
-  if bases.size > 1 and not is_rejected { expect shown.has_all(bases) }
-  if bases.size < 2 { expect not report.contains("Forms with more") }
+  standing = written.standing(entries)
+  bases = written.accepted_bases(entries).keys().sorted()
+  expect remarks_in(report, "Forms with more").map(remark => words_in(remark).sorted())
+    == if standing == :accepted and bases.size > 1 { [bases] } else { List<List<Text>>() }
+
+  slips = remarks_in(report, "Slips")
+  match standing {
+    :new | :accepted => expect slips == []
+    :rejected => expect slips == ["a slip"]
+    :lower_case_name => expect slips == ["the name is written {capitalized(written.form)}"]
+    :changed_slip => {
+      expect slips.size == 1
+      (slip, others) = slips[0].cut_text(", a slip")
+      expect words_in(slip) is [word] and written.slips(entries).has(word)
+      expect others.map(text => words_in(text).sorted()) == bases
+    }
+  }
 }
+
+fn capitalized(word: Str) -> Text { word[..1].upper_ascii() + word[1..] }
 
 fn expect_all_as_modeled(has_capital: Bool, writer: Writer, entries: [Entry]) {
   for form in model.forms {
@@ -425,6 +459,39 @@ test "after any one ruling, reports agree with the model" with scenarios {
     run_all([Step.rule(entry).command()])
     expect_all_as_modeled(has_capital, :dai, [entry])
   })
+}
+
+// Checks each form by itself, as Dai writes it with and without a capital.
+fn expect_standings_as_modeled(entries: [Entry]) {
+  with_wordbook(() => {
+    for entry in entries { run_all([Step.rule(entry).command()]) }
+    for form in model.forms {
+      for has_capital in [false, true] {
+        written = Written { form, has_capital, writer: :dai }
+        expect_report_as_modeled(written, entries)
+        expect_explanation_as_modeled(written, entries)
+      }
+    }
+  })
+}
+
+test "after a slip and any other ruling, reports agree with the model" with scenarios {
+  slip = Entry { word: each(model.Word.all), sort: :slip }
+  other = Entry { word: each(model.Word.all), sort: each(model.Sort.all) }
+  if other.word != slip.word or other.sort is :name | :dai | :mair {
+    expect_standings_as_modeled([slip, other])
+  }
+}
+
+// Here a form can have a slip and two accepted base words, or two slips.
+test "after accepting some words and rejecting the rest, reports agree with the model"
+    with scenarios {
+  var entries = List<Entry>()
+  for word in model.Word.all {
+    entries.push(Entry { word, sort: each(model.Sort.word, :slip) })
+  }
+
+  expect_standings_as_modeled(entries)
 }
 
 test "a byline can't control the terminal" with scenarios {

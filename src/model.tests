@@ -82,8 +82,26 @@ pub fn has_entry(entries: [Entry], word: Str, sort: Sort) -> Bool {
   entries.any(entry => entry.word.name == word and entry.sort == sort)
 }
 
+pub type Standing = new | accepted | rejected | changed_slip | lower_case_name
+
+pub fn Written.standing(self, entries: [Entry]) -> Standing {
+  slips = @slips(entries)
+  if slips.has(@form) { return :rejected }
+  if not slips.is_empty() { return :changed_slip }
+  if not @accepted_bases(entries).is_empty() { return :accepted }
+  if has_entry(entries, @form, :name) { :lower_case_name } else { :new }
+}
+
 pub fn Written.is_asked_about(self, entries: [Entry]) -> Bool {
   not entries.any(entry => entry.gives(self)) and not has_entry(entries, @form, :name)
+}
+
+// The slips that give the form, apart from those that give way to another ruling.
+pub fn Written.slips(self, entries: [Entry]) -> Set<Text> {
+  accepted = @accepted_bases(entries)
+  if accepted.has(@form) { return Set() }
+  slips = entries.filter(entry => entry.sort == :slip and entry.gives(self))
+  Set.of(slips.map(entry => Text(entry.word.name))).difference(accepted)
 }
 
 // The base words that a new form has to be shown with, including the form itself.
