@@ -365,9 +365,8 @@ fn expect_queries_as_modeled(report: Str, article: [Written], entries: [Entry]) 
 }
 
 fn expect_explanation_as_modeled(written: Written, entries: [Entry]) {
-  typed = if written.has_capital { written.form.upper_ascii() } else { written.form }
   by = if written.writer == :unsigned { "" } else { " --by {written.writer}" }
-  explanation = output_of("explain {typed}{by}")
+  explanation = output_of("explain {written.typed()}{by}")
   standing = written.standing(entries)
   expect explanation.lines()[0]
     == "{written.form} is " + match standing {
@@ -435,6 +434,37 @@ fn expect_all_as_modeled(has_capital: Bool, writer: Writer, entries: [Entry]) {
   expect_grouping_as_modeled(has_capital, writer, entries)
 }
 
+// Checks an issue that has one article for each writer, named after them.
+fn report_on_issue(number: Int, issue: [Written]) -> Text {
+  for writer in Writer.all {
+    byline = if writer == :unsigned { "" } else { "Gan: {writer}" }
+    lines = issue.filter(written => written.writer == writer).map(written => written.typed())
+    write_file("{writer}", "{byline}\n{lines.join("\n")}")
+  }
+
+  output_of("check {number} dai mair unsigned")
+}
+
+// Expects just the forms that the withdrawn ruling gave, and whether each is asked about again.
+fn expect_withdrawal_as_modeled(output: Str, withdrawn: Entry, left: [Entry]) {
+  listed = output.lines()[2..]
+    .map(row => (Text(row.trim().cut(' ').0), row.ends_with("asked about again")))
+  given = model.everything().filter(written => withdrawn.gives(written))
+  expect Set.of(listed)
+    == Set.of(given.map(written => (written.form, written.is_asked_about(left))))
+}
+
+fn take_step(step: Step, edit entries: List<Entry>) {
+  earlier = copy entries
+  ran = run_command(step.command())
+  expect ran.exit_code == if step.apply(edit entries) { 0 } else { 1 }
+  expect output_of("list").lines().map(row => row.words().list().join(" ")).sorted()
+    == entries.map(entry => entry.listing()).sorted()
+  if earlier.first_where(entry => not entries.has(entry)) is some(withdrawn) {
+    expect_withdrawal_as_modeled(ran.stdout, withdrawn, entries)
+  }
+}
+
 test "after any rulings and withdrawals, reports agree with the model" (
   steps: List<Step>,
   writer: Writer,
@@ -443,11 +473,22 @@ test "after any rulings and withdrawals, reports agree with the model" (
   set_time_limit(120s)
   with_wordbook(() => {
     var entries = List<Entry>()
-    for step in steps {
-      expect run_command(step.command()).exit_code == if step.apply(edit entries) { 0 } else { 1 }
-    }
-
+    _ = report_on_issue(2, model.everything())
+    for step in steps { take_step(step, edit entries) }
     expect_all_as_modeled(has_capital, writer, entries)
+  })
+}
+
+// Drawn withdrawals seldom name a ruling that's there.
+test "any rulings can be withdrawn one by one, as the model says" (drawn: List<Entry>)
+    with scenarios {
+  set_time_limit(120s)
+  with_wordbook(() => {
+    var entries = List<Entry>()
+    _ = report_on_issue(1, model.everything())
+    for entry in drawn { take_step(:rule(entry), edit entries) }
+    for entry in drawn { take_step(:withdraw(entry), edit entries) }
+    expect entries == []
   })
 }
 

@@ -1,5 +1,6 @@
 // A plain model of the rules in NOTES.md. It lists each word's forms by hand, and calls none of the
 // program's code.
+import unicode
 
 // The words are chosen so that their forms overlap in every way.
 pub table Word | capitalized: Str | changed: Str     | with_ending: Str {
@@ -60,13 +61,38 @@ pub fn Step.apply(self, edit entries: List<Entry>) -> Bool {
   }
 }
 
+// The entry's line in `wordbook list`, with single spaces.
+pub fn Entry.listing(self) -> Text {
+  match @sort {
+    :word | :slip => "{@word} a {@sort}"
+    :name => "{@word.capitalized} a name"
+    :dai | :mair => "{@word} a dialect spelling for {@sort}"
+  }
+}
+
 fn competes(a: Entry, b: Entry) -> Bool {
   a == b or (a.word == b.word and a.sort is :word | :slip and b.sort is :word | :slip)
 }
 
 pub data Written { form: Text, has_capital: Bool, writer: Writer }
 
-fn Entry.gives(self, written: Written) -> Bool {
+// Every form, by every writer, with and without a capital.
+pub fn everything() -> List<Written> {
+  var all = List<Written>()
+  for writer in Writer.all {
+    for form in forms {
+      for has_capital in [false, true] { all.push(Written { form, has_capital, writer }) }
+    }
+  }
+
+  all
+}
+
+pub fn Written.typed(self) -> Text {
+  if @has_capital { unicode.upper(@form) } else { @form }
+}
+
+pub fn Entry.gives(self, written: Written) -> Bool {
   is_changed = @word.changed.words().has(written.form)
   is_derived = is_changed or @word.with_ending.words().has(written.form)
   match @sort {
