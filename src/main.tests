@@ -2,7 +2,7 @@
 import server/scenarios {
   check_all_or_nothing, check_concurrent, read_file, run_command, write_file,
 }
-import ./model { Entry, Step, Writer, Written }
+import ./model { Entry, Step, Use, Writer, Written }
 
 // Runs a command that has to succeed, and returns what it printed.
 fn output_of(command: Str) -> Text {
@@ -533,6 +533,75 @@ test "after accepting some words and rejecting the rest, reports agree with the 
   }
 
   expect_standings_as_modeled(entries)
+}
+
+// Records two issues, makes the rulings, and checks a third issue in which everyone writes every
+// form.
+fn expect_departures_as_modeled(drawn: [Entry], past: [Use]) {
+  with_wordbook(() => {
+    _ = report_on_issue(1, past.filter(use => not use.is_in_second_issue).map(use => use.written))
+    _ = report_on_issue(2, past.filter(use => use.is_in_second_issue).map(use => use.written))
+    var entries = List<Entry>()
+    for entry in drawn {
+      if Step.rule(entry).apply(edit entries) { run_all([Step.rule(entry).command()]) }
+    }
+
+    issue = model.everything()
+    var reported = List<Text>(), expected = List<Text>()
+    for row in rows_in(report_on_issue(3, issue), "Spellings that depart") {
+      [_, remark, places] = row.split_text("  ").filter(cell => not cell.is_empty())
+        else panic("{row} has other columns")
+      for place in places.split(',') { reported.push("{place.trim()} {remark.trim()}") }
+    }
+
+    for writer in Writer.all {
+      for index, written in issue.filter(written => written.writer == writer) {
+        if written.departure(entries, past) is some(remark) {
+          expected.push("{writer}:{index + 2} {remark}")
+        }
+      }
+    }
+
+    expect reported.sorted() == expected.sorted()
+  })
+}
+
+type FormIndex = Int where 0 <= it < model.forms.size
+
+test "after any rulings and earlier issues, departures agree with the model" (
+  entries: List<Entry>,
+  drawn: List<(FormIndex, Bool, Writer, Bool)>,
+) with scenarios {
+  set_time_limit(120s)
+  expect_departures_as_modeled(
+    entries,
+    drawn.map(((index, has_capital, writer, is_in_second_issue)) => Use {
+      written: Written { form: model.forms[index], has_capital, writer },
+      is_in_second_issue,
+    }),
+  )
+}
+
+// Dai uses his spelling more often, and more lately, than Mair uses any.
+test "whatever else was used or accepted, only Dai is held to his dialect" with scenarios {
+  set_time_limit(120s)
+  (dialect, his_form) =
+    each((model.Word.modd, "fodd"), (:modd, "moddau"), (:moddf, "moddf"), (:moddf, "moddfau"))
+  his = Use {
+    written: Written { form: his_form, has_capital: false, writer: :dai },
+    is_in_second_issue: true,
+  }
+
+  hers = Use {
+    written: Written { form: each(model.forms), has_capital: false, writer: :mair },
+    is_in_second_issue: false,
+  }
+
+  words = each<List<model.Word>>([], [:modd], [:moddf], [:modd, :moddf], [:bodd, :moddf])
+  expect_departures_as_modeled(
+    words.map(word => Entry { word, sort: :word }) + [Entry { word: dialect, sort: :dai }],
+    [his, his, hers],
+  )
 }
 
 test "a byline can't control the terminal" with scenarios {

@@ -1,27 +1,33 @@
 // A plain model of the rules in NOTES.md. It lists each word's forms by hand, and calls none of the
 // program's code.
-import unicode
 
-// The words are chosen so that their forms overlap in every way.
+// The words are chosen so that their forms overlap in every way, and so that some are spelled
+// alike.
 pub table Word | capitalized: Str | changed: Str     | with_ending: Str {
   bodd         | "Bodd"           | "bodd fodd modd" | "boddau foddau moddau"
   podd         | "Podd"           | "podd bodd"      | "poddau boddau"
   modd         | "Modd"           | "modd fodd"      | "moddau foddau"
   fodd         | "Fodd"           | "fodd"           | "foddau"
   moddau       | "Moddau"         | "moddau foddau"  | ""
+  moddf        | "Moddf"          | "moddf foddf"    | "moddfau"
 }
 
-pub const forms: List<Text> = ["bodd", "fodd", "modd", "boddau", "foddau", "moddau"]
+pub const forms: List<Text> = [
+  "bodd", "fodd", "modd", "boddau", "foddau", "moddau", "moddf", "foddf", "moddfau",
+]
 
 // Every base word that the starter tables allow.
 table allowed_bases(form: Str) -> Str {
-  "bodd"   => "bodd podd"
-  "fodd"   => "fodd bodd modd"
-  "modd"   => "modd bodd"
-  "boddau" => "boddau bodd poddau podd"
-  "foddau" => "foddau fodd boddau bodd moddau modd"
-  "moddau" => "moddau modd boddau bodd"
-  else     => panic("not one of the model's forms")
+  "bodd"    => "bodd podd"
+  "fodd"    => "fodd bodd modd"
+  "modd"    => "modd bodd"
+  "boddau"  => "boddau bodd poddau podd"
+  "foddau"  => "foddau fodd boddau bodd moddau modd"
+  "moddau"  => "moddau modd boddau bodd"
+  "moddf"   => "moddf boddf"
+  "foddf"   => "foddf boddf moddf"
+  "moddfau" => "moddfau moddf boddfau boddf"
+  else      => panic("not one of the model's forms")
 }
 
 pub type Writer = dai | mair | unsigned
@@ -89,7 +95,7 @@ pub fn everything() -> List<Written> {
 }
 
 pub fn Written.typed(self) -> Text {
-  if @has_capital { unicode.upper(@form) } else { @form }
+  if @has_capital { @form.upper_ascii() } else { @form }
 }
 
 pub fn Entry.gives(self, written: Written) -> Bool {
@@ -142,4 +148,67 @@ pub fn Written.accepted_bases(self, entries: [Entry]) -> Set<Text> {
       .filter(entry => entry.sort != :slip and entry.gives(self))
       .map(entry => Text(entry.word.name))
   )
+}
+
+// One place where an earlier issue has a form.
+pub data Use { written: Written, is_in_second_issue: Bool }
+
+fn Written.is_dialect(self, entries: [Entry]) -> Bool {
+  entries.any(entry => entry.sort is :dai | :mair and entry.gives(self))
+}
+
+// The earlier uses that this writer's spellings are held to, and that count for `spelling`.
+fn Written.precedents(self, spelling: Str, entries: [Entry], past: [Use]) -> List<Use> {
+  past.filter(use => {
+    earlier = use.written
+    earlier.standing(entries) is :new | :accepted
+      and (earlier.writer == @writer or not earlier.is_dialect(entries))
+      and (earlier.form == spelling or earlier.accepted_bases(entries).has(spelling))
+  })
+}
+
+// The only way in which the model's words are variants is a last f.
+fn are_variants(a: Str, b: Str) -> Bool { a == "{b}f" or b == "{a}f" }
+
+fn are_one_apart(a: Str, b: Str) -> Bool {
+  if a == b or a.size < 6 or b.size < 6 { return false }
+  for at in 0..min(a.size, b.size) {
+    if a[at] != b[at] {
+      return a[at + 1..] == b[at + 1..] or a[at + 1..] == b[at..] or a[at..] == b[at + 1..]
+    }
+  }
+
+  (a.size - b.size).abs() == 1
+}
+
+fn Written.departs_from(self, rival: Str, entries: [Entry], past: [Use]) -> Bool {
+  theirs = @precedents(rival, entries, past)
+  match @standing(entries) {
+    :new => {
+      bases = allowed_bases(@form).words().list()
+      not bases.any(base => allowed_bases(rival).words().has(base))
+        and bases.any(
+          base => (are_variants(base, rival) or are_one_apart(base, rival))
+            and theirs.size > @precedents(base, entries, past).size
+            and theirs.size > @precedents(@form, entries, past).size
+        )
+    }
+    :accepted => {
+      own = @accepted_bases(entries).keys() + [@form]
+      not @is_dialect(entries)
+        and own.all(word => @precedents(word, entries, past).is_empty())
+        and own.any(word => are_variants(word, rival))
+        and theirs.any(use => use.written.standing(entries) == :accepted)
+    }
+    :rejected | :changed_slip | :lower_case_name => false
+  }
+}
+
+// What the report says that this form departs from, if anything.
+pub fn Written.departure(self, entries: [Entry], past: [Use]) -> Text? {
+  rivals = forms.filter(rival => @departs_from(rival, entries, past)).sorted()
+  commonest = try rivals.min_by(rival => -@precedents(rival, entries, past).size)
+  uses = @precedents(commonest, entries, past)
+  last_issue = if uses.any(use => use.is_in_second_issue) { 2 } else { 1 }
+  "earlier {commonest} ×{uses.size}, last in issue {last_issue}"
 }
