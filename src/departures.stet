@@ -1,6 +1,8 @@
 // Compares a form with the spellings that earlier issues used.
+part proofs/departures
+
 import ./book { Book, Ruling }
-import ./derivations
+import ./derivations { Derivation }
 import ./history { History, Uses }
 import ./likeness
 import ./tables { Tables }
@@ -12,30 +14,79 @@ pub data Departure { earlier: Text, uses: Uses }
 data Spelling { word: Text, columnist: Text? = none }
 
 pub type Precedents { uses: Map<Spelling, Uses>, accepted: Set<Spelling>, index: likeness.Index }
+  claim every spelling, _ in @uses { @index.spellings.has(spelling.word) }
+  claim every spelling in @accepted { @uses.has(spelling) }
 
 pub fn Precedents.of(rulings: Book, grammar: Tables, past: History) -> Precedents {
+  claim every spelling: Spelling {
+    is_tallied(rulings, grammar, past.uses.entry_list(), result.uses, result.accepted, spelling)
+  }
+
   var uses = Map<Spelling, Uses>(), accepted = Set<Spelling>()
+  spec var done = 0
   for usage, count in past.uses {
-    verdict = verdicts.judge(rulings, grammar, usage)
-    for spelling in spellings_used(usage, verdict) {
-      uses.get_or_insert(spelling, Uses.none_yet()).add(count)
-      if verdict is :accepted(_) { _ = accepted.add(spelling) }
+    invariant 0 <= done <= past.uses.size and done == past.uses.size - _rest.size()
+    invariant every spelling: Spelling {
+      is_tallied(rulings, grammar, past.uses.entry_list()[..done], uses, accepted, spelling)
     }
+
+    note_uses(edit uses, edit accepted, usage, verdicts.judge(rulings, grammar, usage), count)
+    spec done += 1
   }
 
   index = likeness.Index.of(Set.of(uses.map((spelling, _) => spelling.word)).keys())
   Precedents { uses, accepted, index }
 }
 
+fn note_uses(
+  edit uses: Map<Spelling, Uses>,
+  edit accepted: Set<Spelling>,
+  usage: Usage,
+  verdict: Verdict,
+  count: Uses,
+) {
+  claim every spelling: Spelling {
+    was = uses_in(old uses, spelling)
+    now = uses_in(uses, spelling)
+    if is_use_of(usage, verdict, spelling) {
+      uses.has(spelling)
+        and now.count == was.count + count.count
+        and now.last_issue == max(was.last_issue, count.last_issue)
+    } else {
+      uses.get(spelling) == (old uses).get(spelling)
+    }
+  }
+
+  claim every spelling: Spelling {
+    accepted.has(spelling)
+      == ((old accepted).has(spelling)
+        or (is_use_of(usage, verdict, spelling) and verdict is :accepted(_)))
+  }
+
+  for spelling in spellings_used(usage, verdict) {
+    uses.get_or_insert(spelling, Uses.none_yet()).add(count)
+    if verdict is :accepted(_) { _ = accepted.add(spelling) }
+  }
+}
+
 // An accepted form counts as a use of its base words too, so that thîm is a precedent for tîm.
 fn spellings_used(usage: Usage, verdict: Verdict) -> Set<Spelling> {
+  claim every spelling: Spelling { result.has(spelling) == is_use_of(usage, verdict, spelling) }
+
   var spellings = Set<Spelling>()
   match verdict {
     :unfamiliar => _ = spellings.add(Spelling { word: usage.form.word })
     :accepted(found) => {
       columnist = if is_dialect(found) { usage.columnist } else { none }
       _ = spellings.add(Spelling { word: usage.form.word, columnist })
-      for reading in found {
+      for at, reading in found {
+        invariant every spelling: Spelling {
+          spellings.has(spelling)
+            == (spelling.columnist == columnist
+              and (spelling.word == usage.form.word
+                or any done in found[..at] { done.ruling.word == spelling.word }))
+        }
+
         _ = spellings.add(Spelling { word: reading.ruling.word, columnist })
       }
     }
@@ -49,10 +100,28 @@ fn is_dialect(found: [Reading]) -> Bool { found.any(reading => reading.ruling.ki
 
 // Returns the commonest earlier spelling that this form departs from.
 pub fn Precedents.departure(self, grammar: Tables, usage: Usage, verdict: Verdict) -> Departure? {
+  claim if result is some(found) {
+    @is_rival(grammar, usage, verdict, found.earlier)
+      and found.uses.count == @count_for(usage, found.earlier)
+      and found.uses.last_issue == @last_for(usage, found.earlier)
+  }
+
+  claim every rival: Text {
+    if @is_rival(grammar, usage, verdict, rival) {
+      result is some(found)
+        and (found.uses.count > @count_for(usage, rival)
+          or (found.uses.count == @count_for(usage, rival) and found.earlier <= rival))
+    }
+  }
+
   rivals = match verdict {
     :unfamiliar => @rivals_of_unfamiliar(grammar, usage)
     :accepted(found) => @rivals_of_accepted(usage, found)
     :slip(_, _) | :lower_case_name(_) => return none
+  }
+
+  prove every rival: Text {
+    rivals.has(rival) == @is_rival(grammar, usage, verdict, rival)
   }
 
   rivals
@@ -62,45 +131,158 @@ pub fn Precedents.departure(self, grammar: Tables, usage: Usage, verdict: Verdic
 
 // Pairs such as tan and tân are both right, so an accepted word only departs on its first outing.
 fn Precedents.rivals_of_accepted(self, usage: Usage, found: [Reading]) -> List<Text> {
+  claim every rival: Text {
+    result.has(rival) == @is_rival_of_accepted(usage, found, rival)
+  }
+
   own = found.map(reading => reading.ruling.word) + [usage.form.word]
   if is_dialect(found) or own.any(word => @uses_for(usage, word).count > 0) { return [] }
-  own
-    .flat_map(word => @index.variants(word))
-    .filter(rival => visible_to(usage, rival).any(spelling => @accepted.has(spelling)))
+  alike = own.flat_map(word => @index.variants(word))
+  prove every rival: Text {
+    alike.has(rival)
+      == (@index.spellings.has(rival) and any word in own { likeness.is_variant(word, rival) })
+  }
+
+  prove every reading in found { own.has(reading.ruling.word) }
+  prove own.has(usage.form.word)
+  prove every word in own {
+    word == usage.form.word or any reading in found { reading.ruling.word == word }
+  }
+
+  prove every word in own { @count_for(usage, word) == 0 }
+  prove every reading in found {
+    reading.ruling.kind is not :dialect(_) and @count_for(usage, reading.ruling.word) == 0
+  }
+
+  prove @count_for(usage, usage.form.word) == 0
+  prove every rival in alike {
+    likeness.is_variant(usage.form.word, rival)
+      or any reading in found { likeness.is_variant(reading.ruling.word, rival) }
+  }
+
+  prove every rival: Text {
+    if @is_rival_of_accepted(usage, found, rival) {
+      @index.spellings.has(rival) and @was_accepted_for(usage, rival)
+    }
+  }
+
+  prove every rival: Text {
+    if @is_rival_of_accepted(usage, found, rival) { alike.has(rival) }
+  }
+
+  alike.filter(rival => @was_accepted(usage, rival))
 }
 
 fn Precedents.rivals_of_unfamiliar(self, grammar: Tables, usage: Usage) -> List<Text> {
-  var rivals = List<Text>()
-  own = derivations.of(usage.form.word, grammar)
-  form_count = @uses_for(usage, usage.form.word).count
-  for derivation in own {
-    var alike = @index.variants(derivation.base)
-    if derivation.ending is none { alike.append(@index.one_apart(derivation.base)) }
-    count = max(form_count, @uses_for(usage, derivation.base).count)
-    rivals.append(alike.filter(rival => @uses_for(usage, rival).count > count))
+  claim every rival: Text {
+    result.has(rival) == @is_rival_of_unfamiliar(grammar, usage, rival)
   }
 
-  // Two forms of one word, such as flwyddyn and mlwyddyn, aren't two spellings of it.
-  rivals.filter(
-    rival => not derivations.of(rival, grammar)
-      .any(theirs => own.any(ours => ours.base == theirs.base))
-  )
+  own = derivations.of(usage.form.word, grammar)
+  form_count = @uses_for(usage, usage.form.word).count
+  rivals = own.flat_map(derivation => @commoner_than(usage, derivation, form_count))
+
+  prove every rival: Text {
+    rivals.has(rival) == any derivation in own { @is_commoner(usage, derivation, rival) }
+  }
+
+  prove every derivation: Derivation {
+    own.has(derivation) == derivations.gives(grammar, derivation, usage.form.word)
+  }
+
+  prove every derivation in own { derivations.gives(grammar, derivation, usage.form.word) }
+  others = rivals.filter(rival => not shares_a_base(own, rival, grammar))
+  prove every rival: Text {
+    others.has(rival)
+      == (rivals.has(rival) and not any ours in own { is_form_of(grammar, ours.base, rival) })
+  }
+
+  others
+}
+
+// Two forms of one word, such as flwyddyn and mlwyddyn, aren't two spellings of it.
+fn shares_a_base(own: [Derivation], rival: Str, grammar: Tables) -> Bool {
+  claim result == any ours in own { is_form_of(grammar, ours.base, rival) }
+
+  derivations.of(rival, grammar).any(theirs => own.any(ours => ours.base == theirs.base))
+}
+
+// Returns the spellings that are like this base word, and were used more than both it and the form.
+fn Precedents.commoner_than(
+  self,
+  usage: Usage,
+  derivation: Derivation,
+  form_count: Int,
+) -> List<Text> {
+  proved require form_count == @count_for(usage, usage.form.word)
+  claim every rival: Text { result.has(rival) == @is_commoner(usage, derivation, rival) }
+
+  var alike = @index.variants(derivation.base)
+  if derivation.ending is none { alike.append(@index.one_apart(derivation.base)) }
+  count = max(form_count, @uses_for(usage, derivation.base).count)
+  alike.filter(rival => @uses_for(usage, rival).count > count)
 }
 
 fn Precedents.uses_for(self, usage: Usage, word: Str) -> Uses {
-  var total = Uses.none_yet()
-  for spelling in visible_to(usage, word) {
-    if @uses.get(spelling) is some(uses) { total.add(uses) }
+  claim result.count == @count_for(usage, word) and result.last_issue == @last_for(usage, word)
+
+  var total = @uses.get(Spelling { word }) else Uses.none_yet()
+  if usage.columnist is not none
+      and @uses.get(Spelling { word, columnist: usage.columnist }) is some(own) {
+    total.add(own)
   }
 
   total
 }
 
-fn visible_to(usage: Usage, word: Str) -> List<Spelling> {
-  common = Spelling { word }
-  if usage.columnist is none {
-    [common]
-  } else {
-    [common, Spelling { word, columnist: usage.columnist }]
+fn Precedents.was_accepted(self, usage: Usage, word: Str) -> Bool {
+  claim result == @was_accepted_for(usage, word)
+
+  @accepted.has(Spelling { word }) or @accepted.has(Spelling { word, columnist: usage.columnist })
+}
+
+// Whether an earlier usage was a slip, or came from a dialect spelling of someone else's.
+spec fn is_no_precedent(rulings: Book, grammar: Tables, earlier: Usage, usage: Usage) -> Bool {
+  match verdicts.judge(rulings, grammar, earlier) {
+    :accepted(found) => earlier.columnist is some(key)
+      and usage.columnist != key
+      and any reading in found { reading.ruling.kind is :dialect(_) }
+    :slip(_, _) | :lower_case_name(_) => true
+    :unfamiliar => false
   }
+}
+
+// Other columnists' dialect spellings make no difference to what a form departs from, or to the
+// count and the issue that are shown, however often and whenever they were used. Nor do slips.
+pub proof fn dialect_is_no_precedent(
+  rulings: Book,
+  grammar: Tables,
+  one: History,
+  other: History,
+  usage: Usage,
+  verdict: Verdict,
+) {
+  require every earlier: Usage {
+    is_no_precedent(rulings, grammar, earlier, usage)
+      or one.uses.get(earlier) == other.uses.get(earlier)
+  }
+
+  claim Precedents.of(rulings, grammar, one).departure(grammar, usage, verdict)
+    == Precedents.of(rulings, grammar, other).departure(grammar, usage, verdict)
+
+  a = Precedents.of(rulings, grammar, one)
+  b = Precedents.of(rulings, grammar, other)
+  prove every spelling: Spelling {
+    if is_visible(spelling, usage) { agree_on(a, b, spelling) }
+  } by {
+    prove every earlier: Usage {
+      if counts_for(rulings, grammar, earlier, spelling) {
+        one.uses.get(earlier) == other.uses.get(earlier)
+      }
+    }
+
+    same_tally(rulings, grammar, SpecMap.of(one.uses), SpecMap.of(other.uses), spelling)
+  }
+
+  same_departure(a, b, grammar, usage, verdict)
 }

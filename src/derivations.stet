@@ -32,6 +32,7 @@ pub fn Derivation.steps(self) -> Text {
 // Whether rows of these tables turn the derivation's base word into `form`. This reads the tables
 // forward, as a volunteer does, and the code below reads them backward.
 pub spec fn gives(tables: Tables, derivation: Derivation, form: Str) -> Bool {
+  opaque
   (if derivation.ending is some(ending) { tables.endings.has(ending) })
     and (if derivation.change is some(change) { tables.changes.has(change) })
     and any unchanged: Text {

@@ -18,7 +18,9 @@ data Writer {
 
 pub Record is Json { is_saved = true }
 
-pub data Uses { count: Int, last_issue: IssueNumber }
+type Count = Int where it >= 0
+
+pub data Uses { count: Count, last_issue: IssueNumber }
 
 pub type History { pub readonly uses: Map<Usage, Uses> }
 
