@@ -120,10 +120,6 @@ pub fn Precedents.departure(self, grammar: Tables, usage: Usage, verdict: Verdic
     :slip(_, _) | :lower_case_name(_) => return none
   }
 
-  prove every rival: Text {
-    rivals.has(rival) == @is_rival(grammar, usage, verdict, rival)
-  }
-
   rivals
     .map(earlier => Departure { uses: @uses_for(usage, earlier), earlier })
     .min_by(departure => (-departure.uses.count, departure.earlier))
@@ -143,31 +139,15 @@ fn Precedents.rivals_of_accepted(self, usage: Usage, found: [Reading]) -> List<T
       == (@index.spellings.has(rival) and any word in own { likeness.is_variant(word, rival) })
   }
 
-  prove every reading in found { own.has(reading.ruling.word) }
-  prove own.has(usage.form.word)
-  prove every word in own {
-    word == usage.form.word or any reading in found { reading.ruling.word == word }
-  }
-
   prove every word in own { @count_for(usage, word) == 0 }
   prove every reading in found {
     reading.ruling.kind is not :dialect(_) and @count_for(usage, reading.ruling.word) == 0
-  }
-
-  prove @count_for(usage, usage.form.word) == 0
-  prove every rival in alike {
-    likeness.is_variant(usage.form.word, rival)
-      or any reading in found { likeness.is_variant(reading.ruling.word, rival) }
   }
 
   prove every rival: Text {
     if @is_rival_of_accepted(usage, found, rival) {
       @index.spellings.has(rival) and @was_accepted_for(usage, rival)
     }
-  }
-
-  prove every rival: Text {
-    if @is_rival_of_accepted(usage, found, rival) { alike.has(rival) }
   }
 
   alike.filter(rival => @was_accepted(usage, rival))

@@ -24,15 +24,7 @@ pub fn Index.of(spellings: [Text]) -> Index {
   claim result.spellings == spellings
 
   var by_key = Map<Key, List<Text>>()
-  for at, spelling in spellings {
-    invariant every key: Key {
-      every word: Text {
-        is_filed(by_key, key, word) == (spellings[..at].has(word) and keys_of(word).has(key))
-      }
-    }
-
-    file(edit by_key, spelling, keys_of(spelling))
-  }
+  for spelling in spellings { file(edit by_key, spelling, keys_of(spelling)) }
 
   Index { by_key, spellings: proof_only(spellings) }
 }

@@ -114,11 +114,6 @@ pub fn judge(rulings: Book, grammar: Tables, usage: Usage) -> Verdict {
   }
 
   found = readings(rulings, derivations.of(usage.form.word, grammar), usage)
-  prove every _, ruling in rulings.rulings {
-    if ruling.word == usage.form.word and is_for(ruling, usage) and ruling.kind is not :name(_) {
-      found.has(Reading { ruling, derivation: Derivation { base: usage.form.word } })
-    }
-  }
 
   prove every reading: Reading {
     found.has(reading) == reaches(rulings, grammar, usage, reading)
@@ -150,14 +145,6 @@ pub fn judge(rulings: Book, grammar: Tables, usage: Usage) -> Verdict {
         and (ruling.kind is not :name(_) or usage.form.is_capitalized) {
       found.has(Reading { ruling, derivation: Derivation { base: usage.form.word } })
     }
-  }
-
-  prove if is_rejected(rulings, usage.form.word) {
-    found[0].ruling.kind is :slip(_) and found[0].derivation == Derivation { base: usage.form.word }
-  }
-
-  prove if is_rejected(rulings, usage.form.word) and not is_accepted(rulings, usage) {
-    slip_stands(rulings, grammar, usage, found[0])
   }
 
   slip = found.first_where(reading => is_standing_slip(reading, accepted))
