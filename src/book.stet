@@ -82,6 +82,8 @@ pub fn Book.withdraw(edit self, subject: Subject) -> Ruling {
 }
 
 pub fn Book.sorted_rulings(self) -> List<Ruling> {
+  claim is_permutation(result, @rulings.values())
+
   @rulings.values().sorted_by(ruling => (letters.sort_key(ruling.word), ruling.description()))
 }
 

@@ -42,6 +42,17 @@ pub fn reject(path: Path, typed: [Text], correction: Text?) -> Text {
 }
 
 pub fn withdraw(path: Path, typed: Str, is_name: Bool, columnist: Text?) -> Text {
+  // What's saved differs from what the folder had by just one ruling, which is gone.
+  claim before folder.Folder.save_rulings(opened, saved) {
+    any gone, _ in opened.rulings.rulings {
+      not saved.rulings.has(gone) and every other: Subject {
+        other == gone or saved.rulings.get(other) == opened.rulings.rulings.get(other)
+      }
+    }
+  }
+
+  claim if succeeds { folder.Folder.save_rulings returned _ }
+
   scope: Scope = if columnist is some(name) {
     :columnist(parse_columnist(name).key)
   } else if is_name {
@@ -82,6 +93,14 @@ pub fn list(path: Path) -> Text {
 
 // Saves all of the rulings, or none if one is refused.
 fn record(path: Path, new_rulings: [Ruling]) -> Text {
+  // What's saved has every ruling that the folder had, and one on each new subject.
+  claim before folder.Folder.save_rulings(opened, saved) {
+    (every subject, was in opened.rulings.rulings { saved.rulings.get(subject) == was })
+      and every ruling in new_rulings { saved.rulings.has(ruling.subject()) }
+  }
+
+  claim if succeeds { folder.Folder.save_rulings returned _ }
+
   opened = folder.open(path)
   var rulings = copy opened.rulings, output = ""
   for ruling in new_rulings {

@@ -5,8 +5,12 @@ import printf
 import system
 import ./articles { Issue }
 import ./commands
+import ./folder
 import ./history { IssueNumber }
 import ./problem { Problem }
+
+// Rulings are only saved by these two, whose claims say that none is lost.
+claim never uses folder.Folder.save_rulings except [commands.record, commands.withdraw]
 
 // Builds a Welsh paper's own word list, issue by issue.
 data Options {
