@@ -126,6 +126,34 @@ test "check 1 asks about new words, and no longer once they're settled" with sce
   })
 }
 
+test "however long the query list is, each new form is printed once" with scenarios {
+  var forms = List<Text>()
+  for stem in 1..=30 {
+    for start in ["c", "g", "ngh", "ch"] {
+      for ending in ["", "au", "od", "oedd"] { forms.push("{start}{"an".repeat(stem)}{ending}") }
+    }
+  }
+
+  with_wordbook(() => {
+    report = report_on(forms, false, :unsigned)
+    expect report.contains("New words (30)")
+    printed = rows_in(report, "New words").filter_map(row => row.cut_text(" a:").0.words().last())
+    expect printed.sorted().join(" ") == forms.sorted().join(" ")
+  })
+}
+
+test "a query counts only the writers for whom it's new, and names one who's alone" with scenarios {
+  with_wordbook(() => {
+    write_file("a", "Gan: Dai\nisio, isio, sboner")
+    write_file("b", "Gan: Mair\nisio, sboner")
+    run_all(["dialect isio --by Dai"])
+    expect rows_in(output_of("check 1 a b"), "New words") == [
+      `  isio    isio       b:2 "isio" by Mair  or from gisio`,
+      `  sboner  sboner ×2  a:2 "sboner"`,
+    ]
+  })
+}
+
 test "check shows each slip's places, and both of a form's base words" with scenarios {
   with_wordbook(() => {
     write_file("a", "cathau, fodd\nCathau, gathau, bangor\ncathau")
@@ -221,6 +249,16 @@ test "withdrawing a word reopens its forms, except those that another ruling giv
       `  modd  modd  a:1 "modd"  or from bodd`,
       `        fodd  a:1 "fodd"  or from bodd`,
     ]
+  })
+}
+
+test "a withdrawal lists the word's forms from every recorded issue" with scenarios {
+  with_wordbook(() => {
+    write_file("a", "gath")
+    write_file("b", "cathod")
+    run_all(["accept cath", "check 0 a", "check 202701 b"])
+    expect output_of("withdraw cath").lines()[2..]
+      == ["  cathod  will be asked about again", "  gath    will be asked about again"]
   })
 }
 
