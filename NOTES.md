@@ -1,7 +1,7 @@
 # Notes
 
 ## Open questions
-None.
+- Should `check` show the base words of a form that has itself been rejected? The spec says that a form with two possible base words is shown with both. If we reject *fodd* and accept *bodd* and *modd*, `check` lists it only as a slip, and `explain` shows both words.
 
 ## What must always hold
 1. A word that we've settled is never asked about again, unless we withdraw its ruling. A settled form never gets a row among the new words. Offering its spelling as a base word isn't asking about it.
@@ -33,7 +33,8 @@ Rulings
 - Changing a ruling, or a slip's correction, takes a withdrawal first. Repeating one does nothing. If one word in a command is refused, none is saved.
 - A word and a name can share a spelling, as *haf* and *Haf* do. A name in lower case is listed as a slip if no other ruling covers it.
 - Names and slips change their first letters, but take no endings.
-- A rejected form is a slip even if the tables derive it from an accepted word, and it's shown with no base word. Its changed forms are shown with both the slip and that word.
+- A rejected form is a slip even if the tables derive it from an accepted word, and `check` shows it with no base word. Its changed forms are shown with both the slip and that word.
+- If two slips give a changed form, only one of them is named.
 - A slip gives way to a ruling that accepts the very form, and to a name or a dialect spelling that's spelled as the slip is. A dialect spelling overrides it for that columnist alone.
 
 Departures
@@ -41,4 +42,4 @@ Departures
 - A new form departs from a spelling that's like it or one of its possible base words, and that earlier issues used more often than either. It's still asked about. Two forms of one possible base word never depart from each other.
 - Only the commonest earlier spelling is shown.
 - An accepted word departs only if no earlier issue used it, and only from an accepted spelling. A columnist's own dialect spelling never departs.
-- Earlier issues are judged by today's rulings. Slips and other columnists' dialect spellings are no precedent, and an accepted form counts as a use of each of its base words.
+- Earlier issues are judged by today's rulings. Slips and other columnists' dialect spellings are no precedent, and an accepted form counts as a use of each of its base words. If one of those is a dialect spelling, they all count for that columnist alone.
