@@ -40,6 +40,6 @@ Rulings
 Departures
 - Two spellings are alike if they differ only in accents, hyphens, apostrophes, a doubled n or r, or a last f. A new form is also like a word that's one character away, if both have at least six.
 - A new form departs from a spelling that's like it or one of its possible base words, and that earlier issues used more often than either. It's still asked about. Two forms of one possible base word never depart from each other.
-- Only the commonest earlier spelling is shown.
+- Only the commonest earlier spelling is shown. A tie goes to the first in Unicode order.
 - An accepted word departs only if no earlier issue used it, and only from an accepted spelling. A columnist's own dialect spelling never departs.
 - Earlier issues are judged by today's rulings. Slips and other columnists' dialect spellings are no precedent, and an accepted form counts as a use of each of its base words. If one of those is a dialect spelling, they all count for that columnist alone.
