@@ -649,3 +649,12 @@ test "a byline can't control the terminal" with scenarios {
     expect not output_of("dialect ci --by '\u{1b}[2J'").contains("\u{1b}")
   })
 }
+
+test "a word processor's line break ends a byline, and a table's comment" with scenarios {
+  with_wordbook(() => {
+    write_file("wordbook/changes.txt", "# Meddal\u{2028}soft c g")
+    write_file("a", "Gan: Mair\u{2028}gath")
+    expect rows_in(output_of("check 1 a"), "New words")
+      == [`  gath  gath  a:2 "gath" by Mair  or from cath`]
+  })
+}
