@@ -1,3 +1,5 @@
+import ./samples { line_ends }
+
 fn summary(text: Str) -> List<Text> {
   var issue = Issue.new()
   issue.add_article("a", text)
@@ -10,6 +12,15 @@ fn summary(text: Str) -> List<Text> {
 test "each form is noted where it stands, whatever ends the lines" {
   expect summary(["dy gath", "", "gath"].join(each("\n", "\r\n", "\r")))
     == ["dy by nobody: a:1 dy", "gath by nobody: a:1 dy gath, a:3 gath"]
+}
+
+test "an article reads the same with any mix of line ends" {
+  expect summary("Pennawd{each(line_ends)}Gan: Dai{each(line_ends)}dy{each(line_ends)}gath")
+    == ["pennawd by dai: a:1 Pennawd", "dy by dai: a:3 dy", "gath by dai: a:4 gath"]
+}
+
+test "a page break at the start of a line isn't counted as another line" {
+  expect summary("dy{each("\n", "\r\n", "\r")}\u{c}gath")[1] == "gath by nobody: a:2 gath"
 }
 
 test "a byline covers the whole article, and isn't itself checked" {

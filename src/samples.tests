@@ -4,6 +4,18 @@ import ./history { History, Record }
 import ./book { Book, Columnist, Kind, Ruling }
 import ./tables { Tables }
 
+// Everything that Unicode says must end a line.
+pub const line_ends: List<Text> = [
+  "\n",
+  "\r\n",
+  "\r",
+  "\u{b}",
+  "\u{c}",
+  "\u{85}",
+  "\u{2028}",
+  "\u{2029}",
+]
+
 pub fn starter_tables() -> Tables {
   var starter = Tables {}
   starter.add_changes(tables.starter_changes)

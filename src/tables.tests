@@ -1,3 +1,5 @@
+import ./samples { line_ends }
+
 fn changes(text: Str) -> Tables {
   var tables = Tables {}
   tables.add_changes(text)
@@ -41,6 +43,13 @@ test "a bad row is refused with its line number" {
 test "a line may end with CR alone" {
   expect endings("au\rod") == endings("au\nod")
   expect changes("# Meddal\rsoft c g").changes == [Change { kind: "soft", from: "c", to: "g" }]
+}
+
+test "a table reads the same with any mix of line ends" {
+  (first, second) = (each(line_ends), each(line_ends))
+  expect endings("au{first}od # iau{second}ion") == endings("au\nod\nion")
+  expect changes("# Meddal{first}soft after dy{second}soft c g")
+    == changes("soft after dy\nsoft c g")
 }
 
 test "the starter tables can be read" {
