@@ -66,9 +66,12 @@ pub fn normalize(text: Str) -> Text {
   unicode.nfc(plain)
 }
 
-// Some older editors also end their lines with CR alone.
+// Editors also have many ways to end a line. A page break that starts a line doesn't end another.
 pub fn normalize_file(text: Str) -> Text {
-  normalize(text).replace("\r\n", "\n").replace("\r", "\n")
+  plain = normalize(text).replace("\r\n", "\n").replace("\r", "\n").replace("\n\u{c}", "\n")
+  unicode
+    .split_where(plain, c => c is '\u{b}' | '\u{c}' | '\u{85}' | '\u{2028}' | '\u{2029}')
+    .join("\n")
 }
 
 fn is_address(chunk: Str) -> Bool {
