@@ -1,4 +1,4 @@
-import ./samples { line_ends }
+import ./samples { line_ends, spaces }
 
 fn summary(text: Str) -> List<Text> {
   var issue = Issue.new()
@@ -27,6 +27,13 @@ test "a byline covers the whole article, and isn't itself checked" {
   expect summary("Pennawd\n{each("Gan", "AWDUR ", "by")}: Siân  Huws\nmoyn")
     == ["pennawd by siân huws: a:1 Pennawd", "moyn by siân huws: a:3 moyn"]
   expect summary("\u{feff}Gan: Dai\nmoyn") == ["moyn by dai: a:2 moyn"]
+}
+
+test "a byline may have any kind of space in it" {
+  space = each(spaces.char_list())
+  byline = " Gan : Mair Huws ".replace(" ", "{space}")
+  expect summary("{byline}\nisio") == ["isio by mair huws: a:2 isio"]
+  expect summary("Gan: Dai\n{byline}\nisio") fails Problem { .. }
 }
 
 test "a line with no colon or no name isn't a byline" {

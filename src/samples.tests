@@ -16,6 +16,9 @@ pub const line_ends: List<Text> = [
   "\u{2029}",
 ]
 
+// The rest of Unicode's white space.
+pub const spaces: Str = " \t\u{a0}\u{1680}\u{2000}\u{2001}\u{2002}\u{2003}\u{2004}\u{2005}\u{2006}\u{2007}\u{2008}\u{2009}\u{200a}\u{202f}\u{205f}\u{3000}"
+
 pub fn starter_tables() -> Tables {
   var starter = Tables {}
   starter.add_changes(tables.starter_changes)

@@ -1,4 +1,4 @@
-import ./samples { line_ends }
+import ./samples { line_ends, spaces }
 
 fn changes(text: Str) -> Tables {
   var tables = Tables {}
@@ -50,6 +50,13 @@ test "a table reads the same with any mix of line ends" {
   expect endings("au{first}od # iau{second}ion") == endings("au\nod\nion")
   expect changes("# Meddal{first}soft after dy{second}soft c g")
     == changes("soft after dy\nsoft c g")
+}
+
+test "any kind of space separates a row's cells" {
+  space = each(spaces.char_list())
+  expect changes("soft{space}after dy am") == changes("soft after dy am")
+  expect changes("soft after dy{space}am{space}") == changes("soft after dy am")
+  expect endings("odd{space}u{space}") == endings("odd u")
 }
 
 test "the starter tables can be read" {
