@@ -14,7 +14,7 @@
 
 ## Other rules
 Reading
-- Case, curly apostrophes, hidden hyphens and the way that an accent was typed don't matter, except that a name needs a capital. Accents do matter.
+- Case, curly apostrophes, hidden hyphens, the kind of space and the way that an accent was typed don't matter, except that a name needs a capital. Accents do matter.
 - Lines in articles and tables may end with LF, CR LF, CR, or a word processor's line, paragraph or page break.
 - The contractions 'r, 'n, 'i, 'u, 'w, 'm, 'th and 'ch are cut off and not checked. Other apostrophes and hyphens inside a word are part of it.
 - Bylines, web and mail addresses, and words with digits aren't checked.

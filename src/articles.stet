@@ -1,4 +1,5 @@
 // Reads an issue's articles, and notes who used each form and where.
+import unicode
 import ./book { Columnist }
 import ./problem { Problem }
 import ./verdicts { Usage }
@@ -46,7 +47,11 @@ fn columnist_of(file: Str, lines: [Str]) -> Columnist? {
 
 fn byline(line: Str) -> Columnist? {
   (label, name) = line.cut(':')
-  if byline_labels.has(label.trim().lower_ascii()) { Columnist.named(try name) } else { none }
+  if byline_labels.has(unicode.trim(label).lower_ascii()) {
+    Columnist.named(try name)
+  } else {
+    none
+  }
 }
 
 // Returns the form with the word before it, which is often what changed it.

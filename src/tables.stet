@@ -1,4 +1,5 @@
 // The volunteers' tables of first-letter changes and endings, and how their files are read.
+import unicode
 import ./letters
 import ./words
 
@@ -85,7 +86,7 @@ fn rows(text: Str) -> Map<Int, List<Text>> {
   var found = Map<Int, List<Text>>()
   plain = words.Form.of(words.normalize_file(text)).word
   for index, line in plain.lines() {
-    cells = line.cut('#').0.words().map(cell => Text(cell))
+    cells = unicode.words(line.cut('#').0).map(cell => Text(cell))
     if not cells.is_empty() { found[index + 1] = cells }
   }
 
