@@ -20,6 +20,11 @@ test "numbers and addresses aren't words" {
     == "y da"
 }
 
+test "only the address itself is left out, in capitals or not" {
+  expect written("Cysylltwchh—post@papur.cymru,neuu Gwefann:www.papur.cymru Wawww... WWW.A.CYMRU")
+    == "Cysylltwchh neuu Gwefann Wawww"
+}
+
 test "a word is the same however its accents and hidden hyphens were typed" {
   expect written("\u{feff}dw\u{302}r pen\u{ad}tref") == "dŵr pentref"
   expect Form.of("TŶ") == Form { word: "tŷ", is_capitalized: true }
