@@ -25,6 +25,28 @@ test "only the address itself is left out, in capitals or not" {
     == "Cysylltwchh neuu Gwefann Wawww"
 }
 
+test "the words on each side of an address are found, and no part of it is" {
+  address = each(
+    "post@papur.cymru",
+    "siân.o'brien+papur_bro@e-bost.co.uk",
+    "@papur_bro",
+    "www.papur.cymru",
+    "https://papur-bro.cymru",
+  )
+
+  typed = each(address, unicode.upper(address))
+  before = each(" ", ":", ",", ";", "!", "?", "/", "(", "<", "—", "–", "…", "...", "“", " ‘")
+  after = each(" ", ". ", ",", ";", "!", ")", ">", "—", "–", "…", "...", "”", "’ ")
+  expect written("dy{before}{typed}{after}gath") == "dy gath"
+  expect previous("dy{before}{typed}{after}gath") == "_ _"
+}
+
+test "a web address's path runs to the next space, dash or other punctuation outside ASCII" {
+  host = each("www.papur.cymru", "http://papur.cymru", "file://")
+  path = each("/", "/tŷ/(a),b;c.html", ":80/a", "?a=b&c=d", "#pen")
+  expect written("{host}{path}{each(" ", "—", "…", "”")}gath") == "gath"
+}
+
 test "a word is the same however its accents and hidden hyphens were typed" {
   expect written("\u{feff}dw\u{302}r pen\u{ad}tref") == "dŵr pentref"
   expect Form.of("TŶ") == Form { word: "tŷ", is_capitalized: true }
