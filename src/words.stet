@@ -16,6 +16,9 @@ pub data Token {
 // These are words of their own that lean on the one before, as in "i'r" and "mae'n".
 const contractions: List<Text> = ["r", "n", "i", "u", "w", "m", "th", "ch"]
 
+const word_joiners = ascii_set("-'")
+const address_joiners = ascii_set("-'._+@")
+
 pub fn Form.of(written: Str) -> Form {
   word = unicode.nfc(unicode.lower(written))
   Form { is_capitalized: word != written, word }
@@ -31,12 +34,8 @@ pub fn tokens(line: Str) -> List<Token> {
   var found = List<Token>(), previous: Text? = none
   text = normalize(line)
   for chunk in unicode.words(text) {
-    if is_address(chunk) {
-      previous = none
-      continue
-    }
-
-    for (gap, run) in runs(chunk) {
+    prose = without_addresses(chunk)
+    for (gap, run) in runs(prose) {
       if not gap.trim_chars("'").is_empty() { previous = none }
       if run.is_empty() { continue }
       if run.char_list().any(c => unicode.is_digit(c)) {
@@ -74,8 +73,32 @@ pub fn normalize_file(text: Str) -> Text {
     .join("\n")
 }
 
-fn is_address(chunk: Str) -> Bool {
-  chunk.has('@') or chunk.contains("://") or chunk.contains("www.")
+// Puts a full stop in place of each web or mail address, in text that has no spaces.
+fn without_addresses(chunk: Str) -> Text {
+  var prose = "", rest = chunk
+  while not rest.is_empty() {
+    (gap, start) = unicode.split_prefix_where(rest, c => not starts_run(c))
+    rest = skip_run(start, address_joiners)
+    name = start[..start.size - rest.size]
+    prose.add(gap)
+    if rest.strip_prefix("://") is some(host) {
+      rest = skip_path(skip_run(host, address_joiners))
+      prose.push('.')
+    } else if ".{name.lower_ascii()}".contains(".www.") {
+      rest = skip_path(rest)
+      prose.push('.')
+    } else {
+      prose.add(if gap.has('@') or name.has('@') { "." } else { name })
+    }
+  }
+
+  prose
+}
+
+// Skips what follows a web address's host, which may have any of ASCII's punctuation in it.
+fn skip_path(text: Str) -> Str {
+  if text.get(0) is not some('/' | ':' | '?' | '#') { return text }
+  unicode.split_prefix_where(text, c => c.utf8_size() == 1 or starts_run(c)).1
 }
 
 // Splits text that has no spaces into runs of letters and digits, each with the punctuation that
@@ -84,15 +107,23 @@ fn runs(chunk: Str) -> List<(Str, Str)> {
   var found = List<(Str, Str)>(), rest = chunk
   while not rest.is_empty() {
     (gap, start) = unicode.split_prefix_where(rest, c => not starts_run(c))
-    rest = skip_letters(start)
-    while rest.get(0) is some('-' | '\'') and rest[1..].first_chars(1).char_list().any(starts_run) {
-      rest = skip_letters(rest[1..])
-    }
-
+    rest = skip_run(start, word_joiners)
     found.push((gap, start[..start.size - rest.size]))
   }
 
   found
+}
+
+// Skips letters and digits, and any single joiner that has more of them after it.
+fn skip_run(text: Str, joiners: AsciiSet) -> Str {
+  var rest = skip_letters(text)
+  while rest.get(0) is some(mark)
+      and joiners.has(mark)
+      and rest[1..].first_chars(1).char_list().any(starts_run) {
+    rest = skip_letters(rest[1..])
+  }
+
+  rest
 }
 
 fn starts_run(c: Char) -> Bool { unicode.is_letter(c) or unicode.is_digit(c) }
