@@ -174,6 +174,22 @@ test "check shows each slip's places, and both of a form's base words" with scen
   })
 }
 
+test "a form that two slips give is shown with both of their corrections" with scenarios {
+  with_wordbook(() => {
+    write_file("a", "fodd")
+    run_all(["reject bodd --for bod", "reject modd --for mod"])
+    expect rows_in(output_of("check 1 a"), "Slips") == [
+      "  fodd  from bodd (soft b→f), a slip for bod, or from modd (soft m→f), a slip for mod  a:1",
+    ]
+
+    expect_lines("explain fodd", [
+      "fodd is reported as a slip.",
+      "  bodd (a slip for bod)  soft b→f",
+      "  modd (a slip for mod)  soft m→f",
+    ])
+  })
+}
+
 test "an article that can't be read stops the check" with scenarios {
   with_wordbook(() => {
     write_file("latin1", [0x74, 0xe2, 0x6e])
