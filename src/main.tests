@@ -430,9 +430,10 @@ fn expect_explanation_as_modeled(written: Written, entries: [Entry]) {
       :lower_case_name => "the name {capitalized(written.form)} without its capital."
     }
 
-  var bases = explanation.lines()[1..].map(row => row.trim().cut(' ').0.lower_ascii())
-  if standing == :rejected { expect bases.remove(0) == written.form }
-  if standing == :changed_slip { expect written.slips(entries).has(bases.remove(0)) }
+  var slips = explanation.lines()[1..].map(row => row.trim().cut(' ').0.lower_ascii())
+  bases = slips.split_off(explanation.count("(a slip)"))
+  expect slips.sorted() == written.slips(entries).keys().sorted()
+  if standing == :rejected { expect slips[0] == written.form }
   expect Set.of(bases)
     == if standing == :new {
       written.offered_bases(entries)
@@ -469,9 +470,9 @@ fn expect_report_as_modeled(written: Written, entries: [Entry]) {
     :lower_case_name => expect slips == ["the name is written {capitalized(written.form)}"]
     :changed_slip => {
       expect slips.size == 1
-      (slip, others) = slips[0].cut_text(", a slip")
-      expect words_in(slip) is [word] and written.slips(entries).has(word)
-      expect others.map(text => words_in(text).sorted()) == bases
+      var named = slips[0].split_text(", a slip").map(part => words_in(part).sorted())
+      expect named.pop() == bases
+      expect named.map(words => words.join(" ")).sorted() == written.slips(entries).keys().sorted()
     }
   }
 }
