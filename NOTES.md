@@ -35,7 +35,7 @@ Rulings
 - A word and a name can share a spelling, as *haf* and *Haf* do. A name in lower case is listed as a slip if no other ruling covers it.
 - Names and slips change their first letters, but take no endings.
 - A rejected form is a slip even if the tables derive it from an accepted word, and `check` shows it with no base word. Its changed forms are shown with both the slip and that word.
-- If two slips give a changed form, only one of them is named.
+- If two slips give a changed form, both are named.
 - A slip gives way to a ruling that accepts the very form, and to a name or a dialect spelling that's spelled as the slip is. A dialect spelling overrides it for that columnist alone.
 
 Departures

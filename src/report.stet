@@ -59,10 +59,12 @@ fn Remarks.rows(self, places: fn([Sighting]) -> Text) -> List<Row> {
 
 fn correction(verdict: Verdict) -> Text? {
   match verdict {
-    :slip(slip, others) => {
-      if slip.derivation.is_unchanged() { return slip.ruling.description() }
-      remark = "from {described(slip)}, {slip.ruling.description()}"
-      if others.is_empty() { remark } else { "{remark}, or from {alternatives(others)}" }
+    :slip(slips, others) => {
+      if slips[0].derivation.is_unchanged() { return slips[0].ruling.description() }
+      var sources =
+        verdicts.distinct_bases(slips).map(slip => "{described(slip)}, {slip.ruling.description()}")
+      if not others.is_empty() { sources.push(alternatives(others)) }
+      "from {sources.join(", or from ")}"
     }
     :lower_case_name(name) => "the name is written {name.spelling()}"
     :accepted(_) | :unfamiliar => none

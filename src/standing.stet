@@ -13,7 +13,7 @@ pub fn explanation(rulings: Book, grammar: Tables, usage: Usage) -> Text {
   word = usage.form.word
   match verdicts.judge(rulings, grammar, usage) {
     :accepted(found) => "{word} is accepted.\n" + reading_table(found)
-    :slip(slip, others) => "{word} is reported as a slip.\n" + reading_table([slip] + others)
+    :slip(slips, others) => "{word} is reported as a slip.\n" + reading_table(slips + others)
     :lower_case_name(name) => "{word} is the name {name.spelling()} without its capital.\n"
     :unfamiliar => {
       bases = queries.possible_bases(rulings, grammar, word)
@@ -54,9 +54,8 @@ pub fn after_withdrawal(
 fn what_remains(verdict: Verdict) -> Text {
   match verdict {
     :unfamiliar => "will be asked about again"
-    :accepted(found) =>
+    :accepted(found) | :slip(found, _) =>
       "stays settled by {found.map(reading => titled(reading.ruling)).join(" and ")}"
-    :slip(slip, _) => "stays settled by {titled(slip.ruling)}"
     :lower_case_name(name) => "stays settled by {titled(name)}"
   }
 }

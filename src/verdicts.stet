@@ -12,7 +12,8 @@ pub data Reading { ruling: Ruling, derivation: Derivation }
 
 pub type Verdict =
   | accepted(List<Reading>)
-  | slip(Reading, others: List<Reading>)  // `others` are the accepted words that also give the form
+  // `others` are the accepted words that also give the form
+  | slip(slips: List<Reading>, others: List<Reading>)
   | lower_case_name(Ruling)
   | unfamiliar
 
@@ -82,15 +83,22 @@ pub fn judge(rulings: Book, grammar: Tables, usage: Usage) -> Verdict {
   // accepted for them, and otherwise a rejected word is reported as the slip that it is.
   claim if is_accepted(rulings, usage) { result is :accepted(_) }
   claim if is_rejected(rulings, usage.form.word) and not is_accepted(rulings, usage) {
-    result is :slip(slip, _) and slip.derivation == Derivation { base: usage.form.word }
+    result is :slip(slips, _)
+      and slips.first() is some(slip)
+      and slip.derivation == Derivation { base: usage.form.word }
   }
 
   // A form is accepted or a slip exactly when some ruling reaches it.
   claim (result is :accepted(_) | :slip(_, _))
     == any reading: Reading { reaches(rulings, grammar, usage, reading) }
 
-  // It's a slip exactly when some slip stands, and it comes with such a slip.
-  claim if result is :slip(slip, _) { slip_stands(rulings, grammar, usage, slip) }
+  // It's a slip exactly when some slip stands, and it comes with every such slip and no other.
+  claim if result is :slip(slips, _) {
+    slips.size > 0 and every slip: Reading {
+      slips.has(slip) == slip_stands(rulings, grammar, usage, slip)
+    }
+  }
+
   claim every slip: Reading {
     if slip_stands(rulings, grammar, usage, slip) { result is :slip(_, _) }
   }
@@ -147,9 +155,8 @@ pub fn judge(rulings: Book, grammar: Tables, usage: Usage) -> Verdict {
     }
   }
 
-  slip = found.first_where(reading => is_standing_slip(reading, accepted))
-    else return :accepted(accepted)
-  :slip(slip, others: accepted)
+  slips = found.filter(reading => is_standing_slip(reading, accepted))
+  if slips.is_empty() { :accepted(accepted) } else { :slip(slips, others: accepted) }
 }
 
 // A slip gives way to a ruling on the form itself, and to a name or a dialect spelling that's

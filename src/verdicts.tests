@@ -3,7 +3,7 @@ import ./samples { book_of, dialect_of, starter_tables }
 fn verdict(rulings: Book, written: Str, columnist: Text? = none) -> Text {
   match judge(rulings, starter_tables(), Usage { form: Form.of(written), columnist }) {
     :accepted(found) => spellings(found)
-    :slip(slip, others) => "slip {spellings([slip] + others)}"
+    :slip(slips, others) => "slip {spellings(slips + others)}"
     :lower_case_name(name) => "write {name.spelling()}"
     :unfamiliar => "?"
   }
