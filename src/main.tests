@@ -190,6 +190,20 @@ test "a form that two slips give is shown with both of their corrections" with s
   })
 }
 
+test "a rejected form that two accepted words give is shown with both" with scenarios {
+  with_wordbook(() => {
+    write_file("a", "fodd")
+    run_all(["accept bodd modd", "reject fodd"])
+    expect output_of("check 1 a").lines()[4..] == [
+      "Slips to correct (1)",
+      "  fodd  a slip  a:1",
+      "",
+      "Forms with more than one base word (1)",
+      `  fodd  bodd (soft b→f) or modd (soft m→f)  a:1 "fodd"`,
+    ]
+  })
+}
+
 test "an article that can't be read stops the check" with scenarios {
   with_wordbook(() => {
     write_file("latin1", [0x74, 0xe2, 0x6e])
