@@ -475,7 +475,7 @@ fn expect_report_as_modeled(written: Written, entries: [Entry]) {
   standing = written.standing(entries)
   bases = written.accepted_bases(entries).keys().sorted()
   expect remarks_in(report, "Forms with more").map(remark => words_in(remark).sorted())
-    == if standing == :accepted and bases.size > 1 { [bases] } else { List<List<Text>>() }
+    == if bases.size > 1 { [bases] } else { List<List<Text>>() }
 
   slips = remarks_in(report, "Slips")
   match standing {

@@ -76,6 +76,12 @@ fn earlier_spelling(departure: Departure) -> Text {
 }
 
 fn both_bases(verdict: Verdict) -> Text? {
+  // A form is remarked on exactly when two different accepted words give it, slip or not.
+  claim (result is not none)
+    == (verdict is :accepted(bases) | :slip(_, bases) and any one in bases {
+      any other in bases { one.ruling.word != other.ruling.word }
+    })
+
   :accepted(found) = verdict else return none
   if verdicts.distinct_bases(found).size > 1 { alternatives(found) } else { none }
 }
