@@ -1,8 +1,5 @@
 # Notes
 
-## Open questions
-- Should `check` show the base words of a form that has itself been rejected? The spec says that a form with two possible base words is shown with both. If we reject *fodd* and accept *bodd* and *modd*, `check` lists it only as a slip, and `explain` shows both words.
-
 ## What must always hold
 1. A word that we've settled is never asked about again, unless we withdraw its ruling. A settled form never gets a row among the new words. Offering its spelling as a base word isn't asking about it.
 2. A word that's really new is always asked about.
@@ -34,7 +31,8 @@ Rulings
 - Changing a ruling, or a slip's correction, takes a withdrawal first. Repeating one does nothing. If one word in a command is refused, none is saved.
 - A word and a name can share a spelling, as *haf* and *Haf* do. A name in lower case is listed as a slip if no other ruling covers it.
 - Names and slips change their first letters, but take no endings.
-- A rejected form is a slip even if the tables derive it from an accepted word, and `check` shows it with no base word. Its changed forms are shown with both the slip and that word.
+- A rejected form is a slip even if the tables derive it from an accepted word, and its row among the slips names no base word. Its changed forms are shown with both the slip and that word.
+- A slip that two accepted words give is also listed among the forms with more than one base word.
 - If two slips give a changed form, both are named.
 - A slip gives way to a ruling that accepts the very form, and to a name or a dialect spelling that's spelled as the slip is. A dialect spelling overrides it for that columnist alone.
 

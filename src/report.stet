@@ -82,7 +82,7 @@ fn both_bases(verdict: Verdict) -> Text? {
       any other in bases { one.ruling.word != other.ruling.word }
     })
 
-  :accepted(found) = verdict else return none
+  :accepted(found) | :slip(_, found) = verdict else return none
   if verdicts.distinct_bases(found).size > 1 { alternatives(found) } else { none }
 }
 
