@@ -306,6 +306,15 @@ test "a name and a dialect spelling are withdrawn by themselves" with scenarios 
   })
 }
 
+test "withdrawing a name lists its lower-case form, which it also reopens" with scenarios {
+  with_wordbook(() => {
+    write_file("a", "bangor")
+    run_all(["name Bangor", "check 1 a"])
+    expect output_of("withdraw Bangor --name").lines()[1..]
+      == ["Its forms in the recorded issues:", "  bangor  will be asked about again"]
+  })
+}
+
 test "only a ruling can be withdrawn, and not one of its forms" with scenarios {
   with_wordbook(() => {
     run_all(["accept cath", "name Bangor"])
