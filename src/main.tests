@@ -523,11 +523,15 @@ fn report_on_issue(number: Int, issue: [Written]) -> Text {
   output_of("check {number} dai mair unsigned")
 }
 
-// Expects just the forms that the withdrawn ruling gave, and whether each is asked about again.
+// Expects just the forms that the withdrawn ruling gave or that stand differently without it, and
+// whether each is asked about again.
 fn expect_withdrawal_as_modeled(output: Str, withdrawn: Entry, left: [Entry]) {
   listed = output.lines()[2..]
     .map(row => (Text(row.trim().cut(' ').0), row.ends_with("asked about again")))
-  given = model.everything().filter(written => withdrawn.gives(written))
+  given = model.everything().filter(
+    written => withdrawn.gives(written)
+      or written.standing(left) != written.standing(left + [withdrawn])
+  )
   expect Set.of(listed)
     == Set.of(given.map(written => (written.form, written.is_asked_about(left))))
 }
@@ -567,6 +571,18 @@ test "any rulings can be withdrawn one by one, as the model says" (drawn: List<E
     for entry in drawn { take_step(:rule(entry), edit entries) }
     for entry in drawn { take_step(:withdraw(entry), edit entries) }
     expect entries == []
+  })
+}
+
+// Drawn rulings seldom overlap in just one way.
+test "any ruling can be withdrawn beside any other, as the model says" with scenarios {
+  set_time_limit(120s)
+  entry = Entry { word: each(model.Word.all), sort: each(model.Sort.all) }
+  other = Entry { word: each(model.Word.all), sort: each(model.Sort.all) }
+  with_wordbook(() => {
+    var entries = List<Entry>()
+    _ = report_on_issue(1, model.everything())
+    for step in [Step.rule(entry), :rule(other), :withdraw(entry)] { take_step(step, edit entries) }
   })
 }
 

@@ -294,3 +294,29 @@ pub proof fn withdrawal_is_exact(
       == (readings(was, candidates, usage).has(reading) and reading.ruling.subject() != subject)
   }
 }
+
+// A withdrawal changes nothing for a form that it doesn't list.
+pub proof fn withdrawal_hides_no_change(
+  was: Book,
+  now: Book,
+  grammar: Tables,
+  subject: Subject,
+  usage: Usage,
+) {
+  require not now.rulings.has(subject)
+  require every other: Subject {
+    other == subject or now.rulings.get(other) == was.rulings.get(other)
+  }
+
+  require not is_reached_by(was, grammar, usage, subject)
+  claim judge(was, grammar, usage) == judge(now, grammar, usage)
+
+  candidates = derivations.of(usage.form.word, grammar)
+
+  flat_map_same(
+    candidates,
+    derivation => readings_by(was, derivation, usage),
+    candidates,
+    derivation => readings_by(now, derivation, usage),
+  )
+}
