@@ -43,7 +43,7 @@ Each query shows the likely base word, the form that was written, where it first
 | `name NAME...` | Accepts names, with their changed first letters. |
 | `dialect WORD... --by COLUMNIST` | Accepts spellings in that columnist's articles alone. |
 | `reject WORD... [--for CORRECTION]` | Remembers slips, which are then listed for correction and not asked about. |
-| `withdraw WORD [--name \| --by COLUMNIST]` | Withdraws a ruling, and lists the recorded forms that it gave. |
+| `withdraw WORD [--name \| --by COLUMNIST]` | Withdraws a ruling, and lists the recorded forms that it settled. |
 | `explain FORM [--by COLUMNIST]` | Shows how a form comes from each of its base words. |
 | `list` | Prints every ruling. |
 
@@ -59,7 +59,7 @@ These hold for any rulings and any tables. They start from the forms, rows and r
 - **New words.** A form that's new for someone who wrote it gets exactly one row in the query list, and no other form gets any. The row has just the places where the form was new. It has every base word except those that have themselves been rejected, and is filed under one of them. `explain` gets a new form's base words from the same function.
 - **Dialect.** Rulings for one columnist make no difference to the verdict on anyone else's form. Whether and how often that columnist used those spellings in earlier issues makes no difference to anyone else's departures, and nor do earlier slips.
 - **Departures.** Among the spellings that were found to be alike, a form departs from the one that NOTES.md says, with the right count and last issue. Whether two spellings are alike is only tested.
-- **Rulings.** A new ruling never replaces or removes another. A withdrawal removes that one ruling, and takes from each form just the base word that it gave. A command that adds rulings saves all those that it read as well, and `withdraw` saves all but one.
+- **Rulings.** A new ruling never replaces or removes another. A withdrawal removes that one ruling, and takes from each form just the base word that it gave. The verdict on a form stays the same, unless the ruling gave that form or was the name that it lacked a capital for. Listing those forms is only tested. A command that adds rulings saves all those that it read as well, and `withdraw` saves all but one.
 
 The proofs are about calls that finish, and don't rule out a panic or running out of memory.
 

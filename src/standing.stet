@@ -31,7 +31,7 @@ fn how(derivation: Derivation) -> Text {
   if derivation.is_unchanged() { "as it stands" } else { derivation.steps() }
 }
 
-// Lists the recorded forms that the withdrawn ruling gave, and what each of them is now.
+// Lists the recorded forms that the withdrawn ruling settled, and what each of them is now.
 pub fn after_withdrawal(
   was: Book,
   now: Book,
@@ -41,7 +41,7 @@ pub fn after_withdrawal(
 ) -> Text {
   var rows = Set<List<Text>>()
   for usage, _ in past.uses {
-    if verdicts.is_reached_by(was, grammar, usage, subject) {
+    if verdicts.is_covered_by(was, grammar, usage, subject) {
       _ = rows.add([usage.form.word, what_remains(verdicts.judge(now, grammar, usage))])
     }
   }

@@ -168,12 +168,19 @@ fn is_standing_slip(reading: Reading, accepted: [Reading]) -> Bool {
     )
 }
 
-// Returns true if the form is the subject's word or one of its derived forms, for this writer.
-pub fn is_reached_by(rulings: Book, grammar: Tables, usage: Usage, subject: Subject) -> Bool {
-  claim result == any reading: Reading {
-    reaches(rulings, grammar, usage, reading) and reading.ruling.subject() == subject
-  }
+// Returns true if the form is the subject's word or one of its derived forms, for this writer, or
+// is taken for that name without its capital.
+pub fn is_covered_by(rulings: Book, grammar: Tables, usage: Usage, subject: Subject) -> Bool {
+  claim result
+    == if judge(rulings, grammar, usage) is :lower_case_name(name) {
+      name.subject() == subject
+    } else {
+      any reading: Reading {
+        reaches(rulings, grammar, usage, reading) and reading.ruling.subject() == subject
+      }
+    }
 
+  if judge(rulings, grammar, usage) is :lower_case_name(name) { return name.subject() == subject }
   found = readings(rulings, derivations.of(usage.form.word, grammar), usage)
   found.any(reading => reading.ruling.subject() == subject)
 }
@@ -308,10 +315,17 @@ pub proof fn withdrawal_hides_no_change(
     other == subject or now.rulings.get(other) == was.rulings.get(other)
   }
 
-  require not is_reached_by(was, grammar, usage, subject)
+  require not is_covered_by(was, grammar, usage, subject)
   claim judge(was, grammar, usage) == judge(now, grammar, usage)
 
   candidates = derivations.of(usage.form.word, grammar)
+  prove every derivation in candidates {
+    readings_by(was, derivation, usage) == readings_by(now, derivation, usage)
+  } by {
+    prove if was.rulings.get(subject) is some(ruling) {
+      not reaches(was, grammar, usage, Reading { ruling, derivation })
+    }
+  }
 
   flat_map_same(
     candidates,
