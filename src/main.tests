@@ -714,3 +714,14 @@ test "a word processor's line break ends a byline, and a table's comment" with s
       == [`  gath  gath  a:2 "gath" by Mair  or from cath`]
   })
 }
+
+test "one huge word pads no other row, when it's quoted or listed" with scenarios {
+  huge = "s".repeat(10_000)
+  with_wordbook(() => {
+    write_file("a", "{huge} tîm\nfam")
+    run_all(["accept {huge} ci"])
+    expect output_of("list").lines()[0] == "ci  a word"
+    expect rows_in(output_of("check 1 a"), "New words")[0]
+      == `  fam  fam  a:2 "fam"  or from bam, mam`
+  })
+}
