@@ -4,3 +4,4 @@ limits src/main.stet
   may read args
   may edit $--book, wordbook
   only src/folder, src/main may use files
+  only src/report may use unicode.format_table
