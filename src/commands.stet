@@ -1,6 +1,5 @@
 // What each command does. They return the text to print.
 import io
-import unicode
 import ./articles { Issue }
 import ./book { Columnist, Kind, Ruling, Scope, Subject }
 import ./folder
@@ -88,7 +87,7 @@ pub fn list(path: Path) -> Text {
   opened = folder.open(path)
   rows: List<List<Text>> =
     opened.rulings.sorted_rulings().map(ruling => [ruling.spelling(), ruling.description()])
-  unicode.format_table(rows, [])
+  report.table_of(rows)
 }
 
 // Saves all of the rulings, or none if one is refused.

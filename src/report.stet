@@ -119,24 +119,27 @@ fn section(title: Str, count: Int, rows: [Row]) -> Text {
   "\n{title} ({count})\n" + indented_table(rows)
 }
 
+pub fn indented_table(rows: [List<Text>]) -> Text { table_of(rows, indent: "  ") }
+
 // A row with a huge cell is laid out by itself, or every other row would be padded to match it.
-pub fn indented_table(rows: [List<Text>]) -> Text {
-  aligned = unicode.format_table(rows.filter(is_narrow), [])
+pub fn table_of(rows: [List<Text>], indent: Str = "") -> Text {
+  columns = rows.map(row => row.size).max() else return ""
+  aligned = unicode.format_table(rows.filter(row => is_narrow(row, columns)), [])
   var lines = aligned.split('\n'), table = ""
   for row in rows {
-    if is_narrow(row) {
-      table.add("  {lines.next() else panic("each row has a line")}\n")
+    if is_narrow(row, columns) {
+      table.add("{indent}{lines.next() else panic("each row has a line")}\n")
     } else {
-      table.add("  {unicode.format_table([row], [])}")
+      table.add("{indent}{unicode.format_table([row], [])}")
     }
   }
 
   table
 }
 
-// The last cell is never padded, so it may be any size.
-fn is_narrow(row: Row) -> Bool {
-  row[..row.size - 1].all(cell => cell.size <= max_aligned_bytes)
+// The table's last column is never padded, so its cells may be any size.
+fn is_narrow(row: Row, columns: Int) -> Bool {
+  row.first_items(columns - 1).all(cell => cell.size <= max_aligned_bytes)
 }
 
 fn counted(word: Str, sightings: [Sighting]) -> Text {
