@@ -52,6 +52,13 @@ test "each kind of ruling is remembered" with scenarios {
   })
 }
 
+test "a slip can be repeated, however its correction's accent was typed" with scenarios {
+  with_wordbook(() => {
+    run_all(["reject tim --for tîm"])
+    expect_lines("reject tim --for ti\u{302}m", ["tim is already a slip for tîm."])
+  })
+}
+
 test "if one ruling is refused, none is saved" with scenarios {
   with_wordbook(() => {
     run_all(["reject cathau"])
