@@ -37,7 +37,7 @@ pub fn accept_dialect(path: Path, typed: [Text], columnist: Str) -> Text {
 }
 
 pub fn reject(path: Path, typed: [Text], correction: Text?) -> Text {
-  record(path, rulings_on(typed, :slip(correction)))
+  record(path, rulings_on(typed, :slip(correction.map(text => words.normalize(text)))))
 }
 
 pub fn withdraw(path: Path, typed: Str, is_name: Bool, columnist: Text?) -> Text {
