@@ -49,3 +49,15 @@ test "the index finds just the long words that are one edit away" (
   expected = near.filter(other => word.size >= 6 and other.size >= 6).map(spelled)
   expect Set.of(index.one_apart(spelled(word))) == Set.of(expected)
 }
+
+test "words with a common start and ending aren't all compared with each other" {
+  var spellings = List<Text>()
+  for number in 0..10_000 {
+    syllables = number.zero_pad(4).bytes.map(digit => "{"bcdglmnpst"[digit - '0'..][..1]}a")
+    spellings.push("cyf{syllables.join("")}odd")
+  }
+
+  index = Index.of(spellings)
+  compared = typo_keys(spellings[0]).filter_map(key => index.by_key.get(key)?.size).sum()
+  expect compared <= 200
+}
