@@ -4,9 +4,6 @@ import ./letters
 // Among shorter words, too many different ones are a letter apart.
 const min_chars_for_typos = 6
 
-// One change to a word of at least `min_chars_for_typos` leaves one of its ends this long intact.
-const end_chars = 3
-
 type Key = skeleton(Text) | start(Text, chars: Int) | end(Text, chars: Int)
 
 pub type Index { by_key: Map<Key, List<Text>>, pub readonly spellings: ProofOnly<List<Text>> }
@@ -103,8 +100,10 @@ fn typo_keys(word: Str) -> List<Key> {
   [chars - 1, chars, chars + 1].flat_map(other_chars => end_keys(word, other_chars))
 }
 
+// One change to a spelling of `chars` characters leaves its first or its last half intact.
 fn end_keys(word: Str, chars: Int) -> List<Key> {
   if chars < min_chars_for_typos { return [] }
+  end_chars = chars / 2
   end = word[word.first_chars(word.char_count() - end_chars).size..]
   [:start(word.first_chars(end_chars), chars), :end(end, chars)]
 }

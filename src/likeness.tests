@@ -41,9 +41,9 @@ fn edits(word: [Letter]) -> List<List<Letter>> {
 
 test "the index finds just the long words that are one edit away" (
   start: [Letter; 5],
-  more: [Letter; 2],
+  more: [Letter; 7],
 ) {
-  word = start[..] + more[..each(0..=2)]
+  word = start[..] + more[..each(0..=7)]
   near = edits(word)
   index = Index.of(Set.of((near + edits(near[0]) + edits(near[near.size - 1])).map(spelled)).keys())
   expected = near.filter(other => word.size >= 6 and other.size >= 6).map(spelled)
