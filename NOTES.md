@@ -37,7 +37,7 @@ Rulings
 - A slip gives way to a ruling that accepts the very form, and to a name or a dialect spelling that's spelled as the slip is. A dialect spelling overrides it for that columnist alone.
 
 Departures
-- Two spellings are alike if they differ only in accents, hyphens, apostrophes, a doubled n or r, or a last f. A new form is also like a word that's one character away, if both have at least six.
+- Two spellings are alike if they differ only in accents, hyphens, apostrophes, a doubled n or r, or a last f. A new form is also like a word that's one character away, if both have at least six. That goes for its possible base words too, except those that it adds an ending to.
 - A new form departs from a spelling that's like it or one of its possible base words, and that earlier issues used more often than either. It's still asked about. Two forms of one possible base word never depart from each other.
 - Only the commonest earlier spelling is shown. A tie goes to the first in Unicode order.
 - An accepted word departs only if no earlier issue used it, and only from an accepted spelling. A columnist's own dialect spelling never departs.

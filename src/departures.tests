@@ -20,6 +20,12 @@ test "a departure is seen through a changed first letter" {
   expect departures(["thîm"], "nhim", book_of([("tîm", :word)])) == ["nhim: tîm ×1 in 1"]
 }
 
+test "a variant is seen through an ending, but a typo isn't" {
+  expect departures(["llyfrgell"], "llŷfrgelloedd") == ["llŷfrgelloedd: llyfrgell ×1 in 1"]
+  expect departures(["llyfrgell"], "lyfrgel") == ["lyfrgel: llyfrgell ×1 in 1"]
+  expect departures(["llyfrgell"], "llyfrgeloedd") == []
+}
+
 test "another form of the same word isn't a departure" {
   expect departures(["flwyddyn"], "mlwyddyn blwyddyn") == []
 }

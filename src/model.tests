@@ -188,7 +188,8 @@ fn Written.departs_from(self, rival: Str, entries: [Entry], past: [Use]) -> Bool
       bases = allowed_bases(@form).words().list()
       not bases.any(base => allowed_bases(rival).words().has(base))
         and bases.any(
-          base => (are_variants(base, rival) or are_one_apart(base, rival))
+          base => (are_variants(base, rival)
+              or (are_one_apart(base, rival) and base.ends_with("au") == @form.ends_with("au")))
             and theirs.size > @precedents(base, entries, past).size
             and theirs.size > @precedents(@form, entries, past).size
         )
