@@ -1,5 +1,13 @@
 # Notes
 
+## Open questions
+- Should a typo be looked for behind an ending? After *llyfrgell*, *lyfrgel* is listed as a departure, but *llyfrgeloedd* is only asked about. Looking would catch it, and would also match guessed base words such as *cerddu* with unrelated words such as *cerddor*.
+- Should an article that's named twice in one `check` count once, or be refused? It's counted twice, in the issue's record too.
+- Should the words after `after` in changes.txt be checked? In `soft after am, ar`, the comma keeps *am* from ever matching, and a misspelled kind does the same to a whole row. That only worsens the guess at a base word. Refusing such a row would stop every command until it's mended.
+- Should a byline have a limit on its length? All the rest of its line is the columnist's name, so a paragraph that's run on after it isn't checked. The name is also kept with every word, so one of 20 KB on 20,000 words takes 2.4 GB.
+- Should ligatures from a PDF be read as their letters? *ﬀordd*, with the one character ﬀ, is asked about even after *ffordd* is accepted. If they were, a ruling already made with one could no longer be withdrawn.
+- Should a departure show a name with its capital? It says "earlier siân" where earlier issues wrote *Siân*.
+
 ## What must always hold
 1. A word that we've settled is never asked about again, unless we withdraw its ruling. A settled form never gets a row among the new words. Offering its spelling as a base word isn't asking about it.
 2. A word that's really new is always asked about.
@@ -20,7 +28,7 @@ Reading
 
 Forms
 - A form has at most one ending and then one change. At least two of the base word's characters come before the ending, and a change never replaces the whole word.
-- A change never splits or makes a letter such as ch, dd or ll, so *llaw* isn't a form of *gllaw*.
+- A change never splits or makes a letter such as ch, dd or ll, so *ffa* isn't a form of *bfa*.
 - Grammar isn't checked. A changed form is accepted after any word.
 - A settled form is shown with its accepted base words. A new form is shown with every base word that the tables allow, even one that's spelled like a settled form. Only a base word that has itself been rejected is left out, even if a name or a dialect spelling is spelled the same.
 - A base word that's spelled like an accepted name is offered as an ordinary word, always in lower case.
@@ -28,7 +36,7 @@ Forms
 - Deleting a table row reopens the forms that only it gave. A word that has its own ruling stays settled whatever the tables say.
 
 Rulings
-- Changing a ruling, or a slip's correction, takes a withdrawal first. Repeating one does nothing. If one word in a command is refused, none is saved.
+- Changing a ruling, a name's capitals or a slip's correction takes a withdrawal first. Repeating one does nothing. If one word in a command is refused, none is saved.
 - A word and a name can share a spelling, as *haf* and *Haf* do. A name in lower case is listed as a slip if no other ruling covers it.
 - Names and slips change their first letters, but take no endings.
 - A rejected form is a slip even if the tables derive it from an accepted word, and its row among the slips names no base word. Its changed forms are shown with both the slip and that word.

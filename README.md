@@ -59,7 +59,7 @@ These hold for any rulings and any tables. They start from the forms, rows and r
 - **New words.** A form that's new for someone who wrote it gets exactly one row in the query list, and no other form gets any. The row has just the places where the form was new. It has every base word except those that have themselves been rejected, and is filed under one of them. `explain` gets a new form's base words from the same function.
 - **Dialect.** Rulings for one columnist make no difference to the verdict on anyone else's form. Whether and how often that columnist used those spellings in earlier issues makes no difference to anyone else's departures, and nor do earlier slips.
 - **Departures.** Among the spellings that were found to be alike, a form departs from the one that NOTES.md says, with the right count and last issue. Whether two spellings are alike is only tested.
-- **Rulings.** A new ruling never replaces or removes another. A withdrawal removes that one ruling, and takes from each form just the base word that it gave. The verdict on a form stays the same, unless the ruling gave that form or was the name that it lacked a capital for. Listing those forms is only tested. A command that adds rulings saves all those that it read as well, and `withdraw` saves all but one.
+- **Rulings.** A new ruling never replaces or removes another. A withdrawal removes that one ruling, and takes from each form just the base word that it gave. The verdict on a form stays the same, unless the ruling gave that form or was the name that it lacked a capital for. Listing those forms is only tested. A command that adds rulings saves all those that it read as well, and `withdraw` saves all but one. That they're the rulings that were typed is only tested.
 
 The proofs are about calls that finish, and don't rule out a panic or running out of memory.
 
@@ -70,4 +70,4 @@ The proofs are about calls that finish, and don't rule out a panic or running ou
 - **Saving:** that rulings and issues are read back as they were saved, and that an issue's record has the right counts. That's tested with simulated crashes, power cuts and two commands at once.
 
 ## What's checked as it runs
-A table with a bad row is refused, and so is a saved file that's damaged or has two rulings that conflict.
+A table is refused if a row has the wrong shape, changes nothing, or has a beginning or an ending that isn't letters. The words in an `after` row aren't checked. A saved file is refused if it isn't in our format, or has two rulings that conflict.
