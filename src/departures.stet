@@ -140,9 +140,6 @@ fn Precedents.rivals_of_accepted(self, usage: Usage, found: [Reading]) -> List<T
   }
 
   prove every word in own { @count_for(usage, word) == 0 }
-  prove every reading in found {
-    reading.ruling.kind is not :dialect(_) and @count_for(usage, reading.ruling.word) == 0
-  }
 
   prove every rival: Text {
     if @is_rival_of_accepted(usage, found, rival) {
