@@ -211,6 +211,29 @@ test "a rejected form that two accepted words give is shown with both" with scen
   })
 }
 
+test "a slip's changed form is accepted if an accepted word gives it another way" with scenarios {
+  with_wordbook(() => {
+    write_file("a.txt", "o flaen, dy gathau, mlaen\n")
+    run_all(["reject mlaen --for ymlaen", "reject cathau --for cathod", "accept blaen cath dy o"])
+    expect_lines("check 1 a.txt", [
+      "Issue 1: 5 words.",
+      "",
+      "No new words.",
+      "",
+      "Slips to correct (2)",
+      "  gathau  from cathau (soft c→g), a slip for cathod, or from cath (soft c→g, -au)  a.txt:1",
+      "  mlaen   a slip for ymlaen                                                        a.txt:1",
+    ])
+
+    expect_lines("explain flaen", ["flaen is accepted.", "  blaen (a word)  soft b→f"])
+
+    write_file("a", "flâen")
+    expect remarks_in(output_of("check 2 a --dry-run"), "Spellings")
+      == ["earlier blaen ×1, last in issue 1"]
+    expect output_of("withdraw mlaen").lines()[2] == "  flaen  stays settled by blaen (a word)"
+  })
+}
+
 test "an article that can't be read stops the check" with scenarios {
   with_wordbook(() => {
     write_file("latin1", [0x74, 0xe2, 0x6e])
