@@ -41,7 +41,7 @@ pub spec fn gives(tables: Tables, derivation: Derivation, form: Str) -> Bool {
     }
 }
 
-spec fn ending_gives(row: Ending?, base: Str, form: Str) -> Bool {
+pub spec fn ending_gives(row: Ending?, base: Str, form: Str) -> Bool {
   ending = row else return form == base
   any stem: Text {
     base == stem + ending.replaced and form == stem + ending.added and stem.char_count() >= 2

@@ -128,10 +128,22 @@ pub fn Written.is_asked_about(self, entries: [Entry]) -> Bool {
   not entries.any(entry => entry.gives(self)) and not has_entry(entries, @form, :name)
 }
 
+// Whether an accepted word gives the form, and neither the form nor a spelling on the way to it is
+// rejected.
+fn Written.is_good(self, entries: [Entry]) -> Bool {
+  not has_entry(entries, @form, :slip)
+    and entries.any(
+      entry => entry.sort != :slip
+        and entry.gives(self)
+        and (entry.word.changed.words().has(@form)
+          or not has_entry(entries, "{entry.word}au", :slip))
+    )
+}
+
 // The slips that give the form, apart from those that give way to another ruling.
 pub fn Written.slips(self, entries: [Entry]) -> Set<Text> {
   accepted = @accepted_bases(entries)
-  if accepted.has(@form) { return Set() }
+  if accepted.has(@form) or @is_good(entries) { return Set() }
   slips = entries.filter(entry => entry.sort == :slip and entry.gives(self))
   Set.of(slips.map(entry => Text(entry.word.name))).difference(accepted)
 }

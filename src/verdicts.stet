@@ -41,6 +41,23 @@ spec fn reaches(rulings: Book, grammar: Tables, usage: Usage, reading: Reading) 
     and is_in_force(rulings, usage, reading)
 }
 
+// Whether the derivation gives its base word an ending, and so makes a rejected spelling.
+spec fn is_by_way_of_slip(rulings: Book, derivation: Derivation) -> Bool {
+  derivation.ending is not none and any spelling: Text {
+    derivations.ending_gives(derivation.ending, derivation.base, spelling)
+      and is_rejected(rulings, spelling)
+  }
+}
+
+// Whether the form isn't rejected, and an accepted word gives it by way of no rejected spelling.
+spec fn is_good(rulings: Book, grammar: Tables, usage: Usage) -> Bool {
+  not is_rejected(rulings, usage.form.word) and any reading: Reading {
+    reaches(rulings, grammar, usage, reading)
+      and reading.ruling.kind is not :slip(_)
+      and not is_by_way_of_slip(rulings, reading.derivation)
+  }
+}
+
 // Whether a slip reaches the form, and gives way to no ruling. It gives way to one that accepts the
 // very form, and to a name or a dialect spelling that's spelled as the slip is.
 spec fn slip_stands(rulings: Book, grammar: Tables, usage: Usage, slip: Reading) -> Bool {
@@ -87,6 +104,9 @@ pub fn judge(rulings: Book, grammar: Tables, usage: Usage) -> Verdict {
       and slips.first() is some(slip)
       and slip.derivation == Derivation { base: usage.form.word }
   }
+
+  // Nor is anyone told to correct a good form of an accepted word, whatever slips also give it.
+  claim if is_good(rulings, grammar, usage) { result is :accepted(_) }
 
   // A form is accepted or a slip exactly when some ruling reaches it.
   claim (result is :accepted(_) | :slip(_, _))
