@@ -16,6 +16,7 @@
 5. Withdrawing a word withdraws exactly its derived forms. A form that another word also gives stays settled.
 6. No ruling is lost or replaced behind our backs, even by a crash or by two of us working at once.
 7. A rejected slip is never offered as a base word.
+8. Rejecting one word never makes a slip of a different spelling that an accepted word gives, except by way of the rejected spelling.
 
 ## Other rules
 Reading
@@ -39,10 +40,11 @@ Rulings
 - Changing a ruling, a name's capitals or a slip's correction takes a withdrawal first. Repeating one does nothing. If one word in a command is refused, none is saved.
 - A word and a name can share a spelling, as *haf* and *Haf* do. A name in lower case is listed as a slip if no other ruling covers it.
 - Names and slips change their first letters, but take no endings.
-- A rejected form is a slip even if the tables derive it from an accepted word, and its row among the slips names no base word. Its changed forms are shown with both the slip and that word.
+- A rejected form is a slip even if the tables derive it from an accepted word, and its row among the slips names no base word.
+- A slip's changed form is accepted if an accepted word, name or dialect spelling gives it for that writer, unless that word plus its ending is itself rejected. So *flaen* is a form of *blaen* even if *mlaen* is rejected, but if *cathau* is rejected, *gathau* is a slip, and is shown with both *cathau* and *cath*. One accepted word is enough, and the form is then shown with all that give it.
 - A slip that two accepted words give is also listed among the forms with more than one base word.
 - If two slips give a changed form, both are named.
-- A slip gives way to a ruling that accepts the very form, and to a name or a dialect spelling that's spelled as the slip is. A dialect spelling overrides it for that columnist alone.
+- A slip also gives way to a ruling that accepts the very form, and to a name or a dialect spelling that's spelled as the slip is. A dialect spelling overrides it for that columnist alone.
 
 Departures
 - Two spellings are alike if they differ only in accents, hyphens, apostrophes, a doubled n or r, or a last f. A new form is also like a word that's one character away, if both have at least six. That goes for its possible base words too, except those that it adds an ending to.

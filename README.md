@@ -56,7 +56,7 @@ These hold for any rulings and any tables. They start from the forms, rows and r
 - **Base words.** The base words that are found for a form are exactly those that the tables turn into it. For a row with `before`, telling which letter comes next is only tested.
 - **Settled words.** A word that has a ruling is never judged to be new for a writer whom the ruling is for. A form is accepted or called a slip exactly when a ruling covers one of its base words. It then comes with every accepted base word, and no other. The only other form that isn't new is a name without its capital.
 - **Two base words.** A remark is made exactly when two different accepted words give a form, even if it's a slip. What the remark says, and that the report includes it, are only tested.
-- **Slips.** A form is called a slip exactly when a slip reaches it and doesn't give way, by the rule in NOTES.md, and it comes with every such slip. Nobody is told to correct a word that was itself accepted for them, and apart from that, a rejected word is always called a slip.
+- **Slips.** A form is called a slip exactly when a slip reaches it and doesn't give way, by the rule in NOTES.md, and it comes with every such slip. Nobody is told to correct a word that was itself accepted for them, and apart from that, a rejected word is always called a slip. Any other form is accepted if an accepted word gives it by way of no rejected spelling.
 - **New words.** A form that's new for someone who wrote it gets exactly one row in the query list, and no other form gets any. The row has just the places where the form was new. It has every base word except those that have themselves been rejected, and is filed under one of them. `explain` gets a new form's base words from the same function.
 - **Dialect.** Rulings for one columnist make no difference to the verdict on anyone else's form. Whether and how often that columnist used those spellings in earlier issues makes no difference to anyone else's departures, and nor do earlier slips.
 - **Departures.** Among the spellings that were found to be alike, a form departs from the one that NOTES.md says, with the right count and last issue. Whether two spellings are alike is only tested.

@@ -10,6 +10,16 @@ pub data Derivation { base: Text, change: Change? = none, ending: Ending? = none
 
 pub fn Derivation.is_unchanged(self) -> Bool { @change is none and @ending is none }
 
+// Returns the base word with its ending, before any change to its first letters.
+pub fn Derivation.with_ending(self) -> Text {
+  claim every spelling: Text {
+    if ending_gives(@ending, @base, spelling) { result == spelling }
+  }
+
+  ending = @ending else return @base
+  "{@base.trim_suffix(ending.replaced)}{ending.added}"
+}
+
 // Returns the steps, as in "soft c→g, -od". It's empty if there are none.
 pub fn Derivation.steps(self) -> Text {
   var steps = List<Text>()
@@ -75,6 +85,16 @@ pub fn of(word: Str, tables: Tables) -> List<Derivation> {
   }
 
   found
+}
+
+// A form's derivation passes through its base word with the ending, so that gives the form too.
+pub proof fn passes_through(tables: Tables, derivation: Derivation, form: Str) {
+  require gives(tables, derivation, form)
+  claim gives(
+    tables,
+    Derivation { base: derivation.with_ending(), change: derivation.change },
+    form,
+  )
 }
 
 fn with_endings_undone(word: Str, change: Change?, endings: [Ending]) -> List<Derivation> {

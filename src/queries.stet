@@ -1,6 +1,6 @@
 // Groups the unfamiliar forms under their likely base words.
 import ./articles { Sighting }
-import ./book { Book, Subject }
+import ./book { Book }
 import ./derivations { Derivation }
 import ./letters
 import ./tables { Tables, Trigger }
@@ -189,10 +189,7 @@ fn unfamiliar_usages(
 pub fn possible_bases(rulings: Book, grammar: Tables, word: Str) -> List<Derivation> {
   claim are_its_bases(rulings, grammar, word, result)
 
-  derivations.of(word, grammar).filter(derivation => {
-    ruling = rulings.rulings.get(Subject { word: derivation.base, scope: :paper })
-    ruling?.kind is not some(:slip(_))
-  })
+  derivations.of(word, grammar).filter(derivation => not verdicts.rejects(rulings, derivation.base))
 }
 
 fn weigh(forms: [NewForm], grammar: Tables) -> Map<Text, Evidence> {

@@ -59,8 +59,10 @@ spec fn is_good(rulings: Book, grammar: Tables, usage: Usage) -> Bool {
 }
 
 // Whether a slip reaches the form, and gives way to no ruling. It gives way to one that accepts the
-// very form, and to a name or a dialect spelling that's spelled as the slip is.
+// very form, to a name or a dialect spelling that's spelled as the slip is, and to any accepted
+// word if the form is good.
 spec fn slip_stands(rulings: Book, grammar: Tables, usage: Usage, slip: Reading) -> Bool {
+  if is_good(rulings, grammar, usage) { return false }
   slip.ruling.kind is :slip(_) and reaches(rulings, grammar, usage, slip) and every other: Reading {
     if reaches(rulings, grammar, usage, other) {
       match other.ruling.kind {
@@ -163,6 +165,9 @@ pub fn judge(rulings: Book, grammar: Tables, usage: Usage) -> Verdict {
   }
 
   accepted = found.filter(reading => reading.ruling.kind is not :slip(_))
+  if is_good_form(rulings, usage.form.word, accepted) { return :accepted(accepted) }
+
+  prove not is_good(rulings, grammar, usage)
   prove every reading in found {
     is_standing_slip(reading, accepted) == slip_stands(rulings, grammar, usage, reading)
   }
@@ -177,6 +182,21 @@ pub fn judge(rulings: Book, grammar: Tables, usage: Usage) -> Verdict {
 
   slips = found.filter(reading => is_standing_slip(reading, accepted))
   if slips.is_empty() { :accepted(accepted) } else { :slip(slips, others: accepted) }
+}
+
+// Rejecting mlaen leaves flaen to blaen, but rejecting cathau takes gathau from cath.
+fn is_good_form(rulings: Book, word: Str, accepted: [Reading]) -> Bool {
+  not rejects(rulings, word)
+    and accepted.any(
+      reading => reading.derivation.ending is none
+        or not rejects(rulings, reading.derivation.with_ending())
+    )
+}
+
+pub fn rejects(rulings: Book, word: Str) -> Bool {
+  claim result == is_rejected(rulings, word)
+
+  rulings.rulings.get(Subject { word, scope: :paper })?.kind is some(:slip(_))
 }
 
 // A slip gives way to a ruling on the form itself, and to a name or a dialect spelling that's
@@ -347,10 +367,23 @@ pub proof fn withdrawal_hides_no_change(
     }
   }
 
+  prove every derivation in candidates {
+    rejects(was, derivation.with_ending()) == rejects(now, derivation.with_ending())
+  } by {
+    derivations.passes_through(grammar, derivation, usage.form.word)
+    midway = Derivation { base: derivation.with_ending(), change: derivation.change }
+    prove candidates.has(midway)
+    prove readings_by(was, midway, usage) == readings_by(now, midway, usage)
+  }
+
   flat_map_same(
     candidates,
     derivation => readings_by(was, derivation, usage),
     candidates,
     derivation => readings_by(now, derivation, usage),
   )
+
+  accepted = readings(was, candidates, usage).filter(reading => reading.ruling.kind is not :slip(_))
+  prove rejects(was, usage.form.word) == rejects(now, usage.form.word)
+  prove is_good_form(was, usage.form.word, accepted) == is_good_form(now, usage.form.word, accepted)
 }

@@ -1,3 +1,4 @@
+import ./book { Kind }
 import ./samples { book_of, dialect_of, starter_tables }
 
 fn verdict(rulings: Book, written: Str, columnist: Text? = none) -> Text {
@@ -55,4 +56,19 @@ test "a slip gives way to a closer ruling" {
   expect verdict(rulings, each("tim", "thim"), "dai") == "tim"
   expect verdict(rulings, "Tim") == "Tim"
   expect verdict(rulings, "dim") == "dim"
+}
+
+test "a slip's changed form is accepted for whoever has a word that gives it" {
+  rulings =
+    book_of([("mlaen", :slip(none)), ("blaen", :name("Blaen")), ("blaen", dialect_of("Dai"))])
+  expect verdict(rulings, "Flaen") == "Blaen"
+  expect verdict(rulings, "flaen", "dai") == "blaen"
+  expect verdict(rulings, "flaen", "mair") == "slip mlaen"
+  expect verdict(rulings, "mlaen", "dai") == "slip mlaen blaen"
+}
+
+test "a form stays a slip if each accepted word gives it by way of a rejected spelling" {
+  rulings: List<(Str, Kind)> = [("canu", :word), ("canodd", :slip(none))]
+  expect verdict(book_of(rulings), "ganodd") == "slip canodd canu"
+  expect verdict(book_of(rulings + [("gano", Kind.word)]), "ganodd") == "gano canu"
 }
