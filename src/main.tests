@@ -755,3 +755,17 @@ test "one huge word pads no other row, when it's quoted or listed" with scenario
       == `  fam  fam  a:2 "fam"  or from bam, mam`
   })
 }
+
+test "a paragraph that's run on after a byline stops the check" with scenarios {
+  run_on = "Mair Jones. Roedd y neuadd yn llawn nos Wener pan ddaeth y côr i ganu yn y dreff."
+  with_wordbook(() => {
+    write_file("a.txt", "cath\n")
+    write_file("b.txt", "cath\nGan: {run_on}\n")
+    expect refusal_of("check 1 a.txt b.txt")
+      == "b.txt:2: the byline's name has more than 80 characters. Put the byline on its own line"
+    expect read_file("wordbook/issues/1.json") is none
+
+    run_all(["dialect isio --by '{run_on}'", "explain isio --by '{run_on}'"])
+    run_all(["withdraw isio --by '{run_on}'"])
+  })
+}
