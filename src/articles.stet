@@ -30,6 +30,13 @@ pub fn Issue.add_article(edit self, file: Str, text: Str) {
 
 // Two bylines are refused, since a guess could give one columnist the other's dialect.
 fn columnist_of(file: Str, lines: [Str]) -> Columnist? {
+  // In an article that's read, no line has more than 80 characters that are taken for a name.
+  claim if succeeds {
+    every line in lines {
+      if byline(line) is some(columnist) { columnist.name.char_count() <= 80 }
+    }
+  }
+
   var found: Columnist? = none
   for index, line in lines {
     columnist = byline(line) else continue

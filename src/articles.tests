@@ -48,3 +48,15 @@ test "an article has one columnist" {
 }
 
 expect summary("i’r ardd")[1] == "ardd by nobody: a:1 i'r ardd"
+
+test "any byline is read if its tidied name has 80 characters, and refused if it has more" {
+  letter = each("a", "ŵ", "w\u{302}", "a\u{ad}", "’")
+  space = each(" ", " \t\u{a0}")
+  earlier = each("cath", "Gan: Dai")
+  label = each("Gan", " AWDUR ", "by")
+  line = "{label}:{space}{letter.repeat(40)}{space}{letter.repeat(39)}"
+  expect summary("{line}{space}\nci").size == 1
+  expect summary("{earlier}\n{line}{letter}\nci") fails Problem {
+    message: "a:2: the byline's name has more than 80 characters. Put the byline on its own line",
+  }
+}
