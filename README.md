@@ -47,7 +47,9 @@ Each query shows the likely base word, the form that was written, where it first
 | `explain FORM [--by COLUMNIST]` | Shows how a form comes from each of its base words. |
 | `list` | Prints every ruling. |
 
-An article is a plain UTF-8 file. A line such as `Gan: Mair` (or `Awdur:` or `By:`) names its columnist. An issue is a whole number, and lower numbers are earlier.
+An article is a plain UTF-8 file. A line such as `Gan: Mair` (or `Awdur:` or `By:`) names its columnist. All the rest of that line is the name, so put the byline on its own line. `check` refuses an article, and records nothing, if the name has more than 80 characters once its spaces and accents are tidied. A shorter run-on isn't noticed, and its words aren't checked. `--by` has no limit.
+
+An issue is a whole number, and lower numbers are earlier.
 
 Everything is kept in ./wordbook, or in `--book FOLDER`. Volunteers edit changes.txt and endings.txt there, and [each](starter/changes.txt) [file](starter/endings.txt) explains its format. The exit code is 0 even if there are queries, 1 if something is refused or can't be read or saved, 2 for a wrong command line, and 3 if the output was lost.
 
@@ -60,6 +62,7 @@ These hold for any rulings and any tables. They start from the forms, rows and r
 - **New words.** A form that's new for someone who wrote it gets exactly one row in the query list, and no other form gets any. The row has just the places where the form was new. It has every base word except those that have themselves been rejected, and is filed under one of them. `explain` gets a new form's base words from the same function.
 - **Dialect.** Rulings for one columnist make no difference to the verdict on anyone else's form. Whether and how often that columnist used those spellings in earlier issues makes no difference to anyone else's departures, and nor do earlier slips.
 - **Departures.** Among the spellings that were found to be alike, a form departs from the one that NOTES.md says, with the right count and last issue. Whether two spellings are alike is only tested.
+- **Bylines.** An article is refused if any of its bylines has a name of more than 80 characters. That a shorter one is taken, and that no other line is skipped, are only tested.
 - **Rulings.** A new ruling never replaces or removes another. A withdrawal removes that one ruling, and takes from each form just the base word that it gave. The verdict on a form stays the same, unless the ruling gave that form or was the name that it lacked a capital for. Listing those forms is only tested. A command that adds rulings saves all those that it read as well, and `withdraw` saves all but one. That they're the rulings that were typed is only tested.
 
 The proofs are about calls that finish, and don't rule out a panic or running out of memory.

@@ -6,6 +6,7 @@ import ./verdicts { Usage }
 import ./words { Form, Token }
 
 const byline_labels: List<Text> = ["gan", "awdur", "by"]
+const max_name_chars = 80
 
 pub data Sighting { file: Text, line_number: Int, columnist: Columnist?, token: Token }
 
@@ -28,7 +29,8 @@ pub fn Issue.add_article(edit self, file: Str, text: Str) {
   }
 }
 
-// Two bylines are refused, since a guess could give one columnist the other's dialect.
+// Two bylines are refused, since a guess could give one columnist the other's dialect. So is a long
+// one, which may have a paragraph run on after it.
 fn columnist_of(file: Str, lines: [Str]) -> Columnist? {
   // In an article that's read, no line has more than 80 characters that are taken for a name.
   claim if succeeds {
@@ -40,6 +42,12 @@ fn columnist_of(file: Str, lines: [Str]) -> Columnist? {
   var found: Columnist? = none
   for index, line in lines {
     columnist = byline(line) else continue
+    if columnist.name.char_count() > max_name_chars {
+      fail Problem {
+        message: "{file}:{index + 1}: the byline's name has more than {max_name_chars} characters. Put the byline on its own line",
+      }
+    }
+
     if found is some(first) and first.key != columnist.key {
       fail Problem {
         message: "{file}:{index + 1}: a second byline. Put each article in its own file",
