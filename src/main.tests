@@ -769,3 +769,18 @@ test "a paragraph that's run on after a byline stops the check" with scenarios {
     run_all(["withdraw isio --by '{run_on}'"])
   })
 }
+
+// Writes rulings.json as if by hand. Each ruling is a word, and its kind in JSON.
+fn write_rulings(rulings: [(Str, Str)]) {
+  entries = rulings.map(((word, kind)) => "\{\"word\": \"{word}\", \"kind\": {kind}}")
+  write_file("wordbook/rulings.json", "\{\"rulings\": [{entries.join(", ")}]}")
+}
+
+test "a word that was saved with a capital is settled, and can be withdrawn" with scenarios {
+  with_wordbook(() => {
+    write_rulings([("Cath", `"word"`)])
+    write_file("a", "cath")
+    expect_lines("check 1 a", ["Issue 1: 1 word.", "", "No new words."])
+    expect output_of("withdraw Cath").starts_with("cath is no longer a word.")
+  })
+}
