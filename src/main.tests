@@ -771,7 +771,7 @@ test "a paragraph that's run on after a byline stops the check" with scenarios {
 }
 
 // Writes rulings.json as if by hand. Each ruling is a word, and its kind in JSON.
-fn write_rulings(rulings: [(Str, Str)]) {
+fn write_rulings(rulings: [(Text, Text)]) {
   entries = rulings.map(((word, kind)) => "\{\"word\": \"{word}\", \"kind\": {kind}}")
   write_file("wordbook/rulings.json", "\{\"rulings\": [{entries.join(", ")}]}")
 }
@@ -782,5 +782,74 @@ test "a word that was saved with a capital is settled, and can be withdrawn" wit
     write_file("a", "cath")
     expect_lines("check 1 a", ["Issue 1: 1 word.", "", "No new words."])
     expect output_of("withdraw Cath").starts_with("cath is no longer a word.")
+  })
+}
+
+table Spelling | text: Str {
+  lower        | "tîm"
+  capital      | "Tîm"
+  decomposed   | "Ti\u{302}m"
+  hidden       | "TÎ\u{ad}M"
+  curly        | "Ca’l"
+}
+
+// Returns the kind as it would be written by hand, and the command that makes the same ruling.
+fn by_hand_and_typed(word: Str, sort: model.Sort, other: Str) -> (Text, Text) {
+  match sort {
+    :word => (`"word"`, "accept \"{word}\"")
+    :name => ("\{\"name\": \"{word}\"}", "name \"{word}\"")
+    :slip => ("\{\"slip\": \"{other}\"}", "reject \"{word}\" --for \"{other}\"")
+    :dai | :mair => {
+      name = " {sort}  {other}"
+      (
+        "\{\"dialect\": \{\"name\": \"{name}\", \"key\": \"{name}\"}}",
+        "dialect \"{word}\" --by \"{name}\"",
+      )
+    }
+  }
+}
+
+test "any saved rulings act as if they had been typed, or are refused as they would be" (
+  first: (Spelling, model.Sort, Spelling),
+  second: (Spelling, model.Sort, Spelling),
+) with scenarios {
+  with_wordbook(() => {
+    run_all(["init --book typed"])
+    var saved = List<(Text, Text)>(), is_refused = false
+    for (word, sort, other) in [first, second] {
+      (kind, command) = by_hand_and_typed(word.text, sort, other.text)
+      saved.push((word.text, kind))
+      if run_command("{command} --book typed").exit_code != 0 { is_refused = true }
+    }
+
+    write_rulings(saved)
+    if is_refused {
+      expect refusal_of("list").starts_with("wordbook/rulings.json is damaged: ")
+      return
+    }
+
+    write_file("a", "Gan: Dai Tîm\ntîm, Tîm, thîm, ca'l, Ca'l")
+    withdrawals = ["", "--name", "--by 'Dai Tîm'"].map(scope => "withdraw tîm {scope}")
+    for command in ["list", "check 1 a"] + withdrawals.map(line => line[..]) + ["list"] {
+      expect run_command(command) == run_command("{command} --book typed")
+    }
+  })
+}
+
+test "a saved ruling that couldn't be typed, or that conflicts, is named and left alone"
+    with scenarios {
+  (word, kind, problem) = each(
+    ("Cath", `{"slip": null}`, "it has two rulings on cath"),
+    ("dau air", `"word"`, `"dau air" isn't one word.`),
+    ("", `"word"`, `"" isn't one word.`),
+    ("bangor", `{"name": "bangor"}`, "the name bangor needs a capital letter"),
+    ("isio", `{"dialect": {"name": " ", "key": ""}}`, "the columnist's name is blank"),
+  )
+
+  with_wordbook(() => {
+    write_rulings([("cath", `"word"`), (word, kind)])
+    saved = read_file("wordbook/rulings.json")
+    expect refusal_of("accept ci").starts_with("wordbook/rulings.json is damaged: {problem}")
+    expect read_file("wordbook/rulings.json") == saved
   })
 }
