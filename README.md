@@ -53,6 +53,8 @@ An issue is a whole number, and lower numbers are earlier.
 
 Everything is kept in ./wordbook, or in `--book FOLDER`. Volunteers edit changes.txt and endings.txt there, and [each](starter/changes.txt) [file](starter/endings.txt) explains its format. The exit code is 0 even if there are queries, 1 if something is refused or can't be read or saved, 2 for a wrong command line, and 3 if the output was lost.
 
+Each ruling in rulings.json is read as if it had just been typed, so *Cath* edited in as a word is *cath*, and rulings that become the same are one. If two conflict, every command that reads the file refuses it and names the word, as in `it has two rulings on cath`. To mend it, open rulings.json in a text editor, find the entries for that word, in capitals or not, and delete the one that you don't want, from its `{` to its `}`, with the comma between it and its neighbor. A ruling that couldn't have been typed, such as one on two words, is refused too: correct it or delete it.
+
 ## What's proved
 These hold for any rulings and any tables. They start from the forms, rows and rulings that were read, and stop before anything is laid out as text or written to a file.
 - **Base words.** The base words that are found for a form are exactly those that the tables turn into it. For a row with `before`, telling which letter comes next is only tested.
@@ -68,10 +70,10 @@ These hold for any rulings and any tables. They start from the forms, rows and r
 The proofs are about calls that finish, and don't rule out a panic or running out of memory.
 
 ## What's only tested
-- **Reading:** splitting articles into words, bylines, tables, and what's typed in a command. Generated tables have to be read as they were meant.
+- **Reading:** splitting articles into words, bylines, tables, and what's typed in a command or edited into rulings.json. Generated tables have to be read as they were meant.
 - **Choosing:** which base word heads a query, whether two spellings are alike, and which issues count as earlier.
 - **Printing:** everything that's printed. After random rulings, withdrawals and earlier issues, the queries, slips, base words, departures, explanations and withdrawn forms are compared with a plain model of a few words.
 - **Saving:** that rulings and issues are read back as they were saved, and that an issue's record has the right counts. That's tested with simulated crashes, power cuts and two commands at once.
 
 ## What's checked as it runs
-A table is refused if a row has the wrong shape, changes nothing, or has a beginning or an ending that isn't letters. The words in an `after` row aren't checked. A saved file is refused if it isn't in our format, or has two rulings that conflict.
+A table is refused if a row has the wrong shape, changes nothing, or has a beginning or an ending that isn't letters. The words in an `after` row aren't checked. A saved file is refused if it isn't in our format, has a ruling that couldn't have been typed, or has two rulings that conflict.

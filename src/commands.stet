@@ -1,9 +1,10 @@
 // What each command does. They return the text to print.
 import io
 import ./articles { Issue }
-import ./book { Columnist, Kind, Ruling, Scope, Subject }
+import ./book { Kind, Ruling, Scope, Subject }
 import ./folder
 import ./history { IssueNumber, Record }
+import ./parse
 import ./problem { Problem }
 import ./report
 import ./standing
@@ -29,11 +30,11 @@ pub fn check(path: Path, number: IssueNumber, issue: Issue, is_dry_run: Bool) ->
 pub fn accept(path: Path, typed: [Text]) -> Text { record(path, rulings_on(typed, :word)) }
 
 pub fn accept_names(path: Path, typed: [Text]) -> Text {
-  record(path, typed.map(name => name_ruling(name)))
+  record(path, typed.map(name => parse.name_ruling(name)))
 }
 
 pub fn accept_dialect(path: Path, typed: [Text], columnist: Str) -> Text {
-  record(path, rulings_on(typed, :dialect(parse_columnist(columnist))))
+  record(path, rulings_on(typed, :dialect(parse.columnist(columnist))))
 }
 
 pub fn reject(path: Path, typed: [Text], correction: Text?) -> Text {
@@ -53,14 +54,14 @@ pub fn withdraw(path: Path, typed: Str, is_name: Bool, columnist: Text?) -> Text
   claim if succeeds { folder.Folder.save_rulings returned _ }
 
   scope: Scope = if columnist is some(name) {
-    :columnist(parse_columnist(name).key)
+    :columnist(parse.columnist(name).key)
   } else if is_name {
     :names
   } else {
     :paper
   }
 
-  subject = Subject { word: Form.of(parse_word(typed)).word, scope }
+  subject = Subject { word: Form.of(parse.word(typed)).word, scope }
   opened = folder.open(path)
   past = opened.read_history(_ => true)
   var rulings = copy opened.rulings
@@ -75,8 +76,8 @@ pub fn withdraw(path: Path, typed: Str, is_name: Bool, columnist: Text?) -> Text
 
 pub fn explain(path: Path, typed: Str, columnist: Text?) -> Text {
   usage = Usage {
-    form: Form.of(parse_word(typed)),
-    columnist: columnist.map(name => parse_columnist(name).key),
+    form: Form.of(parse.word(typed)),
+    columnist: columnist.map(name => parse.columnist(name).key),
   }
 
   opened = folder.open(path)
@@ -119,25 +120,5 @@ fn record(path: Path, new_rulings: [Ruling]) -> Text {
 }
 
 fn rulings_on(typed: [Text], kind: Kind) -> List<Ruling> {
-  typed.map(word => Ruling { word: Form.of(parse_word(word)).word, kind })
-}
-
-fn name_ruling(typed: Str) -> Ruling {
-  written = parse_word(typed)
-  form = Form.of(written)
-  if not form.is_capitalized {
-    fail Problem { message: "the name {written} needs a capital letter" }
-  }
-
-  Ruling { word: form.word, kind: :name(written) }
-}
-
-fn parse_word(typed: Str) -> Text {
-  words.single_word(typed) else fail Problem {
-    message: "\"{typed}\" isn't one word. Give each word by itself, with no digits or contractions",
-  }
-}
-
-fn parse_columnist(typed: Str) -> Columnist {
-  Columnist.named(typed) else fail Problem { message: "the columnist's name is blank" }
+  typed.map(word => parse.ruling(word, kind))
 }

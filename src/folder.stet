@@ -3,6 +3,7 @@ import io
 import json { Json }
 import ./book { Book, Ruling }
 import ./history { History, IssueNumber, Record }
+import ./parse
 import ./problem { Problem }
 import ./tables { Tables }
 
@@ -91,7 +92,11 @@ fn read_rulings(path: Path) -> Book {
   file: Path = "{path}/rulings.json"
   var rulings = Book.new()
   contents = io.read(file) catch io.Error { reason: :missing, .. } { return rulings }
-  for ruling in decode<SavedRulings>(file, contents).rulings {
+  for saved in decode<SavedRulings>(file, contents).rulings {
+    ruling = parse.saved_ruling(saved) catch e {
+      fail Problem { message: "{file} is damaged: {e.message}" }
+    }
+
     _ = rulings.add(ruling) catch _ {
       fail Problem { message: "{file} is damaged: it has two rulings on {ruling.word}" }
     }

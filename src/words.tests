@@ -78,5 +78,9 @@ table Piece  | text: Str {
 test "any word that's found can be typed in a ruling" (pieces: List<Piece>, other: Text) {
   for token in tokens(pieces.map(piece => piece.text).join("") + other) {
     expect single_word(token.written) == token.written
+
+    // A ruling's word is saved in lower case, and is read again as if it were typed.
+    saved = Form.of(token.written).word
+    expect single_word(saved) == saved and Form.of(saved).word == saved
   }
 }

@@ -1,0 +1,37 @@
+// Reads what volunteers type, whether in a command or by hand in rulings.json.
+import ./book { Columnist, Kind, Ruling }
+import ./problem { Problem }
+import ./words { Form }
+
+pub fn word(typed: Str) -> Text {
+  words.single_word(typed) else fail Problem {
+    message: "\"{typed}\" isn't one word. Give each word by itself, with no digits or contractions",
+  }
+}
+
+pub fn columnist(typed: Str) -> Columnist {
+  Columnist.named(typed) else fail Problem { message: "the columnist's name is blank" }
+}
+
+pub fn ruling(typed: Str, kind: Kind) -> Ruling { Ruling { word: Form.of(word(typed)).word, kind } }
+
+pub fn name_ruling(typed: Str) -> Ruling {
+  written = word(typed)
+  form = Form.of(written)
+  if not form.is_capitalized {
+    fail Problem { message: "the name {written} needs a capital letter" }
+  }
+
+  Ruling { word: form.word, kind: :name(written) }
+}
+
+// Reads a saved ruling as if it had just been typed. Nobody types a name's lower-case word or a
+// columnist's key, so those are worked out again.
+pub fn saved_ruling(saved: Ruling) -> Ruling {
+  match saved.kind {
+    :word => ruling(saved.word, :word)
+    :name(written) => name_ruling(written)
+    :dialect(writer) => ruling(saved.word, :dialect(columnist(writer.name)))
+    :slip(correction) => ruling(saved.word, :slip(correction.map(text => words.normalize(text))))
+  }
+}
