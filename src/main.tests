@@ -853,3 +853,11 @@ test "a saved ruling that couldn't be typed, or that conflicts, is named and lef
     expect read_file("wordbook/rulings.json") == saved
   })
 }
+
+test "a settled word isn't asked about when it's pasted with a ligature" with scenarios {
+  with_wordbook(() => {
+    write_file("a", "ﬀordd")
+    run_all(["accept ffordd"])
+    expect_lines("check 1 a", ["Issue 1: 1 word.", "", "No new words."])
+  })
+}
