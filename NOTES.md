@@ -4,7 +4,6 @@
 - Should a typo be looked for behind an ending? After *llyfrgell*, *lyfrgel* is listed as a departure, but *llyfrgeloedd* is only asked about. Looking would catch it, and would also match guessed base words such as *cerddu* with unrelated words such as *cerddor*.
 - Should an article that's named twice in one `check` count once, or be refused? It's counted twice, in the issue's record too.
 - Should the words after `after` in changes.txt be checked? In `soft after am, ar`, the comma keeps *am* from ever matching, and a misspelled kind does the same to a whole row. That only worsens the guess at a base word. Refusing such a row would stop every command until it's mended.
-- Should ligatures from a PDF be read as their letters? *ﬀordd*, with the one character ﬀ, is asked about even after *ffordd* is accepted. If they were, a ruling already made with one could no longer be withdrawn.
 - Should a departure show a name with its capital? It says "earlier siân" where earlier issues wrote *Siân*.
 
 ## What must always hold
@@ -17,6 +16,7 @@
 7. A rejected slip is never offered as a base word.
 8. Rejecting one word never makes a slip of a different spelling that an accepted word gives, except by way of the rejected spelling.
 9. No more than 80 characters of a line go unchecked as a columnist's name.
+10. A ligature never changes an answer, and no ruling saved with one is lost.
 
 ## Other rules
 Reading

@@ -49,11 +49,13 @@ Each query shows the likely base word, the form that was written, where it first
 
 An article is a plain UTF-8 file. A line such as `Gan: Mair` (or `Awdur:` or `By:`) names its columnist. All the rest of that line is the name, so put the byline on its own line. `check` refuses an article, and records nothing, if the name has more than 80 characters once its spaces and accents are tidied. A shorter run-on isn't noticed, and its words aren't checked. `--by` has no limit.
 
+The ligatures that come with text from a PDF (U+FB00 to U+FB06, such as ﬀ) are read, printed and saved as their plain letters, everywhere but in file names. That includes rulings and issues that were saved with them, whose counts are added together.
+
 An issue is a whole number, and lower numbers are earlier.
 
 Everything is kept in ./wordbook, or in `--book FOLDER`. Volunteers edit changes.txt and endings.txt there, and [each](starter/changes.txt) [file](starter/endings.txt) explains its format. The exit code is 0 even if there are queries, 1 if something is refused or can't be read or saved, 2 for a wrong command line, and 3 if the output was lost.
 
-Each ruling in rulings.json is read as if it had just been typed, so *Cath* edited in as a word is *cath*, and rulings that become the same are one. If two conflict, every command that reads the file refuses it and names the word, as in `it has two rulings on cath`. To mend it, open rulings.json in a text editor, find the entries for that word, in capitals or not, and delete the one that you don't want, from its `{` to its `}`, with the comma between it and its neighbor. A ruling that couldn't have been typed, such as one on two words, is refused too: correct it or delete it.
+Each ruling in rulings.json is read as if it had just been typed, so *Cath* edited in as a word is *cath*, and rulings that become the same are one. If two conflict, every command that reads the file refuses it and names the word, as in `it has two rulings on cath`. To mend it, open rulings.json in a text editor, find the entries for that word, which may have capitals or a ligature, and delete the one that you don't want, from its `{` to its `}`, with the comma between it and its neighbor. A ruling that couldn't have been typed, such as one on two words, is refused too: correct it or delete it.
 
 ## What's proved
 These hold for any rulings and any tables. They start from the forms, rows and rulings that were read, and stop before anything is laid out as text or written to a file.
@@ -70,7 +72,7 @@ These hold for any rulings and any tables. They start from the forms, rows and r
 The proofs are about calls that finish, and don't rule out a panic or running out of memory.
 
 ## What's only tested
-- **Reading:** splitting articles into words, bylines, tables, and what's typed in a command or edited into rulings.json. Generated tables have to be read as they were meant.
+- **Reading:** splitting articles into words, bylines, tables, and what's typed in a command or edited into rulings.json. Generated tables have to be read as they were meant, and a session with any ligature has to print and save the same as one with its letters.
 - **Choosing:** which base word heads a query, whether two spellings are alike, and which issues count as earlier.
 - **Printing:** everything that's printed. After random rulings, withdrawals and earlier issues, the queries, slips, base words, departures, explanations and withdrawn forms are compared with a plain model of a few words.
 - **Saving:** that rulings and issues are read back as they were saved, and that an issue's record has the right counts. That's tested with simulated crashes, power cuts and two commands at once.

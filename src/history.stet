@@ -1,6 +1,7 @@
 // What past issues wrote. Only forms are recorded, and they're judged afresh each time, so that a
 // later ruling or withdrawal applies to them too.
 import json { Json }
+import unicode
 import ./articles { Issue }
 import ./verdicts { Usage }
 import ./words { Form }
@@ -39,13 +40,20 @@ pub fn History.new() -> History { History { uses: Map() } }
 
 pub fn History.add(edit self, number: IssueNumber, record: Record) {
   for writer in record.writers {
+    columnist = writer.columnist.map(key => in_plain_letters(key))
     for is_capitalized in [false, true] {
       for word, count in if is_capitalized { writer.capitalized } else { writer.lower_case } {
-        usage = Usage { form: Form { word, is_capitalized }, columnist: writer.columnist }
+        usage = Usage { form: Form { word: in_plain_letters(word), is_capitalized }, columnist }
         @uses.get_or_insert(usage, Uses.none_yet()).add(Uses { count, last_issue: number })
       }
     }
   }
+}
+
+// An older record may have ligatures. An accent after one belongs to its last letter.
+fn in_plain_letters(saved: Str) -> Text {
+  plain = words.without_ligatures(saved)
+  if plain == saved { plain } else { unicode.nfc(plain) }
 }
 
 pub fn Uses.none_yet() -> Uses { Uses { count: 0, last_issue: 0 } }

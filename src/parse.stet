@@ -5,7 +5,7 @@ import ./words { Form }
 
 pub fn word(typed: Str) -> Text {
   words.single_word(typed) else fail Problem {
-    message: "\"{typed}\" isn't one word. Give each word by itself, with no digits or contractions",
+    message: "\"{words.without_ligatures(typed)}\" isn't one word. Give each word by itself, with no digits or contractions",
   }
 }
 

@@ -54,7 +54,7 @@ pub fn tokens(line: Str) -> List<Token> {
 // Word processors curl apostrophes, hide hyphens in words and have two ways to write an accent.
 pub fn normalize(text: Str) -> Text {
   var plain = ""
-  for c in text.chars {
+  for c in without_ligatures(text).chars {
     match c {
       '’' | '‘' | 'ʼ' => plain.push('\'')
       '\u{2010}' | '\u{2011}' => plain.push('-')
@@ -63,6 +63,17 @@ pub fn normalize(text: Str) -> Text {
   }
 
   unicode.nfc(plain)
+}
+
+// Text from a PDF may have one character for ff, fi, fl, ffi, ffl or st.
+pub fn without_ligatures(text: Str) -> Text {
+  if text.is_ascii() { return text }
+  var plain = ""
+  for c in text.chars {
+    if c is '\u{fb00}'..='\u{fb06}' { plain.add(unicode.nfkc("{c}")) } else { plain.push_char(c) }
+  }
+
+  plain
 }
 
 // Editors also have many ways to end a line. A page break that starts a line doesn't end another.
