@@ -968,3 +968,11 @@ test "rulings and issues that were saved with ligatures are read as letters" wit
       == "wordbook/rulings.json is damaged: it has two rulings on {plain}ordd"
   })
 }
+
+test "an article that's named twice is counted once" with scenarios {
+  with_wordbook(() => {
+    write_file("a", "ci")
+    expect output_of("check 1 a a").lines()[0] == "Issue 1: 1 word."
+    expect (read_file("wordbook/issues/1.json") else "").contains(`"ci": 1`)
+  })
+}
