@@ -976,3 +976,21 @@ test "an article that's named twice is counted once" with scenarios {
     expect (read_file("wordbook/issues/1.json") else "").contains(`"ci": 1`)
   })
 }
+
+type FileIndex = Int where 0 <= it < 4
+
+test "any articles are each read once, where they're first named as typed" (
+  first: FileIndex,
+  rest: List<FileIndex>,
+) with scenarios {
+  files = ([first] + rest).map(index => ["a", "b", "./a", "A"][index])
+  once = Set.of(files).keys()
+  with_wordbook(() => {
+    for file in ["a", "b", "A"] { write_file(file, "ci") }
+    report = output_of("check 1 {files.join(" ")}")
+    expect report.starts_with("Issue 1: {once.size} word")
+    expect report.contains(" {files[0]}:1 ")
+    expect report == output_of("check 2 {once.join(" ")}").replace("Issue 2", "Issue 1")
+    expect read_file("wordbook/issues/1.json") == read_file("wordbook/issues/2.json")
+  })
+}

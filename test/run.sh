@@ -43,3 +43,10 @@ for word in un dau tri pedwar pump chwech saith wyth; do
 done
 wait
 test "$(wordbook list --book papur | wc -l)" -eq 8
+
+# siân and siôn in Latin-1 are printed alike, and are still two articles.
+sian=$(printf 'si\342n') sion=$(printf 'si\364n')
+echo un > "$sian"
+echo dau > "$sion"
+wordbook check 1 "$sian" "$sion" "$sian" --book papur > printed
+grep -qx 'Issue 1: 2 words.' printed
