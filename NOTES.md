@@ -2,7 +2,6 @@
 
 ## Open questions
 - Should a typo be looked for behind an ending? After *llyfrgell*, *lyfrgel* is listed as a departure, but *llyfrgeloedd* is only asked about. Looking would catch it, and would also match guessed base words such as *cerddu* with unrelated words such as *cerddor*.
-- Should an article that's named twice in one `check` count once, or be refused? It's counted twice, in the issue's record too.
 - Should the words after `after` in changes.txt be checked? In `soft after am, ar`, the comma keeps *am* from ever matching, and a misspelled kind does the same to a whole row. That only worsens the guess at a base word. Refusing such a row would stop every command until it's mended.
 - Should a departure show a name with its capital? It says "earlier siân" where earlier issues wrote *Siân*.
 

@@ -51,6 +51,8 @@ An article is a plain UTF-8 file. A line such as `Gan: Mair` (or `Awdur:` or `By
 
 The ligatures that come with text from a PDF (U+FB00 to U+FB06, such as ﬀ) are read, printed and saved as their plain letters, everywhere but in file names. That includes rulings and issues that were saved with them, whose counts are added together.
 
+A file name that's repeated in one `check` is read once, where it first comes. Names are compared as they're typed, so `mair.txt` and `./mair.txt` count as two articles.
+
 An issue is a whole number, and lower numbers are earlier.
 
 Everything is kept in ./wordbook, or in `--book FOLDER`. Volunteers edit changes.txt and endings.txt there, and [each](starter/changes.txt) [file](starter/endings.txt) explains its format. The exit code is 0 even if there are queries, 1 if something is refused or can't be read or saved, 2 for a wrong command line, and 3 if the output was lost.

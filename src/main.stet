@@ -75,9 +75,15 @@ fn run(options: Options) -> Text {
   }
 }
 
+// A repeated name is read once. Names are compared by their bytes, since two that aren't UTF-8 may
+// have the same text.
 fn read_issue(files: [cli.File]) -> Issue {
-  var issue = Issue.new()
-  for file in files { issue.add_article(file.text(), io.read_text(file.path())) }
+  var issue = Issue.new(), seen = Set<List<u8>>()
+  for file in files {
+    if not seen.add(file.setting().exact_bytes()) { continue }
+    issue.add_article(file.text(), io.read_text(file.path()))
+  }
+
   issue
 }
 
