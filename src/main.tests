@@ -994,3 +994,12 @@ test "any articles are each read once, where they're first named as typed" (
     expect read_file("wordbook/issues/1.json") == read_file("wordbook/issues/2.json")
   })
 }
+
+test "a departure shows a name with its capital" with scenarios {
+  with_wordbook(() => {
+    write_file("earlier", "Siân")
+    write_file("a", "Sian")
+    run_all(["name Siân", "check 1 earlier"])
+    expect remarks_in(output_of("check 2 a"), "Spellings") == ["earlier Siân ×1, last in issue 1"]
+  })
+}
