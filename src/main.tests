@@ -728,6 +728,27 @@ test "whatever else was used or accepted, only Dai is held to his dialect" with 
   )
 }
 
+// Drawn rulings seldom fall on the spelling that's departed from.
+test "whatever is ruled on an earlier spelling, it's shown as the model says" with scenarios {
+  sorts = each<List<model.Sort>>([], [:name])
+    + each<List<model.Sort>>([], [:word], [:slip])
+    + each<List<model.Sort>>([], [:dai])
+  earlier = Written { form: each("modd", "fodd"), has_capital: true, writer: :dai }
+  expect_departures_as_modeled(sorts.map(sort => Entry { word: :modd, sort }), [
+    Use { written: earlier, is_in_second_issue: false },
+  ])
+}
+
+test "a name's own capitals are shown, and play no part in a tie" with scenarios {
+  with_wordbook(() => {
+    write_file("earlier", "Tân, TÀN, Mc-Coy")
+    write_file("a", "tan, mccoy")
+    run_all(["name Tân MC-Coy", "check 1 earlier"])
+    expect remarks_in(output_of("check 2 a"), "Spellings")
+      == ["earlier MC-Coy ×1, last in issue 1", "earlier tàn ×1, last in issue 1"]
+  })
+}
+
 test "a byline can't control the terminal" with scenarios {
   with_wordbook(() => {
     write_file("a", "Gan: \u{1b}[2J\nci")

@@ -223,5 +223,7 @@ pub fn Written.departure(self, entries: [Entry], past: [Use]) -> Text? {
   commonest = try rivals.min_by(rival => -@precedents(rival, entries, past).size)
   uses = @precedents(commonest, entries, past)
   last_issue = if uses.any(use => use.is_in_second_issue) { 2 } else { 1 }
-  "earlier {commonest} ×{uses.size}, last in issue {last_issue}"
+  is_name = has_entry(entries, commonest, :name) and not has_entry(entries, commonest, :word)
+  shown = if is_name { commonest[..1].upper_ascii() + commonest[1..] } else { commonest }
+  "earlier {shown} ×{uses.size}, last in issue {last_issue}"
 }
