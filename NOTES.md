@@ -3,7 +3,6 @@
 ## Open questions
 - Should a typo be looked for behind an ending? After *llyfrgell*, *lyfrgel* is listed as a departure, but *llyfrgeloedd* is only asked about. Looking would catch it, and would also match guessed base words such as *cerddu* with unrelated words such as *cerddor*.
 - Should the words after `after` in changes.txt be checked? In `soft after am, ar`, the comma keeps *am* from ever matching, and a misspelled kind does the same to a whole row. That only worsens the guess at a base word. Refusing such a row would stop every command until it's mended.
-- Should a departure show a name with its capital? It says "earlier siân" where earlier issues wrote *Siân*.
 
 ## What must always hold
 1. A word that we've settled is never asked about again, unless we withdraw its ruling. A settled form never gets a row among the new words. Offering its spelling as a base word isn't asking about it.
@@ -49,6 +48,7 @@ Rulings
 Departures
 - Two spellings are alike if they differ only in accents, hyphens, apostrophes, a doubled n or r, or a last f. A new form is also like a word that's one character away, if both have at least six. That goes for its possible base words too, except those that it adds an ending to.
 - A new form departs from a spelling that's like it or one of its possible base words, and that earlier issues used more often than either. It's still asked about. Two forms of one possible base word never depart from each other.
-- Only the commonest earlier spelling is shown. A tie goes to the first in Unicode order.
+- Only the commonest earlier spelling is shown. A tie goes to the first in Unicode order, in lower case.
+- An earlier spelling that's an accepted name is shown as the name is written, unless that very spelling was also accepted as a word. Any other is shown in lower case, even a name's changed form, such as *fangor*.
 - An accepted word departs only if no earlier issue used it, and only from an accepted spelling. A columnist's own dialect spelling never departs.
 - Earlier issues are judged by today's rulings. Slips and other columnists' dialect spellings are no precedent, and an accepted form counts as a use of each of its base words. If one of those is a dialect spelling, they all count for that columnist alone.

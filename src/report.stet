@@ -23,7 +23,7 @@ pub fn of(rulings: Book, grammar: Tables, past: History, issue: Issue) -> Text {
     if correction(verdict) is some(remark) { slips.add(usage.form.word, remark, sightings) }
     if both_bases(verdict) is some(remark) { doubles.add(usage.form.word, remark, sightings) }
     if precedents.departure(grammar, usage, verdict) is some(departure) {
-      departed.add(usage.form.word, earlier_spelling(departure), sightings)
+      departed.add(usage.form.word, earlier_spelling(rulings, departure), sightings)
     }
   }
 
@@ -71,8 +71,16 @@ fn correction(verdict: Verdict) -> Text? {
   }
 }
 
-fn earlier_spelling(departure: Departure) -> Text {
-  "earlier {departure.earlier} ×{departure.uses.count}, last in issue {departure.uses.last_issue}"
+fn earlier_spelling(rulings: Book, departure: Departure) -> Text {
+  shown = as_written(rulings, departure.earlier)
+  "earlier {shown} ×{departure.uses.count}, last in issue {departure.uses.last_issue}"
+}
+
+// A name gets its capitals back, unless it's also an accepted word.
+fn as_written(rulings: Book, word: Str) -> Text {
+  name = rulings.rulings.get(Subject { word, scope: :names }) else return word
+  is_word = rulings.rulings.get(Subject { word, scope: :paper })?.kind is some(:word)
+  if is_word { word } else { name.spelling() }
 }
 
 fn both_bases(verdict: Verdict) -> Text? {
