@@ -1024,3 +1024,13 @@ test "a departure shows a name with its capital" with scenarios {
     expect remarks_in(output_of("check 2 a"), "Spellings") == ["earlier Siân ×1, last in issue 1"]
   })
 }
+
+test "a comma in an after row loses no word" with scenarios {
+  with_wordbook(() => {
+    write_file("wordbook/changes.txt", "soft b f\nsoft m f\nsoft after o, dy\n")
+    write_file("a", "o flas")
+    run_all(["accept o"])
+    expect rows_in(output_of("check 1 a"), "New words")
+      == [`  blas  flas  a:1 "o flas"  or from mlas`]
+  })
+}
