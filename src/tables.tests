@@ -106,3 +106,32 @@ test "any rows of endings are read as they were meant" (drawn: List<(Cell, List<
 
   expect endings(text) == meant
 }
+
+table Gap | text: Str {
+  space   | " "
+  comma   | ","
+  after   | ", "
+  before  | " ,"
+  apart   | " , "
+  doubled | ",,"
+}
+
+test "any words in an after row are read as they were meant, with commas or spaces" (
+  drawn: List<(Cell, Gap)>,
+  last: Gap,
+) {
+  var text = "soft after dy", meant: List<Text> = ["dy"]
+  for (cell, gap) in drawn {
+    text.add("{gap.text}{cell.typed}")
+    meant.push(words.Form.of(cell.typed).word)
+  }
+
+  expect changes(text + last.text)
+    == Tables { triggers: meant.map(word => Trigger { word, kind: "soft" }) }
+}
+
+test "nothing else in an after row is checked, and a comma is no space in another row" {
+  expect changes("sotf after o; 1").triggers.map(trigger => trigger.word) == ["o;", "1"]
+  expect changes("soft after ,") succeeds
+  expect changes(each("soft c, g", "soft g - before a, e")) fails BadRow { line_number: 1, .. }
+}
