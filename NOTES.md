@@ -2,7 +2,6 @@
 
 ## Open questions
 - Should a typo be looked for behind an ending? After *llyfrgell*, *lyfrgel* is listed as a departure, but *llyfrgeloedd* is only asked about. Looking would catch it, and would also match guessed base words such as *cerddu* with unrelated words such as *cerddor*.
-- Should the words after `after` in changes.txt be checked? In `soft after am, ar`, the comma keeps *am* from ever matching, and a misspelled kind does the same to a whole row. That only worsens the guess at a base word. Refusing such a row would stop every command until it's mended.
 
 ## What must always hold
 1. A word that we've settled is never asked about again, unless we withdraw its ruling. A settled form never gets a row among the new words. Offering its spelling as a base word isn't asking about it.

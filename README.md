@@ -80,4 +80,4 @@ The proofs are about calls that finish, and don't rule out a panic or running ou
 - **Saving:** that rulings and issues are read back as they were saved, and that an issue's record has the right counts. That's tested with simulated crashes, power cuts and two commands at once.
 
 ## What's checked as it runs
-A table is refused if a row has the wrong shape, changes nothing, or has a beginning or an ending that isn't letters. The words in an `after` row aren't checked. A saved file is refused if it isn't in our format, has a ruling that couldn't have been typed, or has two rulings that conflict.
+A table is refused if a row has the wrong shape, changes nothing, or has a beginning or an ending that isn't letters. Commas between the words that an `after` row lists count as spaces, and nothing else in such a row is checked. A saved file is refused if it isn't in our format, has a ruling that couldn't have been typed, or has two rulings that conflict.

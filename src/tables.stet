@@ -31,7 +31,10 @@ pub data BadRow { line_number: Int, problem: Text }
 pub fn Tables.add_changes(edit self, text: Str) {
   for line_number, cells in rows(text) {
     match cells {
-      [kind, "after", _, ..] => for word in cells[2..] { @triggers.push(Trigger { word, kind }) }
+      [kind, "after", _, ..] => {
+        listed = cells[2..].join(" ").replace(",", " ")
+        for word in listed.words() { @triggers.push(Trigger { word, kind }) }
+      }
       [_, _, _] | [_, _, _, "before", _, ..] =>
         @changes.push_unique(parse_change(line_number, cells))
       else => fail BadRow {
