@@ -1034,3 +1034,10 @@ test "a comma in an after row loses no word" with scenarios {
       == [`  blas  flas  a:1 "o flas"  or from mlas`]
   })
 }
+
+test "an empty correction is refused" with scenarios {
+  with_wordbook(() => {
+    expect refusal_of(`reject foo --for ""`) == "the correction is blank"
+    expect read_file("wordbook/rulings.json") is none
+  })
+}
