@@ -3,6 +3,7 @@ import server/scenarios {
   check_all_or_nothing, check_concurrent, read_file, run_command, write_file,
 }
 import ./model { Entry, Step, Use, Writer, Written }
+import ./samples
 
 // Runs a command that has to succeed, and returns what it printed.
 fn output_of(command: Str) -> Text {
@@ -1039,5 +1040,21 @@ test "an empty correction is refused" with scenarios {
   with_wordbook(() => {
     expect refusal_of(`reject foo --for ""`) == "the correction is blank"
     expect read_file("wordbook/rulings.json") is none
+  })
+}
+
+test "a correction with nothing to see is refused if it's typed, and is none if it's saved"
+    with scenarios {
+  unseen = samples.spaces.char_list().map(c => "{c}") + samples.line_ends
+  blank = each(unseen + ["", "\u{ad}", "\u{200b} \u{feff}"])
+  with_wordbook(() => {
+    expect refusal_of("reject ci foo --for '{blank}'") == "the correction is blank"
+    expect read_file("wordbook/rulings.json") is none
+
+    escaped = blank.char_list().map(c => `\u` + Int(c).hex(4)).join("")
+    write_rulings([("foo", `{"slip": "*"}`.replace("*", escaped)), ("Foo", `{"slip": null}`)])
+    expect_lines("list", ["foo  a slip"])
+    expect_lines("reject foo", ["foo is already a slip."])
+    run_all(["reject ci --for 'y{blank}ci'"])
   })
 }
