@@ -35,6 +35,7 @@ Forms
 
 Rulings
 - Changing a ruling, a name's capitals or a slip's correction takes a withdrawal first. Repeating one does nothing. If one word in a command is refused, none is saved.
+- A correction is blank if it has only spaces and hidden characters. One that's already saved is read as no correction.
 - In rulings.json, a name is read from its `name` alone, whatever its `word` says, and a columnist from their `name`, whatever their `key` says. The file is tidied when a ruling is next saved or withdrawn.
 - A word and a name can share a spelling, as *haf* and *Haf* do. A name in lower case is listed as a slip if no other ruling covers it.
 - Names and slips change their first letters, but take no endings.

@@ -42,7 +42,7 @@ Each query shows the likely base word, the form that was written, where it first
 | `accept WORD...` | Accepts base words, with their changed first letters and endings. |
 | `name NAME...` | Accepts names, with their changed first letters. |
 | `dialect WORD... --by COLUMNIST` | Accepts spellings in that columnist's articles alone. |
-| `reject WORD... [--for CORRECTION]` | Remembers slips, which are then listed for correction and not asked about. |
+| `reject WORD... [--for CORRECTION]` | Remembers slips, which are then listed for correction and not asked about. A blank correction is refused. |
 | `withdraw WORD [--name \| --by COLUMNIST]` | Withdraws a ruling, and lists the recorded forms that it settled. |
 | `explain FORM [--by COLUMNIST]` | Shows how a form comes from each of its base words. |
 | `list` | Prints every ruling. |

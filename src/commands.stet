@@ -38,7 +38,7 @@ pub fn accept_dialect(path: Path, typed: [Text], columnist: Str) -> Text {
 }
 
 pub fn reject(path: Path, typed: [Text], correction: Text?) -> Text {
-  record(path, rulings_on(typed, :slip(correction.map(text => words.normalize(text)))))
+  record(path, rulings_on(typed, :slip(correction.map(text => parse.correction(text)))))
 }
 
 pub fn withdraw(path: Path, typed: Str, is_name: Bool, columnist: Text?) -> Text {

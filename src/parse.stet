@@ -1,4 +1,5 @@
 // Reads what volunteers type, whether in a command or by hand in rulings.json.
+import unicode
 import ./book { Columnist, Kind, Ruling }
 import ./problem { Problem }
 import ./words { Form }
@@ -11,6 +12,15 @@ pub fn word(typed: Str) -> Text {
 
 pub fn columnist(typed: Str) -> Columnist {
   Columnist.named(typed) else fail Problem { message: "the columnist's name is blank" }
+}
+
+pub fn correction(typed: Str) -> Text {
+  unless_blank(typed) else fail Problem { message: "the correction is blank" }
+}
+
+fn unless_blank(typed: Str) -> Text? {
+  plain = words.normalize(typed)
+  if unicode.trim(plain).is_empty() { none } else { plain }
 }
 
 pub fn ruling(typed: Str, kind: Kind) -> Ruling { Ruling { word: Form.of(word(typed)).word, kind } }
@@ -26,12 +36,13 @@ pub fn name_ruling(typed: Str) -> Ruling {
 }
 
 // Reads a saved ruling as if it had just been typed. Nobody types a name's lower-case word or a
-// columnist's key, so those are worked out again.
+// columnist's key, so those are worked out again. A blank correction is read as none.
 pub fn saved_ruling(saved: Ruling) -> Ruling {
   match saved.kind {
     :word => ruling(saved.word, :word)
     :name(written) => name_ruling(written)
     :dialect(writer) => ruling(saved.word, :dialect(columnist(writer.name)))
-    :slip(correction) => ruling(saved.word, :slip(correction.map(text => words.normalize(text))))
+    :slip(some(text)) => ruling(saved.word, :slip(unless_blank(text)))
+    :slip(none) => ruling(saved.word, :slip(none))
   }
 }
