@@ -1058,3 +1058,59 @@ test "a correction with nothing to see is refused if it's typed, and is none if 
     run_all(["reject ci --for 'y{blank}ci'"])
   })
 }
+
+test "a repeated file, a comma and a byline of just 80 characters are read together"
+    with scenarios {
+  with_wordbook(() => {
+    write_file("wordbook/changes.txt", "soft b f\nsoft m f\nsoft after o, dy\n")
+    write_rulings([("o", `"word"`)])
+    write_file("a.txt", "o flas\n")
+    write_file("b.txt", "Gan:   {"Siân ".repeat(15)}Lewis  \no\n")
+    expect_lines("check 1 a.txt b.txt a.txt", [
+      "Issue 1: 3 words.",
+      "",
+      "New words (1)",
+      `  blas  flas  a.txt:1 "o flas"  or from mlas`,
+    ])
+  })
+}
+
+test "an older book, with ligatures and edits by hand, is checked and withdrawn from"
+    with scenarios {
+  with_wordbook(() => {
+    write_file("wordbook/changes.txt", "soft c g\nsoft b f\nsoft m f\nnasal b m\nsoft after o dy\n")
+    write_file("wordbook/endings.txt", "au\nod\n")
+    write_rulings([
+      ("Cath", `"word"`),
+      ("ffordd", `"word"`),
+      ("isio", `{"dialect": {"name": "Gruﬀydd", "key": "gruﬀydd"}}`),
+      ("siân", `{"name": "Siân"}`),
+      ("ﬀordd", `"word"`),
+    ])
+
+    write_file(
+      "wordbook/issues/1.json",
+      `{"writers": [{"lower_case": {"coﬀâd": 2, "coffâd": 1}, "capitalized": {"siân": 1}}]}`,
+    )
+    write_file("a.txt", "Gan: Gruffydd\nﬀordd, ffordd, gath, isio, Sian, coﬀad\n")
+    expect_lines("check 2 a.txt", [
+      "Issue 2: 6 words.",
+      "",
+      "New words (2)",
+      `  coffad  coffad  a.txt:2 "coffad" by Gruffydd`,
+      `  Sian    Sian    a.txt:2 "Sian" by Gruffydd`,
+      "",
+      "Spellings that depart from earlier issues (2)",
+      "  coffad  earlier coffâd ×3, last in issue 1  a.txt:2",
+      "  Sian    earlier Siân ×1, last in issue 1    a.txt:2",
+    ])
+
+    expect_lines("withdraw ﬀordd", [
+      "ffordd is no longer a word.",
+      "Its forms in the recorded issues:",
+      "  ffordd  will be asked about again",
+    ])
+
+    expect_lines("list", ["cath  a word", "isio  a dialect spelling for Gruffydd", "Siân  a name"])
+  })
+}
