@@ -1,7 +1,8 @@
 # Notes
 
 ## Open questions
-- Should a typo be looked for behind an ending? After *llyfrgell*, *lyfrgel* is listed as a departure, but *llyfrgeloedd* is only asked about. Looking would catch it, and would also match guessed base words such as *cerddu* with unrelated words such as *cerddor*.
+- Should a saved ruling that couldn't have been typed, such as one on two words or a name with no capital, stop every command until it's mended? It does, and is named, as a conflict is. Skipping it would lose it at the next save.
+- Should a slip whose correction is the word itself be refused? A saved `reject ﬀordd --for ffordd` is now read as "ffordd, a slip for ffordd". If *ffordd* was accepted too, that's a conflict. If not, *ffordd* is listed as a slip until that's withdrawn.
 
 ## What must always hold
 1. A word that we've settled is never asked about again, unless we withdraw its ruling. A settled form never gets a row among the new words. Offering its spelling as a base word isn't asking about it.
@@ -46,7 +47,7 @@ Rulings
 - A slip also gives way to a ruling that accepts the very form, and to a name or a dialect spelling that's spelled as the slip is. A dialect spelling overrides it for that columnist alone.
 
 Departures
-- Two spellings are alike if they differ only in accents, hyphens, apostrophes, a doubled n or r, or a last f. A new form is also like a word that's one character away, if both have at least six. That goes for its possible base words too, except those that it adds an ending to.
+- Two spellings are alike if they differ only in accents, hyphens, apostrophes, a doubled n or r, or a last f. A new form is also like a word that's one character away, if both have at least six. That goes for its possible base words too, except those that it adds an ending to: typos aren't looked for behind an ending.
 - A new form departs from a spelling that's like it or one of its possible base words, and that earlier issues used more often than either. It's still asked about. Two forms of one possible base word never depart from each other.
 - Only the commonest earlier spelling is shown. A tie goes to the first in Unicode order, in lower case.
 - An earlier spelling that's an accepted name is shown as the name is written, unless that very spelling was also accepted as a word. Any other is shown in lower case, even a name's changed form, such as *fangor*.
