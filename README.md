@@ -68,7 +68,7 @@ These hold for any rulings and any tables. They start from the forms, rows and r
 - **New words.** A form that's new for someone who wrote it gets exactly one row in the query list, and no other form gets any. The row has just the places where the form was new. It has every base word except those that have themselves been rejected, and is filed under one of them. `explain` gets a new form's base words from the same function.
 - **Dialect.** Rulings for one columnist make no difference to the verdict on anyone else's form. Whether and how often that columnist used those spellings in earlier issues makes no difference to anyone else's departures, and nor do earlier slips.
 - **Departures.** Among the spellings that were found to be alike, a form departs from the one that NOTES.md says, with the right count and last issue. Whether two spellings are alike is only tested.
-- **Bylines.** An article is refused if any of its bylines has a name of more than 80 characters. That a shorter one is taken, and that no other line is skipped, are only tested.
+- **Bylines.** The search for an article's columnist fails if any byline has a name of more than 80 characters. That `check` then stops, that a shorter name is taken, and that no other line is skipped are only tested.
 - **Rulings.** A new ruling never replaces or removes another. A withdrawal removes that one ruling, and takes from each form just the base word that it gave. The verdict on a form stays the same, unless the ruling gave that form or was the name that it lacked a capital for. Listing those forms is only tested. A command that adds rulings saves all those that it read as well, and `withdraw` saves all but one. That they're the rulings that were typed is only tested.
 
 The proofs are about calls that finish, and don't rule out a panic or running out of memory.
