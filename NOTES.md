@@ -1,8 +1,7 @@
 # Notes
 
 ## Open questions
-- Should a saved ruling that couldn't have been typed, such as one on two words or a name with no capital, stop every command until it's mended? It does, and is named, as a conflict is. Skipping it would lose it at the next save.
-- Should a slip whose correction is the word itself be refused? A saved `reject ﬀordd --for ffordd` is now read as "ffordd, a slip for ffordd". If *ffordd* was accepted too, that's a conflict. If not, *ffordd* is listed as a slip until that's withdrawn.
+- Should `sheet` guard against formulas? Each cell is printed as the ticket says, so a byline or a file name that starts with `=`, `+`, `-` or `@` may be run as a formula, unless the spreadsheet opens the columns as text.
 
 ## What must always hold
 1. A word that we've settled is never asked about again, unless we withdraw its ruling. A settled form never gets a row among the new words. Offering its spelling as a base word isn't asking about it.
@@ -15,6 +14,9 @@
 8. Rejecting one word never makes a slip of a different spelling that an accepted word gives, except by way of the rejected spelling.
 9. No more than 80 characters of a line go unchecked as a columnist's name.
 10. A ligature never changes an answer, and no ruling saved with one is lost.
+11. Once a sheet is applied, every form marked `w`, `n` or `d` is accepted, and no ruling was made that a mark didn't ask for.
+12. A sheet is saved whole or not at all, and never replaces or removes a ruling.
+13. A sheet has exactly the forms and base words that `check` asks about.
 
 ## Other rules
 Reading
@@ -38,6 +40,7 @@ Rulings
 - Changing a ruling, a name's capitals or a slip's correction takes a withdrawal first. Repeating one does nothing. If one word in a command is refused, none is saved.
 - A correction is blank if it has only spaces and hidden characters. One that's already saved is read as no correction.
 - In rulings.json, a name is read from its `name` alone, whatever its `word` says, and a columnist from their `name`, whatever their `key` says. The file is tidied when a ruling is next saved or withdrawn.
+- A slip's correction may be the word itself. So a saved `reject ﬀordd --for ffordd` is "ffordd, a slip for ffordd", and conflicts with an accepted *ffordd*.
 - A word and a name can share a spelling, as *haf* and *Haf* do. A name in lower case is listed as a slip if no other ruling covers it.
 - Names and slips change their first letters, but take no endings.
 - A rejected form is a slip even if the tables derive it from an accepted word, and its row among the slips names no base word.
@@ -45,6 +48,14 @@ Rulings
 - A slip that two accepted words give is also listed among the forms with more than one base word.
 - If two slips give a changed form, both are named.
 - A slip also gives way to a ruling that accepts the very form, and to a name or a dialect spelling that's spelled as the slip is. A dialect spelling overrides it for that columnist alone.
+
+Sheets
+- A tab or a line end in a file's name is printed on a sheet as U+FFFD, as any other control character is, so a row is always one line of nine cells.
+- A tab always ends a cell and a line end always ends a row, even between quotes. A cell is quoted only if it starts and ends with a double quote and all those between are doubled. Any other is read as it stands. Spaces just inside the quotes don't matter either.
+- Only line 1 can be the heading, and its `mark` is in lower case. A line whose first five cells are empty is skipped, and isn't counted as an unmarked row.
+- A row with a correction and no mark is faulty.
+- Faulty rows are named in order, each with one reason. A row that's faulty only because its form wouldn't be accepted from its base still counts when the other rows are judged. Any other faulty row counts for nothing.
+- Two `d` rows are one ruling if they differ only in the case or spacing of the columnist's name.
 
 Departures
 - Two spellings are alike if they differ only in accents, hyphens, apostrophes, a doubled n or r, or a last f. A new form is also like a word that's one character away, if both have at least six. That goes for its possible base words too, except those that it adds an ending to: typos aren't looked for behind an ending.
