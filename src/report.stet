@@ -1,11 +1,11 @@
 // Lays out what's printed about an issue.
 import unicode
 import ./articles { Issue, Sighting }
-import ./book { Book, Subject }
+import ./book { Book, Columnist, Subject }
 import ./departures { Departure, Precedents }
 import ./history { History }
 import ./letters
-import ./queries { Query }
+import ./queries { NewForm, Query }
 import ./tables { Tables }
 import ./verdicts { Reading, Verdict }
 import ./words { Form }
@@ -14,7 +14,10 @@ const max_aligned_bytes = 200
 
 type Row = List<Text>
 
-pub fn of(rulings: Book, grammar: Tables, past: History, issue: Issue) -> Text {
+// What there is to say about an issue, before it's laid out.
+data Findings { asked: List<Query>, slips: Remarks, departed: Remarks, doubles: Remarks }
+
+fn Findings.of(rulings: Book, grammar: Tables, past: History, issue: Issue) -> Findings {
   asked = queries.of(rulings, grammar, issue.sightings)
   precedents = Precedents.of(rulings, grammar, past)
   var slips = Remarks(), departed = Remarks(), doubles = Remarks()
@@ -27,13 +30,18 @@ pub fn of(rulings: Book, grammar: Tables, past: History, issue: Issue) -> Text {
     }
   }
 
+  Findings { asked, slips, departed, doubles }
+}
+
+pub fn of(rulings: Book, grammar: Tables, past: History, issue: Issue) -> Text {
+  Findings { asked, slips, departed, doubles } = Findings.of(rulings, grammar, past, issue)
   (if asked.is_empty() { "\nNo new words.\n" } else { "" })
     + section("New words", asked.size, asked.flat_map(query => query_rows(rulings, query)))
     + section("Slips to correct", slips.size(), slips.rows(every_place))
     + section(
       "Spellings that depart from earlier issues",
       departed.size(),
-      departed.rows(every_place),
+      departed.rows(every_place, prefix: "earlier "),
     )
     + section("Forms with more than one base word", doubles.size(), doubles.rows(first_place))
 }
@@ -49,10 +57,10 @@ fn Remarks.add(edit self, word: Text, remark: Text, sightings: [Sighting]) {
   @by_word.get_or_insert((word, remark), []).extend(sightings)
 }
 
-fn Remarks.rows(self, places: fn([Sighting]) -> Text) -> List<Row> {
+fn Remarks.rows(self, places: fn([Sighting]) -> Text, prefix: Str = "") -> List<Row> {
   @by_word.keys().sorted_by(key => letters.sort_key(key.0)).map(key => {
     sightings = @by_word[key]
-    row: Row = [counted(key.0, sightings), key.1, places(sightings)]
+    row: Row = [counted(key.0, sightings), prefix + key.1, places(sightings)]
     row
   })
 }
@@ -73,7 +81,7 @@ fn correction(verdict: Verdict) -> Text? {
 
 fn earlier_spelling(rulings: Book, departure: Departure) -> Text {
   shown = as_written(rulings, departure.earlier)
-  "earlier {shown} ×{departure.uses.count}, last in issue {departure.uses.last_issue}"
+  "{shown} ×{departure.uses.count}, last in issue {departure.uses.last_issue}"
 }
 
 // A name gets its capitals back, unless it's also an accepted word.
@@ -107,19 +115,22 @@ fn described(reading: Reading) -> Text {
 fn query_rows(rulings: Book, query: Query) -> List<Row> {
   var rows = List<Row>()
   for form in query.forms {
-    base = if rows.is_empty() {
-      cased_base(rulings, query.base, query.forms.flat_map(each => each.sightings))
-    } else {
-      ""
-    }
-
+    base = if rows.is_empty() { shown_base(rulings, query) } else { "" }
     var row: Row = [base, counted(form.word, form.sightings), first_place(form.sightings)]
-    others = query.other_bases(form).map(other => cased_base(rulings, other, form.sightings))
+    others = shown_others(rulings, query, form)
     if not others.is_empty() { row.push("or from {others.join(", ")}") }
     rows.push(row)
   }
 
   rows
+}
+
+fn shown_base(rulings: Book, query: Query) -> Text {
+  cased_base(rulings, query.base, query.forms.flat_map(form => form.sightings))
+}
+
+fn shown_others(rulings: Book, query: Query, form: NewForm) -> List<Text> {
+  query.other_bases(form).map(other => cased_base(rulings, other, form.sightings))
 }
 
 fn section(title: Str, count: Int, rows: [Row]) -> Text {
@@ -172,16 +183,16 @@ fn cased(word: Str, sightings: [Sighting]) -> Text {
   unicode.upper(initial) + word[initial.size..]
 }
 
-// A form that only one columnist uses may be dialect, so that columnist is named.
 fn first_place(sightings: [Sighting]) -> Text {
   first = sightings[0]
   place = "{first.place()} \"{first.phrase()}\""
-  if first.columnist is some(columnist)
-      and sightings.all(other => other.columnist?.key == columnist.key) {
-    "{place} by {columnist.name}"
-  } else {
-    place
-  }
+  if only_columnist(sightings) is some(columnist) { "{place} by {columnist.name}" } else { place }
+}
+
+// A form that only one columnist uses may be dialect, so that columnist is named.
+fn only_columnist(sightings: [Sighting]) -> Columnist? {
+  columnist = try sightings[0].columnist
+  if sightings.all(other => other.columnist?.key == columnist.key) { columnist } else { none }
 }
 
 fn every_place(sightings: [Sighting]) -> Text {
