@@ -27,6 +27,13 @@ pub fn check(path: Path, number: IssueNumber, issue: Issue, is_dry_run: Bool) ->
   "Issue {number}: {word_count.with_noun("word", "words")}.\n{findings}"
 }
 
+pub fn sheet(path: Path, number: IssueNumber, issue: Issue) -> Text {
+  claim io.save never called
+
+  opened = folder.open(path)
+  report.sheet(opened.rulings, opened.grammar, opened.read_history(other => other < number), issue)
+}
+
 pub fn accept(path: Path, typed: [Text]) -> Text { record(path, rulings_on(typed, :word)) }
 
 pub fn accept_names(path: Path, typed: [Text]) -> Text {

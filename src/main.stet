@@ -22,6 +22,8 @@ type Command =
   | init  // make the folder, with tables of changes and endings to start from
   // report on an issue, and record its spellings
   | check(issue: IssueNumber, articles: Files, Check)
+  // print an issue's new words as a sheet to mark, and record nothing
+  | sheet(issue: IssueNumber, articles: Files)
   | accept(words: Words)            // accept base words, and so their derived forms
   | name(names: Words)              // accept names
   | dialect(words: Words, Dialect)  // accept spellings for one columnist
@@ -65,6 +67,7 @@ fn run(options: Options) -> Text {
   match options.command {
     :init => commands.init(path)
     :check(number, files, check) => commands.check(path, number, read_issue(files), check.dry_run)
+    :sheet(number, files) => commands.sheet(path, number, read_issue(files))
     :accept(words) => commands.accept(path, words)
     :name(names) => commands.accept_names(path, names)
     :dialect(words, dialect) => commands.accept_dialect(path, words, dialect.columnist)
@@ -103,9 +106,9 @@ fn main() -> u8 {
     return io.report(1, "wordbook: {system.unquoted_line(message)}")
   }
 
-  io.write_stdout(printable(output)) catch e {
-    return io.report(3, "wordbook: the output was lost: {e}")
-  }
+  // A sheet needs its tabs, and each of its cells is printable already.
+  shown = if options.command is :sheet(_, _) { output } else { printable(output) }
+  io.write_stdout(shown) catch e { return io.report(3, "wordbook: the output was lost: {e}") }
 
   0
 }

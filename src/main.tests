@@ -1114,3 +1114,85 @@ test "an older book, with ligatures and edits by hand, is checked and withdrawn 
     expect_lines("list", ["cath  a word", "isio  a dialect spelling for Gruffydd", "Siân  a name"])
   })
 }
+
+const sheet_heading = "mark|form|base|columnist|correction|uses|where|others|earlier"
+
+// Returns a sheet's rows below its heading, with a bar for each tab.
+fn sheet_rows(command: Str) -> List<Text> {
+  printed = output_of(command)
+  expect printed.ends_with("\n") and not printed.has('|')
+  lines = printed.lines().map(line => line.replace("\t", "|"))
+  expect lines[0] == sheet_heading
+  lines[1..]
+}
+
+// A small wordbook with one recorded issue, and two articles for the next.
+fn write_second_issue() {
+  write_file(
+    "wordbook/changes.txt",
+    "soft p b\nsoft c g\nsoft b f\nsoft m f\nnasal c ngh\nsoft after o dy\nnasal after fy\n",
+  )
+  write_file("wordbook/endings.txt", "au\nod\n")
+  run_all(["accept dy fy o plas tîm"])
+  write_file("wordbook/issues/1.json", `{"writers": [{"lower_case": {"tîm": 3}}]}`)
+  write_file("a.txt", "Gan: Mair\ndy gath, fy nghath\ntim, isio, o flas\n")
+  write_file("b.txt", "Gan: Wil \"Bach\"\nisio, pentra, o Fangor\ndy gath\n")
+}
+
+test "a sheet has a row for each new form, and records nothing" with scenarios {
+  with_wordbook(() => {
+    write_second_issue()
+    expect sheet_rows("sheet 2 a.txt b.txt") == [
+      `|Fangor|Bangor|"Wil ""Bach"""||1|b.txt:2 o Fangor|Mangor|`,
+      "|flas|blas|Mair||1|a.txt:3 o flas|mlas|",
+      "|gath|cath|||2|a.txt:2 dy gath||",
+      "|nghath|cath|Mair||1|a.txt:2 fy nghath||",
+      "|isio|isio|||2|a.txt:3 isio||",
+      `|pentra|pentra|"Wil ""Bach"""||1|b.txt:2 pentra||`,
+      "|tim|tim|Mair||1|a.txt:3 tim||tîm ×3, last in issue 1",
+    ]
+
+    expect read_file("wordbook/issues/2.json") is none
+    expect sheet_rows("sheet 1 a.txt a.txt").last() == "|tim|tim|Mair||1|a.txt:3 tim||"
+  })
+}
+
+test "a sheet with no new words has just its heading" with scenarios {
+  with_wordbook(() => {
+    write_file("a", "gath, cathau")
+    run_all(["accept cath", "reject cathau"])
+    expect sheet_rows("sheet 1 a") == []
+  })
+}
+
+test "a sheet refuses the articles that check does" with scenarios {
+  file = each("missing", "latin1", "two", "long")
+  with_wordbook(() => {
+    write_file("latin1", [0x74, 0xe2, 0x6e])
+    write_file("two", "Gan: Mair\nGan: Dai")
+    write_file("long", "Gan: {"a".repeat(81)}")
+    expect refusal_of("sheet 1 {file}") == refusal_of("check 1 {file}")
+  })
+}
+
+test "a sheet has each of a form's departures, and all of its other base words" with scenarios {
+  with_wordbook(() => {
+    write_file("dai", "Gan: Dai\ntân, tân, tàn")
+    run_all(["dialect tân --by Dai", "check 1 dai"])
+    write_file("dai", "Gan: Dai\ntan")
+    write_file("mair", "Gan: Mair\ntan, fam")
+    expect sheet_rows("sheet 2 dai mair") == [
+      "|fam|fam|Mair||1|mair:2 fam|bam, mam|",
+      "|tan|tan|||2|dai:2 tan||tân ×2, last in issue 1; tàn ×1, last in issue 1",
+    ]
+  })
+}
+
+test "a file's name or a byline can't add to a sheet's cells, or control the terminal"
+    with scenarios {
+  with_wordbook(() => {
+    write_file("a\tb\nw", "Gan: \u{1b}[2J\nci")
+    expect sheet_rows("sheet 1 'a\tb\nw'") == ["|ci|ci|\u{fffd}[2J||1|a\u{fffd}b\u{fffd}w:2 ci||"]
+    expect not output_of("check 1 'a\tb\nw'").has('\t')
+  })
+}

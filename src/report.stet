@@ -2,6 +2,7 @@
 import unicode
 import ./articles { Issue, Sighting }
 import ./book { Book, Columnist, Subject }
+import ./cells
 import ./departures { Departure, Precedents }
 import ./history { History }
 import ./letters
@@ -11,6 +12,10 @@ import ./verdicts { Reading, Verdict }
 import ./words { Form }
 
 const max_aligned_bytes = 200
+
+const sheet_heading: Row = [
+  "mark", "form", "base", "columnist", "correction", "uses", "where", "others", "earlier",
+]
 
 type Row = List<Text>
 
@@ -46,6 +51,32 @@ pub fn of(rulings: Book, grammar: Tables, past: History, issue: Issue) -> Text {
     + section("Forms with more than one base word", doubles.size(), doubles.rows(first_place))
 }
 
+// Lays out the new words for a spreadsheet, with room to mark them.
+pub fn sheet(rulings: Book, grammar: Tables, past: History, issue: Issue) -> Text {
+  findings = Findings.of(rulings, grammar, past, issue)
+  earlier = findings.departed.for_each_word()
+  var text = cells.line_of(sheet_heading)
+  for query in findings.asked {
+    base = shown_base(rulings, query)
+    for form in query.forms {
+      first = form.sightings[0]
+      text.add(cells.line_of([
+        "",
+        cased(form.word, form.sightings),
+        base,
+        only_columnist(form.sightings)?.name else "",
+        "",
+        "{form.sightings.size}",
+        "{first.place()} {first.phrase()}",
+        shown_others(rulings, query, form).join(", "),
+        earlier.get(form.word).map(remarks => remarks.join("; ")) else "",
+      ]))
+    }
+  }
+
+  text
+}
+
 // One form can get different remarks, as when only one columnist has a ruling on it.
 type Remarks { by_word: Map<(Text, Text), List<Sighting>> }
 
@@ -55,6 +86,12 @@ fn Remarks.size(self) -> Int { @by_word.size }
 
 fn Remarks.add(edit self, word: Text, remark: Text, sightings: [Sighting]) {
   @by_word.get_or_insert((word, remark), []).extend(sightings)
+}
+
+fn Remarks.for_each_word(self) -> Map<Text, List<Text>> {
+  var remarks = Map<Text, List<Text>>()
+  for (word, remark), _ in @by_word { remarks.get_or_insert(word, []).push(remark) }
+  remarks
 }
 
 fn Remarks.rows(self, places: fn([Sighting]) -> Text, prefix: Str = "") -> List<Row> {
