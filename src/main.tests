@@ -1196,3 +1196,64 @@ test "a file's name or a byline can't add to a sheet's cells, or control the ter
     expect not output_of("check 1 'a\tb\nw'").has('\t')
   })
 }
+
+// Returns the row that `check` prints for a sheet's row, with single spaces.
+fn as_query_row(row: [Str], has_base: Bool) -> Text {
+  [_, form, base, columnist, _, uses, first, others, _] = row else panic("{row} isn't nine cells")
+  place = first.cut(' ').0
+  var parts = List<Text>()
+  if has_base { parts.push(base) }
+  parts.push(if uses == "1" { form } else { "{form} ×{uses}" })
+  parts.push("{place} \"{first[place.size + 1..]}\"")
+  if not columnist.is_empty() { parts.push("by {columnist}") }
+  if not others.is_empty() { parts.push("or from {others}") }
+  parts.join(" ")
+}
+
+type Drawn = (FormIndex, Bool, Writer)
+
+fn written_of(drawn: Drawn) -> Written {
+  Written { form: model.forms[drawn.0], has_capital: drawn.1, writer: drawn.2 }
+}
+
+test "after any rulings, a sheet has just the queries that check and the model have" (
+  rulings: (Entry?, Entry?, Entry?),
+  earlier: List<Drawn>,
+  drawn: List<Drawn>,
+) with scenarios {
+  set_time_limit(120s)
+  with_wordbook(() => {
+    var entries = List<Entry>()
+    for entry in [rulings.0, rulings.1, rulings.2].filter_map(entry => entry) {
+      if Step.rule(entry).apply(edit entries) { run_all([Step.rule(entry).command()]) }
+    }
+
+    past = earlier.map(each => Use { written: written_of(each), is_in_second_issue: false })
+    issue = drawn.map(written_of)
+    _ = report_on_issue(1, past.map(use => use.written))
+    report = report_on_issue(2, issue)
+    lines = sheet_rows("sheet 2 dai mair unsigned")
+    rows = lines.map(line => line.split('|').list())
+
+    var as_queries = List<Text>()
+    for at, row in rows {
+      as_queries.push(as_query_row(row, at == 0 or rows[at - 1][2] != row[2]))
+    }
+
+    expect as_queries == rows_in(report, "New words").map(row => row.words().list().join(" "))
+
+    new = issue.filter(written => written.is_asked_about(entries))
+    expect rows.map(row => row[1].lower_ascii()).sorted()
+      == Set.of(new.map(written => written.form)).keys().sorted()
+    for row in rows {
+      uses = issue.filter(written => written.form == row[1].lower_ascii())
+      bases = "{row[1]} {row[2]} {row[7]}".replace(",", "").words().map(base => base.lower_ascii())
+      expect Set.of(bases) == uses[0].offered_bases(entries)
+      expect row[8].split_text("; ")
+          .filter(cell => cell != "")
+          .map(cell => "earlier {cell}")
+          .sorted()
+        == Set.of(uses.filter_map(written => written.departure(entries, past))).keys().sorted()
+    }
+  })
+}
