@@ -1,5 +1,6 @@
 // Tab-separated text, as a spreadsheet opens and saves it.
 import printf
+import unicode
 
 // Tabs and line ends are among the control characters, so a file's name can't add a cell or a row.
 pub fn line_of(cells: [Text]) -> Text {
@@ -8,4 +9,14 @@ pub fn line_of(cells: [Text]) -> Text {
 
 fn quoted(cell: Str) -> Text {
   if cell.has('"') { "\"{cell.replace(`"`, `""`)}\"" } else { cell }
+}
+
+// Returns a line's cells, without their quotes or the spaces around them.
+pub fn of(line: Str) -> List<Text> { line.split('\t').map(cell => unquoted(unicode.trim(cell))) }
+
+// A cell that was written by hand may have quotes of its own, as in Wil "Bach".
+fn unquoted(cell: Str) -> Text {
+  opened = cell.strip_prefix(`"`) else return cell
+  inside = opened.strip_suffix(`"`) else return cell
+  if inside.replace(`""`, "").has('"') { cell } else { unicode.trim(inside).replace(`""`, `"`) }
 }

@@ -1,0 +1,58 @@
+// Reads a marked sheet, and says what each row asks for.
+import ./book { Ruling }
+import ./cells
+import ./parse
+import ./problem { Problem }
+import ./verdicts { Usage }
+import ./words { Form }
+
+pub data Row { line_number: Int, meaning: Meaning }
+pub type Meaning = unmarked | marked(Request) | faulty(reason: Text)
+
+// A ruling, and the form that was marked. That has a columnist only for a dialect spelling.
+pub data Request { ruling: Ruling, usage: Usage }
+
+// The cells that are read. Any others are for the volunteers.
+data Cells { mark: Text, form: Text, base: Text, columnist: Text, correction: Text }
+
+const blank = Cells.of("")
+
+pub fn rows(text: Str) -> List<Row> {
+  var found = List<Row>()
+  plain = words.normalize_file(text)
+  for index, line in plain.lines() {
+    row = Cells.of(line)
+    if row == blank or (index == 0 and row.mark == "mark") { continue }
+    meaning = row.meaning() catch e { Meaning.faulty(e.message) }
+    found.push(Row { line_number: index + 1, meaning })
+  }
+
+  found
+}
+
+fn Cells.of(line: Str) -> Cells {
+  var row = cells.of(line)
+  row.grow_to(5, "")
+  Cells { mark: row[0], form: row[1], base: row[2], columnist: row[3], correction: row[4] }
+}
+
+fn Cells.meaning(self) -> Meaning {
+  mark = @mark.lower_ascii()
+  correction = if @correction.is_empty() { none } else { parse.correction(@correction) }
+  if correction is not none and mark is "" | "w" | "n" | "d" {
+    fail Problem { message: "it has a correction, but isn't marked s" }
+  }
+
+  base = if @base.is_empty() { @form } else { @base }
+  ruling = match mark {
+    "" => return :unmarked
+    "w" => parse.ruling(base, :word)
+    "n" => parse.name_ruling(base)
+    "d" => parse.ruling(base, :dialect(parse.columnist(@columnist)))
+    "s" => parse.ruling(@form, :slip(correction))
+    else => fail Problem { message: "\"{@mark}\" isn't a mark. Use w, n, d or s" }
+  }
+
+  columnist = if ruling.kind is :dialect(writer) { writer.key } else { none }
+  :marked(Request { ruling, usage: Usage { form: Form.of(parse.word(@form)), columnist } })
+}
