@@ -45,6 +45,12 @@ pub fn Ruling.subject(self) -> Subject {
   Subject { word: @word, scope }
 }
 
+// Compares two rulings on one subject. If they're dialect rulings, they can differ only in how the
+// columnist's name was typed.
+pub fn Ruling.repeats(self, earlier: Ruling) -> Bool {
+  earlier == self or earlier.kind is :dialect(_)
+}
+
 pub fn Book.new() -> Book { Book { rulings: Map() } }
 
 // Returns false if the book says this already. Fails if it says something else.
@@ -61,8 +67,7 @@ pub fn Book.add(edit self, ruling: Ruling) -> Bool {
 
   subject = ruling.subject()
   if @rulings.get(subject) is some(earlier) {
-    // Two dialect rulings on one subject differ only in how the columnist's name was typed.
-    if earlier == ruling or earlier.kind is :dialect(_) { return false }
+    if ruling.repeats(earlier) { return false }
     fail AlreadyRuled { ruling: earlier }
   }
 
@@ -89,6 +94,11 @@ pub fn Book.sorted_rulings(self) -> List<Ruling> {
 
 pub fn Ruling.spelling(self) -> Text {
   if @kind is :name(written) { written } else { @word }
+}
+
+// Says why another ruling can't take this one's place.
+pub fn Ruling.refusal(self) -> Text {
+  "{@spelling()} is already {@description()}. Withdraw that ruling first"
 }
 
 pub fn Ruling.description(self) -> Text {

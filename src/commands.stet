@@ -112,9 +112,7 @@ fn record(path: Path, new_rulings: [Ruling]) -> Text {
   var rulings = copy opened.rulings, output = ""
   for ruling in new_rulings {
     is_new = rulings.add(ruling) catch book.AlreadyRuled { ruling: earlier } {
-      fail Problem {
-        message: "{earlier.spelling()} is already {earlier.description()}. Withdraw that ruling first",
-      }
+      fail Problem { message: earlier.refusal() }
     }
 
     output.add(
