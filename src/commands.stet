@@ -4,8 +4,10 @@ import ./articles { Issue }
 import ./book { Kind, Ruling, Scope, Subject }
 import ./folder
 import ./history { IssueNumber, Record }
+import ./marks { Row }
+import ./outcome
 import ./parse
-import ./problem { Problem }
+import ./problem { Problem, Problems }
 import ./report
 import ./standing
 import ./verdicts { Usage }
@@ -32,6 +34,24 @@ pub fn sheet(path: Path, number: IssueNumber, issue: Issue) -> Text {
 
   opened = folder.open(path)
   report.sheet(opened.rulings, opened.grammar, opened.read_history(other => other < number), issue)
+}
+
+pub fn apply(path: Path, file: Str, rows: [Row], is_dry_run: Bool) -> Text {
+  claim if is_dry_run { io.save never called }
+
+  opened = folder.open(path)
+  made = outcome.of(opened.rulings, opened.grammar, rows) catch e {
+    fail Problems { messages: e.faults.map(fault => "{file}:{fault.line_number}: {fault.reason}") }
+  }
+
+  var output = ""
+  for ruling in made.marked {
+    output.add(confirmation(ruling, is_new: not opened.rulings.rulings.has(ruling.subject())))
+  }
+
+  output.add("Unmarked rows: {rows.count(row => row.meaning is :unmarked)}.\n")
+  if is_dry_run { output.add("Nothing was saved.\n") } else { opened.save_rulings(made.rulings) }
+  output
 }
 
 pub fn accept(path: Path, typed: [Text]) -> Text { record(path, rulings_on(typed, :word)) }
@@ -115,13 +135,15 @@ fn record(path: Path, new_rulings: [Ruling]) -> Text {
       fail Problem { message: earlier.refusal() }
     }
 
-    output.add(
-      "{ruling.spelling()} is {if is_new { "now" } else { "already" }} {ruling.description()}.\n"
-    )
+    output.add(confirmation(ruling, is_new))
   }
 
   opened.save_rulings(rulings)
   output
+}
+
+fn confirmation(ruling: Ruling, is_new: Bool) -> Text {
+  "{ruling.spelling()} is {if is_new { "now" } else { "already" }} {ruling.description()}.\n"
 }
 
 fn rulings_on(typed: [Text], kind: Kind) -> List<Ruling> {

@@ -7,10 +7,15 @@ import ./articles { Issue }
 import ./commands
 import ./folder
 import ./history { IssueNumber }
-import ./problem { Problem }
+import ./marks
+import ./problem { Problem, Problems }
 
-// Rulings are only saved by these two, whose claims say that none is lost.
-claim never uses folder.Folder.save_rulings except [commands.record, commands.withdraw]
+// Rulings are only saved by these three, whose claims say that none is lost.
+claim never uses folder.Folder.save_rulings except [
+  commands.record,
+  commands.apply,
+  commands.withdraw,
+]
 
 // Builds a Welsh paper's own word list, issue by issue.
 data Options {
@@ -24,6 +29,7 @@ type Command =
   | check(issue: IssueNumber, articles: Files, Check)
   // print an issue's new words as a sheet to mark, and record nothing
   | sheet(issue: IssueNumber, articles: Files)
+  | apply(sheet: cli.File, Apply)   // make the rulings that are marked on a sheet
   | accept(words: Words)            // accept base words, and so their derived forms
   | name(names: Words)              // accept names
   | dialect(words: Words, Dialect)  // accept spellings for one columnist
@@ -37,6 +43,10 @@ type Words = List<Text> where it.size > 0
 
 data Check {
   dry_run: Bool,  // record nothing
+}
+
+data Apply {
+  dry_run: Bool,  // save nothing
 }
 
 data Dialect {
@@ -68,6 +78,8 @@ fn run(options: Options) -> Text {
     :init => commands.init(path)
     :check(number, files, check) => commands.check(path, number, read_issue(files), check.dry_run)
     :sheet(number, files) => commands.sheet(path, number, read_issue(files))
+    :apply(file, apply) =>
+      commands.apply(path, file.text(), marks.rows(io.read_text(file.path())), apply.dry_run)
     :accept(words) => commands.accept(path, words)
     :name(names) => commands.accept_names(path, names)
     :dialect(words, dialect) => commands.accept_dialect(path, words, dialect.columnist)
@@ -98,12 +110,14 @@ fn printable(output: Str) -> Text {
 fn main() -> u8 {
   options = cli.read<Options>("wordbook") catch e { return cli.report(e) }
   output = run(options) catch e {
-    message = match e {
-      Problem(problem) => problem.message
-      io.Error(failure) => "{failure.unquoted()}"
+    messages: List<Text> = match e {
+      Problem(problem) => [problem.message]
+      Problems(problems) => problems.messages
+      io.Error(failure) => ["{failure.unquoted()}"]
     }
 
-    return io.report(1, "wordbook: {system.unquoted_line(message)}")
+    for message in messages { Log.line("wordbook: {system.unquoted_line(message)}") }
+    return 1
   }
 
   // A sheet needs its tabs, and each of its cells is printable already.

@@ -91,6 +91,9 @@ table Concurrent | arguments: Str {
   reject         | "reject ci"
   check          | "check 1 a"
   check_next     | "check 2 b"
+  apply          | "apply marked"
+  apply_other    | "apply other"
+  sheet          | "sheet 2 b"
   withdraw       | "withdraw cath"
   list           | "list"
 }
@@ -102,6 +105,8 @@ test "two commands at once act as if one ran after the other" (
   with_wordbook(() => {
     write_file("a", "ci tîm")
     write_file("b", "ci tim")
+    write_sheet("marked", ["w|gi|ci", "w|gathau|cath"])
+    write_sheet("other", ["n|Bangor", "s|cathau"])
     run_all(["accept cath"])
     check_concurrent(first.arguments, second.arguments)
   })
@@ -110,7 +115,8 @@ test "two commands at once act as if one ran after the other" (
 test "whatever fails, rulings are saved whole or not at all" with scenarios {
   with_wordbook(() => {
     run_all(["accept cath"])
-    check_all_or_nothing(each("accept ci mam", "withdraw cath"), reads: ["list"])
+    write_sheet("marked", ["w|gi|ci", "n|Bangor", "d|isio||Mair", "s|cathau"])
+    check_all_or_nothing(each("accept ci mam", "withdraw cath", "apply marked"), reads: ["list"])
   })
 }
 
@@ -1255,5 +1261,150 @@ test "after any rulings, a sheet has just the queries that check and the model h
           .sorted()
         == Set.of(uses.filter_map(written => written.departure(entries, past))).keys().sorted()
     }
+  })
+}
+
+// A bar stands for a tab.
+fn write_sheet(file: Str, rows: [Text]) {
+  write_file(file, rows.map(row => "{row.replace("|", "\t")}\n").join(""))
+}
+
+// Applies a sheet that has to be refused, and returns each line of the refusal.
+fn faults_of(file: Str) -> List<Text> {
+  saved = read_file("wordbook/rulings.json")
+  refusal = refusal_of("apply {file}")
+  expect refusal_of("apply {file} --dry-run") == refusal
+  expect read_file("wordbook/rulings.json") == saved
+  refusal.split_text("\nwordbook: ").map(line => Text(line))
+}
+
+fn write_marked_sheet() {
+  write_sheet("marked.tsv", [
+    sheet_heading,
+    `n|Fangor|Bangor|"Wil ""Bach"""||1|b.txt:2 o Fangor|Mangor|`,
+    "|flas|blas|Mair||1|a.txt:3 o flas|mlas|",
+    "w|gath|cath|||2|a.txt:2 dy gath||",
+    "w|nghath|cath|Mair||1|a.txt:2 fy nghath||",
+    "d|isio|isio|Mair||2|a.txt:3 isio||",
+    `d|pentra|pentra|"Wil ""Bach"""||1|b.txt:2 pentra||`,
+    "s|tim|tim|Mair|tîm|1|a.txt:3 tim||tîm ×3, last in issue 1",
+  ])
+}
+
+test "a marked sheet's rulings are made, but not by a dry run" with scenarios {
+  printed = """
+    Bangor is now a name.
+    cath is now a word.
+    isio is now a dialect spelling for Mair.
+    pentra is now a dialect spelling for Wil "Bach".
+    tim is now a slip for tîm.
+    Unmarked rows: 1.
+
+    """
+  with_wordbook(() => {
+    write_second_issue()
+    write_marked_sheet()
+    saved = read_file("wordbook/rulings.json")
+    expect output_of("apply marked.tsv --dry-run") == printed + "Nothing was saved.\n"
+    expect read_file("wordbook/rulings.json") == saved
+
+    expect output_of("apply marked.tsv") == printed
+    expect sheet_rows("sheet 2 a.txt b.txt")
+      == ["|flas|blas|Mair||1|a.txt:3 o flas|mlas|", `|isio|isio|"Wil ""Bach"""||1|b.txt:2 isio||`]
+
+    expect output_of("apply marked.tsv") == printed.replace(" now ", " already ")
+    run_all([`withdraw pentra --by 'Wil "Bach"'`, "withdraw Bangor --name"])
+  })
+}
+
+test "every faulty row is named, and then nothing is saved" with scenarios {
+  with_wordbook(() => {
+    write_second_issue()
+    write_marked_sheet()
+    run_all(["apply marked.tsv"])
+    write_sheet("bad.tsv", [
+      "w|ysgol",
+      "x|capel",
+      "w|tim",
+      "w|eglwys|||eglwysi",
+      "n|fethesda|Bethesda",
+      "w|ffyrdd|ffordd",
+    ])
+
+    expect faults_of("bad.tsv") == [
+      `bad.tsv:2: "x" isn't a mark. Use w, n, d or s`,
+      "bad.tsv:3: tim is already a slip for tîm. Withdraw that ruling first",
+      "bad.tsv:4: it has a correction, but isn't marked s",
+      "bad.tsv:5: fethesda needs a capital letter to be a form of the name Bethesda",
+      "bad.tsv:6: the tables don't make ffyrdd from ffordd",
+    ]
+
+    write_sheet("clash.tsv", ["w|gathau|cath", "s|cathau|cath||cathod"])
+    expect faults_of("clash.tsv")
+      == ["clash.tsv:1: gathau would be reported as a slip, since cathau is rejected"]
+  })
+}
+
+test "a starting list can be written by hand" with scenarios {
+  with_wordbook(() => {
+    write_second_issue()
+    write_marked_sheet()
+    run_all(["apply marked.tsv"])
+    write_sheet("start.tsv", [
+      "\u{feff}W|ﬀordd\r",
+      "||\r",
+      "\"w\"| gathod |\"cath\"|Dai||x|y\r",
+      "w|fawr|mawr\r",
+      "s|gapal|capel|Dai|capel\r",
+      "w|Mawr\r",
+    ])
+
+    expect_lines("apply start.tsv", [
+      "ffordd is now a word.",
+      "cath is already a word.",
+      "mawr is now a word.",
+      "gapal is now a slip for capel.",
+      "Unmarked rows: 0.",
+    ])
+
+    expect_lines("list", [
+      "Bangor  a name",
+      "cath    a word",
+      "dy      a word",
+      "ffordd  a word",
+      "fy      a word",
+      "gapal   a slip for capel",
+      "isio    a dialect spelling for Mair",
+      "mawr    a word",
+      "o       a word",
+      `pentra  a dialect spelling for Wil "Bach"`,
+      "plas    a word",
+      "tim     a slip for tîm",
+      "tîm     a word",
+    ])
+  })
+}
+
+test "a sheet that comes back unmarked or empty makes no ruling" with scenarios {
+  with_wordbook(() => {
+    write_file("a", "Gan: \"Wil\"\nmark, w, s")
+    write_file("unmarked", output_of("sheet 1 a"))
+    write_file("empty", "")
+    expect_lines("apply unmarked", ["Unmarked rows: 3."])
+    expect_lines("apply empty", ["Unmarked rows: 0."])
+    expect output_of("list") == ""
+  })
+}
+
+test "a sheet that can't be read is refused, and none can control the terminal" with scenarios {
+  with_wordbook(() => {
+    write_file("latin1", [0x77, 0x09, 0x74, 0xe2, 0x6e])
+    expect faults_of("missing") == ["missing: no such file or folder"]
+    expect faults_of("latin1")[0].contains("UTF-8")
+
+    write_sheet("bad", ["\u{1b}[2J|ci"])
+    write_sheet("good", ["s|ci|||\u{1b}[2J"])
+    expect not refusal_of("apply bad").contains("\u{1b}")
+    expect not output_of("apply good").contains("\u{1b}")
   })
 }
