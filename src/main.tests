@@ -2,7 +2,7 @@
 import server/scenarios {
   check_all_or_nothing, check_concurrent, read_file, run_command, write_file,
 }
-import ./model { Entry, Step, Use, Writer, Written }
+import ./model { Entry, Mark, Step, Use, Writer, Written }
 import ./samples
 
 // Runs a command that has to succeed, and returns what it printed.
@@ -1407,4 +1407,65 @@ test "a sheet that can't be read is refused, and none can control the terminal" 
     expect not refusal_of("apply bad").contains("\u{1b}")
     expect not output_of("apply good").contains("\u{1b}")
   })
+}
+
+// Applies the sheet, and deletes its faulty rows until it's taken, as a volunteer might. It then
+// has to print and save the same as the commands that it stands for.
+fn expect_sheet_as_modeled(earlier: [Entry], drawn: [Mark]) {
+  with_wordbook(() => {
+    run_all(["init --book typed"])
+    var entries = List<Entry>(), sheet = copy drawn
+    for entry in earlier {
+      command = Step.rule(entry).command()
+      if Step.rule(entry).apply(edit entries) { run_all([command, "{command} --book typed"]) }
+    }
+
+    loop {
+      write_sheet("marked", sheet.map(mark => mark.row()))
+      faulty = model.faulty_rows(entries, sheet)
+      if faulty.is_empty() { break }
+      expect faults_of("marked").map(fault => Text(fault.cut(' ').0))
+        == faulty.map(at => "marked:{at + 1}:")
+      for at in reverse faulty { _ = sheet.remove(at) }
+    }
+
+    var different = List<Entry>()
+    for mark in sheet { different.push_unique(mark.entry) }
+    typed = different.map(entry => output_of("{Step.rule(entry).command()} --book typed"))
+    expect output_of("apply marked") == typed.join("") + "Unmarked rows: 0.\n"
+    expect output_of("list") == output_of("list --book typed")
+
+    for mark in sheet.filter(mark => mark.entry.sort != :slip) {
+      written = mark.written()
+      expect report_on([written.form], written.has_capital, written.writer).lines()[2..3]
+        == ["No new words."]
+      by = if written.writer == :unsigned { "" } else { " --by {written.writer}" }
+      expect output_of("explain {written.typed()}{by}").starts_with("{written.form} is accepted.")
+    }
+  })
+}
+
+test "after any rulings, any sheet is refused or applied as the model says" (
+  earlier: (Entry?, Entry?),
+  drawn: List<(Entry, FormIndex, Bool)>,
+) with scenarios {
+  set_time_limit(120s)
+  expect_sheet_as_modeled(
+    [earlier.0, earlier.1].filter_map(entry => entry),
+    drawn.map(((entry, index, has_capital)) => Mark {
+      entry,
+      form: model.forms[index],
+      has_capital,
+    }),
+  )
+}
+
+// Drawn rows seldom have a form of their own base, with just one slip in its way.
+test "any form of a word can be marked above or below any slip, as the model says" with scenarios {
+  set_time_limit(120s)
+  entry = Entry { word: :modd, sort: each(model.Sort.word, :name, :dai) }
+  mark = Mark { entry, form: each("modd", "fodd", "moddau", "foddau"), has_capital: true }
+  slip = Entry { word: each(model.Word.all), sort: :slip }
+  rejection = Mark { entry: slip, form: "modd", has_capital: false }
+  expect_sheet_as_modeled([], each<List<Mark>>([mark, rejection], [rejection, mark]))
 }

@@ -227,3 +227,44 @@ pub fn Written.departure(self, entries: [Entry], past: [Use]) -> Text? {
   shown = if is_name { commonest[..1].upper_ascii() + commonest[1..] } else { commonest }
   "earlier {shown} ×{uses.size}, last in issue {last_issue}"
 }
+
+// A marked row of a sheet. A slip's row has the two words the other way around, since it rejects
+// its form and never its base.
+pub data Mark { entry: Entry, form: Text, has_capital: Bool }
+
+// The row's cells, with bars between them. Dai is named in each row that should ignore him.
+pub fn Mark.row(self) -> Text {
+  typed = @written().typed()
+  word = @entry.word
+  match @entry.sort {
+    :word => "w|{typed}|{word}|dai"
+    :name => "n|{typed}|{word.capitalized}|dai"
+    :dai | :mair => "d|{typed}|{word}|{@entry.sort}"
+    :slip => "s|{word}|{typed}|dai"
+  }
+}
+
+pub fn Mark.written(self) -> Written {
+  writer: Writer = match @entry.sort {
+    :dai => :dai
+    :mair => :mair
+    :word | :name | :slip => :unsigned
+  }
+
+  Written { form: @form, has_capital: @has_capital, writer }
+}
+
+// Returns the positions of the faulty rows, in order.
+pub fn faulty_rows(saved: [Entry], sheet: [Mark]) -> List<Int> {
+  var entries = copy saved, faulty = Set<Int>()
+  for at, mark in sheet {
+    if not Step.rule(mark.entry).apply(edit entries) { _ = faulty.add(at) }
+  }
+
+  for at, mark in sheet {
+    is_listed = mark.written().standing(entries) == :accepted and mark.entry.gives(mark.written())
+    if mark.entry.sort != :slip and not is_listed { _ = faulty.add(at) }
+  }
+
+  faulty.keys().sorted()
+}
