@@ -41,3 +41,18 @@ head -c 1000000 /dev/zero | tr '\0' a > long.txt
 "$PROGRAM" check 362 new.txt long.txt --dry-run > report
 grep -q '^New words' report
 test "$(wc -c < report)" -lt 10000000
+
+# Marks every row of that issue's sheet. Unknown marks are each named, and known ones settle it all.
+"$PROGRAM" sheet 362 new.txt long.txt > sheet.tsv
+rows=$(($(wc -l < sheet.tsv) - 1))
+test "$rows" -gt 15000
+sed '2,$s/^/x/' sheet.tsv > marked.tsv
+status=0
+"$PROGRAM" apply marked.tsv > report 2> faults || status=$?
+test "$status" -eq 1
+test "$(grep -c '^wordbook: marked.tsv:[0-9]*: ' faults)" -eq "$rows"
+
+sed '2,$s/^/w/' sheet.tsv > marked.tsv
+"$PROGRAM" apply marked.tsv > report
+test "$(tail -n 1 report)" = 'Unmarked rows: 0.'
+test "$("$PROGRAM" sheet 362 new.txt long.txt | wc -l)" -eq 1
