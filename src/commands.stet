@@ -37,6 +37,16 @@ pub fn sheet(path: Path, number: IssueNumber, issue: Issue) -> Text {
 }
 
 pub fn apply(path: Path, file: Str, rows: [Row], is_dry_run: Bool) -> Text {
+  // What's saved has every ruling that the folder had, and just what the marks ask for. With it,
+  // each form that's marked w, n or d is accepted.
+  claim before folder.Folder.save_rulings(opened, saved) {
+    outcome.keeps_every_ruling(opened.rulings, saved)
+      and outcome.adds_only_marked(opened.rulings, saved, rows)
+      and outcome.meets_every_mark(saved, opened.grammar, rows)
+  }
+
+  claim folder.Folder.save_rulings.calls.size <= 1
+  claim if succeeds and not is_dry_run { folder.Folder.save_rulings returned _ }
   claim if is_dry_run { io.save never called }
 
   opened = folder.open(path)

@@ -14,16 +14,54 @@ pub data FaultyRows { faults: List<Fault> }
 
 data FirstMark { line_number: Int, ruling: Ruling }
 
-pub fn of(saved: Book, grammar: Tables, rows: [Row]) -> Outcome {
-  firsts = first_marks(rows)
-  var rulings = copy saved
-  for _, first in firsts {
-    _ = rulings.add(first.ruling) catch _ { continue }  // Its row is found to be faulty below.
+pub spec fn keeps_every_ruling(was: Book, now: Book) -> Bool {
+  every subject, ruling in was.rulings { now.rulings.get(subject) == ruling }
+}
+
+pub spec fn adds_only_marked(was: Book, now: Book, rows: [Row]) -> Bool {
+  every subject, ruling in now.rulings { was.rulings.has(subject) or is_marked(rows, ruling) }
+}
+
+spec fn is_marked(rows: [Row], ruling: Ruling) -> Bool {
+  any row in rows { row.meaning is :marked(request) and request.ruling == ruling }
+}
+
+pub spec fn meets_every_mark(rulings: Book, grammar: Tables, rows: [Row]) -> Bool {
+  every row in rows {
+    match row.meaning {
+      :unmarked => true
+      :faulty(_) => false
+      :marked(request) => is_ruled(rulings, request.ruling)
+        and (request.ruling.kind is :slip(_) or is_accepted_by_it(rulings, grammar, request))
+    }
   }
+}
+
+// Whether the book has the ruling, though perhaps with its columnist's name typed another way.
+spec fn is_ruled(rulings: Book, ruling: Ruling) -> Bool {
+  rulings.rulings.get(ruling.subject()) is some(made)
+    and (made == ruling or ruling.kind is :dialect(_))
+}
+
+// Whether the form is accepted, with the request's ruling among its base words.
+spec fn is_accepted_by_it(rulings: Book, grammar: Tables, request: Request) -> Bool {
+  verdicts.judge(rulings, grammar, request.usage) is :accepted(bases)
+    and any base in bases { base.ruling.subject() == request.ruling.subject() }
+}
+
+pub fn of(saved: Book, grammar: Tables, rows: [Row]) -> Outcome {
+  claim if succeeds { keeps_every_ruling(saved, result.rulings) }
+  claim if succeeds { adds_only_marked(saved, result.rulings, rows) }
+  claim if succeeds { meets_every_mark(result.rulings, grammar, rows) }
+
+  firsts = first_marks(rows)
+  rulings = with_marks(saved, firsts)
 
   // A later row can make a slip of an earlier one's form, so all are judged by the whole sheet.
   var faults = List<Fault>()
-  for row in rows {
+  for at, row in rows {
+    invariant if faults.is_empty() { meets_every_mark(rulings, grammar, rows[..at]) }
+
     reason = match row.meaning {
       :unmarked => continue
       :faulty(unreadable) => unreadable
@@ -40,6 +78,14 @@ pub fn of(saved: Book, grammar: Tables, rows: [Row]) -> Outcome {
 }
 
 fn first_marks(rows: [Row]) -> Map<Subject, FirstMark> {
+  claim every subject, first in result {
+    first.ruling.subject() == subject and is_marked(rows, first.ruling)
+  }
+
+  claim every row in rows {
+    if row.meaning is :marked(request) { result.has(request.ruling.subject()) }
+  }
+
   var firsts = Map<Subject, FirstMark>()
   for row in rows {
     :marked(request) = row.meaning else continue
@@ -48,6 +94,35 @@ fn first_marks(rows: [Row]) -> Map<Subject, FirstMark> {
   }
 
   firsts
+}
+
+// Leaves out a ruling that conflicts with a saved one, whose row is faulty.
+fn with_marks(saved: Book, firsts: Map<Subject, FirstMark>) -> Book {
+  proved require every subject, first in firsts { first.ruling.subject() == subject }
+  claim every subject: Subject {
+    result.rulings.get(subject)
+      == if saved.rulings.has(subject) {
+        saved.rulings.get(subject)
+      } else {
+        firsts.get(subject)?.ruling
+      }
+  }
+
+  var rulings = copy saved
+  for _, first in firsts {
+    invariant every subject: Subject {
+      rulings.rulings.get(subject)
+        == if saved.rulings.has(subject) or _rest.has(subject) {
+          saved.rulings.get(subject)
+        } else {
+          firsts.get(subject)?.ruling
+        }
+    }
+
+    _ = rulings.add(first.ruling) catch _ { continue }
+  }
+
+  rulings
 }
 
 // Says why a command would refuse a row's ruling, given the saved rulings and the rows above it.
@@ -63,6 +138,9 @@ fn conflict(saved: Book, firsts: Map<Subject, FirstMark>, ruling: Ruling) -> Tex
 
 // Says why a row that accepts a base word doesn't accept its form by that word.
 fn objection(rulings: Book, grammar: Tables, request: Request) -> Text? {
+  claim (result is none)
+    == (request.ruling.kind is :slip(_) or is_accepted_by_it(rulings, grammar, request))
+
   Request { ruling, usage } = request
   if ruling.kind is :slip(_) { return none }
   form = usage.form.word
