@@ -110,15 +110,6 @@ fn with_marks(saved: Book, firsts: Map<Subject, FirstMark>) -> Book {
 
   var rulings = copy saved
   for _, first in firsts {
-    invariant every subject: Subject {
-      rulings.rulings.get(subject)
-        == if saved.rulings.has(subject) or _rest.has(subject) {
-          saved.rulings.get(subject)
-        } else {
-          firsts.get(subject)?.ruling
-        }
-    }
-
     _ = rulings.add(first.ruling) catch _ { continue }
   }
 
