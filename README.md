@@ -39,6 +39,8 @@ Each query shows the likely base word, the form that was written, where it first
 |-|-|
 | `init` | Makes the folder, with two tables to start from. |
 | `check ISSUE ARTICLE...` | Prints the new words, known slips, departures and forms with two base words. Give it all of the issue's articles, since it replaces its record of that issue. `--dry-run` records nothing. |
+| `sheet ISSUE ARTICLE...` | Prints `check`'s new words as a sheet to mark, and records nothing. |
+| `apply SHEET` | Makes the rulings that are marked on a sheet. `--dry-run` saves nothing. |
 | `accept WORD...` | Accepts base words, with their changed first letters and endings. |
 | `name NAME...` | Accepts names, with their changed first letters. |
 | `dialect WORD... --by COLUMNIST` | Accepts spellings in that columnist's articles alone. |
@@ -51,13 +53,57 @@ An article is a plain UTF-8 file. A line such as `Gan: Mair` (or `Awdur:` or `By
 
 The ligatures that come with text from a PDF (U+FB00 to U+FB06, such as ﬀ) are read, printed and saved as their plain letters, everywhere but in file names. That includes rulings and issues that were saved with them, whose counts are added together.
 
-A file name that's repeated in one `check` is read once, where it first comes. Names are compared as they're typed, so `mair.txt` and `./mair.txt` count as two articles.
+A file name that's repeated in one `check` or `sheet` is read once, where it first comes. Names are compared as they're typed, so `mair.txt` and `./mair.txt` count as two articles.
 
 An issue is a whole number, and lower numbers are earlier.
 
 Everything is kept in ./wordbook, or in `--book FOLDER`. Volunteers edit changes.txt and endings.txt there, and [each](starter/changes.txt) [file](starter/endings.txt) explains its format. The exit code is 0 even if there are queries, 1 if something is refused or can't be read or saved, 2 for a wrong command line, and 3 if the output was lost.
 
 Each ruling in rulings.json is read as if it had just been typed, so *Cath* edited in as a word is *cath*, and rulings that become the same are one. If two conflict, every command that reads the file refuses it and names the word, as in `it has two rulings on cath`. To mend it, open rulings.json in a text editor, find the entries for that word, which may have capitals or a ligature, and delete the one that you don't want, from its `{` to its `}`, with the comma between it and its neighbor. A ruling that couldn't have been typed, such as one on two words, is refused too: correct it or delete it.
+
+## Marking the queries on a sheet
+A long list is quicker to settle in a spreadsheet. This carries on from the example, with tabs shown as columns.
+
+    $ printf 'Gan: Dai\nisio, tim, Fangor\nfy nghi, capel\n' > dai.txt
+    $ wordbook sheet 2 dai.txt > queries.tsv
+    $ cat queries.tsv
+    mark  form    base    columnist  correction  uses  where              others          earlier
+          capel   capel   Dai                    1     dai.txt:3 capel
+          nghi    ci      Dai                    1     dai.txt:3 fy nghi
+          Fangor  Fangor  Dai                    1     dai.txt:2 Fangor   Bangor, Mangor
+          isio    isio    Dai                    1     dai.txt:2 isio     gisio
+          tim     tim     Dai                    1     dai.txt:2 tim                      tîm ×1, last in issue 1
+
+Open it as tab-separated UTF-8, with the columns as text so that none is taken for a formula. Mark the rows, correct any base word that was guessed wrongly, and save it in the same format.
+
+    $ cut -f 1-5 marked.tsv
+    mark  form    base    columnist  correction
+          capel   capel   Dai
+    w     nghi    ci      Dai
+    n     Fangor  Bangor  Dai
+    d     isio    isio    Dai
+    s     tim     tim     Dai        tîm
+    $ wordbook apply marked.tsv
+    ci is now a word.
+    Bangor is now a name.
+    isio is now a dialect spelling for Dai.
+    tim is now a slip for tîm.
+    Unmarked rows: 1.
+
+| Mark, in either case | What it does |
+|-|-|
+| `w` | Accepts the base as a word. |
+| `n` | Accepts the base as a name. |
+| `d` | Accepts the base as a dialect spelling for the row's columnist. Other marks ignore that cell. |
+| `s` | Rejects the form itself, never its base, with the correction if there is one. |
+| none | Leaves the row for later. |
+
+An empty base means the form as it stands. Only the first five cells are read, missing ones are empty and the heading can be left out, so a starting list can be just `w`, a tab and a word on each line. A cell may be in double quotes, with its own doubled, and spaces around it don't matter. The text is otherwise read as an article's is. The rulings are listed and withdrawn as usual, and `check` still has to be run to record the issue.
+
+If any row is faulty, `apply` names each one with its reason, as in `marked.tsv:12`, and saves nothing. A row is faulty if:
+- its mark is unknown, or it has a correction and isn't marked `s`;
+- it's marked, and its form isn't one word, or a command would refuse its ruling, given the saved rulings and the rows above it;
+- it's marked `w`, `n` or `d`, and with the whole sheet applied, its form wouldn't be accepted from its base. So *ffyrdd* can't be marked as coming from *ffordd*, a name's form needs its capital, and *gathau* can't be marked as coming from *cath* if any row rejects *cathau*.
 
 ## What's proved
 These hold for any rulings and any tables. They start from the forms, rows and rulings that were read, and stop before anything is laid out as text or written to a file.
@@ -70,14 +116,15 @@ These hold for any rulings and any tables. They start from the forms, rows and r
 - **Departures.** Among the spellings that were found to be alike, a form departs from the one that NOTES.md says, with the right count and last issue. Whether two spellings are alike is only tested.
 - **Bylines.** The search for an article's columnist fails if any byline has a name of more than 80 characters. That `check` then stops, that a shorter name is taken, and that no other line is skipped are only tested.
 - **Rulings.** A new ruling never replaces or removes another. A withdrawal removes that one ruling, and takes from each form just the base word that it gave. The verdict on a form stays the same, unless the ruling gave that form or was the name that it lacked a capital for. Listing those forms is only tested. A command that adds rulings saves all those that it read as well, and `withdraw` saves all but one. That they're the rulings that were typed is only tested.
+- **Sheets.** `apply` saves at most once, and never in a dry run or if a row was read as faulty. What it saves has every ruling that it read, each ruling that a row asks for, and no other. With those rulings, each form that's marked `w`, `n` or `d` is accepted, with its row's ruling among its base words, and for `d` that's for the row's columnist. Reading what a row asks for, naming the faulty rows, and that a sheet with none is taken are only tested. `sheet` saves nothing, and gets its new words from the same function as `check`. That it prints them all is only tested.
 
 The proofs are about calls that finish, and don't rule out a panic or running out of memory.
 
 ## What's only tested
-- **Reading:** splitting articles into words, bylines, tables, and what's typed in a command or edited into rulings.json. Generated tables have to be read as they were meant, and a session with any ligature has to print and save the same as one with its letters.
+- **Reading:** splitting articles into words, bylines, tables, marked sheets, and what's typed in a command or edited into rulings.json. Generated tables have to be read as they were meant, and a session with any ligature has to print and save the same as one with its letters.
 - **Choosing:** which base word heads a query, whether two spellings are alike, and which issues count as earlier.
-- **Printing:** everything that's printed. After random rulings, withdrawals and earlier issues, the queries, slips, base words, departures, explanations and withdrawn forms are compared with a plain model of a few words.
-- **Saving:** that rulings and issues are read back as they were saved, and that an issue's record has the right counts. That's tested with simulated crashes, power cuts and two commands at once.
+- **Printing:** everything that's printed. After random rulings, withdrawals and earlier issues, the queries, slips, base words, departures, explanations and withdrawn forms are compared with a plain model of a few words. So are a sheet's rows, which also have to match `check`'s, and a marked sheet's faulty rows. A sheet that's applied has to print and list the same as its commands would.
+- **Saving:** that rulings and issues are read back as they were saved, that a sheet is saved whole or not at all, and that an issue's record has the right counts. That's tested with simulated crashes, power cuts and two commands at once.
 
 ## What's checked as it runs
 A table is refused if a row has the wrong shape, changes nothing, or has a beginning or an ending that isn't letters. Commas between the words that an `after` row lists count as spaces, and nothing else in such a row is checked. A saved file is refused if it isn't in our format, has a ruling that couldn't have been typed, or has two rulings that conflict.

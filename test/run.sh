@@ -1,5 +1,5 @@
 #!/bin/sh
-# Runs README.md's example with the built program, $PROGRAM, in an empty folder.
+# Runs README.md's examples with the built program, $PROGRAM, in an empty folder.
 set -eu
 
 wordbook() { "$PROGRAM" "$@"; }
@@ -34,6 +34,28 @@ New words (2)
 
 Spellings that depart from earlier issues (1)
   tim  earlier tîm ×1, last in issue 1  dai.txt:2
+END
+
+# The round trip, with a bar for each tab.
+printf 'Gan: Dai\nisio, tim, Fangor\nfy nghi, capel\n' > dai.txt
+wordbook sheet 2 dai.txt > queries.tsv
+tr '\t' '|' < queries.tsv > printed
+sed -e '/^|nghi|/s/^/w/' -e 's/^|Fangor|Fangor/n|Fangor|Bangor/' -e '/^|isio|/s/^/d/' \
+  -e 's/^|tim|tim|Dai|/s&tîm/' printed | tr '|' '\t' > marked.tsv
+wordbook apply marked.tsv >> printed
+
+diff - printed <<'END'
+mark|form|base|columnist|correction|uses|where|others|earlier
+|capel|capel|Dai||1|dai.txt:3 capel||
+|nghi|ci|Dai||1|dai.txt:3 fy nghi||
+|Fangor|Fangor|Dai||1|dai.txt:2 Fangor|Bangor, Mangor|
+|isio|isio|Dai||1|dai.txt:2 isio|gisio|
+|tim|tim|Dai||1|dai.txt:2 tim||tîm ×1, last in issue 1
+ci is now a word.
+Bangor is now a name.
+isio is now a dialect spelling for Dai.
+tim is now a slip for tîm.
+Unmarked rows: 1.
 END
 
 # Volunteers who rule at the same moment don't lose each other's rulings.
