@@ -1,7 +1,7 @@
 # Notes
 
 ## Open questions
-- Should `sheet` guard against formulas? Each cell is printed as the ticket says, so a byline or a file name that starts with `=`, `+`, `-` or `@` may be run as a formula, unless the spreadsheet opens the columns as text.
+- Should a correction be accepted if it's a columnist's dialect spelling? `explain` calls it new, so the ticket on corrections would accept it. But after `dialect isio --by Mair`, `reject isho --for isio` would then make *isio* the rule for everyone, against rule 4. So it's only remembered, and `accept isio` still makes it a word.
 
 ## What must always hold
 1. A word that we've settled is never asked about again, unless we withdraw its ruling. A settled form never gets a row among the new words. Offering its spelling as a base word isn't asking about it.
@@ -14,9 +14,11 @@
 8. Rejecting one word never makes a slip of a different spelling that an accepted word gives, except by way of the rejected spelling.
 9. No more than 80 characters of a line go unchecked as a columnist's name.
 10. A ligature never changes an answer, and no ruling saved with one is lost.
-11. Once a sheet is applied, every form marked `w`, `n` or `d` is accepted, and no ruling was made that a mark didn't ask for.
+11. Once a sheet is applied, every form marked `w`, `n` or `d` is accepted, and no ruling was made that a mark didn't ask for. An `s` that makes a new slip also asks for its correction, on README.md's terms.
 12. A sheet is saved whole or not at all, and never replaces or removes a ruling.
 13. A sheet has exactly the forms and base words that `check` asks about.
+14. A slip and its accepted correction are saved together or not at all.
+15. Accepting a correction never changes or removes a ruling, and never makes a command fail that would have succeeded.
 
 ## Other rules
 Reading
@@ -48,6 +50,10 @@ Rulings
 - A slip that two accepted words give is also listed among the forms with more than one base word.
 - If two slips give a changed form, both are named.
 - A slip also gives way to a ruling that accepts the very form, and to a name or a dialect spelling that's spelled as the slip is. A dialect spelling overrides it for that columnist alone.
+
+Corrections
+- A correction isn't accepted if it's any columnist's dialect spelling or one of its forms, even one that's marked on the same sheet. Any other word is, even if one of its own forms is spelled like a dialect spelling, as *bo* gives *fo*.
+- A capital anywhere in a correction keeps it from being accepted. So does a space around one that's typed after `--for`, since `accept` wouldn't take that.
 
 Sheets
 - A tab or a line end in a file's name is printed on a sheet as U+FFFD, as any other control character is, so a row is always one line of nine cells.
