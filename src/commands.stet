@@ -2,6 +2,7 @@
 import io
 import ./articles { Issue }
 import ./book { Kind, Ruling, Scope, Subject }
+import ./corrections
 import ./folder
 import ./history { IssueNumber, Record }
 import ./marks { Row }
@@ -128,7 +129,7 @@ pub fn list(path: Path) -> Text {
   report.table_of(rows)
 }
 
-// Saves all of the rulings, or none if one is refused.
+// Saves all of the rulings and the corrections that they accept, or none if one is refused.
 fn record(path: Path, new_rulings: [Ruling]) -> Text {
   // What's saved has every ruling that the folder had, and one on each new subject.
   claim before folder.Folder.save_rulings(opened, saved) {
@@ -146,6 +147,10 @@ fn record(path: Path, new_rulings: [Ruling]) -> Text {
     }
 
     output.add(confirmation(ruling, is_new))
+  }
+
+  for word in corrections.accept(edit rulings, opened.rulings, opened.grammar, new_rulings) {
+    output.add(confirmation(word, is_new: true))
   }
 
   opened.save_rulings(rulings)

@@ -847,7 +847,13 @@ test "any saved rulings act as if they had been typed, or are refused as they wo
     for (word, sort, other) in [first, second] {
       (kind, command) = by_hand_and_typed(word.text, sort, other.text)
       saved.push((word.text, kind))
-      if run_command("{command} --book typed").exit_code != 0 { is_refused = true }
+      ran = run_command("{command} --book typed")
+      if ran.exit_code != 0 { is_refused = true }
+
+      // Only a slip that's typed accepts its correction.
+      if sort == :slip and ran.stdout.ends_with("\ntîm is now a word.\n") {
+        run_all(["withdraw tîm --book typed"])
+      }
     }
 
     write_rulings(saved)
@@ -1468,4 +1474,65 @@ test "any form of a word can be marked above or below any slip, as the model say
   slip = Entry { word: each(model.Word.all), sort: :slip }
   rejection = Mark { entry: slip, form: "modd", has_capital: false }
   expect_sheet_as_modeled([], each<List<Mark>>([mark, rejection], [rejection, mark]))
+}
+
+// A small wordbook, with a slip from before corrections were accepted.
+fn write_book_with_old_slip() {
+  write_file("wordbook/changes.txt", "soft c g\nsoft t d\nsoft after dy\n")
+  write_file("wordbook/endings.txt", "au\nod\n")
+  write_rulings([("cath", `"word"`), ("dy", `"word"`), ("mlaen", `{"slip": "ymlaen"}`)])
+}
+
+test "a new slip's correction becomes an ordinary word, and a saved one's doesn't" with scenarios {
+  with_wordbook(() => {
+    write_book_with_old_slip()
+    write_file("a.txt", "dy dîm, tîm, tim, ymlaen\n")
+    expect_lines("reject tim timm --for tîm", [
+      "tim is now a slip for tîm.",
+      "timm is now a slip for tîm.",
+      "tîm is now a word.",
+    ])
+
+    expect_lines("check 1 a.txt", [
+      "Issue 1: 5 words.",
+      "",
+      "New words (1)",
+      `  ymlaen  ymlaen  a.txt:1 "ymlaen"`,
+      "",
+      "Slips to correct (1)",
+      "  tim  a slip for tîm  a.txt:1",
+    ])
+
+    expect_lines("reject gatth --for gath", ["gatth is now a slip for gath."])
+    expect_lines("withdraw tîm", [
+      "tîm is no longer a word.",
+      "Its forms in the recorded issues:",
+      "  dîm  will be asked about again",
+      "  tîm  will be asked about again",
+    ])
+
+    expect_lines("reject tim --for tîm", ["tim is already a slip for tîm."])
+  })
+}
+
+test "a correction outlasts its slip, and isn't accepted by a refused command" with scenarios {
+  with_wordbook(() => {
+    expect_lines("reject llythr --for llythyr", [
+      "llythr is now a slip for llythyr.",
+      "llythyr is now a word.",
+    ])
+
+    run_all(["withdraw llythr"])
+    expect refusal_of("reject tim llythyr --for tîm").starts_with("llythyr is already a word.")
+    expect_lines("list", ["llythyr  a word"])
+  })
+}
+
+test "correcting a columnist's slip doesn't make their dialect the rule for others" with scenarios {
+  with_wordbook(() => {
+    run_all(["dialect isio --by Mair"])
+    expect_lines("reject isho --for isio", ["isho is now a slip for isio."])
+    expect output_of("explain isio --by Dai").starts_with("isio is new.")
+    expect_lines("accept isio", ["isio is now a word."])
+  })
 }
