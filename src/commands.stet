@@ -38,11 +38,11 @@ pub fn sheet(path: Path, number: IssueNumber, issue: Issue) -> Text {
 }
 
 pub fn apply(path: Path, file: Str, rows: [Row], is_dry_run: Bool) -> Text {
-  // What's saved has every ruling that the folder had, and just what the marks ask for. With it,
-  // each form that's marked w, n or d is accepted.
+  // What's saved has every ruling that the folder had, and just what the marks ask for, which
+  // includes new slips' corrections. With it, each form that's marked w, n or d is accepted.
   claim before folder.Folder.save_rulings(opened, saved) {
     outcome.keeps_every_ruling(opened.rulings, saved)
-      and outcome.adds_only_marked(opened.rulings, saved, rows)
+      and outcome.adds_only_asked(opened.rulings, saved, rows)
       and outcome.meets_every_mark(saved, opened.grammar, rows)
   }
 
@@ -60,6 +60,7 @@ pub fn apply(path: Path, file: Str, rows: [Row], is_dry_run: Bool) -> Text {
     output.add(confirmation(ruling, is_new: not opened.rulings.rulings.has(ruling.subject())))
   }
 
+  for word in made.corrected { output.add(confirmation(word, is_new: true)) }
   output.add("Unmarked rows: {rows.count(row => row.meaning is :unmarked)}.\n")
   if is_dry_run { output.add("Nothing was saved.\n") } else { opened.save_rulings(made.rulings) }
   output

@@ -5,6 +5,15 @@ import ./tables { Tables }
 import ./verdicts { Usage }
 import ./words { Form }
 
+// Whether `slip` isn't saved yet, and `word` accepts its correction: one word with no capital.
+pub spec fn asks_for(saved: Book, slip: Ruling, word: Ruling) -> Bool {
+  not saved.rulings.has(slip.subject())
+    and slip.kind is :slip(some(correction))
+    and word.kind is :word
+    and words.single_word(correction) == word.word
+    and not Form.of(word.word).is_capitalized
+}
+
 // `rulings` is `saved` with the `asked` ones made. Returns the words that it adds, in order.
 pub fn accept(edit rulings: Book, saved: Book, grammar: Tables, asked: [Ruling]) -> List<Ruling> {
   dialect = dialect_spellings(rulings)

@@ -1370,11 +1370,13 @@ test "a starting list can be written by hand" with scenarios {
       "cath is already a word.",
       "mawr is now a word.",
       "gapal is now a slip for capel.",
+      "capel is now a word.",
       "Unmarked rows: 0.",
     ])
 
     expect_lines("list", [
       "Bangor  a name",
+      "capel   a word",
       "cath    a word",
       "dy      a word",
       "ffordd  a word",
@@ -1534,5 +1536,66 @@ test "correcting a columnist's slip doesn't make their dialect the rule for othe
     expect_lines("reject isho --for isio", ["isho is now a slip for isio."])
     expect output_of("explain isio --by Dai").starts_with("isio is new.")
     expect_lines("accept isio", ["isio is now a word."])
+  })
+}
+
+test "a sheet's corrections are accepted last and in order, but not by a dry run" with scenarios {
+  printed = """
+    capal is now a slip for capel.
+    gapal is now a slip for gapel.
+    ysgl is now a slip for ysgol.
+    ynol is now a slip for yn ôl.
+    maeyr is now a slip for mae'r.
+    bangro is now a slip for Bangor.
+    mlaen is already a slip for ymlaen.
+    ysgol is now a word.
+    llythr is now a slip for llythyr.
+    llthyr is now a slip for llythyr.
+    capel is now a word.
+    llythyr is now a word.
+    Unmarked rows: 1.
+
+    """
+  with_wordbook(() => {
+    write_book_with_old_slip()
+    run_all(["reject tim timm --for tîm", "reject gatth --for gath", "withdraw tîm"])
+    write_sheet("marked.tsv", [
+      "s|capal|||capel",
+      "s|gapal|||gapel",
+      "s|ysgl|||ysgol",
+      "s|ynol|||yn ôl",
+      "s|maeyr|||mae'r",
+      "s|Bangro|||Bangor",
+      "s|mlaen|||ymlaen",
+      "|eglwys",
+      "w|ysgol",
+      "s|llythr|||llythyr",
+      "s|llthyr|||llythyr",
+    ])
+
+    saved = read_file("wordbook/rulings.json")
+    expect output_of("apply marked.tsv --dry-run") == printed + "Nothing was saved.\n"
+    expect read_file("wordbook/rulings.json") == saved
+
+    expect output_of("apply marked.tsv") == printed
+    expect_lines("list", [
+      "bangro   a slip for Bangor",
+      "capal    a slip for capel",
+      "capel    a word",
+      "cath     a word",
+      "dy       a word",
+      "gapal    a slip for gapel",
+      "gatth    a slip for gath",
+      "llthyr   a slip for llythyr",
+      "llythr   a slip for llythyr",
+      "llythyr  a word",
+      "maeyr    a slip for mae'r",
+      "mlaen    a slip for ymlaen",
+      "tim      a slip for tîm",
+      "timm     a slip for tîm",
+      "ynol     a slip for yn ôl",
+      "ysgl     a slip for ysgol",
+      "ysgol    a word",
+    ])
   })
 }

@@ -1,12 +1,14 @@
 // Works out what a marked sheet does to the rulings, or which of its rows are faulty.
 import ./book { Book, Ruling, Subject }
+import ./corrections
 import ./marks { Request, Row }
 import ./tables { Tables }
 import ./verdicts
 
 pub data Outcome {
   rulings: Book,
-  marked: List<Ruling>,  // each different one, where it's first marked
+  marked: List<Ruling>,     // each different one, where it's first marked
+  corrected: List<Ruling>,  // the corrections that are accepted as words
 }
 
 pub data Fault { line_number: Int, reason: Text }
@@ -18,8 +20,16 @@ pub spec fn keeps_every_ruling(was: Book, now: Book) -> Bool {
   every subject, ruling in was.rulings { now.rulings.get(subject) == ruling }
 }
 
-pub spec fn adds_only_marked(was: Book, now: Book, rows: [Row]) -> Bool {
-  every subject, ruling in now.rulings { was.rulings.has(subject) or is_marked(rows, ruling) }
+pub spec fn adds_only_asked(was: Book, now: Book, rows: [Row]) -> Bool {
+  every subject, ruling in now.rulings {
+    was.rulings.has(subject) or is_marked(rows, ruling) or is_correction(was, rows, ruling)
+  }
+}
+
+spec fn is_correction(was: Book, rows: [Row], word: Ruling) -> Bool {
+  any row in rows {
+    row.meaning is :marked(request) and corrections.asks_for(was, request.ruling, word)
+  }
 }
 
 spec fn is_marked(rows: [Row], ruling: Ruling) -> Bool {
@@ -51,11 +61,11 @@ spec fn is_accepted_by_it(rulings: Book, grammar: Tables, request: Request) -> B
 
 pub fn of(saved: Book, grammar: Tables, rows: [Row]) -> Outcome {
   claim if succeeds { keeps_every_ruling(saved, result.rulings) }
-  claim if succeeds { adds_only_marked(saved, result.rulings, rows) }
+  claim if succeeds { adds_only_asked(saved, result.rulings, rows) }
   claim if succeeds { meets_every_mark(result.rulings, grammar, rows) }
 
   firsts = first_marks(rows)
-  rulings = with_marks(saved, firsts)
+  var rulings = with_marks(saved, firsts)
 
   // A later row can make a slip of an earlier one's form, so all are judged by the whole sheet.
   var faults = List<Fault>()
@@ -74,7 +84,11 @@ pub fn of(saved: Book, grammar: Tables, rows: [Row]) -> Outcome {
   }
 
   if not faults.is_empty() { fail FaultyRows { faults } }
-  Outcome { rulings, marked: firsts.map((_, first) => first.ruling) }
+
+  // Corrections come last, so they can't rescue a faulty row.
+  marked = firsts.map((_, first) => first.ruling)
+  corrected = corrections.accept(edit rulings, saved, grammar, marked)
+  Outcome { rulings, marked, corrected }
 }
 
 fn first_marks(rows: [Row]) -> Map<Subject, FirstMark> {

@@ -2,14 +2,14 @@ import ./book { Kind }
 import ./marks
 import ./samples { book_of, dialect_of, starter_tables }
 
-// Returns the sheet's faults, or else the rulings that it marks. A bar stands for a tab.
+// Returns the sheet's faults, or else its marks and corrections. A bar stands for a tab.
 fn tried(lines: [Text], saved: [(Str, Kind)] = []) -> List<Text> {
   rows = marks.rows(lines.join("\n").replace("|", "\t"))
   made = of(book_of(saved), starter_tables(), rows) catch FaultyRows(e) {
     return e.faults.map(fault => "{fault.line_number}: {fault.reason}")
   }
 
-  made.marked.map(ruling => "{ruling.spelling()}, {ruling.description()}")
+  (made.marked + made.corrected).map(ruling => "{ruling.spelling()}, {ruling.description()}")
 }
 
 test "each different ruling comes once, where it's first marked" {
@@ -74,4 +74,15 @@ test "a row that's refused counts for nothing, unless only its form is at fault"
     "3: the tables don't make ffyrdd from ffordd",
     "4: ffordd is already marked as a word, on line 3",
   ]
+}
+
+test "a correction comes after every mark, even one that's below it" {
+  expect tried(["s|x|||gath", "s|y|||ci", "s|z|||isio", "w|cath", "d|isio||Mair"])[3..]
+    == ["cath, a word", "isio, a dialect spelling for Mair", "ci, a word"]
+}
+
+test "a correction neither rescues a faulty row nor conflicts with a later one" {
+  expect tried(["s|moddau", "s|x|||bodd", "w|foddau|modd"])
+    == ["3: foddau would be reported as a slip, since moddau is rejected"]
+  expect tried(["s|x|||ci", "s|ci"]) == ["x, a slip for ci", "ci, a slip"]
 }
