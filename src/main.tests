@@ -2,7 +2,7 @@
 import server/scenarios {
   check_all_or_nothing, check_concurrent, read_file, run_command, write_file,
 }
-import ./model { Entry, Mark, Step, Use, Writer, Written }
+import ./model { Correction, Entry, Mark, Step, Use, Writer, Written }
 import ./samples
 
 // Runs a command that has to succeed, and returns what it printed.
@@ -89,6 +89,7 @@ table Concurrent | arguments: Str {
   accept         | "accept ci mam"
   name           | "name Bangor"
   reject         | "reject ci"
+  correct        | "reject cii --for ci"
   check          | "check 1 a"
   check_next     | "check 2 b"
   apply          | "apply marked"
@@ -106,7 +107,7 @@ test "two commands at once act as if one ran after the other" (
     write_file("a", "ci tîm")
     write_file("b", "ci tim")
     write_sheet("marked", ["w|gi|ci", "w|gathau|cath"])
-    write_sheet("other", ["n|Bangor", "s|cathau"])
+    write_sheet("other", ["n|Bangor", "s|cathau", "s|gii|||gi"])
     run_all(["accept cath"])
     check_concurrent(first.arguments, second.arguments)
   })
@@ -115,8 +116,9 @@ test "two commands at once act as if one ran after the other" (
 test "whatever fails, rulings are saved whole or not at all" with scenarios {
   with_wordbook(() => {
     run_all(["accept cath"])
-    write_sheet("marked", ["w|gi|ci", "n|Bangor", "d|isio||Mair", "s|cathau"])
-    check_all_or_nothing(each("accept ci mam", "withdraw cath", "apply marked"), reads: ["list"])
+    write_sheet("marked", ["w|gi|ci", "n|Bangor", "d|isio||Mair", "s|cathau", "s|tim|||tîm"])
+    command = each("accept ci mam", "reject tim --for tîm", "withdraw cath", "apply marked")
+    check_all_or_nothing(command, reads: ["list"])
   })
 }
 
@@ -1598,4 +1600,80 @@ test "a sheet's corrections are accepted last and in order, but not by a dry run
       "ysgol    a word",
     ])
   })
+}
+
+// Each ruling of the model's, and the correction that it has if it's a slip.
+type Corrected = (Entry, Correction)
+
+// Makes the `typed` rulings one by one, and then the `marked` ones on a sheet, without any that
+// would be refused. A slip that's repeated has the correction that it first had.
+fn expect_corrections_as_modeled(typed: [Corrected], marked: [Corrected]) {
+  with_wordbook(() => {
+    var entries = List<Entry>(), given = Map<model.Word, Correction>()
+    for (entry, drawn) in typed {
+      is_new = not entries.has(entry)
+      if not Step.rule(entry).apply(edit entries) { continue }
+      var command = Step.rule(entry).command(), asked = List<Correction>()
+      if entry.sort == :slip {
+        correction = given.get_or_insert(entry.word, drawn)
+        command.add(" --for \"{correction.typed()}\"")
+        if is_new { asked.push(correction) }
+      }
+
+      expect output_of(command).lines()[1..].join("\n") == lines_for(edit entries, asked).join("\n")
+    }
+
+    var rows = List<Text>(), different = List<Entry>(), asked = List<Correction>()
+    for (entry, drawn) in marked {
+      is_new = not entries.has(entry)
+      if not Step.rule(entry).apply(edit entries) { continue }
+      different.push_unique(entry)
+      var row = Mark { entry, form: entry.word.name, has_capital: true }.row()
+      if entry.sort == :slip {
+        correction = given.get_or_insert(entry.word, drawn)
+        row.add("|{correction.typed()}")
+        if is_new { asked.push(correction) }
+      }
+
+      rows.push(row)
+    }
+
+    write_sheet("marked", rows)
+    expect output_of("apply marked").lines()[different.size..].join("\n")
+      == (lines_for(edit entries, asked) + ["Unmarked rows: 0."]).join("\n")
+
+    listings = entries.map(
+      entry => entry.listing()
+        + if entry.sort == :slip { " for {given[entry.word].typed()}" } else { "" }
+    )
+
+    expect output_of("list").lines().map(row => row.words().list().join(" ")).sorted()
+      == listings.sorted()
+  })
+}
+
+fn lines_for(edit entries: List<Entry>, asked: [Correction]) -> List<Text> {
+  model.accept_corrections(edit entries, asked).map(word => "{word} is now a word.")
+}
+
+test "after any rulings, any sheet's corrections are accepted as the model says" (
+  typed: (Corrected?, Corrected?),
+  marked: List<Corrected>,
+) with scenarios {
+  set_time_limit(120s)
+  expect_corrections_as_modeled([typed.0, typed.1].filter_map(ruling => ruling), marked)
+}
+
+// Drawn sheets seldom have a correction with just one ruling in its way.
+test "any correction can be typed or marked beside any ruling, as the model says" with scenarios {
+  set_time_limit(120s)
+  other = Entry { word: each(model.Word.all), sort: each(model.Sort.all) }
+  beside = (other, Correction { word: :bodd, shape: :plain })
+  slip =
+    (Entry { word: :moddf, sort: :slip }, Correction { word: each(model.Word.all), shape: :plain })
+  if each(true, false) {
+    expect_corrections_as_modeled([beside, slip], [])
+  } else {
+    expect_corrections_as_modeled([], [slip, beside])
+  }
 }

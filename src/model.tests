@@ -268,3 +268,32 @@ pub fn faulty_rows(saved: [Entry], sheet: [Mark]) -> List<Int> {
 
   faulty.keys().sorted()
 }
+
+// What a slip is rejected for.
+pub data Correction { word: Word, shape: Shape }
+pub type Shape = plain | with_capital | with_contraction
+
+pub fn Correction.typed(self) -> Text {
+  match @shape {
+    :plain => @word.name
+    :with_capital => @word.capitalized
+    :with_contraction => "{@word}'r"
+  }
+}
+
+// Adds the corrections of some new slips to entries that have those slips, and returns the words.
+pub fn accept_corrections(edit entries: List<Entry>, given: [Correction]) -> List<Word> {
+  var accepted = List<Word>()
+  for Correction { word, shape } in given {
+    is_new_for_all = Writer.all.all(
+      writer => Written { form: word.name, has_capital: false, writer }.standing(entries) == :new
+    )
+
+    if shape == :plain and is_new_for_all {
+      entries.push(Entry { word, sort: :word })
+      accepted.push(word)
+    }
+  }
+
+  accepted
+}
