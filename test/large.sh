@@ -56,3 +56,11 @@ sed '2,$s/^/w/' sheet.tsv > marked.tsv
 "$PROGRAM" apply marked.tsv > report
 test "$(tail -n 1 report)" = 'Unmarked rows: 0.'
 test "$("$PROGRAM" sheet 362 new.txt long.txt | wc -l)" -eq 1
+
+# A slip for each of 60,000 corrections. Half are soft forms of those above them, and add nothing.
+{ words 30000 t list; words 30000 d list; } | tr ' ' '\n' |
+  awk '{ printf "s\t%sx\t\t\t%s\n", $0, $0 }' > marked.tsv
+"$PROGRAM" apply marked.tsv > report
+test "$(grep -c ' is now a slip for ' report)" -eq 60000
+test "$(grep -c ' is now a word' report)" -eq 30000
+test "$(grep -c '^t.* is now a word' report)" -eq 30000
