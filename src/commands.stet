@@ -44,6 +44,7 @@ pub fn apply(path: Path, file: Str, rows: [Row], is_dry_run: Bool) -> Text {
     outcome.keeps_every_ruling(opened.rulings, saved)
       and outcome.adds_only_asked(opened.rulings, saved, rows)
       and outcome.meets_every_mark(saved, opened.grammar, rows)
+      and outcome.settles_every_correction(opened.rulings, saved, opened.grammar, rows)
   }
 
   claim folder.Folder.save_rulings.calls.size <= 1
@@ -138,11 +139,33 @@ fn record(path: Path, new_rulings: [Ruling]) -> Text {
       and every ruling in new_rulings { saved.rulings.has(ruling.subject()) }
   }
 
+  // That one save settles each new slip's correction. It has no other ruling that wasn't typed, and
+  // no correction that's someone's dialect spelling.
+  claim before folder.Folder.save_rulings(opened, saved) {
+    every slip in new_rulings {
+      not corrections.leaves_new(saved, opened.rulings, opened.grammar, slip)
+    }
+  }
+
+  claim before folder.Folder.save_rulings(opened, saved) {
+    every subject, ruling in saved.rulings {
+      opened.rulings.rulings.has(subject)
+        or new_rulings.has(ruling)
+        or (not corrections.is_dialect(saved, ruling.word)
+          and any slip in new_rulings { corrections.asks_for(opened.rulings, slip, ruling) })
+    }
+  }
+
+  claim folder.Folder.save_rulings.calls.size <= 1
   claim if succeeds { folder.Folder.save_rulings returned _ }
 
   opened = folder.open(path)
   var rulings = copy opened.rulings, output = ""
   for ruling in new_rulings {
+    invariant every subject, made in rulings.rulings {
+      opened.rulings.rulings.has(subject) or new_rulings.has(made)
+    }
+
     is_new = rulings.add(ruling) catch book.AlreadyRuled { ruling: earlier } {
       fail Problem { message: earlier.refusal() }
     }

@@ -1,8 +1,10 @@
 // Accepts the corrections that come with new slips, so that they aren't asked about in their turn.
-import ./book { Book, Ruling }
-import ./derivations
+part proofs/corrections
+
+import ./book { Book, Ruling, Subject }
+import ./derivations { Derivation }
 import ./tables { Tables }
-import ./verdicts { Usage }
+import ./verdicts { Reading, Usage }
 import ./words { Form }
 
 // Whether `slip` isn't saved yet, and `word` accepts its correction: one word with no capital.
@@ -14,15 +16,78 @@ pub spec fn asks_for(saved: Book, slip: Ruling, word: Ruling) -> Bool {
     and not Form.of(word.word).is_capitalized
 }
 
+// Whether `explain` calls the word new, with any `--by` or with none.
+spec fn is_new_for_all(rulings: Book, grammar: Tables, word: Text) -> Bool {
+  every columnist: Text? {
+    verdicts.is_unfamiliar(rulings, grammar, usage_of(word, columnist))
+  }
+}
+
+// Whether the slip asks for a correction that's still new for everyone.
+pub spec fn leaves_new(rulings: Book, saved: Book, grammar: Tables, slip: Ruling) -> Bool {
+  any word: Ruling {
+    asks_for(saved, slip, word) and is_new_for_all(rulings, grammar, word.word)
+  }
+}
+
+spec fn usage_of(word: Text, columnist: Text?) -> Usage {
+  Usage { form: Form { word, is_capitalized: false }, columnist }
+}
+
+pub spec fn is_dialect(rulings: Book, word: Text) -> Bool {
+  any _, ruling in rulings.rulings { ruling.word == word and ruling.kind is :dialect(_) }
+}
+
 // `rulings` is `saved` with the `asked` ones made. Returns the words that it adds, in order.
 pub fn accept(edit rulings: Book, saved: Book, grammar: Tables, asked: [Ruling]) -> List<Ruling> {
+  // No ruling is changed or removed, and just the words that are returned are added.
+  claim verdicts.only_adds_words(old rulings, rulings)
+  claim every word in result { rulings.rulings.get(word.subject()) == word }
+  claim every subject, ruling in rulings.rulings {
+    (old rulings).rulings.has(subject) != result.has(ruling)
+  }
+
+  // Each of them is a new slip's correction that was new for everyone, and none such is left new.
+  claim every word in result {
+    any slip in asked { asks_for(saved, slip, word) }
+  }
+
+  claim every word in result { is_new_for_all(old rulings, grammar, word.word) }
+  claim every slip in asked { not leaves_new(rulings, saved, grammar, slip) }
+
+  // No columnist's dialect spelling becomes a word for the whole paper.
+  claim every word in result { not is_dialect(old rulings, word.word) }
+
   dialect = dialect_spellings(rulings)
   var accepted = List<Ruling>()
-  for slip in asked {
+  for at, slip in asked {
+    invariant verdicts.only_adds_words(old rulings, rulings)
+    invariant every word in accepted { rulings.rulings.get(word.subject()) == word }
+    invariant every subject, ruling in rulings.rulings {
+      (old rulings).rulings.has(subject) != accepted.has(ruling)
+    }
+
+    invariant every word in accepted { is_new_for_all(old rulings, grammar, word.word) }
+    invariant every done in asked[..at] { not leaves_new(rulings, saved, grammar, done) }
+
     form = form_of(slip) else continue
     if saved.rulings.has(slip.subject()) or not is_new(rulings, grammar, dialect, form) { continue }
     word = Ruling { word: form.word, kind: :word }
+    prove asks_for(saved, slip, word)
+    proof nothing_becomes_new(old rulings, rulings, grammar)
+    spec earlier = rulings
+
+    // So `add` can't fail.
+    prove not rulings.rulings.has(word.subject())
     _ = rulings.add(word) catch _ { panic("a new word has no ruling to conflict with") }
+    proof nothing_becomes_new(earlier, rulings, grammar)
+    proof derivations.gives_itself(grammar, word.word)
+    proof settles(
+      rulings,
+      grammar,
+      Reading { ruling: word, derivation: Derivation { base: word.word } },
+      word.word,
+    )
     accepted.push(word)
   }
 
@@ -39,11 +104,35 @@ fn form_of(slip: Ruling) -> Form? {
 // Whether the form is new whoever writes it. One that's settled for just one columnist isn't, since
 // accepting it would make their dialect the rule for everyone.
 fn is_new(rulings: Book, grammar: Tables, dialect: Set<Text>, form: Form) -> Bool {
+  proved require not form.is_capitalized
+  proved require every word: Text { dialect.has(word) == is_dialect(rulings, word) }
+  claim result == is_new_for_all(rulings, grammar, form.word)
+  claim if result { not is_dialect(rulings, form.word) }
+  claim if result {
+    not rulings.rulings.has(Subject { word: form.word, scope: :paper })
+  }
+
+  prove every _, ruling in rulings.rulings {
+    every derivation: Derivation {
+      if ruling.kind is :dialect(_)
+          and ruling.word == derivation.base
+          and derivations.gives(grammar, derivation, form.word) {
+        not is_new_for_all(rulings, grammar, form.word)
+      }
+    }
+  } by {
+    settles(rulings, grammar, Reading { ruling, derivation }, form.word)
+  }
+
+  prove usage_of(form.word, none) == Usage { form, columnist: none }
+
   verdicts.judge(rulings, grammar, Usage { form, columnist: none }) is :unfamiliar
     and not derivations.of(form.word, grammar).any(derivation => dialect.has(derivation.base))
 }
 
 fn dialect_spellings(rulings: Book) -> Set<Text> {
+  claim every word: Text { result.has(word) == is_dialect(rulings, word) }
+
   var spellings = Set<Text>()
   for _, ruling in rulings.rulings {
     if ruling.kind is :dialect(_) { _ = spellings.add(ruling.word) }

@@ -22,13 +22,23 @@ pub spec fn keeps_every_ruling(was: Book, now: Book) -> Bool {
 
 pub spec fn adds_only_asked(was: Book, now: Book, rows: [Row]) -> Bool {
   every subject, ruling in now.rulings {
-    was.rulings.has(subject) or is_marked(rows, ruling) or is_correction(was, rows, ruling)
+    was.rulings.has(subject)
+      or is_marked(rows, ruling)
+      or (is_correction(was, rows, ruling) and not corrections.is_dialect(now, ruling.word))
   }
 }
 
 spec fn is_correction(was: Book, rows: [Row], word: Ruling) -> Bool {
   any row in rows {
     row.meaning is :marked(request) and corrections.asks_for(was, request.ruling, word)
+  }
+}
+
+pub spec fn settles_every_correction(was: Book, now: Book, grammar: Tables, rows: [Row]) -> Bool {
+  every row in rows {
+    if row.meaning is :marked(request) {
+      not corrections.leaves_new(now, was, grammar, request.ruling)
+    }
   }
 }
 
@@ -55,14 +65,16 @@ spec fn is_ruled(rulings: Book, ruling: Ruling) -> Bool {
 
 // Whether the form is accepted, with the request's ruling among its base words.
 spec fn is_accepted_by_it(rulings: Book, grammar: Tables, request: Request) -> Bool {
-  verdicts.judge(rulings, grammar, request.usage) is :accepted(bases)
-    and any base in bases { base.ruling.subject() == request.ruling.subject() }
+  verdicts.is_accepted_from(rulings, grammar, request.usage, request.ruling.subject())
 }
 
 pub fn of(saved: Book, grammar: Tables, rows: [Row]) -> Outcome {
   claim if succeeds { keeps_every_ruling(saved, result.rulings) }
   claim if succeeds { adds_only_asked(saved, result.rulings, rows) }
   claim if succeeds { meets_every_mark(result.rulings, grammar, rows) }
+  claim if succeeds {
+    settles_every_correction(saved, result.rulings, grammar, rows)
+  }
 
   firsts = first_marks(rows)
   var rulings = with_marks(saved, firsts)
@@ -87,8 +99,21 @@ pub fn of(saved: Book, grammar: Tables, rows: [Row]) -> Outcome {
 
   // Corrections come last, so they can't rescue a faulty row.
   marked = firsts.map((_, first) => first.ruling)
+  spec uncorrected = rulings
   corrected = corrections.accept(edit rulings, saved, grammar, marked)
+  proof marks_stay_met(uncorrected, rulings, grammar, rows)
   Outcome { rulings, marked, corrected }
+}
+
+proof fn marks_stay_met(was: Book, now: Book, grammar: Tables, rows: [Row]) {
+  require verdicts.only_adds_words(was, now), meets_every_mark(was, grammar, rows)
+  claim meets_every_mark(now, grammar, rows)
+
+  prove every request: Request {
+    if is_accepted_by_it(was, grammar, request) { is_accepted_by_it(now, grammar, request) }
+  } by {
+    verdicts.more_words_unsettle_nothing(was, now, grammar, request.usage)
+  }
 }
 
 fn first_marks(rows: [Row]) -> Map<Subject, FirstMark> {

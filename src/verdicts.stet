@@ -92,6 +92,26 @@ spec fn is_accepted(rulings: Book, usage: Usage) -> Bool {
   }
 }
 
+// Whether no ruling reaches the form, and it isn't a name without its capital.
+pub spec fn is_unfamiliar(rulings: Book, grammar: Tables, usage: Usage) -> Bool {
+  not rulings.rulings.has(Subject { word: usage.form.word, scope: :names })
+    and every reading: Reading { not reaches(rulings, grammar, usage, reading) }
+}
+
+// Whether the form is accepted, with the subject's word among its base words.
+pub spec fn is_accepted_from(
+  rulings: Book,
+  grammar: Tables,
+  usage: Usage,
+  subject: Subject,
+) -> Bool {
+  (every slip: Reading { not slip_stands(rulings, grammar, usage, slip) }) and any base: Reading {
+    reaches(rulings, grammar, usage, base)
+      and base.ruling.kind is not :slip(_)
+      and base.ruling.subject() == subject
+  }
+}
+
 pub fn judge(rulings: Book, grammar: Tables, usage: Usage) -> Verdict {
   // A word that has a ruling is never unfamiliar, whatever the tables say.
   claim every _, ruling in rulings.rulings {
@@ -113,6 +133,7 @@ pub fn judge(rulings: Book, grammar: Tables, usage: Usage) -> Verdict {
   // A form is accepted or a slip exactly when some ruling reaches it.
   claim (result is :accepted(_) | :slip(_, _))
     == any reading: Reading { reaches(rulings, grammar, usage, reading) }
+  claim (result is :unfamiliar) == is_unfamiliar(rulings, grammar, usage)
 
   // It's a slip exactly when some slip stands, and it comes with every such slip and no other.
   claim if result is :slip(slips, _) {
@@ -386,4 +407,36 @@ pub proof fn withdrawal_hides_no_change(
   accepted = readings(was, candidates, usage).filter(reading => reading.ruling.kind is not :slip(_))
   prove rejects(was, usage.form.word) == rejects(now, usage.form.word)
   prove is_good_form(was, usage.form.word, accepted) == is_good_form(now, usage.form.word, accepted)
+}
+
+pub spec fn only_adds_words(was: Book, now: Book) -> Bool {
+  (every subject, ruling in was.rulings { now.rulings.get(subject) == ruling })
+    and every subject, ruling in now.rulings { was.rulings.has(subject) or ruling.kind is :word }
+}
+
+// Accepting more words leaves a settled form settled, and an accepted one with all its base words.
+pub proof fn more_words_unsettle_nothing(was: Book, now: Book, grammar: Tables, usage: Usage) {
+  require only_adds_words(was, now)
+  claim if is_unfamiliar(now, grammar, usage) { is_unfamiliar(was, grammar, usage) }
+  claim every subject: Subject {
+    if is_accepted_from(was, grammar, usage, subject) {
+      is_accepted_from(now, grammar, usage, subject)
+    }
+  }
+
+  prove every word: Text { is_rejected(was, word) == is_rejected(now, word) }
+  prove every reading: Reading {
+    if reaches(was, grammar, usage, reading) { reaches(now, grammar, usage, reading) }
+  }
+
+  prove every slip: Reading {
+    if slip.ruling.kind is :slip(_) and reaches(now, grammar, usage, slip) {
+      reaches(was, grammar, usage, slip)
+    }
+  }
+
+  prove if is_good(was, grammar, usage) { is_good(now, grammar, usage) }
+  prove every slip: Reading {
+    if slip_stands(now, grammar, usage, slip) { slip_stands(was, grammar, usage, slip) }
+  }
 }
