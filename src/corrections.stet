@@ -124,8 +124,6 @@ fn is_new(rulings: Book, grammar: Tables, dialect: Set<Text>, form: Form) -> Boo
     settles(rulings, grammar, Reading { ruling, derivation }, form.word)
   }
 
-  prove usage_of(form.word, none) == Usage { form, columnist: none }
-
   verdicts.judge(rulings, grammar, Usage { form, columnist: none }) is :unfamiliar
     and not derivations.of(form.word, grammar).any(derivation => dialect.has(derivation.base))
 }

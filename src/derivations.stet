@@ -91,9 +91,6 @@ pub proof fn gives_itself(tables: Tables, word: Text) {
   claim gives(tables, Derivation { base: word }, word)
 
   prove ending_gives(none, word, word) and change_gives(none, word, word)
-  prove gives(tables, Derivation { base: word }, word) by {
-    unfold gives(tables, Derivation { base: word }, word)
-  }
 }
 
 // A form's derivation passes through its base word with the ending, so that gives the form too.

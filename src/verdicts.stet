@@ -428,15 +428,4 @@ pub proof fn more_words_unsettle_nothing(was: Book, now: Book, grammar: Tables, 
   prove every reading: Reading {
     if reaches(was, grammar, usage, reading) { reaches(now, grammar, usage, reading) }
   }
-
-  prove every slip: Reading {
-    if slip.ruling.kind is :slip(_) and reaches(now, grammar, usage, slip) {
-      reaches(was, grammar, usage, slip)
-    }
-  }
-
-  prove if is_good(was, grammar, usage) { is_good(now, grammar, usage) }
-  prove every slip: Reading {
-    if slip_stands(now, grammar, usage, slip) { slip_stands(was, grammar, usage, slip) }
-  }
 }

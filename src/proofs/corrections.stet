@@ -6,12 +6,6 @@ proof fn nothing_becomes_new(was: Book, now: Book, grammar: Tables) {
   claim every word: Text {
     if is_new_for_all(now, grammar, word) { is_new_for_all(was, grammar, word) }
   }
-
-  prove every usage: Usage {
-    if verdicts.is_unfamiliar(now, grammar, usage) { verdicts.is_unfamiliar(was, grammar, usage) }
-  } by {
-    verdicts.more_words_unsettle_nothing(was, now, grammar, usage)
-  }
 }
 
 // A word or a dialect spelling settles each of its forms for somebody.
