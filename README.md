@@ -44,7 +44,7 @@ Each query shows the likely base word, the form that was written, where it first
 | `accept WORD...` | Accepts base words, with their changed first letters and endings. |
 | `name NAME...` | Accepts names, with their changed first letters. |
 | `dialect WORD... --by COLUMNIST` | Accepts spellings in that columnist's articles alone. |
-| `reject WORD... [--for CORRECTION]` | Remembers slips, which are then listed for correction and not asked about. A blank correction is refused. |
+| `reject WORD... [--for CORRECTION]` | Remembers slips, which are then listed for correction and not asked about. A blank correction is refused, and a new one [may be accepted as a word](#accepting-a-correction). |
 | `withdraw WORD [--name \| --by COLUMNIST]` | Withdraws a ruling, and lists the recorded forms that it settled. |
 | `explain FORM [--by COLUMNIST]` | Shows how a form comes from each of its base words. |
 | `list` | Prints every ruling. |
@@ -74,7 +74,7 @@ A long list is quicker to settle in a spreadsheet. This carries on from the exam
           isio    isio    Dai                    1     dai.txt:2 isio     gisio
           tim     tim     Dai                    1     dai.txt:2 tim                      tîm ×1, last in issue 1
 
-Open it as tab-separated UTF-8, with the columns as text so that none is taken for a formula. Mark the rows, correct any base word that was guessed wrongly, and save it in the same format.
+Cells are printed as they are, so open it as tab-separated UTF-8, with the columns as text so that none is taken for a formula. Mark the rows, correct any base word that was guessed wrongly, and save it in the same format.
 
     $ cut -f 1-5 marked.tsv
     mark  form    base    columnist  correction
@@ -95,7 +95,7 @@ Open it as tab-separated UTF-8, with the columns as text so that none is taken f
 | `w` | Accepts the base as a word. |
 | `n` | Accepts the base as a name. |
 | `d` | Accepts the base as a dialect spelling for the row's columnist. Other marks ignore that cell. |
-| `s` | Rejects the form itself, never its base, with the correction if there is one. |
+| `s` | Rejects the form itself, never its base, with the correction if there is one, which [may be accepted as a word](#accepting-a-correction). |
 | none | Leaves the row for later. |
 
 An empty base means the form as it stands. Only the first five cells are read, missing ones are empty and the heading can be left out, so a starting list can be just `w`, a tab and a word on each line. A cell may be in double quotes, with its own doubled, and spaces around it don't matter. The text is otherwise read as an article's is. The rulings are listed and withdrawn as usual, and `check` still has to be run to record the issue.
@@ -104,6 +104,27 @@ If any row is faulty, `apply` names each one with its reason, as in `marked.tsv:
 - its mark is unknown, or it has a correction and isn't marked `s`;
 - it's marked, and its form isn't one word, or a command would refuse its ruling, given the saved rulings and the rows above it;
 - it's marked `w`, `n` or `d`, and with the whole sheet applied, its form wouldn't be accepted from its base. So *ffyrdd* can't be marked as coming from *ffordd*, a name's form needs its capital, and *gathau* can't be marked as coming from *cath* if any row rejects *cathau*.
+
+## Accepting a correction
+Giving a correction accepts it, so it isn't asked about once the article is put right.
+
+    $ wordbook reject llythr --for llythyr
+    llythr is now a slip for llythyr.
+    llythyr is now a word.
+    $ wordbook reject gatth --for gath
+    gatth is now a slip for gath.
+
+When `reject --for` or a sheet's `s` row makes a new slip, its correction is accepted as by `accept`, if:
+- it's one word that `accept` would take, so *yn ôl* and *mae'r* are only remembered;
+- it has no capital letter, since a name can't be told from the start of a sentence;
+- `explain` would still call it new, once the slips and the sheet's marked rulings are made. So with *cath* accepted, *gath* adds nothing;
+- and it isn't a columnist's dialect spelling or one of its forms, which would then be the rule for everyone. Use `accept` if that's what you want.
+
+A sheet's corrections are taken last, in the order of their rows, and each counts those accepted before it. So after *capel*, *gapel* adds nothing. They play no part in which rows are faulty.
+
+Each correction that's accepted gets one line, after those for the other rulings and before `Unmarked rows`. Any other gets none. A dry run prints the same lines, and saves nothing. A slip and its accepted correction are saved together or not at all, and accepting one never changes or removes a ruling, or makes a command fail.
+
+The word is then an ordinary ruling, with its changed first letters and endings, and is listed and withdrawn by itself. Withdrawing the slip leaves the word, and withdrawing the word leaves the slip. Repeating a slip does nothing, and the corrections of slips that were already saved stay as they are.
 
 ## What's proved
 These hold for any rulings and any tables. They start from the forms, rows and rulings that were read, and stop before anything is laid out as text or written to a file.
@@ -116,15 +137,16 @@ These hold for any rulings and any tables. They start from the forms, rows and r
 - **Departures.** Among the spellings that were found to be alike, a form departs from the one that NOTES.md says, with the right count and last issue. Whether two spellings are alike is only tested.
 - **Bylines.** The search for an article's columnist fails if any byline has a name of more than 80 characters. That `check` then stops, that a shorter name is taken, and that no other line is skipped are only tested.
 - **Rulings.** A new ruling never replaces or removes another. A withdrawal removes that one ruling, and takes from each form just the base word that it gave. The verdict on a form stays the same, unless the ruling gave that form or was the name that it lacked a capital for. Listing those forms is only tested. A command that adds rulings saves all those that it read as well, and `withdraw` saves all but one. That they're the rulings that were typed is only tested.
-- **Sheets.** `apply` saves at most once, and never in a dry run or if a row was read as faulty. What it saves has every ruling that it read, each ruling that a row asks for, and no other. With those rulings, each form that's marked `w`, `n` or `d` is accepted, with its row's ruling among its base words, and for `d` that's for the row's columnist. Reading what a row asks for, naming the faulty rows, and that a sheet with none is taken are only tested. `sheet` saves nothing, and gets its new words from the same function as `check`. That it prints them all is only tested.
+- **Sheets.** `apply` saves at most once, and never in a dry run or if a row was read as faulty. What it saves has every ruling that it read, each ruling that a row marks, and no other but the corrections below. With those rulings, each form that's marked `w`, `n` or `d` is accepted, with its row's ruling among its base words, and for `d` that's for the row's columnist. Reading what a row asks for, naming the faulty rows, and that a sheet with none is taken are only tested. `sheet` saves nothing, and gets its new words from the same function as `check`. That it prints them all is only tested.
+- **Corrections.** `reject` and `apply` save at most once, so a slip and its correction go in one save. In it, each new slip's correction that's one word with no capital is settled, for everyone or as a columnist's dialect. The only words that are added without being typed or marked as words are such corrections. Each was new for every writer once the other rulings were made, so none is a dialect spelling or one of its forms. Adding one never conflicts with a ruling, and changes or removes none. Telling what's one word or a capital, and that each correction counts those before it, are only tested.
 
 The proofs are about calls that finish, and don't rule out a panic or running out of memory.
 
 ## What's only tested
 - **Reading:** splitting articles into words, bylines, tables, marked sheets, and what's typed in a command or edited into rulings.json. Generated tables have to be read as they were meant, and a session with any ligature has to print and save the same as one with its letters.
 - **Choosing:** which base word heads a query, whether two spellings are alike, and which issues count as earlier.
-- **Printing:** everything that's printed. After random rulings, withdrawals and earlier issues, the queries, slips, base words, departures, explanations and withdrawn forms are compared with a plain model of a few words. So are a sheet's rows, which also have to match `check`'s, and a marked sheet's faulty rows. A sheet that's applied has to print and list the same as its commands would.
-- **Saving:** that rulings and issues are read back as they were saved, that a sheet is saved whole or not at all, and that an issue's record has the right counts. That's tested with simulated crashes, power cuts and two commands at once.
+- **Printing:** everything that's printed. After random rulings, withdrawals and earlier issues, the queries, slips, base words, departures, explanations and withdrawn forms are compared with a plain model of a few words. So are a sheet's rows, which also have to match `check`'s, and a marked sheet's faulty rows. A sheet that's applied has to print and list the same as its commands would, if it has no corrections. Which corrections are accepted, and in what order, is compared with the model.
+- **Saving:** that rulings and issues are read back as they were saved, that a sheet, or a slip with its correction, is saved whole or not at all, and that an issue's record has the right counts. That's tested with simulated crashes, power cuts and two commands at once.
 
 ## What's checked as it runs
 A table is refused if a row has the wrong shape, changes nothing, or has a beginning or an ending that isn't letters. Commas between the words that an `after` row lists count as spaces, and nothing else in such a row is checked. A saved file is refused if it isn't in our format, has a ruling that couldn't have been typed, or has two rulings that conflict.

@@ -58,6 +58,17 @@ tim is now a slip for tîm.
 Unmarked rows: 1.
 END
 
+{
+  wordbook reject llythr --for llythyr
+  wordbook reject gatth --for gath
+} > printed
+
+diff - printed <<'END'
+llythr is now a slip for llythyr.
+llythyr is now a word.
+gatth is now a slip for gath.
+END
+
 # Volunteers who rule at the same moment don't lose each other's rulings.
 wordbook init --book papur > /dev/null
 for word in un dau tri pedwar pump chwech saith wyth; do
