@@ -138,7 +138,7 @@ These hold for any rulings and any tables. They start from the forms, rows and r
 - **Bylines.** The search for an article's columnist fails if any byline has a name of more than 80 characters. That `check` then stops, that a shorter name is taken, and that no other line is skipped are only tested.
 - **Rulings.** A new ruling never replaces or removes another. A withdrawal removes that one ruling, and takes from each form just the base word that it gave. The verdict on a form stays the same, unless the ruling gave that form or was the name that it lacked a capital for. Listing those forms is only tested. A command that adds rulings saves all those that it read as well, and `withdraw` saves all but one. That they're the rulings that were typed is only tested.
 - **Sheets.** `apply` saves at most once, and never in a dry run or if a row was read as faulty. What it saves has every ruling that it read, each ruling that a row marks, and no other but the corrections below. With those rulings, each form that's marked `w`, `n` or `d` is accepted, with its row's ruling among its base words, and for `d` that's for the row's columnist. Reading what a row asks for, naming the faulty rows, and that a sheet with none is taken are only tested. `sheet` saves nothing, and gets its new words from the same function as `check`. That it prints them all is only tested.
-- **Corrections.** `reject` and `apply` save at most once, so a slip and its correction go in one save. In it, each new slip's correction that's one word with no capital is settled, for everyone or as a columnist's dialect. The only words that are added without being typed or marked as words are such corrections. Each was new for every writer once the other rulings were made, so none is a dialect spelling or one of its forms. Adding one never conflicts with a ruling, and changes or removes none. Telling what's one word or a capital, and that each correction counts those before it, are only tested.
+- **Corrections.** `reject` and `apply` save at most once, so a slip and its correction go in one save. In it, each new slip's correction that's one word with no capital is settled, for everyone or as a columnist's dialect. The only words that are added without being typed or marked as words are such corrections. None of them is a dialect spelling, and each was new for every writer when the corrections were begun. Adding one never conflicts with a ruling, and changes or removes none. Telling what's one word or a capital, that corrections come after all the other rulings, and that each counts those before it are only tested.
 
 The proofs are about calls that finish, and don't rule out a panic or running out of memory.
 
