@@ -127,18 +127,18 @@ Each correction that's accepted gets one line, after those for the other rulings
 The word is then an ordinary ruling, with its changed first letters and endings, and is listed and withdrawn by itself. Withdrawing the slip leaves the word, and withdrawing the word leaves the slip. Repeating a slip does nothing, and the corrections of slips that were already saved stay as they are.
 
 ## What's proved
-These hold for any rulings and any tables. They start from the forms, rows and rulings that were read, and stop before anything is laid out as text or written to a file.
+These hold for any rulings and any tables. They start from the forms, rows and rulings as they were read, and stop before anything is printed or written to a file. The steps before and after are [only tested](#whats-only-tested).
 - **Base words.** The base words that are found for a form are exactly those that the tables turn into it. For a row with `before`, telling which letter comes next is only tested.
-- **Settled words.** A word that has a ruling is never judged to be new for a writer whom the ruling is for. A form is accepted or called a slip exactly when a ruling covers one of its base words. It then comes with every accepted base word, and no other. The only other form that isn't new is a name without its capital.
-- **Two base words.** A remark is made exactly when two different accepted words give a form, even if it's a slip. What the remark says, and that the report includes it, are only tested.
-- **Slips.** A form is called a slip exactly when a slip reaches it and doesn't give way, by the rule in NOTES.md, and it comes with every such slip. Nobody is told to correct a word that was itself accepted for them, and apart from that, a rejected word is always called a slip. Any other form is accepted if an accepted word gives it by way of no rejected spelling.
-- **New words.** A form that's new for someone who wrote it gets exactly one row in the query list, and no other form gets any. The row has just the places where the form was new. It has every base word except those that have themselves been rejected, and is filed under one of them. `explain` gets a new form's base words from the same function.
-- **Dialect.** Rulings for one columnist make no difference to the verdict on anyone else's form. Whether and how often that columnist used those spellings in earlier issues makes no difference to anyone else's departures, and nor do earlier slips.
-- **Departures.** Among the spellings that were found to be alike, a form departs from the one that NOTES.md says, with the right count and last issue. Whether two spellings are alike is only tested.
-- **Bylines.** The search for an article's columnist fails if any byline has a name of more than 80 characters. That `check` then stops, that a shorter name is taken, and that no other line is skipped are only tested.
-- **Rulings.** A new ruling never replaces or removes another. A withdrawal removes that one ruling, and takes from each form just the base word that it gave. The verdict on a form stays the same, unless the ruling gave that form or was the name that it lacked a capital for. Listing those forms is only tested. A command that adds rulings saves all those that it read as well, and `withdraw` saves all but one. That they're the rulings that were typed is only tested.
-- **Sheets.** `apply` saves at most once, and never in a dry run or if a row was read as faulty. What it saves has every ruling that it read, each ruling that a row marks, and no other but the corrections below. With those rulings, each form that's marked `w`, `n` or `d` is accepted, with its row's ruling among its base words, and for `d` that's for the row's columnist. Reading what a row asks for, naming the faulty rows, and that a sheet with none is taken are only tested. `sheet` saves nothing, and gets its new words from the same function as `check`. That it prints them all is only tested.
-- **Corrections.** `reject` and `apply` save at most once, so a slip and its correction go in one save. In it, each new slip's correction that's one word with no capital is settled, for everyone or as a columnist's dialect. The only words that are added without being typed or marked as words are such corrections. None of them is a dialect spelling, and each was new for every writer when the corrections were begun. Adding one never conflicts with a ruling, and changes or removes none. Telling what's one word or a capital, that corrections come after all the other rulings, and that each counts those before it are only tested.
+- **Settled words.** A word that has a ruling is never new for a writer whom the ruling is for. A form is accepted or called a slip exactly when a ruling covers one of its base words. It then comes with every accepted base word, and no other. Any other form is new, unless it's a name without its capital.
+- **Two base words.** A form is picked out as having more than one base word exactly when two different accepted words give it, even if it's a slip.
+- **Slips.** A form is called a slip exactly when a rejected word gives it and no other ruling overrides that, by the rules in NOTES.md. It comes with every such rejected word. A word that was itself accepted for a writer is never a slip for them. Apart from that, a rejected word always is. Any other form of an accepted word is accepted, unless that word plus its ending was rejected.
+- **New words.** A form that's new for someone who wrote it gets exactly one row in the query list, and no other form gets any. The row has just the places where the form was new. It has every base word except those that have themselves been rejected, and is filed under one of them. `sheet` and `explain` use the same code.
+- **Dialect.** One columnist's dialect spellings make no difference to whether anyone else's form is accepted, a slip or new. Nor does that columnist's use of them in earlier issues change anyone else's departures.
+- **Departures.** Among the earlier spellings that are like it, a form departs from the one that NOTES.md says, and earlier slips count for nothing. The count and the last issue are right, given each form's totals from the earlier issues. Adding up those totals, and telling whether two spellings are alike, are only tested.
+- **Bylines.** An article is refused if a byline has a name of more than 80 characters. That `check` then stops, that a shorter name is taken, and that no other line is skipped are only tested.
+- **Rulings.** A command that adds rulings keeps all those that were there, unchanged. `withdraw` removes one ruling and keeps the rest. Each form then loses just the base word that this ruling gave it. A form that it didn't give is judged as before, unless it's the withdrawn name without its capital. That the rulings added or withdrawn are those that were typed is only tested.
+- **Sheets.** `sheet` saves nothing. `apply` saves at most once, and never in a dry run or if a row was read as faulty. It keeps every ruling that was there, adds each one that a row marks, and adds no other but the corrections below. Each form that's marked `w`, `n` or `d` is then accepted from its row's base word, and for `d` that's for the row's columnist. Naming the faulty rows, and that a sheet with none is taken, are only tested.
+- **Corrections.** A slip and its accepted correction go in one save, and accepting the correction never conflicts with, changes or removes a ruling. The only words that are added without being typed or marked as words are new slips' corrections. Each is one word with no capital, was new for every writer, and isn't a dialect spelling, though one of its forms may be spelled like one. A correction that's one word with no capital is left out only if a ruling already covers it. That needn't mean that it's accepted: it may be a slip, a name without its capital, or one columnist's dialect, and so still new for the others. Telling what's one word or a capital, that corrections come after all the other rulings, and that each counts those before it are only tested.
 
 The proofs are about calls that finish, and don't rule out a panic or running out of memory.
 
