@@ -1677,3 +1677,17 @@ test "any correction can be typed or marked beside any ruling, as the model says
     expect_corrections_as_modeled([], [slip, beside])
   }
 }
+
+test "a second correction or columnist doesn't replace the first" with scenarios {
+  (command, option) = each(
+    ("reject tim --for tîm llythr --for llythyr", "--for"),
+    ("dialect isio --by Mair moyn --by Dai", "--by"),
+  )
+
+  with_wordbook(() => {
+    ran = run_command(command)
+    expect (ran.exit_code, ran.stdout) == (2, "")
+    expect ran.stderr.contains("{option} was given twice")
+    expect read_file("wordbook/rulings.json") is none
+  })
+}
