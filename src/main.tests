@@ -1691,3 +1691,44 @@ test "a second correction or columnist doesn't replace the first" with scenarios
     expect read_file("wordbook/rulings.json") is none
   })
 }
+
+const every_command: List<Text> = [
+  "init", "check 1 a", "sheet 1 a", "apply marked", "accept ci", "name Bangor", "dialect ci",
+  "reject ci", "withdraw haf", "explain ci", "list",
+]
+
+// The options are taken from each command's help, so one that's added later is tried too.
+test "no option takes two values, even the same one, but any flag may be repeated" with scenarios {
+  command = each(every_command)
+  with_wordbook(() => {
+    write_file("a", "ci")
+    write_sheet("marked", ["w|ci"])
+    run_all(["name Haf"])
+    saved = read_file("wordbook/rulings.json")
+    help = output_of("{command} --help").lines().filter(line => line.starts_with("  --"))
+    expect help.size > 0
+    for line in help {
+      (option, value) = line.trim().cut_text("  ").0.cut(' ')
+      if value is none {
+        expect run_command("{command} {option} {option}").exit_code == 0
+        write_file("wordbook/rulings.json", saved else panic("Haf was saved"))
+        continue
+      }
+
+      var lines = ["wordbook", "other"].flat_map(second => [
+        "{command} {option} wordbook {option} {second}",
+        "{command} {option}={second} {option}=wordbook",
+      ])
+
+      if option == "--book" { lines.push("--book other {command} --book wordbook") }
+      for twice in lines {
+        ran = run_command(twice)
+        expect (ran.exit_code, ran.stdout) == (2, "")
+        expect ran.stderr.contains("{option} was given twice")
+      }
+    }
+
+    expect read_file("wordbook/rulings.json") == saved
+    expect ["wordbook/issues/1.json", "other/changes.txt"].all(file => read_file(file) is none)
+  })
+}
