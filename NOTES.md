@@ -19,6 +19,7 @@
 13. A sheet has exactly the forms and base words that `check` asks about.
 14. A slip and its accepted correction are saved together or not at all.
 15. Accepting a correction never changes or removes a ruling, and never makes a command fail that would have succeeded.
+16. A command never drops one of two values that we gave for an option.
 
 ## Other rules
 Reading

@@ -57,7 +57,7 @@ A file name that's repeated in one `check` or `sheet` is read once, where it fir
 
 An issue is a whole number, and lower numbers are earlier.
 
-Everything is kept in ./wordbook, or in `--book FOLDER`. Volunteers edit changes.txt and endings.txt there, and [each](starter/changes.txt) [file](starter/endings.txt) explains its format. The exit code is 0 even if there are queries, 1 if something is refused or can't be read or saved, 2 for a wrong command line, and 3 if the output was lost.
+Everything is kept in ./wordbook, or in `--book FOLDER`. Volunteers edit changes.txt and endings.txt there, and [each](starter/changes.txt) [file](starter/endings.txt) explains its format. The exit code is 0 even if there are queries, 1 if something is refused or can't be read or saved, 2 for a wrong command line, and 3 if the output was lost. Giving `--for`, `--by` or `--book` twice is a wrong command line, even with the same value, and saves nothing. Other options may repeat.
 
 Each ruling in rulings.json is read as if it had just been typed, so *Cath* edited in as a word is *cath*, and rulings that become the same are one. If two conflict, every command that reads the file refuses it and names the word, as in `it has two rulings on cath`. To mend it, open rulings.json in a text editor, find the entries for that word, which may have capitals or a ligature, and delete the one that you don't want, from its `{` to its `}`, with the comma between it and its neighbor. A ruling that couldn't have been typed, such as one on two words, is refused too: correct it or delete it.
 

@@ -108,7 +108,7 @@ fn printable(output: Str) -> Text {
 }
 
 fn main() -> u8 {
-  options = cli.read<Options>("wordbook") catch e { return cli.report(e) }
+  options = cli.read<Options>("wordbook", reject_repeats: true) catch e { return cli.report(e) }
   output = run(options) catch e {
     messages: List<Text> = match e {
       Problem(problem) => [problem.message]
