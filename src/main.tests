@@ -1732,3 +1732,30 @@ test "no option takes two values, even the same one, but any flag may be repeate
     expect ["wordbook/issues/1.json", "other/changes.txt"].all(file => read_file(file) is none)
   })
 }
+
+test "a correction that's a changed form of its slip is accepted" with scenarios {
+  with_wordbook(() => {
+    expect_lines("reject gwyneb --for wyneb", [
+      "gwyneb is now a slip for wyneb.",
+      "wyneb is now a word.",
+    ])
+
+    write_file("a", "wyneb, Wyneb, ngwyneb")
+    expect remarks_in(output_of("check 1 a"), "Slips")
+      == ["from gwyneb (nasal g→ng), a slip for wyneb"]
+  })
+}
+
+test "a saved slip's correction is new in every command, and in earlier issues" with scenarios {
+  with_wordbook(() => {
+    write_rulings([("gallt", `{"slip": "Allt"}`)])
+    write_file("a", "allt, gallt")
+    write_file("b", "âllt")
+    expect_lines("reject gallt --for Allt", ["gallt is already a slip for Allt."])
+    expect_lines("explain allt", ["allt is new. Its base word could be:", "  allt  as it stands"])
+    expect sheet_rows("sheet 1 a") == ["|allt|allt|||1|a:1 allt||"]
+    expect remarks_in(output_of("check 1 a"), "Slips") == ["a slip for Allt"]
+    expect remarks_in(output_of("check 2 b"), "Spellings") == ["earlier allt ×1, last in issue 1"]
+    expect output_of("withdraw gallt").lines()[2..] == ["  gallt  will be asked about again"]
+  })
+}
