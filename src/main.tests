@@ -2,7 +2,7 @@
 import server/scenarios {
   check_all_or_nothing, check_concurrent, read_file, run_command, write_file,
 }
-import ./model { Correction, Entry, Mark, Step, Use, Writer, Written }
+import ./model { Correction, Entry, Given, Mark, Step, Use, Writer, Written }
 import ./samples
 
 // Runs a command that has to succeed, and returns what it printed.
@@ -480,18 +480,24 @@ fn expect_queries_as_modeled(report: Str, article: [Written], entries: [Entry]) 
   expect asked.sorted() == new.map(written => written.form).sorted()
 }
 
-fn expect_explanation_as_modeled(written: Written, entries: [Entry]) {
+// Returns the explanation, once its first line has been checked.
+fn explained_as_modeled(written: Written, entries: [Entry]) -> Text {
   by = if written.writer == :unsigned { "" } else { " --by {written.writer}" }
   explanation = output_of("explain {written.typed()}{by}")
-  standing = written.standing(entries)
   expect explanation.lines()[0]
-    == "{written.form} is " + match standing {
+    == "{written.form} is " + match written.standing(entries) {
       :new => "new. Its base word could be:"
       :accepted => "accepted."
       :rejected | :changed_slip => "reported as a slip."
       :lower_case_name => "the name {capitalized(written.form)} without its capital."
     }
 
+  explanation
+}
+
+fn expect_explanation_as_modeled(written: Written, entries: [Entry]) {
+  explanation = explained_as_modeled(written, entries)
+  standing = written.standing(entries)
   var slips = explanation.lines()[1..].map(row => row.trim().cut(' ').0.lower_ascii())
   bases = slips.split_off(explanation.count("(a slip)"))
   expect slips.sorted() == written.slips(entries).keys().sorted()
@@ -1620,7 +1626,8 @@ fn expect_corrections_as_modeled(typed: [Corrected], marked: [Corrected]) {
         if is_new { asked.push(correction) }
       }
 
-      expect output_of(command).lines()[1..].join("\n") == lines_for(edit entries, asked).join("\n")
+      expect output_of(command).lines()[1..].join("\n")
+        == lines_for(edit entries, given, asked).join("\n")
     }
 
     var rows = List<Text>(), different = List<Entry>(), asked = List<Correction>()
@@ -1640,7 +1647,7 @@ fn expect_corrections_as_modeled(typed: [Corrected], marked: [Corrected]) {
 
     write_sheet("marked", rows)
     expect output_of("apply marked").lines()[different.size..].join("\n")
-      == (lines_for(edit entries, asked) + ["Unmarked rows: 0."]).join("\n")
+      == (lines_for(edit entries, given, asked) + ["Unmarked rows: 0."]).join("\n")
 
     listings = entries.map(
       entry => entry.listing()
@@ -1649,11 +1656,17 @@ fn expect_corrections_as_modeled(typed: [Corrected], marked: [Corrected]) {
 
     expect output_of("list").lines().map(row => row.words().list().join(" ")).sorted()
       == listings.sorted()
+
+    for _, correction in given {
+      form = correction.word.name
+      written = Written { form, has_capital: correction.shape == :with_capital, writer: :dai }
+      _ = explained_as_modeled(written, model.bearing_on(form, entries, given))
+    }
   })
 }
 
-fn lines_for(edit entries: List<Entry>, asked: [Correction]) -> List<Text> {
-  model.accept_corrections(edit entries, asked).map(word => "{word} is now a word.")
+fn lines_for(edit entries: List<Entry>, given: Given, asked: [Correction]) -> List<Text> {
+  model.accept_corrections(edit entries, given, asked).map(word => "{word} is now a word.")
 }
 
 test "after any rulings, any sheet's corrections are accepted as the model says" (
@@ -1676,6 +1689,12 @@ test "any correction can be typed or marked beside any ruling, as the model says
   } else {
     expect_corrections_as_modeled([], [slip, beside])
   }
+}
+
+test "any slip can have any correction, as the model says" with scenarios {
+  slip = Entry { word: each(model.Word.all), sort: :slip }
+  correction = Correction { word: each(model.Word.all), shape: each(model.Shape.all) }
+  expect_corrections_as_modeled([(slip, correction)], [])
 }
 
 test "a second correction or columnist doesn't replace the first" with scenarios {

@@ -281,12 +281,30 @@ pub fn Correction.typed(self) -> Text {
   }
 }
 
+// Each slip's correction.
+pub type Given = Map<Word, Correction>
+
+// The entries that a form is judged by. A slip has no say on another spelling that's its
+// correction.
+pub fn bearing_on(form: Str, entries: [Entry], given: Given) -> List<Entry> {
+  entries.filter(
+    entry => entry.sort != :slip
+      or entry.word.name == form
+      or given[entry.word].typed().lower_ascii() != form
+  )
+}
+
 // Adds the corrections of some new slips to entries that have those slips, and returns the words.
-pub fn accept_corrections(edit entries: List<Entry>, given: [Correction]) -> List<Word> {
+pub fn accept_corrections(
+  edit entries: List<Entry>,
+  given: Given,
+  asked: [Correction],
+) -> List<Word> {
   var accepted = List<Word>()
-  for Correction { word, shape } in given {
+  for Correction { word, shape } in asked {
+    bearing = bearing_on(word.name, entries, given)
     is_new_for_all = Writer.all.all(
-      writer => Written { form: word.name, has_capital: false, writer }.standing(entries) == :new
+      writer => Written { form: word.name, has_capital: false, writer }.standing(bearing) == :new
     )
 
     if shape == :plain and is_new_for_all {

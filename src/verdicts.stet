@@ -1,4 +1,5 @@
 // Decides what a form is, by the rulings that apply to whoever wrote it.
+import unicode
 import ./book { Book, Ruling, Scope, Subject }
 import ./derivations { Derivation }
 import ./tables { Tables }
@@ -20,6 +21,11 @@ pub type Verdict =
 // Whether a ruling is meant for this writer.
 spec fn is_for(ruling: Ruling, usage: Usage) -> Bool {
   if ruling.kind is :dialect(columnist) { usage.columnist == columnist.key } else { true }
+}
+
+// Whether the ruling is a slip, and `word` is the spelling that it tells people to write.
+pub spec fn advises(ruling: Ruling, word: Text) -> Bool {
+  ruling.kind is :slip(some(correction)) and Form.of(unicode.trim(correction)).word == word
 }
 
 // Whether the reading's ruling is in the book, and reaches this usage by the reading's derivation.
@@ -129,6 +135,13 @@ pub fn judge(rulings: Book, grammar: Tables, usage: Usage) -> Verdict {
 
   // Nor is anyone told to correct a good form of an accepted word, whatever slips also give it.
   claim if is_good(rulings, grammar, usage) { result is :accepted(_) }
+
+  // Nor to correct a slip's changed form to itself.
+  claim if result is :slip(slips, _) {
+    every slip in slips {
+      slip.ruling.word == usage.form.word or not advises(slip.ruling, usage.form.word)
+    }
+  }
 
   // A form is accepted or a slip exactly when some ruling reaches it.
   claim (result is :accepted(_) | :slip(_, _))
@@ -407,6 +420,25 @@ pub proof fn withdrawal_hides_no_change(
   accepted = readings(was, candidates, usage).filter(reading => reading.ruling.kind is not :slip(_))
   prove rejects(was, usage.form.word) == rejects(now, usage.form.word)
   prove is_good_form(was, usage.form.word, accepted) == is_good_form(now, usage.form.word, accepted)
+}
+
+// A slip makes no difference to the verdict on its correction, if that's another spelling.
+pub proof fn correction_ignores_its_slip(
+  was: Book,
+  now: Book,
+  grammar: Tables,
+  slip: Ruling,
+  usage: Usage,
+) {
+  require was.rulings.get(slip.subject()) == slip, not now.rulings.has(slip.subject())
+  require every other: Subject {
+    other == slip.subject() or now.rulings.get(other) == was.rulings.get(other)
+  }
+
+  require advises(slip, usage.form.word), slip.word != usage.form.word
+  claim judge(was, grammar, usage) == judge(now, grammar, usage)
+
+  withdrawal_hides_no_change(was, now, grammar, slip.subject(), usage)
 }
 
 pub spec fn only_adds_words(was: Book, now: Book) -> Bool {
