@@ -20,6 +20,7 @@
 14. A slip and its accepted correction are saved together or not at all.
 15. Accepting a correction never changes or removes a ruling, and never makes a command fail that would have succeeded.
 16. A command never drops one of two values that we gave for an option.
+17. A slip's changed forms never include its own correction.
 
 ## Other rules
 Reading
@@ -46,6 +47,7 @@ Rulings
 - A slip's correction may be the word itself. So a saved `reject ﬀordd --for ffordd` is "ffordd, a slip for ffordd", and conflicts with an accepted *ffordd*.
 - A word and a name can share a spelling, as *haf* and *Haf* do. A name in lower case is listed as a slip if no other ruling covers it.
 - Names and slips change their first letters, but take no endings.
+- A slip has no say on a changed form that's its correction, whatever the correction's capitals or the spaces around it. Nor does it then count as a rejected spelling on the way from an accepted word. Another slip may still give that form.
 - A rejected form is a slip even if the tables derive it from an accepted word, and its row among the slips names no base word.
 - A slip's changed form is accepted if an accepted word, name or dialect spelling gives it for that writer, unless that word plus its ending is itself rejected. So *flaen* is a form of *blaen* even if *mlaen* is rejected, but if *cathau* is rejected, *gathau* is a slip, and is shown with both *cathau* and *cath*. One accepted word is enough, and the form is then shown with all that give it.
 - A slip that two accepted words give is also listed among the forms with more than one base word.

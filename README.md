@@ -117,7 +117,7 @@ Giving a correction accepts it, so it isn't asked about once the article is put 
 When `reject --for` or a sheet's `s` row makes a new slip, its correction is accepted as by `accept`, if:
 - it's one word that `accept` would take, so *yn ôl* and *mae'r* are only remembered;
 - it has no capital letter, since a name can't be told from the start of a sentence;
-- `explain` would still call it new, once the slips and the sheet's marked rulings are made. So with *cath* accepted, *gath* adds nothing;
+- `explain` would still call it new, once the slips and the sheet's marked rulings are made. So with *cath* accepted, *gath* adds nothing. A slip's changed forms leave out its own correction, so `reject gwyneb --for wyneb` accepts *wyneb*;
 - and it isn't a columnist's dialect spelling or one of its forms, which would then be the rule for everyone. Use `accept` if that's what you want.
 
 A sheet's corrections are taken last, in the order of their rows, and each counts those accepted before it. So after *capel*, *gapel* adds nothing. They play no part in which rows are faulty.
@@ -131,7 +131,7 @@ These hold for any rulings and any tables. They start from the forms, rows and r
 - **Base words.** The base words that are found for a form are exactly those that the tables turn into it. For a row with `before`, telling which letter comes next is only tested.
 - **Settled words.** A word that has a ruling is never new for a writer whom the ruling is for. A form is accepted or called a slip exactly when a ruling covers one of its base words. It then comes with every accepted base word, and no other. Any other form is new, unless it's a name without its capital.
 - **Two base words.** A form is picked out as having more than one base word exactly when two different accepted words give it, even if it's a slip.
-- **Slips.** A form is called a slip exactly when a rejected word gives it and no other ruling overrides that, by the rules in NOTES.md. It comes with every such rejected word. A word that was itself accepted for a writer is never a slip for them. Apart from that, a rejected word always is. Any other form of an accepted word is accepted, unless that word plus its ending was rejected.
+- **Slips.** A form is called a slip exactly when a rejected word gives it and no other ruling overrides that, by the rules in NOTES.md. It comes with every such rejected word. A word that was itself accepted for a writer is never a slip for them. Apart from that, a rejected word always is. Any other form of an accepted word is accepted, unless that word plus its ending was rejected. A slip makes no difference to whether its correction is accepted, a slip or new, if that's a different spelling. Telling capitals and spaces from spelling is only tested.
 - **New words.** A form that's new for someone who wrote it gets exactly one row in the query list, and no other form gets any. The row has just the places where the form was new. It has every base word except those that have themselves been rejected, and is filed under one of them. `sheet` and `explain` use the same code.
 - **Dialect.** One columnist's dialect spellings make no difference to whether anyone else's form is accepted, a slip or new. Nor does that columnist's use of them in earlier issues change anyone else's departures.
 - **Departures.** Among the earlier spellings that are like it, a form departs from the one that NOTES.md says, and earlier slips count for nothing. The count and the last issue are right, given each form's totals from the earlier issues. Adding up those totals, and telling whether two spellings are alike, are only tested.

@@ -2,7 +2,7 @@
 import json { Json }
 import unicode
 import ./letters
-import ./words
+import ./words { Form }
 
 // Two bylines name the same columnist if they have the same key.
 pub data Columnist { name: Text, key: Text }
@@ -49,6 +49,12 @@ pub fn Ruling.subject(self) -> Subject {
 // columnist's name was typed.
 pub fn Ruling.repeats(self, earlier: Ruling) -> Bool {
   earlier == self or earlier.kind is :dialect(_)
+}
+
+// Returns a slip's correction as an article's form would have it.
+pub fn Ruling.corrected_form(self) -> Form? {
+  :slip(some(correction)) = @kind else return none
+  Form.of(unicode.trim(correction))
 }
 
 pub fn Book.new() -> Book { Book { rulings: Map() } }

@@ -26,8 +26,13 @@ test "a correction that's settled already adds nothing" {
 }
 
 test "a correction adds nothing if the new slips make a slip of it" {
-  expect accepted_for([("cath", each("cath", "gath"))]) == []
+  expect accepted_for([("cath", "cath")]) == []
   expect accepted_for([("x", "gath"), ("cath", "ci")]) == ["ci"]
+}
+
+test "a correction is accepted if only its own slip would have given it" {
+  expect accepted_for([("cath", "gath")]) == ["gath"]
+  expect accepted_for([("bodd", "fodd"), ("modd", "fodd")]) == ["fodd"]
 }
 
 test "each correction counts those before it, and not those after it" {

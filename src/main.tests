@@ -1769,12 +1769,13 @@ test "a saved slip's correction is new in every command, and in earlier issues" 
   with_wordbook(() => {
     write_rulings([("gallt", `{"slip": "Allt"}`)])
     write_file("a", "allt, gallt")
-    write_file("b", "âllt")
     expect_lines("reject gallt --for Allt", ["gallt is already a slip for Allt."])
     expect_lines("explain allt", ["allt is new. Its base word could be:", "  allt  as it stands"])
     expect sheet_rows("sheet 1 a") == ["|allt|allt|||1|a:1 allt||"]
     expect remarks_in(output_of("check 1 a"), "Slips") == ["a slip for Allt"]
-    expect remarks_in(output_of("check 2 b"), "Spellings") == ["earlier allt ×1, last in issue 1"]
+
+    write_file("a", "âllt")
+    expect remarks_in(output_of("check 2 a"), "Spellings") == ["earlier allt ×1, last in issue 1"]
     expect output_of("withdraw gallt").lines()[2..] == ["  gallt  will be asked about again"]
   })
 }

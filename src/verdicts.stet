@@ -38,6 +38,7 @@ spec fn is_in_force(rulings: Book, usage: Usage, reading: Reading) -> Bool {
       :word | :dialect(_) => true
       :name(_) => reading.derivation.ending is none and usage.form.is_capitalized
       :slip(_) => reading.derivation.ending is none
+        and (ruling.word == usage.form.word or not advises(ruling, usage.form.word))
     }
 }
 
@@ -47,11 +48,13 @@ spec fn reaches(rulings: Book, grammar: Tables, usage: Usage, reading: Reading) 
     and is_in_force(rulings, usage, reading)
 }
 
-// Whether the derivation gives its base word an ending, and so makes a rejected spelling.
-spec fn is_by_way_of_slip(rulings: Book, derivation: Derivation) -> Bool {
-  derivation.ending is not none and any spelling: Text {
-    derivations.ending_gives(derivation.ending, derivation.base, spelling)
-      and is_rejected(rulings, spelling)
+// Whether the derivation gives its base word an ending, and so makes a rejected spelling whose
+// correction isn't `word`.
+spec fn is_by_way_of_slip(rulings: Book, derivation: Derivation, word: Text) -> Bool {
+  derivation.ending is not none and any _, slip in rulings.rulings {
+    derivations.ending_gives(derivation.ending, derivation.base, slip.word)
+      and slip.kind is :slip(_)
+      and not advises(slip, word)
   }
 }
 
@@ -60,7 +63,7 @@ spec fn is_good(rulings: Book, grammar: Tables, usage: Usage) -> Bool {
   not is_rejected(rulings, usage.form.word) and any reading: Reading {
     reaches(rulings, grammar, usage, reading)
       and reading.ruling.kind is not :slip(_)
-      and not is_by_way_of_slip(rulings, reading.derivation)
+      and not is_by_way_of_slip(rulings, reading.derivation, usage.form.word)
   }
 }
 
@@ -223,8 +226,19 @@ fn is_good_form(rulings: Book, word: Str, accepted: [Reading]) -> Bool {
   not rejects(rulings, word)
     and accepted.any(
       reading => reading.derivation.ending is none
-        or not rejects(rulings, reading.derivation.with_ending())
+        or not passes_on_slip(rulings, reading.derivation.with_ending(), word)
     )
+}
+
+// Whether `spelling` is rejected, and so is `word`, which is one of its forms.
+fn passes_on_slip(rulings: Book, spelling: Str, word: Str) -> Bool {
+  ruling = rulings.rulings.get(Subject { word: spelling, scope: :paper }) else return false
+  ruling.kind is :slip(_) and not leaves_out(ruling, word)
+}
+
+// A slip's changed forms leave out its correction.
+fn leaves_out(ruling: Ruling, word: Str) -> Bool {
+  ruling.word != word and ruling.corrected_form() is some(corrected) and corrected.word == word
 }
 
 pub fn rejects(rulings: Book, word: Str) -> Bool {
@@ -265,9 +279,9 @@ fn readings(rulings: Book, candidates: [Derivation], usage: Usage) -> List<Readi
       == (candidates.has(reading.derivation) and is_in_force(rulings, usage, reading))
   }
 
-  // A slip on the first candidate comes first.
+  // A slip on the form itself comes first, if that's the first candidate.
   claim if candidates.first() is some(derivation)
-      and derivation.ending is none
+      and derivation == Derivation { base: usage.form.word }
       and is_rejected(rulings, derivation.base) {
     result.first() is some(first)
       and first.derivation == derivation
@@ -294,24 +308,35 @@ fn readings_by(rulings: Book, derivation: Derivation, usage: Usage) -> List<Read
       == (reading.derivation == derivation and is_in_force(rulings, usage, reading))
   }
 
-  claim if derivation.ending is none and is_rejected(rulings, derivation.base) {
+  claim if derivation == Derivation { base: usage.form.word }
+      and is_rejected(rulings, derivation.base) {
     result.first() is some(first)
       and first.derivation == derivation
       and first.ruling.kind is :slip(_)
   }
 
   var found = List<Reading>()
-  add_reading(edit found, rulings, :paper, derivation)
-  if usage.form.is_capitalized { add_reading(edit found, rulings, :names, derivation) }
+  add_reading(edit found, rulings, :paper, derivation, usage.form)
+  if usage.form.is_capitalized {
+    add_reading(edit found, rulings, :names, derivation, usage.form)
+  }
+
   if usage.columnist is some(key) {
-    add_reading(edit found, rulings, :columnist(key), derivation)
+    add_reading(edit found, rulings, :columnist(key), derivation, usage.form)
   }
 
   found
 }
 
-fn add_reading(edit found: List<Reading>, rulings: Book, scope: Scope, derivation: Derivation) {
+fn add_reading(
+  edit found: List<Reading>,
+  rulings: Book,
+  scope: Scope,
+  derivation: Derivation,
+  form: Form,
+) {
   ruling = rulings.rulings.get(Subject { word: derivation.base, scope }) else return
+  if leaves_out(ruling, form.word) { return }
 
   // With endings, the name Siôn would hide Sioned, and a slip would hide real words.
   if derivation.ending is none or ruling.kind is :word | :dialect(_) {
@@ -402,7 +427,8 @@ pub proof fn withdrawal_hides_no_change(
   }
 
   prove every derivation in candidates {
-    rejects(was, derivation.with_ending()) == rejects(now, derivation.with_ending())
+    passes_on_slip(was, derivation.with_ending(), usage.form.word)
+      == passes_on_slip(now, derivation.with_ending(), usage.form.word)
   } by {
     derivations.passes_through(grammar, derivation, usage.form.word)
     midway = Derivation { base: derivation.with_ending(), change: derivation.change }

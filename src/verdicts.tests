@@ -72,3 +72,18 @@ test "a form stays a slip if each accepted word gives it by way of a rejected sp
   expect verdict(book_of(rulings), "ganodd") == "slip canodd canu"
   expect verdict(book_of(rulings + [("gano", Kind.word)]), "ganodd") == "gano canu"
 }
+
+test "a slip's changed forms leave out its correction, whatever its capitals or outer spaces" {
+  rulings = book_of([("cath", :slip(each("gath", "Gath", "GATH", " gath\u{a0}")))])
+  expect verdict(rulings, each("gath", "Gath")) == "?"
+  expect verdict(rulings, each("cath", "chath")) == "slip cath"
+}
+
+test "another slip still gives a slip's correction" {
+  expect verdict(book_of([("bodd", :slip("fodd")), ("modd", :slip(none))]), "fodd") == "slip modd"
+}
+
+test "a correction is a good form of an accepted word, even by way of its own slip" {
+  rulings = book_of([("modd", :word), ("moddau", :slip("foddau")), ("boddau", :slip(none))])
+  expect verdict(rulings, "foddau") == "modd"
+}
