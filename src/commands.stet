@@ -10,6 +10,7 @@ import ./outcome
 import ./parse
 import ./problem { Problem, Problems }
 import ./report
+import ./requests { Request }
 import ./standing
 import ./verdicts { Usage }
 import ./words { Form }
@@ -67,18 +68,18 @@ pub fn apply(path: Path, file: Str, rows: [Row], is_dry_run: Bool) -> Text {
   output
 }
 
-pub fn accept(path: Path, typed: [Text]) -> Text { record(path, rulings_on(typed, :word)) }
+pub fn accept(path: Path, typed: [Text]) -> Text { record(path, requests_on(typed, :word)) }
 
 pub fn accept_names(path: Path, typed: [Text]) -> Text {
-  record(path, typed.map(name => parse.name_ruling(name)))
+  record(path, typed.map(name => Request.of(parse.name_ruling(name), name)))
 }
 
 pub fn accept_dialect(path: Path, typed: [Text], columnist: Str) -> Text {
-  record(path, rulings_on(typed, :dialect(parse.columnist(columnist))))
+  record(path, requests_on(typed, :dialect(parse.columnist(columnist))))
 }
 
 pub fn reject(path: Path, typed: [Text], correction: Text?) -> Text {
-  record(path, rulings_on(typed, :slip(correction.map(text => parse.correction(text)))))
+  record(path, requests_on(typed, :slip(correction.map(text => parse.correction(text)))))
 }
 
 pub fn withdraw(path: Path, typed: Str, is_name: Bool, columnist: Text?) -> Text {
@@ -132,27 +133,27 @@ pub fn list(path: Path) -> Text {
 }
 
 // Saves all of the rulings and the corrections that they accept, or none if one is refused.
-fn record(path: Path, new_rulings: [Ruling]) -> Text {
+fn record(path: Path, asked: [Request]) -> Text {
   // What's saved has every ruling that the folder had, and one on each new subject.
   claim before folder.Folder.save_rulings(opened, saved) {
     (every subject, was in opened.rulings.rulings { saved.rulings.get(subject) == was })
-      and every ruling in new_rulings { saved.rulings.has(ruling.subject()) }
+      and every request in asked { saved.rulings.has(request.ruling.subject()) }
   }
 
   // That one save settles each new slip's correction. It has no other ruling that wasn't typed, and
   // no correction that's someone's dialect spelling.
   claim before folder.Folder.save_rulings(opened, saved) {
-    every slip in new_rulings {
-      not corrections.leaves_new(saved, opened.rulings, opened.grammar, slip)
+    every slip in asked {
+      not corrections.leaves_new(saved, opened.rulings, opened.grammar, slip.ruling)
     }
   }
 
   claim before folder.Folder.save_rulings(opened, saved) {
     every subject, ruling in saved.rulings {
       opened.rulings.rulings.has(subject)
-        or new_rulings.has(ruling)
+        or asked.any(request => request.ruling == ruling)
         or (not corrections.is_dialect(saved, ruling.word)
-          and any slip in new_rulings { corrections.asks_for(opened.rulings, slip, ruling) })
+          and any slip in asked { corrections.asks_for(opened.rulings, slip.ruling, ruling) })
     }
   }
 
@@ -160,17 +161,18 @@ fn record(path: Path, new_rulings: [Ruling]) -> Text {
   claim if succeeds { folder.Folder.save_rulings returned _ }
 
   opened = folder.open(path)
+  new_rulings = asked.map(request => request.ruling)
   var rulings = copy opened.rulings, output = ""
-  for ruling in new_rulings {
+  for request in asked {
     invariant every subject, made in rulings.rulings {
       opened.rulings.rulings.has(subject) or new_rulings.has(made)
     }
 
-    is_new = rulings.add(ruling) catch book.AlreadyRuled { ruling: earlier } {
+    is_new = request.grant(edit rulings) catch book.AlreadyRuled { ruling: earlier } {
       fail Problem { message: earlier.refusal() }
     }
 
-    output.add(confirmation(ruling, is_new))
+    output.add(confirmation(request.ruling, is_new))
   }
 
   for word in corrections.accept(edit rulings, opened.rulings, opened.grammar, new_rulings) {
@@ -185,6 +187,6 @@ fn confirmation(ruling: Ruling, is_new: Bool) -> Text {
   "{ruling.spelling()} is {if is_new { "now" } else { "already" }} {ruling.description()}.\n"
 }
 
-fn rulings_on(typed: [Text], kind: Kind) -> List<Ruling> {
-  typed.map(word => parse.ruling(word, kind))
+fn requests_on(typed: [Text], kind: Kind) -> List<Request> {
+  typed.map(word => Request.of(parse.ruling(word, kind), word))
 }

@@ -1,16 +1,12 @@
 // Reads a marked sheet, and says what each row asks for.
-import ./book { Ruling }
 import ./cells
 import ./parse
 import ./problem { Problem }
-import ./verdicts { Usage }
-import ./words { Form }
+import ./requests { Request }
+import ./words
 
 pub data Row { line_number: Int, meaning: Meaning }
 pub type Meaning = unmarked | marked(Request) | faulty(reason: Text)
-
-// A ruling, and the form that was marked. That has a columnist only for a dialect spelling.
-pub data Request { ruling: Ruling, usage: Usage }
 
 // The cells that are read. Any others are for the volunteers.
 data Cells { mark: Text, form: Text, base: Text, columnist: Text, correction: Text }
@@ -53,6 +49,5 @@ fn Cells.meaning(self) -> Meaning {
     else => fail Problem { message: "\"{@mark}\" isn't a mark. Use w, n, d or s" }
   }
 
-  columnist = if ruling.kind is :dialect(writer) { writer.key } else { none }
-  :marked(Request { ruling, usage: Usage { form: Form.of(parse.word(@form)), columnist } })
+  :marked(Request.of(ruling, @form))
 }

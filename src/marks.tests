@@ -1,4 +1,5 @@
 import ./samples
+import ./words { Form }
 
 // Says what each row means. In `text`, a bar stands for a tab.
 fn meanings(text: Str) -> List<Text> {

@@ -1,7 +1,8 @@
 // Works out what a marked sheet does to the rulings, or which of its rows are faulty.
 import ./book { Book, Ruling, Subject }
 import ./corrections
-import ./marks { Request, Row }
+import ./marks { Row }
+import ./requests { Request }
 import ./tables { Tables }
 import ./verdicts
 
@@ -15,6 +16,13 @@ pub data Fault { line_number: Int, reason: Text }
 pub data FaultyRows { faults: List<Fault> }
 
 data FirstMark { line_number: Int, ruling: Ruling }
+
+// The rulings with a sheet's marks made, apart from those that a command would refuse.
+data Draft {
+  rulings: Book,
+  firsts: Map<Subject, FirstMark> = Map(),
+  refusals: Map<Int, Text> = Map(),  // by the row's position
+}
 
 pub spec fn keeps_every_ruling(was: Book, now: Book) -> Bool {
   every subject, ruling in was.rulings { now.rulings.get(subject) == ruling }
@@ -76,20 +84,21 @@ pub fn of(saved: Book, grammar: Tables, rows: [Row]) -> Outcome {
     settles_every_correction(saved, result.rulings, grammar, rows)
   }
 
-  firsts = first_marks(rows)
-  var rulings = with_marks(saved, firsts)
+  var draft = Draft.of(saved, rows)
 
   // A later row can make a slip of an earlier one's form, so all are judged by the whole sheet.
   var faults = List<Fault>()
   for at, row in rows {
-    invariant if faults.is_empty() { meets_every_mark(rulings, grammar, rows[..at]) }
+    invariant if faults.is_empty() { meets_every_mark(draft.rulings, grammar, rows[..at]) }
+    invariant if faults.is_empty() {
+      every i, done in rows[..at] { done.meaning is :unmarked or not draft.refusals.has(i) }
+    }
 
     reason = match row.meaning {
       :unmarked => continue
       :faulty(unreadable) => unreadable
-      :marked(request) => conflict(saved, firsts, request.ruling)
-        else objection(rulings, grammar, request)
-        else continue
+      :marked(request) =>
+        draft.refusals.get(at) else objection(draft.rulings, grammar, request) else continue
     }
 
     faults.push(Fault { line_number: row.line_number, reason })
@@ -98,11 +107,17 @@ pub fn of(saved: Book, grammar: Tables, rows: [Row]) -> Outcome {
   if not faults.is_empty() { fail FaultyRows { faults } }
 
   // Corrections come last, so they can't rescue a faulty row.
-  marked = firsts.map((_, first) => first.ruling)
-  spec uncorrected = rulings
-  corrected = corrections.accept(edit rulings, saved, grammar, marked)
-  proof marks_stay_met(uncorrected, rulings, grammar, rows)
-  Outcome { rulings, marked, corrected }
+  marked = draft.firsts.map((_, first) => first.ruling)
+  prove every row in rows {
+    if row.meaning is :marked(request) and request.ruling.kind is :slip(_) {
+      marked.has(request.ruling)
+    }
+  }
+
+  spec uncorrected = draft.rulings
+  corrected = corrections.accept(edit draft.rulings, saved, grammar, marked)
+  proof marks_stay_met(uncorrected, draft.rulings, grammar, rows)
+  Outcome { rulings: draft.rulings, marked, corrected }
 }
 
 proof fn marks_stay_met(was: Book, now: Book, grammar: Tables, rows: [Row]) {
@@ -116,54 +131,52 @@ proof fn marks_stay_met(was: Book, now: Book, grammar: Tables, rows: [Row]) {
   }
 }
 
-fn first_marks(rows: [Row]) -> Map<Subject, FirstMark> {
-  claim every subject, first in result {
-    first.ruling.subject() == subject and is_marked(rows, first.ruling)
+// Whether each marked row is refused, or else has its ruling made and listed.
+spec fn Draft.accounts_for(self, rows: [Row]) -> Bool {
+  every at, row in rows {
+    if row.meaning is :marked(request) and not @refusals.has(at) {
+      is_ruled(@rulings, request.ruling)
+        and @firsts.get(request.ruling.subject()) is some(first)
+        and (first.ruling == request.ruling or request.ruling.kind is :dialect(_))
+    }
+  }
+}
+
+// Each row is taken as a command would be, given the saved rulings and the rows above it.
+fn Draft.of(saved: Book, rows: [Row]) -> Draft {
+  claim keeps_every_ruling(saved, result.rulings)
+  claim every subject, ruling in result.rulings.rulings {
+    saved.rulings.has(subject) or is_marked(rows, ruling)
   }
 
-  claim every row in rows {
-    if row.meaning is :marked(request) { result.has(request.ruling.subject()) }
-  }
+  claim every _, first in result.firsts { is_marked(rows, first.ruling) }
+  claim result.accounts_for(rows)
 
-  var firsts = Map<Subject, FirstMark>()
-  for row in rows {
+  var draft = Draft { rulings: saved }
+  for at, row in rows {
+    invariant draft.accounts_for(rows[..at])
+    invariant every subject, first in draft.firsts {
+      first.ruling.subject() == subject and is_ruled(draft.rulings, first.ruling)
+    }
+
     :marked(request) = row.meaning else continue
+    _ = request.grant(edit draft.rulings) catch book.AlreadyRuled { ruling: earlier } {
+      draft.refusals[at] = conflict(saved, draft.firsts, earlier)
+      continue
+    }
+
     first = FirstMark { line_number: row.line_number, ruling: request.ruling }
-    _ = firsts.get_or_insert(request.ruling.subject(), first)
+    _ = draft.firsts.get_or_insert(request.ruling.subject(), first)
   }
 
-  firsts
+  draft
 }
 
-// Leaves out a ruling that conflicts with a saved one, whose row is faulty.
-fn with_marks(saved: Book, firsts: Map<Subject, FirstMark>) -> Book {
-  proved require every subject, first in firsts { first.ruling.subject() == subject }
-  claim every subject: Subject {
-    result.rulings.get(subject)
-      == if saved.rulings.has(subject) {
-        saved.rulings.get(subject)
-      } else {
-        firsts.get(subject)?.ruling
-      }
-  }
-
-  var rulings = copy saved
-  for _, first in firsts {
-    _ = rulings.add(first.ruling) catch _ { continue }
-  }
-
-  rulings
-}
-
-// Says why a command would refuse a row's ruling, given the saved rulings and the rows above it.
-fn conflict(saved: Book, firsts: Map<Subject, FirstMark>, ruling: Ruling) -> Text? {
-  if saved.rulings.get(ruling.subject()) is some(earlier) {
-    return if ruling.repeats(earlier) { none } else { earlier.refusal() }
-  }
-
-  first = firsts[ruling.subject()]
-  if ruling.repeats(first.ruling) { return none }
-  "{first.ruling.spelling()} is already marked as {first.ruling.description()}, on line {first.line_number}"
+// Says why another ruling can't take the place of one that's saved, or marked further up.
+fn conflict(saved: Book, firsts: Map<Subject, FirstMark>, earlier: Ruling) -> Text {
+  if saved.rulings.has(earlier.subject()) { return earlier.refusal() }
+  line_number = firsts[earlier.subject()].line_number
+  "{earlier.spelling()} is already marked as {earlier.description()}, on line {line_number}"
 }
 
 // Says why a row that accepts a base word doesn't accept its form by that word.
