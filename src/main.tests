@@ -1779,3 +1779,29 @@ test "a saved slip's correction is new in every command, and in earlier issues" 
     expect output_of("withdraw gallt").lines()[2..] == ["  gallt  will be asked about again"]
   })
 }
+
+test "a word can't be a slip for itself, unless its correction is an accepted name" with scenarios {
+  advice = "cymru can't be a slip for its own spelling. If Cymru is a name, accept it with `name Cymru` first"
+  with_wordbook(() => {
+    expect refusal_of("reject ci cymru --for Cymru") == advice
+    expect refusal_of("reject ﬀordd --for ffordd") == "ffordd can't be a slip for its own spelling"
+    write_sheet("marked", ["s|cymru|||Cymru", "n|Cymru", "s|cymru|||Cymru"])
+    expect faults_of("marked") == ["marked:1: {advice}"]
+    expect read_file("wordbook/rulings.json") is none
+
+    run_all(["name Cymru"])
+    expect refusal_of("reject cymru --for cymru") == "cymru can't be a slip for its own spelling"
+    expect refusal_of("reject gymru --for Gymru").starts_with("gymru can't be a slip for its own")
+    expect_lines("reject cymru --for Cymru", ["cymru is now a slip for Cymru."])
+  })
+}
+
+test "a saved slip for its own spelling is still a slip, and can be repeated" with scenarios {
+  with_wordbook(() => {
+    write_rulings([("cymru", `{"slip": "Cymru"}`)])
+    write_file("a", "Cymru, Gymru")
+    expect remarks_in(output_of("check 1 a"), "Slips")
+      == ["a slip for Cymru", "from cymru (soft c→g), a slip for Cymru"]
+    expect_lines("reject cymru --for Cymru", ["cymru is already a slip for Cymru."])
+  })
+}
