@@ -1611,38 +1611,47 @@ test "a sheet's corrections are accepted last and in order, but not by a dry run
 // Each ruling of the model's, and the correction that it has if it's a slip.
 type Corrected = (Entry, Correction)
 
-// Makes the `typed` rulings one by one, and then the `marked` ones on a sheet, without any that
-// would be refused. A slip that's repeated has the correction that it first had.
+// Makes the `typed` rulings one by one, and then the `marked` ones on a sheet, which is tried with
+// its faulty rows and then without. A slip that's repeated has the correction that it first had.
 fn expect_corrections_as_modeled(typed: [Corrected], marked: [Corrected]) {
   with_wordbook(() => {
     var entries = List<Entry>(), given = Map<model.Word, Correction>()
     for (entry, drawn) in typed {
-      is_new = not entries.has(entry)
-      if not Step.rule(entry).apply(edit entries) { continue }
+      correction = copy given.get(entry.word) else drawn
       var command = Step.rule(entry).command(), asked = List<Correction>()
       if entry.sort == :slip {
-        correction = given.get_or_insert(entry.word, drawn)
         command.add(" --for \"{correction.typed()}\"")
-        if is_new { asked.push(correction) }
+        if not entries.has(entry) { asked.push(correction) }
       }
 
-      expect output_of(command).lines()[1..].join("\n")
-        == lines_for(edit entries, given, asked).join("\n")
+      if entry.make(correction, edit entries, edit given) {
+        expect output_of(command).lines()[1..].join("\n")
+          == lines_for(edit entries, given, asked).join("\n")
+      } else {
+        _ = refusal_of(command)
+      }
     }
 
     var rows = List<Text>(), different = List<Entry>(), asked = List<Correction>()
-    for (entry, drawn) in marked {
+    var faulty = List<Int>()
+    for at, (entry, drawn) in marked {
+      correction = copy given.get(entry.word) else drawn
+      row = Mark { entry, form: entry.word.name, has_capital: true }.row()
+      rows.push(if entry.sort == :slip { "{row}|{correction.typed()}" } else { row })
       is_new = not entries.has(entry)
-      if not Step.rule(entry).apply(edit entries) { continue }
-      different.push_unique(entry)
-      var row = Mark { entry, form: entry.word.name, has_capital: true }.row()
-      if entry.sort == :slip {
-        correction = given.get_or_insert(entry.word, drawn)
-        row.add("|{correction.typed()}")
-        if is_new { asked.push(correction) }
+      if entry.make(correction, edit entries, edit given) {
+        different.push_unique(entry)
+        if entry.sort == :slip and is_new { asked.push(correction) }
+      } else {
+        faulty.push(at)
       }
+    }
 
-      rows.push(row)
+    if not faulty.is_empty() {
+      write_sheet("marked", rows)
+      expect faults_of("marked").map(fault => Text(fault.cut(' ').0))
+        == faulty.map(at => "marked:{at + 1}:")
+      for at in reverse faulty { _ = rows.remove(at) }
     }
 
     write_sheet("marked", rows)
@@ -1695,6 +1704,20 @@ test "any slip can have any correction, as the model says" with scenarios {
   slip = Entry { word: each(model.Word.all), sort: :slip }
   correction = Correction { word: each(model.Word.all), shape: each(model.Shape.all) }
   expect_corrections_as_modeled([(slip, correction)], [])
+}
+
+// Drawn rulings seldom fall on one spelling.
+test "a name, a word and a slip for itself come in any order, as the model says" with scenarios {
+  set_time_limit(120s)
+  var rulings = List<Corrected>()
+  for _ in 0..3 {
+    sort = each(model.Sort.name, :word, :slip)
+    shape = if sort == :slip { each(model.Shape.all) } else { :plain }
+    rulings.push((Entry { word: :modd, sort }, Correction { word: :modd, shape }))
+  }
+
+  typed = each(0..=3)
+  expect_corrections_as_modeled(rulings[..typed], rulings[typed..])
 }
 
 test "a second correction or columnist doesn't replace the first" with scenarios {

@@ -284,6 +284,24 @@ pub fn Correction.typed(self) -> Text {
 // Each slip's correction.
 pub type Given = Map<Word, Correction>
 
+// Makes a ruling, with its correction if it's a slip. Returns false if that has to be refused.
+pub fn Entry.make(
+  self,
+  correction: Correction,
+  edit entries: List<Entry>,
+  edit given: Given,
+) -> Bool {
+  if @sort == :slip and not entries.has(self) {
+    is_own_spelling = correction.typed().lower_ascii() == @word.name
+    is_name = correction.shape == :with_capital and has_entry(entries, @word.name, :name)
+    if is_own_spelling and not is_name { return false }
+  }
+
+  if not Step.rule(self).apply(edit entries) { return false }
+  if @sort == :slip { given[@word] = correction }
+  true
+}
+
 // The entries that a form is judged by. A slip has no say on another spelling that's its
 // correction.
 pub fn bearing_on(form: Str, entries: [Entry], given: Given) -> List<Entry> {
