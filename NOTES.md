@@ -44,7 +44,8 @@ Rulings
 - Changing a ruling, a name's capitals or a slip's correction takes a withdrawal first. Repeating one does nothing. If one word in a command is refused, none is saved.
 - A correction is blank if it has only spaces and hidden characters. One that's already saved is read as no correction.
 - In rulings.json, a name is read from its `name` alone, whatever its `word` says, and a columnist from their `name`, whatever their `key` says. The file is tidied when a ruling is next saved or withdrawn.
-- A slip's correction may be the word itself. So a saved `reject ﬀordd --for ffordd` is "ffordd, a slip for ffordd", and conflicts with an accepted *ffordd*.
+- A correction is an accepted name if it has a capital and is spelled as one. A name's changed form isn't, so `reject gymru --for Gymru` is refused even after `name Cymru`. Spaces around a correction don't make it another spelling.
+- A slip that's already saved may have its own spelling as its correction, and so may one whose name is later withdrawn. It's reported as any slip is, can be repeated, and conflicts with accepting that word.
 - A word and a name can share a spelling, as *haf* and *Haf* do. A name in lower case is listed as a slip if no other ruling covers it.
 - Names and slips change their first letters, but take no endings.
 - A slip has no say on a changed form that's its correction, whatever the correction's capitals or the spaces around it. Nor does it then count as a rejected spelling on the way from an accepted word. Another slip may still give that form.

@@ -44,7 +44,7 @@ Each query shows the likely base word, the form that was written, where it first
 | `accept WORD...` | Accepts base words, with their changed first letters and endings. |
 | `name NAME...` | Accepts names, with their changed first letters. |
 | `dialect WORD... --by COLUMNIST` | Accepts spellings in that columnist's articles alone. |
-| `reject WORD... [--for CORRECTION]` | Remembers slips, which are then listed for correction and not asked about. A blank correction is refused, and a new one [may be accepted as a word](#accepting-a-correction). |
+| `reject WORD... [--for CORRECTION]` | Remembers slips, which are then listed for correction and not asked about. [Some slips](#slips-that-are-refused) are refused, as is a blank correction. A new slip's correction [may be accepted as a word](#accepting-a-correction). |
 | `withdraw WORD [--name \| --by COLUMNIST]` | Withdraws a ruling, and lists the recorded forms that it settled. |
 | `explain FORM [--by COLUMNIST]` | Shows how a form comes from each of its base words. |
 | `list` | Prints every ruling. |
@@ -104,6 +104,10 @@ If any row is faulty, `apply` names each one with its reason, as in `marked.tsv:
 - its mark is unknown, or it has a correction and isn't marked `s`;
 - it's marked, and its form isn't one word, or a command would refuse its ruling, given the saved rulings and the rows above it;
 - it's marked `w`, `n` or `d`, and with the whole sheet applied, its form wouldn't be accepted from its base. So *ffyrdd* can't be marked as coming from *ffordd*, a name's form needs its capital, and *gathau* can't be marked as coming from *cath* if any row rejects *cathau*.
+
+## Slips that are refused
+`reject` refuses these, and saves nothing. A sheet's `s` row is faulty in the same cases, given the saved rulings and the rows above it.
+- A new slip whose correction is its own spelling, apart from capitals, unless the correction is an accepted name. So `name Cymru` has to come before `reject cymru --for Cymru`.
 
 ## Accepting a correction
 Giving a correction accepts it, so it isn't asked about once the article is put right.

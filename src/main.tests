@@ -1804,17 +1804,17 @@ test "a saved slip's correction is new in every command, and in earlier issues" 
 }
 
 test "a word can't be a slip for itself, unless its correction is an accepted name" with scenarios {
-  advice = "cymru can't be a slip for its own spelling. If Cymru is a name, accept it with `name Cymru` first"
+  advice = "cymru can't be a slip for its own spelling. If it's a name, accept it with `name` first, and give that as the correction"
   with_wordbook(() => {
     expect refusal_of("reject ci cymru --for Cymru") == advice
-    expect refusal_of("reject ﬀordd --for ffordd") == "ffordd can't be a slip for its own spelling"
+    expect refusal_of("reject ﬀordd --for ffordd") == advice.replace("cymru", "ffordd")
     write_sheet("marked", ["s|cymru|||Cymru", "n|Cymru", "s|cymru|||Cymru"])
     expect faults_of("marked") == ["marked:1: {advice}"]
     expect read_file("wordbook/rulings.json") is none
 
     run_all(["name Cymru"])
-    expect refusal_of("reject cymru --for cymru") == "cymru can't be a slip for its own spelling"
-    expect refusal_of("reject gymru --for Gymru").starts_with("gymru can't be a slip for its own")
+    expect refusal_of("reject cymru --for cymru") == advice
+    expect refusal_of("reject gymru --for Gymru") == advice.replace("cymru", "gymru")
     expect_lines("reject cymru --for Cymru", ["cymru is now a slip for Cymru."])
   })
 }

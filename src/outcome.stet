@@ -2,6 +2,7 @@
 import ./book { Book, Ruling, Subject }
 import ./corrections
 import ./marks { Row }
+import ./problem { Problem }
 import ./requests { Request }
 import ./tables { Tables }
 import ./verdicts
@@ -160,8 +161,12 @@ fn Draft.of(saved: Book, rows: [Row]) -> Draft {
     }
 
     :marked(request) = row.meaning else continue
-    _ = request.grant(edit draft.rulings) catch book.AlreadyRuled { ruling: earlier } {
-      draft.refusals[at] = conflict(saved, draft.firsts, earlier)
+    _ = request.grant(edit draft.rulings) catch e {
+      draft.refusals[at] = match e {
+        book.AlreadyRuled(clash) => conflict(saved, draft.firsts, clash.ruling)
+        Problem(problem) => problem.message
+      }
+
       continue
     }
 

@@ -1,6 +1,7 @@
 // The rulings that volunteers ask for, whether in a command or on a sheet.
-import ./book { Book, Ruling }
+import ./book { Book, Ruling, Subject }
 import ./parse
+import ./problem { Problem }
 import ./tables { Tables }
 import ./verdicts { Usage }
 import ./words { Form }
@@ -14,7 +15,8 @@ pub fn Request.of(ruling: Ruling, typed: Str) -> Request {
   Request { ruling, usage: Usage { form: Form.of(parse.word(typed)), columnist } }
 }
 
-// Returns false if the book says this already. Fails if it says something else.
+// Returns false if the book says this already. Fails if it says something else, or if a slip
+// wouldn't do what was meant.
 pub fn Request.grant(self, edit rulings: Book) -> Bool {
   // Nobody who writes a new slip's correction is told to correct it to itself.
   claim if succeeds and result {
@@ -25,5 +27,23 @@ pub fn Request.grant(self, edit rulings: Book) -> Bool {
     }
   }
 
+  if @ruling.corrected_form() is some(corrected)
+      and corrected.word == @ruling.word
+      and not rulings.rulings.has(@ruling.subject())
+      and name_for(rulings, corrected) is none {
+    fail Problem {
+      message: "{@ruling.word} can't be a slip for its own spelling. If it's a name, accept it with `name` first, and give that as the correction",
+    }
+  }
+
   rulings.add(@ruling)
+}
+
+// Returns the accepted name that the form is, which takes a capital.
+fn name_for(rulings: Book, form: Form) -> Ruling? {
+  if form.is_capitalized {
+    rulings.rulings.get(Subject { word: form.word, scope: :names })
+  } else {
+    none
+  }
 }
