@@ -1828,3 +1828,35 @@ test "a saved slip for its own spelling is still a slip, and can be repeated" wi
     expect_lines("reject cymru --for Cymru", ["cymru is already a slip for Cymru."])
   })
 }
+
+const name_advice =
+  "Caernarvon is an accepted name. To reject it, run `withdraw Caernarvon --name` first"
+
+test "an accepted name can't be rejected with a capital" with scenarios {
+  typed = each("Caernarvon", "CAERNARVON")
+  with_wordbook(() => {
+    write_sheet("marked", ["n|Caernarvon", "s|{typed}|caernarvon||Caernarfon", "w|caernarvon"])
+    expect faults_of("marked") == ["marked:2: {name_advice}"]
+
+    run_all(["name Caernarvon"])
+    expect refusal_of("reject ci {typed} --for Caernarfon") == name_advice
+    expect_lines("list", ["Caernarvon  a name"])
+
+    run_all(["withdraw Caernarvon --name", "reject {typed}"])
+    expect output_of("explain {typed}").starts_with("caernarvon is reported as a slip.")
+  })
+}
+
+test "a name and a slip can still share a spelling" with scenarios {
+  rulings = each<List<Str>>(
+    ["name Caernarvon", "reject caernarvon"],
+    ["reject Caernarvon", "name Caernarvon"],
+  )
+
+  with_wordbook(() => {
+    run_all(rulings)
+    expect_lines("list", ["Caernarvon  a name", "caernarvon  a slip"])
+    expect_lines("reject caernarvon", ["caernarvon is already a slip."])
+    expect refusal_of("reject Caernarvon") == name_advice
+  })
+}
