@@ -1608,23 +1608,23 @@ test "a sheet's corrections are accepted last and in order, but not by a dry run
   })
 }
 
-// Each ruling of the model's, and the correction that it has if it's a slip.
-type Corrected = (Entry, Correction)
+// Each ruling of the model's, and if it's a slip, its correction and whether it has a capital.
+type Corrected = (Entry, Correction, Bool)
 
 // Makes the `typed` rulings one by one, and then the `marked` ones on a sheet, which is tried with
 // its faulty rows and then without. A slip that's repeated has the correction that it first had.
 fn expect_corrections_as_modeled(typed: [Corrected], marked: [Corrected]) {
   with_wordbook(() => {
     var entries = List<Entry>(), given = Map<model.Word, Correction>()
-    for (entry, drawn) in typed {
+    for (entry, drawn, has_capital) in typed {
       correction = copy given.get(entry.word) else drawn
       var command = Step.rule(entry).command(), asked = List<Correction>()
       if entry.sort == :slip {
-        command.add(" --for \"{correction.typed()}\"")
+        command = "reject {entry.word.typed(has_capital)} --for \"{correction.typed()}\""
         if not entries.has(entry) { asked.push(correction) }
       }
 
-      if entry.make(correction, edit entries, edit given) {
+      if entry.make(correction, has_capital, edit entries, edit given) {
         expect output_of(command).lines()[1..].join("\n")
           == lines_for(edit entries, given, asked).join("\n")
       } else {
@@ -1634,12 +1634,18 @@ fn expect_corrections_as_modeled(typed: [Corrected], marked: [Corrected]) {
 
     var rows = List<Text>(), different = List<Entry>(), asked = List<Correction>()
     var faulty = List<Int>()
-    for at, (entry, drawn) in marked {
+    for at, (entry, drawn, has_capital) in marked {
       correction = copy given.get(entry.word) else drawn
-      row = Mark { entry, form: entry.word.name, has_capital: true }.row()
-      rows.push(if entry.sort == :slip { "{row}|{correction.typed()}" } else { row })
+      rows.push(
+        if entry.sort == :slip {
+          "s|{entry.word.typed(has_capital)}||dai|{correction.typed()}"
+        } else {
+          Mark { entry, form: entry.word.name, has_capital: true }.row()
+        }
+      )
+
       is_new = not entries.has(entry)
-      if entry.make(correction, edit entries, edit given) {
+      if entry.make(correction, has_capital, edit entries, edit given) {
         different.push_unique(entry)
         if entry.sort == :slip and is_new { asked.push(correction) }
       } else {
@@ -1690,9 +1696,12 @@ test "after any rulings, any sheet's corrections are accepted as the model says"
 test "any correction can be typed or marked beside any ruling, as the model says" with scenarios {
   set_time_limit(120s)
   other = Entry { word: each(model.Word.all), sort: each(model.Sort.all) }
-  beside = (other, Correction { word: :bodd, shape: :plain })
-  slip =
-    (Entry { word: :moddf, sort: :slip }, Correction { word: each(model.Word.all), shape: :plain })
+  beside = (other, Correction { word: :bodd, shape: :plain }, false)
+  slip = (
+    Entry { word: :moddf, sort: :slip },
+    Correction { word: each(model.Word.all), shape: :plain },
+    false,
+  )
   if each(true, false) {
     expect_corrections_as_modeled([beside, slip], [])
   } else {
@@ -1703,7 +1712,7 @@ test "any correction can be typed or marked beside any ruling, as the model says
 test "any slip can have any correction, as the model says" with scenarios {
   slip = Entry { word: each(model.Word.all), sort: :slip }
   correction = Correction { word: each(model.Word.all), shape: each(model.Shape.all) }
-  expect_corrections_as_modeled([(slip, correction)], [])
+  expect_corrections_as_modeled([(slip, correction, false)], [])
 }
 
 // Drawn rulings seldom fall on one spelling.
@@ -1713,7 +1722,8 @@ test "a name, a word and a slip for itself come in any order, as the model says"
   for _ in 0..3 {
     sort = each(model.Sort.name, :word, :slip)
     shape = if sort == :slip { each(model.Shape.all) } else { :plain }
-    rulings.push((Entry { word: :modd, sort }, Correction { word: :modd, shape }))
+    has_capital = sort == :slip and each(false, true)
+    rulings.push((Entry { word: :modd, sort }, Correction { word: :modd, shape }, has_capital))
   }
 
   typed = each(0..=3)

@@ -12,6 +12,10 @@ pub table Word | capitalized: Str | changed: Str     | with_ending: Str {
   moddf        | "Moddf"          | "moddf foddf"    | "moddfau"
 }
 
+pub fn Word.typed(self, has_capital: Bool) -> Text {
+  if has_capital { @capitalized } else { @name }
+}
+
 pub const forms: List<Text> = [
   "bodd", "fodd", "modd", "boddau", "foddau", "moddau", "moddf", "foddf", "moddfau",
 ]
@@ -284,13 +288,16 @@ pub fn Correction.typed(self) -> Text {
 // Each slip's correction.
 pub type Given = Map<Word, Correction>
 
-// Makes a ruling, with its correction if it's a slip. Returns false if that has to be refused.
+// Makes a ruling. If it's a slip, it has the correction, and may be typed with a capital. Returns
+// false if that has to be refused.
 pub fn Entry.make(
   self,
   correction: Correction,
+  has_capital: Bool,
   edit entries: List<Entry>,
   edit given: Given,
 ) -> Bool {
+  if @sort == :slip and has_capital and has_entry(entries, @word.name, :name) { return false }
   if @sort == :slip and not entries.has(self) {
     is_own_spelling = correction.typed().lower_ascii() == @word.name
     is_name = correction.shape == :with_capital and has_entry(entries, @word.name, :name)

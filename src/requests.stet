@@ -18,6 +18,13 @@ pub fn Request.of(ruling: Ruling, typed: Str) -> Request {
 // Returns false if the book says this already. Fails if it says something else, or if a slip
 // wouldn't do what was meant.
 pub fn Request.grant(self, edit rulings: Book) -> Bool {
+  // A word that's rejected is then reported as a slip, just as it was typed.
+  claim if succeeds and @ruling.kind is :slip(_) and @usage.form.word == @ruling.word {
+    every grammar: Tables {
+      verdicts.judge(rulings, grammar, Usage { form: @usage.form, columnist: none }) is :slip(_, _)
+    }
+  }
+
   // Nobody who writes a new slip's correction is told to correct it to itself.
   claim if succeeds and result {
     every grammar: Tables, writer: Usage {
