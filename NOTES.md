@@ -41,7 +41,7 @@ Forms
 - Deleting a table row reopens the forms that only it gave. A word that has its own ruling stays settled whatever the tables say.
 
 Rulings
-- Changing a ruling, a name's capitals or a slip's correction takes a withdrawal first. Repeating one does nothing. If one word in a command is refused, none is saved.
+- Changing a ruling, a name's capitals or a slip's correction takes a withdrawal first. Repeating one does nothing, though a slip that's typed as an accepted name is refused even then. If one word in a command is refused, none is saved.
 - A correction is blank if it has only spaces and hidden characters. One that's already saved is read as no correction.
 - In rulings.json, a name is read from its `name` alone, whatever its `word` says, and a columnist from their `name`, whatever their `key` says. The file is tidied when a ruling is next saved or withdrawn.
 - A correction is an accepted name if it has a capital and is spelled as one. A name's changed form isn't, so `reject gymru --for Gymru` is refused even after `name Cymru`. Spaces around a correction don't make it another spelling.

@@ -108,6 +108,7 @@ If any row is faulty, `apply` names each one with its reason, as in `marked.tsv:
 ## Slips that are refused
 `reject` refuses these, and saves nothing. A sheet's `s` row is faulty in the same cases, given the saved rulings and the rows above it.
 - A new slip whose correction is its own spelling, apart from capitals, unless the correction is an accepted name. So `name Cymru` has to come before `reject cymru --for Cymru`.
+- A word that's typed with a capital and spelled as an accepted name, which would still pass. So `withdraw Caernarvon --name` has to come before `reject Caernarvon`. It can be rejected in lower case, and a name can be accepted after the slip. Either way, the name passes with its capital.
 
 ## Accepting a correction
 Giving a correction accepts it, so it isn't asked about once the article is put right.
@@ -141,6 +142,7 @@ These hold for any rulings and any tables. They start from the forms, rows and r
 - **Departures.** Among the earlier spellings that are like it, a form departs from the one that NOTES.md says, and earlier slips count for nothing. The count and the last issue are right, given each form's totals from the earlier issues. Adding up those totals, and telling whether two spellings are alike, are only tested.
 - **Bylines.** An article is refused if a byline has a name of more than 80 characters. That `check` then stops, that a shorter name is taken, and that no other line is skipped are only tested.
 - **Rulings.** A command that adds rulings keeps all those that were there, unchanged. `withdraw` removes one ruling and keeps the rest. Each form then loses just the base word that this ruling gave it. A form that it didn't give is judged as before, unless it's the withdrawn name without its capital. That the rulings added or withdrawn are those that were typed is only tested.
+- **Rejecting.** Just after a word is rejected, it's a slip as it was typed, in an article with no byline. If a new slip's correction is its own spelling, that correction is then accepted as it was typed. Later rulings, even further down a sheet, can change either. That no other slip is refused is only tested.
 - **Sheets.** `sheet` saves nothing. `apply` saves at most once, and never in a dry run or if a row was read as faulty. It keeps every ruling that was there, adds each one that a row marks, and adds no other but the corrections below. Each form that's marked `w`, `n` or `d` is then accepted from its row's base word, and for `d` that's for the row's columnist. Naming the faulty rows, and that a sheet with none is taken, are only tested.
 - **Corrections.** A slip and its accepted correction go in one save, and accepting the correction never conflicts with, changes or removes a ruling. The only words that are added without being typed or marked as words are new slips' corrections. Each is one word with no capital, was new for every writer, and isn't a dialect spelling, though one of its forms may be spelled like one. A correction that's one word with no capital is left out only if a ruling already covers it. That needn't mean that it's accepted: it may be a slip, a name without its capital, or one columnist's dialect, and so still new for the others. Telling what's one word or a capital, that corrections come after all the other rulings, and that each counts those before it are only tested.
 

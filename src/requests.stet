@@ -34,6 +34,12 @@ pub fn Request.grant(self, edit rulings: Book) -> Bool {
     }
   }
 
+  if @ruling.kind is :slip(_) and name_for(rulings, @usage.form) is some(name) {
+    fail Problem {
+      message: "{name.spelling()} is an accepted name. To reject it, run `withdraw {name.spelling()} --name` first",
+    }
+  }
+
   if @ruling.corrected_form() is some(corrected)
       and corrected.word == @ruling.word
       and not rulings.rulings.has(@ruling.subject())
