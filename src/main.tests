@@ -1870,3 +1870,21 @@ test "a name and a slip can still share a spelling" with scenarios {
     expect refusal_of("reject Caernarvon") == name_advice
   })
 }
+
+test "a contraction after a quote, a bracket, a full stop or a space isn't a word" with scenarios {
+  line =
+    each("Mae “Y Cymro”’n dda.", "Mae (Y Cymro)'n dda", "Mae y Cyf.'n dda", "Mae 'r Cymro y dda")
+  with_wordbook(() => {
+    write_file("a", line)
+    run_all(["accept mae y cymro dda cyf"])
+    expect_lines("check 1 a", ["Issue 1: 4 words.", "", "No new words."])
+  })
+}
+
+test "a contraction that stands alone helps to guess the next word's base" with scenarios {
+  with_wordbook(() => {
+    write_file("a", "“a”’i chath")
+    run_all(["accept a"])
+    expect rows_in(output_of("check 1 a"), "New words") == [`  cath  chath  a:1 "'i chath"`]
+  })
+}
