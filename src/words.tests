@@ -84,3 +84,42 @@ test "any word that's found can be typed in a ruling" (pieces: List<Piece>, othe
     expect single_word(saved) == saved and Form.of(saved).word == saved
   }
 }
+
+table Neighbor | text: Str {
+  word         | "Cymro"
+  contracted   | "a'u"
+  number       | "S4C"
+  web          | "www.papur.cymru"
+  path         | "https://papur.cymru/a"
+  mail         | "post@papur.cymru"
+  quote        | "”"
+  apostrophe   | "’"
+  bracket      | ")"
+  stop         | "."
+  hyphen       | "-"
+  at           | "@"
+  space        | " "
+}
+
+test "after any text, a contraction adds no word, and governs the next" (
+  neighbors: List<Neighbor>,
+  other: Text,
+) {
+  before = other + neighbors.map(neighbor => neighbor.text).join("")
+  for letters in ["r", "n", "i", "u", "w", "m", "th", "ch"] {
+    for contraction in ["'{letters}", "’{letters.upper_ascii()}", "‘i’{letters}"] {
+      line = "{before}{contraction} gath"
+      expect written(line) == written("{before} gath")
+      expect tokens(line).last()?.governing_word() == "'{letters}"
+    }
+  }
+}
+
+test "only an apostrophe with just a contraction's letters after it is one" {
+  expect written("'ma 'chydig 'r-hen 'î ' n r' Ty'n-y-coed") == "ma chydig r-hen î n r Ty'n-y-coed"
+  expect previous("dy 'gath 'n, ci") == "_ dy _"
+}
+
+test "some words can't be told from contractions" {
+  expect written("‘i ffwrdd’ ‘I'r dre’ da'th mla'n") == "ffwrdd dre da mla"
+}
