@@ -26,7 +26,8 @@
 Reading
 - Case, curly apostrophes, hidden hyphens, the kind of space and the way that an accent was typed don't matter, except that a name needs a capital. Accents do matter.
 - Lines in articles and tables may end with LF, CR LF, CR, or a word processor's line, paragraph or page break.
-- The contractions 'r, 'n, 'i, 'u, 'w, 'm, 'th and 'ch are cut off and not checked. Other apostrophes and hyphens inside a word are part of it.
+- Apart from a contraction at its end, the apostrophes and hyphens inside a word are part of it, so *Ty'n-y-coed* is one word.
+- A contraction that follows a number, an address, punctuation or a space is quoted by itself as the word before, as in "'i chath".
 - Bylines, web and mail addresses, and words with digits aren't checked.
 - A web address has `://` or `www.`, and a mail address has `@`. A word that touches one is still checked, unless it could be part of it, as it could after a full stop or in a web address's path.
 - A byline covers its whole file, and a file that names two columnists is refused. Case and spacing don't matter in a columnist's name.

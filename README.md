@@ -51,6 +51,8 @@ Each query shows the likely base word, the form that was written, where it first
 
 An article is a plain UTF-8 file. A line such as `Gan: Mair` (or `Awdur:` or `By:`) names its columnist. All the rest of that line is the name, so put the byline on its own line. `check` refuses an article, and records nothing, if the name has more than 80 characters once its spaces and accents are tidied. A shorter run-on isn't noticed, and its words aren't checked. `--by` has no limit.
 
+An apostrophe followed by just r, n, i, u, w, m, th or ch, in either case, is a contraction wherever it stands, as in *mae'n*, *“Y Cymro”’n* or *Mae 'r*. It isn't counted or checked, but it helps to guess the next word's base. *'ma* and *'chydig* are read as *ma* and *chydig*. The rule has two limits: the word *i* straight after an opening single quote is taken for a contraction, and so is the end of *da'th* or *mla'n*, which are read as *da* and *mla*.
+
 The ligatures that come with text from a PDF (U+FB00 to U+FB06, such as ﬀ) are read, printed and saved as their plain letters, everywhere but in file names. That includes rulings and issues that were saved with them, whose counts are added together.
 
 A file name that's repeated in one `check` or `sheet` is read once, where it first comes. Names are compared as they're typed, so `mair.txt` and `./mair.txt` count as two articles.

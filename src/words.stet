@@ -10,7 +10,8 @@ pub data Form {
 // A word where it stands in a line.
 pub data Token {
   written: Text,
-  previous: Text?,  // the word just before it, with any contraction, unless there's punctuation
+  // the word just before it with any contraction, or else just those, unless there's punctuation
+  previous: Text?,
 }
 
 // These are words of their own that lean on the one before, as in "i'r" and "mae'n".
@@ -38,13 +39,15 @@ pub fn tokens(line: Str) -> List<Token> {
     for (gap, run) in runs(prose) {
       if not gap.trim_chars("'").is_empty() { previous = none }
       if run.is_empty() { continue }
-      if run.char_list().any(c => unicode.is_digit(c)) {
-        previous = none
-        continue
+      written = without_contractions(run)
+      if gap.ends_with("'") and is_contraction(written) {
+        previous = "'{run}"
+      } else if run.char_list().any(c => unicode.is_digit(c)) {
+        previous = if written == run { none } else { Text(contractions_of(run)) }
+      } else {
+        found.push(Token { written, previous })
+        previous = Text(run)
       }
-
-      found.push(Token { written: without_contractions(run), previous })
-      previous = Text(run)
     }
   }
 
@@ -84,23 +87,26 @@ pub fn normalize_file(text: Str) -> Text {
     .join("\n")
 }
 
-// Puts a full stop in place of each web or mail address, in text that has no spaces.
+// Puts a full stop in place of each web or mail address, in text that has no spaces. Any
+// contractions at its end are kept.
 fn without_addresses(chunk: Str) -> Text {
   var prose = "", rest = chunk
   while not rest.is_empty() {
+    from = chunk.size - rest.size
     (gap, start) = unicode.split_prefix_where(rest, c => not starts_run(c))
     rest = skip_run(start, address_joiners)
     name = start[..start.size - rest.size]
     prose.add(gap)
     if rest.strip_prefix("://") is some(host) {
       rest = skip_path(skip_run(host, address_joiners))
-      prose.push('.')
     } else if ".{name.lower_ascii()}".contains(".www.") {
       rest = skip_path(rest)
-      prose.push('.')
-    } else {
-      prose.add(if gap.has('@') or name.has('@') { "." } else { name })
+    } else if not gap.has('@') and not name.has('@') {
+      prose.add(name)
+      continue
     }
+
+    prose.add(".{contractions_of(chunk[from..chunk.size - rest.size])}")
   }
 
   prose
@@ -150,6 +156,9 @@ fn without_contractions(run: Str) -> Str {
   while rest.cut_last('\'') is (before, some(after)) and is_contraction(after) { rest = before }
   rest
 }
+
+// Returns the contractions that the text ends with.
+fn contractions_of(text: Str) -> Str { text[without_contractions(text).size..] }
 
 // Returns the word that could have changed this one's first letters. After "a'i", that's "'i".
 pub fn Token.governing_word(self) -> Text? {
