@@ -1888,3 +1888,19 @@ test "a contraction that stands alone helps to guess the next word's base" with 
     expect rows_in(output_of("check 1 a"), "New words") == [`  cath  chath  a:1 "'i chath"`]
   })
 }
+
+// Marks the one row of an article's sheet `d`, and expects that to settle it.
+fn expect_dialect_mark_settles(article: Str) {
+  write_file("a", article)
+  [_, row] = output_of("sheet 1 a").lines() else panic("the sheet has one row")
+  write_file("marked", "d{row}")
+  run_all(["apply marked"])
+  expect_lines("check 1 a", ["Issue 1: 1 word.", "", "No new words."])
+}
+
+test "a word marked d is settled though its byline has a control character" with scenarios {
+  with_wordbook(() => {
+    expect_dialect_mark_settles("isio\nGan: {each("Mair\u{1a}", "Ma\u{92}ir")}")
+    expect_lines("list", ["isio  a dialect spelling for Mair"])
+  })
+}
