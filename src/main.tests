@@ -2,6 +2,7 @@
 import server/scenarios {
   check_all_or_nothing, check_concurrent, read_file, run_command, write_file,
 }
+import system
 import ./model { Correction, Entry, Given, Mark, Step, Use, Writer, Written }
 import ./samples
 
@@ -1902,5 +1903,101 @@ test "a word marked d is settled though its byline has a control character" with
   with_wordbook(() => {
     expect_dialect_mark_settles("isio\nGan: {each("Mair\u{1a}", "Ma\u{92}ir")}")
     expect_lines("list", ["isio  a dialect spelling for Mair"])
+  })
+}
+
+// Each piece of a name is any character, or one that a sheet or a byline treats specially.
+type NamePiece = any_char(Char) | control(u8) | stray_byte(u8) | quote | space | accent
+
+fn NamePiece.text(self) -> Text {
+  match self {
+    :any_char(c) => "{c}"
+    :control(byte) => "{Char(byte & 0x9f)}"
+    :stray_byte(byte) => system.decode_file_name([byte | 0x80])
+    :quote => `"`
+    :space => " "
+    :accent => "\u{302}"
+  }
+}
+
+test "whatever its byline has, a printed row that's marked d settles its form" (
+  pieces: [NamePiece; 6],
+) with scenarios {
+  // The byline's own line has to have the whole name.
+  texts = pieces.map(piece => piece.text()).filter(text => not samples.line_ends.has(text))
+  half = texts.size / 2
+  with_wordbook(() => {
+    expect_dialect_mark_settles("isio\nGan: {texts[..half].join("")}W{texts[half..].join("")}")
+  })
+}
+
+// Puts `hidden` in each place that has a columnist's name, and returns all that's printed and
+// saved.
+fn transcript_of_names(hidden: Str, book: Str) -> List<Text> {
+  run_all(["init --book {book}"])
+  escaped = hidden.char_list().map(c => `\u` + Int(c).hex(4)).join("")
+  rulings = """
+    \{"rulings": [
+      \{"word": "dŵr", "kind": \{"dialect": \{"name": "Siân* * Huws", "key": "siân* * huws"}}},
+      \{"word": "dŵr", "kind": \{"dialect": \{"name": "Siân Huws", "key": "siân huws"}}}
+    ]}
+    """
+  write_file("{book}/rulings.json", rulings.replace("*", escaped))
+  record = """
+    \{"writers": [
+      \{"columnist": "* sia*\u{302}n * huws*", "lower_case": \{"dŵr": 2}},
+      \{"columnist": "siân huws", "lower_case": \{"dŵr": 1}}
+    ]}
+    """
+  write_file("{book}/issues/1.json", record.replace("*", escaped))
+
+  name = "* Sia*\u{302}n * Huws*"
+  for (file, text) in [
+    ("a", "Gan: Siân Huws\ndwr, isio, moyn, rwan\nGan: {name}"),
+    ("b", "Gan: *\ndwr"),
+    ("c", "Gan: {"a*".repeat(80)}\nci"),
+    ("marked", "d\tisio\t\t{name}\nd\trwan\t\t*\"Siân Huws\"*\n\t\t\t*"),
+  ] {
+    write_file(file, text.replace("*", hidden))
+  }
+
+  commands = [
+    "sheet 2 a b c",
+    "apply marked",
+    "dialect moyn --by '{name}'",
+    "dialect moyn --by '*'",
+    "explain isio --by '{name}'",
+    "check 2 a b c",
+    "withdraw dŵr --by '{name}'",
+    "list",
+  ]
+
+  runs = commands.map(command => run_command("{command.replace("*", hidden)} --book {book}"))
+  runs.map(ran => "{ran.exit_code} {ran.stdout} {ran.stderr}")
+    + ["rulings.json", "issues/2.json"].map(file => read_file("{book}/{file}") else panic("{file}"))
+}
+
+// U+0000 can't be in a command line, so it's left to the test above.
+test "a control character in a columnist's name changes nothing that's printed or saved"
+    with scenarios {
+  control = Char(u8(each(0x01..=0x9f)))
+  if control.is_space() or control is ' '..='~' { return }
+  with_wordbook(() => {
+    expect transcript_of_names("{control}", "pasted") == transcript_of_names("", "plain")
+  })
+}
+
+test "a name that was saved with nothing but control characters keeps its rulings" with scenarios {
+  with_wordbook(() => {
+    write_rulings([("dŵr", `{"dialect": {"name": "\u001a", "key": "\u001a"}}`)])
+    write_file(
+      "wordbook/issues/1.json",
+      `{"writers": [{"columnist": "\u001a", "lower_case": {"dŵr": 1}}]}`,
+    )
+
+    write_file("a", "dwr")
+    expect rows_in(output_of("check 2 a"), "Spellings") == []
+    expect_lines("list", ["dŵr  a dialect spelling for \u{fffd}"])
+    expect output_of("withdraw dŵr --by \u{fffd}").lines()[2] == "  dŵr  will be asked about again"
   })
 }
