@@ -21,6 +21,7 @@
 15. Accepting a correction never changes or removes a ruling, and never makes a command fail that would have succeeded.
 16. A command never drops one of two values that we gave for an option.
 17. A slip's changed forms never include its own correction.
+18. A printed row that's marked `d` and applied settles its form for that article's columnist.
 
 ## Other rules
 Reading
@@ -31,6 +32,7 @@ Reading
 - Bylines, web and mail addresses, and words with digits aren't checked.
 - A web address has `://` or `www.`, and a mail address has `@`. A word that touches one is still checked, unless it could be part of it, as it could after a full stop or in a web address's path.
 - A byline covers its whole file, and a file that names two columnists is refused. Case and spacing don't matter in a columnist's name.
+- A byte that isn't UTF-8 in a columnist's name is read as U+FFFD, as it's printed. So is each character of a saved name that has nothing but control characters, which keeps its rulings. Such a name is blank if it's typed or in a byline.
 
 Forms
 - A form has at most one ending and then one change. At least two of the base word's characters come before the ending, and a change never replaces the whole word.

@@ -49,7 +49,7 @@ Each query shows the likely base word, the form that was written, where it first
 | `explain FORM [--by COLUMNIST]` | Shows how a form comes from each of its base words. |
 | `list` | Prints every ruling. |
 
-An article is a plain UTF-8 file. A line such as `Gan: Mair` (or `Awdur:` or `By:`) names its columnist. All the rest of that line is the name, so put the byline on its own line. `check` refuses an article, and records nothing, if the name has more than 80 characters once its spaces and accents are tidied. A shorter run-on isn't noticed, and its words aren't checked. `--by` has no limit.
+An article is a plain UTF-8 file. A line such as `Gan: Mair` (or `Awdur:` or `By:`) names its columnist. All the rest of that line is the name, so put the byline on its own line. `check` refuses an article, and records nothing, if the name has more than 80 characters once its spaces and accents are tidied. A shorter run-on isn't noticed, and its words aren't checked. `--by` has no limit. Control characters in a columnist's name, other than spaces and line ends, are ignored: in bylines, `--by`, sheets, and saved rulings and issues.
 
 An apostrophe followed by just r, n, i, u, w, m, th or ch, in either case, is a contraction wherever it stands, as in *mae'n*, *“Y Cymro”’n* or *Mae 'r*. It isn't counted or checked, but it helps to guess the next word's base. *'ma* and *'chydig* are read as *ma* and *chydig*. The rule has two limits: the word *i* straight after an opening single quote is taken for a contraction, and so is the end of *da'th* or *mla'n*, which are read as *da* and *mla*.
 

@@ -1,5 +1,6 @@
 // The volunteers' rulings. Derived forms are never stored, so none can outlive its word's ruling.
 import json { Json }
+import printf
 import unicode
 import ./letters
 import ./words { Form }
@@ -30,9 +31,23 @@ pub data NotRuled { subject: Subject }
 
 // Returns none if the name is blank.
 pub fn Columnist.named(typed: Str) -> Columnist? {
+  Columnist.as_printed(words.without_controls(typed))
+}
+
+// An older book may have a name or a key that's all control characters. It's read as it's printed,
+// so that it's still somebody's.
+pub fn Columnist.saved(name: Str) -> Columnist? {
+  Columnist.named(name) else Columnist.as_printed(name)
+}
+
+// A name has only what a sheet can print, so it comes back from one as the same columnist.
+fn Columnist.as_printed(typed: Str) -> Columnist? {
   plain = words.normalize(typed)
-  name = unicode.words(plain).join(" ")
-  if name.is_empty() { none } else { Columnist { key: unicode.name_key(name), name } }
+  name = printf.replace_control_chars(unicode.words(plain).join(" "))
+  if name.is_empty() { return none }
+
+  // A saved key is read as a name is, and folding the case of ŉ makes a curly apostrophe.
+  Columnist { key: words.normalize(unicode.name_key(name)), name }
 }
 
 pub fn Ruling.subject(self) -> Subject {

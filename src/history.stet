@@ -3,6 +3,7 @@
 import json { Json }
 import unicode
 import ./articles { Issue }
+import ./book { Columnist }
 import ./verdicts { Usage }
 import ./words { Form }
 
@@ -40,7 +41,7 @@ pub fn History.new() -> History { History { uses: Map() } }
 
 pub fn History.add(edit self, number: IssueNumber, record: Record) {
   for writer in record.writers {
-    columnist = writer.columnist.map(key => in_plain_letters(key))
+    columnist = writer.columnist.map(key => Columnist.saved(key)?.key else key)
     for is_capitalized in [false, true] {
       for word, count in if is_capitalized { writer.capitalized } else { writer.lower_case } {
         usage = Usage { form: Form { word: in_plain_letters(word), is_capitalized }, columnist }

@@ -1213,7 +1213,7 @@ test "a file's name or a byline can't add to a sheet's cells, or control the ter
     with scenarios {
   with_wordbook(() => {
     write_file("a\tb\nw", "Gan: \u{1b}[2J\nci")
-    expect sheet_rows("sheet 1 'a\tb\nw'") == ["|ci|ci|\u{fffd}[2J||1|a\u{fffd}b\u{fffd}w:2 ci||"]
+    expect sheet_rows("sheet 1 'a\tb\nw'") == ["|ci|ci|[2J||1|a\u{fffd}b\u{fffd}w:2 ci||"]
     expect not output_of("check 1 'a\tb\nw'").has('\t')
   })
 }

@@ -29,7 +29,11 @@ pub fn rows(text: Str) -> List<Row> {
 fn Cells.of(line: Str) -> Cells {
   var row = cells.of(line)
   row.grow_to(5, "")
-  Cells { mark: row[0], form: row[1], base: row[2], columnist: row[3], correction: row[4] }
+
+  // A name's control characters are dropped first, since they may be outside its quotes.
+  name = line.split('\t').get(3) else ""
+  columnist = cells.of(words.without_controls(name))[0]
+  Cells { mark: row[0], form: row[1], base: row[2], columnist, correction: row[4] }
 }
 
 fn Cells.meaning(self) -> Meaning {

@@ -10,9 +10,9 @@ pub fn word(typed: Str) -> Text {
   }
 }
 
-pub fn columnist(typed: Str) -> Columnist {
-  Columnist.named(typed) else fail Problem { message: "the columnist's name is blank" }
-}
+const blank_name = Problem { message: "the columnist's name is blank" }
+
+pub fn columnist(typed: Str) -> Columnist { Columnist.named(typed) else fail blank_name }
 
 pub fn correction(typed: Str) -> Text {
   unless_blank(typed) else fail Problem { message: "the correction is blank" }
@@ -41,7 +41,8 @@ pub fn saved_ruling(saved: Ruling) -> Ruling {
   match saved.kind {
     :word => ruling(saved.word, :word)
     :name(written) => name_ruling(written)
-    :dialect(writer) => ruling(saved.word, :dialect(columnist(writer.name)))
+    :dialect(writer) =>
+      ruling(saved.word, :dialect(Columnist.saved(writer.name) else fail blank_name))
     :slip(some(text)) => ruling(saved.word, :slip(unless_blank(text)))
     :slip(none) => ruling(saved.word, :slip(none))
   }

@@ -79,6 +79,11 @@ pub fn without_ligatures(text: Str) -> Text {
   plain
 }
 
+// Keeps those that are read as spaces or line ends.
+pub fn without_controls(text: Str) -> Text {
+  unicode.split_where(text, c => unicode.category(c) == :control and not c.is_space()).join("")
+}
+
 // Editors also have many ways to end a line. A page break that starts a line doesn't end another.
 pub fn normalize_file(text: Str) -> Text {
   plain = normalize(text).replace("\r\n", "\n").replace("\r", "\n").replace("\n\u{c}", "\n")
