@@ -2001,3 +2001,83 @@ test "a name that was saved with nothing but control characters keeps its ruling
     expect output_of("withdraw dŵr --by \u{fffd}").lines()[2] == "  dŵr  will be asked about again"
   })
 }
+
+test "an older book takes the rulings that make sense, and refuses the rest" with scenarios {
+  with_wordbook(() => {
+    write_file("wordbook/changes.txt", "soft c g\nsoft g - before a e i o u w y l r\n")
+    write_file("wordbook/endings.txt", "au\n")
+    write_rulings([
+      ("caernarvon", `{"name": "Caernarvon"}`),
+      ("cymro", `{"name": "Cymro"}`),
+      ("dda", `"word"`),
+      ("gallt", `{"slip": "allt"}`),
+      ("isio", `{"dialect": {"name": "Mair\u001a", "key": "mair\u001a"}}`),
+      ("mae", `"word"`),
+      ("rwan", `{"dialect": {"name": "Mair", "key": "mair"}}`),
+      ("y", `"word"`),
+    ])
+
+    expect run_command("reject tim --for tîm llythr --for llythyr").exit_code == 2
+    expect_lines("reject gwyneb --for wyneb", [
+      "gwyneb is now a slip for wyneb.",
+      "wyneb is now a word.",
+    ])
+    expect refusal_of("reject cymru --for Cymru").contains("`name`")
+    expect refusal_of("reject Caernarvon --for Caernarfon") == name_advice
+
+    write_sheet("bad.tsv", ["w|capel", "n|Bangro", "s|Bangro|||Bangor"])
+    expect faults_of("bad.tsv") == ["bad.tsv:3: {name_advice.replace("Caernarvon", "Bangro")}"]
+
+    write_sheet("good.tsv", [
+      "n|Cymru",
+      "s|cymru|||Cymru",
+      "s|caernarvon|||Caernarfon",
+      "d|moyn||Wil O\u{92}Brien",
+    ])
+    expect_lines("apply good.tsv", [
+      "Cymru is now a name.",
+      "cymru is now a slip for Cymru.",
+      "caernarvon is now a slip for Caernarfon.",
+      "moyn is now a dialect spelling for Wil OBrien.",
+      "Unmarked rows: 0.",
+    ])
+
+    write_file(
+      "a.txt",
+      [
+        "Mae “Y Cymro”’n dda. Mae 'r (Cymro)'N dda.",
+        "wyneb, gwyneb, allt, isio, rwan, 'ma, Gymru, gymru",
+        "Gan: Mair\u{1a}",
+      ].join("\n"),
+    )
+
+    expect_lines("check 1 a.txt", [
+      "Issue 1: 15 words.",
+      "",
+      "New words (2)",
+      `  allt  allt  a.txt:2 "allt" by Mair`,
+      `  ma    ma    a.txt:2 "ma" by Mair`,
+      "",
+      "Slips to correct (2)",
+      "  gwyneb  a slip for wyneb                         a.txt:2",
+      "  gymru   from cymru (soft c→g), a slip for Cymru  a.txt:2",
+    ])
+
+    expect_lines("list", [
+      "Caernarvon  a name",
+      "caernarvon  a slip for Caernarfon",
+      "Cymro       a name",
+      "Cymru       a name",
+      "cymru       a slip for Cymru",
+      "dda         a word",
+      "gallt       a slip for allt",
+      "gwyneb      a slip for wyneb",
+      "isio        a dialect spelling for Mair",
+      "mae         a word",
+      "moyn        a dialect spelling for Wil OBrien",
+      "rwan        a dialect spelling for Mair",
+      "wyneb       a word",
+      "y           a word",
+    ])
+  })
+}

@@ -64,3 +64,15 @@ test "$("$PROGRAM" sheet 362 new.txt long.txt | wc -l)" -eq 1
 test "$(grep -c ' is now a slip for ' report)" -eq 60000
 test "$(grep -c ' is now a word' report)" -eq 30000
 test "$(grep -c '^t.* is now a word' report)" -eq 30000
+
+# Each of 30,000 names is marked, and then rejected on the next row.
+words 30000 N list | tr ' ' '\n' | awk '{ printf "n\t%s\ns\t%s\n", $0, $0 }' > marked.tsv
+status=0
+"$PROGRAM" apply marked.tsv > report 2> faults || status=$?
+test "$status" -eq 1
+test "$(grep -c '^wordbook: marked.tsv:[0-9]*[02468]: .* --name' faults)" -eq 30000
+
+# A line with no spaces has 400,000 addresses and contractions, and no words.
+awk 'BEGIN { for (i = 0; i < 200000; i++) printf "a@b,"; for (i = 0; i < 200000; i++) printf ")\047n" }' > long.txt
+"$PROGRAM" check 0 long.txt --dry-run > report
+grep -qx 'Issue 0: 0 words.' report
