@@ -1,7 +1,7 @@
 # Notes
 
 ## Open questions
-- Should a correction be accepted if it's a columnist's dialect spelling? `explain` calls it new, so the ticket on corrections would accept it. But after `dialect isio --by Mair`, `reject isho --for isio` would then make *isio* the rule for everyone, against rule 4. So it's only remembered, and `accept isio` still makes it a word.
+None.
 
 ## What must always hold
 1. A word that we've settled is never asked about again, unless we withdraw its ruling. A settled form never gets a row among the new words. Offering its spelling as a base word isn't asking about it.

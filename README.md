@@ -151,9 +151,9 @@ These hold for any rulings and any tables. They start from the forms, rows and r
 The proofs are about calls that finish, and don't rule out a panic or running out of memory.
 
 ## What's only tested
-- **Reading:** splitting articles into words, bylines, tables, marked sheets, and what's typed in a command or edited into rulings.json. Generated tables have to be read as they were meant, and a session with any ligature has to print and save the same as one with its letters.
+- **Reading:** splitting articles into words, bylines, tables, marked sheets, and what's typed in a command or edited into rulings.json. Generated tables have to be read as they were meant, and a session with any ligature has to print and save the same as one with its letters. So does one with any control character in a columnist's name, as one without. Contractions are tried after generated text, a `d` mark with generated bylines, and each command with each option given twice.
 - **Choosing:** which base word heads a query, whether two spellings are alike, and which issues count as earlier.
-- **Printing:** everything that's printed. After random rulings, withdrawals and earlier issues, the queries, slips, base words, departures, explanations and withdrawn forms are compared with a plain model of a few words. So are a sheet's rows, which also have to match `check`'s, and a marked sheet's faulty rows. A sheet that's applied has to print and list the same as its commands would, if it has no corrections. Which corrections are accepted, and in what order, is compared with the model.
+- **Printing:** everything that's printed. After random rulings, withdrawals and earlier issues, the queries, slips, base words, departures, explanations and withdrawn forms are compared with a plain model of a few words. So are a sheet's rows, which also have to match `check`'s, and a marked sheet's faulty rows. A sheet that's applied has to print and list the same as its commands would, if it has no corrections. Which slips are refused, which corrections are accepted, and in what order, is compared with the model.
 - **Saving:** that rulings and issues are read back as they were saved, that a sheet, or a slip with its correction, is saved whole or not at all, and that an issue's record has the right counts. That's tested with simulated crashes, power cuts and two commands at once.
 
 ## What's checked as it runs
