@@ -163,7 +163,9 @@ fn record(path: Path, asked: [Request]) -> Text {
   opened = folder.open(path)
   new_rulings = asked.map(request => request.ruling)
   var rulings = copy opened.rulings, output = ""
-  for request in asked {
+  for at, request in asked {
+    invariant outcome.keeps_every_ruling(opened.rulings, rulings)
+    invariant every done in asked[..at] { rulings.rulings.has(done.ruling.subject()) }
     invariant every subject, made in rulings.rulings {
       opened.rulings.rulings.has(subject) or new_rulings.has(made)
     }
