@@ -61,7 +61,7 @@ An issue is a whole number, and lower numbers are earlier.
 
 Everything is kept in ./wordbook, or in `--book FOLDER`. Volunteers edit changes.txt and endings.txt there, and [each](starter/changes.txt) [file](starter/endings.txt) explains its format. The exit code is 0 even if there are queries, 1 if something is refused or can't be read or saved, 2 for a wrong command line, and 3 if the output was lost. Giving `--for`, `--by` or `--book` twice is a wrong command line, even with the same value, and saves nothing. Other options may repeat.
 
-Each ruling in rulings.json is read as if it had just been typed, so *Cath* edited in as a word is *cath*, and rulings that become the same are one. If two conflict, every command that reads the file refuses it and names the word, as in `it has two rulings on cath`. To mend it, open rulings.json in a text editor, find the entries for that word, which may have capitals or a ligature, and delete the one that you don't want, from its `{` to its `}`, with the comma between it and its neighbor. A ruling that couldn't have been typed, such as one on two words, is refused too: correct it or delete it.
+Each ruling in rulings.json is read as if it had just been typed, so *Cath* edited in as a word is *cath*, and rulings that become the same are one. If two conflict, every command that reads the file refuses it and names the word, as in `it has two rulings on cath`. To mend it, open rulings.json in a text editor, find the entries for that word, which may have capitals or a ligature, and delete the one that you don't want, from its `{` to its `}`, with the comma between it and its neighbor. A ruling that couldn't have been typed, such as one on two words, is refused too: correct it or delete it. But the [slips that `reject` refuses](#slips-that-are-refused) are read as any other is.
 
 ## Marking the queries on a sheet
 A long list is quicker to settle in a spreadsheet. This carries on from the example, with tabs shown as columns.
@@ -157,4 +157,4 @@ The proofs are about calls that finish, and don't rule out a panic or running ou
 - **Saving:** that rulings and issues are read back as they were saved, that a sheet, or a slip with its correction, is saved whole or not at all, and that an issue's record has the right counts. That's tested with simulated crashes, power cuts and two commands at once.
 
 ## What's checked as it runs
-A table is refused if a row has the wrong shape, changes nothing, or has a beginning or an ending that isn't letters. Commas between the words that an `after` row lists count as spaces, and nothing else in such a row is checked. A saved file is refused if it isn't in our format, has a ruling that couldn't have been typed, or has two rulings that conflict.
+A table is refused if a row has the wrong shape, changes nothing, or has a beginning or an ending that isn't letters. Commas between the words that an `after` row lists count as spaces, and nothing else in such a row is checked. A saved file is refused if it isn't in our format, has a ruling that couldn't have been typed, apart from the slips that `reject` refuses, or has two rulings that conflict.

@@ -5,6 +5,7 @@ import server/scenarios {
 import system
 import ./model { Correction, Entry, Given, Mark, Step, Use, Writer, Written }
 import ./samples
+import ./words { Form }
 
 // Runs a command that has to succeed, and returns what it printed.
 fn output_of(command: Str) -> Text {
@@ -846,23 +847,32 @@ fn by_hand_and_typed(word: Str, sort: model.Sort, other: Str) -> (Text, Text) {
   }
 }
 
-test "any saved rulings act as if they had been typed, or are refused as they would be" (
-  first: (Spelling, model.Sort, Spelling),
-  second: (Spelling, model.Sort, Spelling),
-) with scenarios {
+type ByHand = (Spelling, model.Sort, Spelling)
+
+fn Spelling.word(self) -> Text { Form.of(words.normalize(@text)).word }
+
+// Two slips may be saved that can't be typed. One on a name is typed in lower case, and one for its
+// own spelling with a mark before its correction, which is then taken out of the file.
+fn expect_saved_as_typed(first: ByHand, second: ByHand) {
   with_wordbook(() => {
     run_all(["init --book typed"])
     var saved = List<(Text, Text)>(), is_refused = false
     for (word, sort, other) in [first, second] {
-      (kind, command) = by_hand_and_typed(word.text, sort, other.text)
-      saved.push((word.text, kind))
-      ran = run_command("{command} --book typed")
+      saved.push((word.text, by_hand_and_typed(word.text, sort, other.text).0))
+      is_on_name = sort == :slip and first.1 == :name and first.0.word() == word.word()
+      mark = if sort == :slip and other.word() == word.word() { "= " } else { "" }
+      typed: Text = if is_on_name { word.word() } else { word.text }
+      ran = run_command("{by_hand_and_typed(typed, sort, mark + other.text).1} --book typed")
       if ran.exit_code != 0 { is_refused = true }
 
       // Only a slip that's typed accepts its correction.
       if sort == :slip and ran.stdout.ends_with("\ntîm is now a word.\n") {
         run_all(["withdraw tîm --book typed"])
       }
+    }
+
+    if read_file("typed/rulings.json") is some(text) {
+      write_file("typed/rulings.json", text.replace("= ", ""))
     }
 
     write_rulings(saved)
@@ -877,6 +887,20 @@ test "any saved rulings act as if they had been typed, or are refused as they wo
       expect run_command(command) == run_command("{command} --book typed")
     }
   })
+}
+
+test "any saved rulings act as if they had been typed, or are refused as they would be" (
+  first: ByHand,
+  second: ByHand,
+) with scenarios {
+  expect_saved_as_typed(first, second)
+}
+
+test "a saved slip opens beside any ruling, even if it's on a name or for itself" with scenarios {
+  expect_saved_as_typed(
+    (:capital, each(model.Sort.all), :capital),
+    (:hidden, :slip, each(Spelling.lower, :capital, :curly)),
+  )
 }
 
 test "a saved ruling that couldn't be typed, or that conflicts, is named and left alone"
