@@ -9,19 +9,14 @@ None.
 3. A form with two possible base words is shown with both. For a new form, that holds whatever we've ruled about other words.
 4. A dialect spelling that we accept for one columnist never becomes the rule for anyone else.
 5. Withdrawing a word withdraws exactly its derived forms. A form that another word also gives stays settled.
-6. No ruling is lost or replaced behind our backs, even by a crash or by two of us working at once.
+6. No ruling is lost or replaced behind our backs, whether by a sheet, an accepted correction, a ligature that it was saved with, a crash or two of us working at once. A sheet, or a slip with its accepted correction, is saved whole or not at all, and accepting a correction never makes a command fail.
 7. A rejected slip is never offered as a base word.
-8. Rejecting one word never makes a slip of a different spelling that an accepted word gives, except by way of the rejected spelling.
-9. No more than 80 characters of a line go unchecked as a columnist's name.
-10. A ligature never changes an answer, and no ruling saved with one is lost.
-11. Once a sheet is applied, every form marked `w`, `n` or `d` is accepted, and no ruling was made that a mark didn't ask for. An `s` that makes a new slip also asks for its correction, on README.md's terms.
-12. A sheet is saved whole or not at all, and never replaces or removes a ruling.
-13. A sheet has exactly the forms and base words that `check` asks about.
-14. A slip and its accepted correction are saved together or not at all.
-15. Accepting a correction never changes or removes a ruling, and never makes a command fail that would have succeeded.
-16. A command never drops one of two values that we gave for an option.
-17. A slip's changed forms never include its own correction.
-18. A printed row that's marked `d` and applied settles its form for that article's columnist.
+8. Rejecting one word never makes a slip of a different spelling that an accepted word gives, except by way of the rejected spelling. Nor do a slip's changed forms ever include its own correction.
+9. A sheet has exactly the forms and base words that `check` asks about.
+10. Once a sheet is applied, every form marked `w`, `n` or `d` is accepted, and for a printed row marked `d`, that's for its article's columnist. No ruling is made that a mark didn't ask for. An `s` that makes a new slip also asks for its correction, on README.md's terms.
+11. No more than 80 characters of a line go unchecked as a columnist's name.
+12. A ligature never changes an answer.
+13. A command never drops one of two values that we gave for an option.
 
 ## Other rules
 Reading
