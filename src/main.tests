@@ -808,10 +808,14 @@ test "a paragraph that's run on after a byline stops the check" with scenarios {
   })
 }
 
-// Writes rulings.json as if by hand. Each ruling is a word, and its kind in JSON.
-fn write_rulings(rulings: [(Text, Text)]) {
+// Returns rulings.json as it might be written by hand. Each ruling is a word, and its kind in JSON.
+fn rulings_json(rulings: [(Text, Text)]) -> Text {
   entries = rulings.map(((word, kind)) => "\{\"word\": \"{word}\", \"kind\": {kind}}")
-  write_file("wordbook/rulings.json", "\{\"rulings\": [{entries.join(", ")}]}")
+  "\{\"rulings\": [{entries.join(", ")}]}"
+}
+
+fn write_rulings(rulings: [(Text, Text)]) {
+  write_file("wordbook/rulings.json", rulings_json(rulings))
 }
 
 test "a word that was saved with a capital is settled, and can be withdrawn" with scenarios {
@@ -2102,6 +2106,92 @@ test "an older book takes the rulings that make sense, and refuses the rest" wit
       "rwan        a dialect spelling for Mair",
       "wyneb       a word",
       "y           a word",
+    ])
+  })
+}
+
+test "a book in another folder is checked, explained and withdrawn from" with scenarios {
+  with_wordbook(() => {
+    write_file("papur/endings.txt", "au\nod\n")
+    write_file("papur/rulings.json", rulings_json([
+      ("bodd", `"word"`),
+      ("cath", `"word"`),
+      ("modd", `"word"`),
+      ("pentre", `"word"`),
+      ("pentref", `"word"`),
+      ("bangor", `{"name": "Bangor"}`),
+      ("cathau", `{"slip": "cathod"}`),
+      ("moyn", `{"dialect": {"name": "Dai", "key": "dai"}}`),
+      ("moyn", `{"dialect": {"name": "Mair", "key": "mair"}}`),
+    ]))
+
+    record = """
+      \{"writers": [
+        \{"lower_case": \{"pentref": 2, "modd": 1}},
+        \{"columnist": "mair", "lower_case": \{"moyn": 1}}
+      ]}
+      """
+    write_file("papur/issues/1.json", record)
+    article = """
+      Awdur: Dai
+      fodd, bangor, cathau, gathau
+      post@papur.cymru 3ydd www.papur.cymru
+      foyn, pentre, Fangor, Cathau
+      """
+    write_file("a.txt", article)
+
+    expect_lines("init --book papur", ["Wrote changes.txt."])
+    expect_lines("check 2 a.txt --book papur", [
+      "Issue 2: 8 words.",
+      "",
+      "No new words.",
+      "",
+      "Slips to correct (3)",
+      "  bangor     the name is written Bangor                                               a.txt:2",
+      "  cathau ×2  a slip for cathod                                                        a.txt:2, a.txt:4",
+      "  gathau     from cathau (soft c→g), a slip for cathod, or from cath (soft c→g, -au)  a.txt:2",
+      "",
+      "Spellings that depart from earlier issues (1)",
+      "  pentre  earlier pentref ×2, last in issue 1  a.txt:4",
+      "",
+      "Forms with more than one base word (1)",
+      `  fodd  bodd (soft b→f) or modd (soft m→f)  a.txt:2 "fodd" by Dai`,
+    ])
+
+    expect_lines("explain foyn --by dai --book papur", [
+      "foyn is accepted.",
+      "  moyn (a dialect spelling for Dai)  soft m→f",
+    ])
+
+    expect_lines("withdraw moyn --by Dai --book papur", [
+      "moyn is no longer a dialect spelling for Dai.",
+      "Its forms in the recorded issues:",
+      "  foyn  will be asked about again",
+    ])
+
+    expect_lines("withdraw Bangor --name --book papur", [
+      "Bangor is no longer a name.",
+      "Its forms in the recorded issues:",
+      "  bangor  will be asked about again",
+      "  fangor  will be asked about again",
+    ])
+
+    expect_lines("withdraw bodd --book papur", [
+      "bodd is no longer a word.",
+      "Its forms in the recorded issues:",
+      "  fodd  stays settled by modd (a word)",
+      "  modd  stays settled by modd (a word)",
+    ])
+
+    expect refusal_of("accept ci cathau --book papur")
+      == "cathau is already a slip for cathod. Withdraw that ruling first"
+    expect_lines("list --book papur", [
+      "cath     a word",
+      "cathau   a slip for cathod",
+      "modd     a word",
+      "moyn     a dialect spelling for Mair",
+      "pentre   a word",
+      "pentref  a word",
     ])
   })
 }
