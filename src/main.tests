@@ -1,45 +1,81 @@
 // These tests run the real main on a simulated machine.
-import server/scenarios {
-  check_all_or_nothing, check_concurrent, read_file, run_command, write_file,
-}
 import system
+import server/scenarios { read_file, run_command, write_file }
 import ./model { Correction, Entry, Given, Mark, Step, Use, Writer, Written }
 import ./samples
 import ./words { Form }
 
-// Runs a command that has to succeed, and returns what it printed.
-fn output_of(command: Str) -> Text {
-  ran = run_command(command)
-  expect (ran.exit_code, ran.stderr) == (0, "")
-  ran.stdout
-}
-
-// Runs a command that has to be refused, and returns its message.
-fn refusal_of(command: Str) -> Text {
-  ran = run_command(command)
-  expect (ran.exit_code, ran.stdout) == (1, "")
-  ran.stderr.trim_prefix("wordbook: ").trim_suffix("\n")
-}
-
-fn expect_lines(command: Str, lines: [Str]) { expect output_of(command).lines() == lines }
-
-fn run_all(command_lines: [Str]) {
-  for command in command_lines { _ = output_of(command) }
-}
-
-fn with_wordbook(scene: fn()) {
+pub fn with_wordbook(scene: fn()) {
   scenarios.run(main, autostart: false, () => {
     expect output_of("init") == "Wrote changes.txt and endings.txt.\n"
     scene()
   })
 }
 
-test "init leaves the volunteers' own tables alone" with scenarios {
-  with_wordbook(() => {
-    write_file("wordbook/endings.txt", "au\n")
-    expect output_of("init") == "Both tables are there already.\n"
-    expect read_file("wordbook/endings.txt") == "au\n"
-  })
+// Runs a command that has to succeed, and returns what it printed.
+pub fn output_of(command: Str) -> Text {
+  ran = run_command(command)
+  expect (ran.exit_code, ran.stderr) == (0, "")
+  ran.stdout
+}
+
+// Runs a command that has to be refused, and returns its message.
+pub fn refusal_of(command: Str) -> Text {
+  ran = run_command(command)
+  expect (ran.exit_code, ran.stdout) == (1, "")
+  ran.stderr.trim_prefix("wordbook: ").trim_suffix("\n")
+}
+
+pub fn expect_lines(command: Str, lines: [Str]) { expect output_of(command).lines() == lines }
+
+pub fn run_all(command_lines: [Str]) {
+  for command in command_lines { _ = output_of(command) }
+}
+
+// Returns the rows under a report's heading.
+pub fn rows_in(report: Str, title: Str) -> List<Str> {
+  section = report.split_text("\n\n").first_where(part => part.starts_with(title)) else return []
+  section.lines()[1..]
+}
+
+// Returns the second column of a report's section, which is what it says about each form.
+pub fn remarks_in(report: Str, title: Str) -> List<Text> {
+  rows_in(report, title).map(row => Text((row.trim().cut(' ').1 else "").cut_text(" a:").0.trim()))
+}
+
+// Returns rulings.json as it might be written by hand. Each ruling is a word, and its kind in JSON.
+pub fn rulings_json(rulings: [(Text, Text)]) -> Text {
+  entries = rulings.map(((word, kind)) => "\{\"word\": \"{word}\", \"kind\": {kind}}")
+  "\{\"rulings\": [{entries.join(", ")}]}"
+}
+
+pub fn write_rulings(rulings: [(Text, Text)]) {
+  write_file("wordbook/rulings.json", rulings_json(rulings))
+}
+
+pub const sheet_heading = "mark|form|base|columnist|correction|uses|where|others|earlier"
+
+// Returns a sheet's rows below its heading, with a bar for each tab.
+pub fn sheet_rows(command: Str) -> List<Text> {
+  printed = output_of(command)
+  expect printed.ends_with("\n") and not printed.has('|')
+  lines = printed.lines().map(line => line.replace("\t", "|"))
+  expect lines[0] == sheet_heading
+  lines[1..]
+}
+
+// A bar stands for a tab.
+pub fn write_sheet(file: Str, rows: [Text]) {
+  write_file(file, rows.map(row => "{row.replace("|", "\t")}\n").join(""))
+}
+
+// Applies a sheet that has to be refused, and returns each line of the refusal.
+pub fn faults_of(file: Str) -> List<Text> {
+  saved = read_file("wordbook/rulings.json")
+  refusal = refusal_of("apply {file}")
+  expect refusal_of("apply {file} --dry-run") == refusal
+  expect read_file("wordbook/rulings.json") == saved
+  refusal.split_text("\nwordbook: ").map(line => Text(line))
 }
 
 test "each kind of ruling is remembered" with scenarios {
@@ -70,57 +106,6 @@ test "if one ruling is refused, none is saved" with scenarios {
     expect refusal_of("name Mair bangor") == "the name bangor needs a capital letter"
     expect refusal_of("dialect moyn --by ' '") == "the columnist's name is blank"
     expect_lines("list", ["cathau  a slip"])
-  })
-}
-
-test "a missing or damaged wordbook is reported and left alone" with scenarios {
-  with_wordbook(() => {
-    expect refusal_of("accept ci --book x")
-      == "there's no wordbook at x. Make one with `wordbook init`"
-
-    write_file("wordbook/rulings.json", `{"rulings": [`)
-    expect refusal_of("accept ci").starts_with("wordbook/rulings.json is damaged: ")
-    expect read_file("wordbook/rulings.json") == `{"rulings": [`
-
-    write_file("wordbook/endings.txt", "au\n1\n")
-    expect refusal_of("list") == `wordbook/endings.txt:2: "1" isn't letters`
-  })
-}
-
-table Concurrent | arguments: Str {
-  accept         | "accept ci mam"
-  name           | "name Bangor"
-  reject         | "reject ci"
-  correct        | "reject cii --for ci"
-  check          | "check 1 a"
-  check_next     | "check 2 b"
-  apply          | "apply marked"
-  apply_other    | "apply other"
-  sheet          | "sheet 2 b"
-  withdraw       | "withdraw cath"
-  list           | "list"
-}
-
-test "two commands at once act as if one ran after the other" (
-  first: Concurrent,
-  second: Concurrent,
-) with scenarios {
-  with_wordbook(() => {
-    write_file("a", "ci tîm")
-    write_file("b", "ci tim")
-    write_sheet("marked", ["w|gi|ci", "w|gathau|cath"])
-    write_sheet("other", ["n|Bangor", "s|cathau", "s|gii|||gi"])
-    run_all(["accept cath"])
-    check_concurrent(first.arguments, second.arguments)
-  })
-}
-
-test "whatever fails, rulings are saved whole or not at all" with scenarios {
-  with_wordbook(() => {
-    run_all(["accept cath"])
-    write_sheet("marked", ["w|gi|ci", "n|Bangor", "d|isio||Mair", "s|cathau", "s|tim|||tîm"])
-    command = each("accept ci mam", "reject tim --for tîm", "withdraw cath", "apply marked")
-    check_all_or_nothing(command, reads: ["list"])
   })
 }
 
@@ -253,16 +238,6 @@ test "an article that can't be read stops the check" with scenarios {
   })
 }
 
-test "an issue's record is replaced when it's checked again, but not by a dry run" with scenarios {
-  with_wordbook(() => {
-    write_file("a", "cath")
-    write_file("b", "ci")
-    run_all(["check 7 a", "check 7 b", "check 7 a --dry-run"])
-    record = read_file("wordbook/issues/7.json") else ""
-    expect record.contains(`"ci": 1`) and not record.contains("cath")
-  })
-}
-
 test "an issue is compared with those that have lower numbers" with scenarios {
   with_wordbook(() => {
     write_file("a", "e-bost")
@@ -282,14 +257,6 @@ test "an issue is compared with those that have lower numbers" with scenarios {
 
     write_file("wordbook/issues/9.json", "")
     expect refusal_of("check 10 b").starts_with("wordbook/issues/9.json is damaged: ")
-  })
-}
-
-test "whatever fails, an issue is recorded whole or not at all" with scenarios {
-  with_wordbook(() => {
-    write_file("a", "tîm")
-    write_file("b", "tim")
-    check_all_or_nothing("check 1 a", reads: ["check 2 b --dry-run"])
   })
 }
 
@@ -432,23 +399,12 @@ test "a base word is shown even if it's spelled like a settled form or a name" w
   })
 }
 
-// Returns the rows under a report's heading.
-fn rows_in(report: Str, title: Str) -> List<Str> {
-  section = report.split_text("\n\n").first_where(part => part.starts_with(title)) else return []
-  section.lines()[1..]
-}
-
 // Returns the model's words that are named in a text, in order.
 fn words_in(text: Str) -> List<Text> {
   plain = text.lower_ascii()
   plain.split_in(ascii_set(" ,"))
     .filter_map(word => model.Word.from_name(word))
     .map(word => Text(word.name))
-}
-
-// Returns the second column of a report's section, which is what it says about each form.
-fn remarks_in(report: Str, title: Str) -> List<Text> {
-  rows_in(report, title).map(row => Text((row.trim().cut(' ').1 else "").cut_text(" a:").0.trim()))
 }
 
 // Checks an article that has each form on a line of its own. A form that's "" leaves a blank line.
@@ -808,16 +764,6 @@ test "a paragraph that's run on after a byline stops the check" with scenarios {
   })
 }
 
-// Returns rulings.json as it might be written by hand. Each ruling is a word, and its kind in JSON.
-fn rulings_json(rulings: [(Text, Text)]) -> Text {
-  entries = rulings.map(((word, kind)) => "\{\"word\": \"{word}\", \"kind\": {kind}}")
-  "\{\"rulings\": [{entries.join(", ")}]}"
-}
-
-fn write_rulings(rulings: [(Text, Text)]) {
-  write_file("wordbook/rulings.json", rulings_json(rulings))
-}
-
 test "a word that was saved with a capital is settled, and can be withdrawn" with scenarios {
   with_wordbook(() => {
     write_rulings([("Cath", `"word"`)])
@@ -1164,17 +1110,6 @@ test "an older book, with ligatures and edits by hand, is checked and withdrawn 
   })
 }
 
-const sheet_heading = "mark|form|base|columnist|correction|uses|where|others|earlier"
-
-// Returns a sheet's rows below its heading, with a bar for each tab.
-fn sheet_rows(command: Str) -> List<Text> {
-  printed = output_of(command)
-  expect printed.ends_with("\n") and not printed.has('|')
-  lines = printed.lines().map(line => line.replace("\t", "|"))
-  expect lines[0] == sheet_heading
-  lines[1..]
-}
-
 // A small wordbook with one recorded issue, and two articles for the next.
 fn write_second_issue() {
   write_file(
@@ -1305,20 +1240,6 @@ test "after any rulings, a sheet has just the queries that check and the model h
         == Set.of(uses.filter_map(written => written.departure(entries, past))).keys().sorted()
     }
   })
-}
-
-// A bar stands for a tab.
-fn write_sheet(file: Str, rows: [Text]) {
-  write_file(file, rows.map(row => "{row.replace("|", "\t")}\n").join(""))
-}
-
-// Applies a sheet that has to be refused, and returns each line of the refusal.
-fn faults_of(file: Str) -> List<Text> {
-  saved = read_file("wordbook/rulings.json")
-  refusal = refusal_of("apply {file}")
-  expect refusal_of("apply {file} --dry-run") == refusal
-  expect read_file("wordbook/rulings.json") == saved
-  refusal.split_text("\nwordbook: ").map(line => Text(line))
 }
 
 fn write_marked_sheet() {
@@ -1759,61 +1680,6 @@ test "a name, a word and a slip for itself come in any order, as the model says"
   expect_corrections_as_modeled(rulings[..typed], rulings[typed..])
 }
 
-test "a second correction or columnist doesn't replace the first" with scenarios {
-  (command, option) = each(
-    ("reject tim --for tîm llythr --for llythyr", "--for"),
-    ("dialect isio --by Mair moyn --by Dai", "--by"),
-  )
-
-  with_wordbook(() => {
-    ran = run_command(command)
-    expect (ran.exit_code, ran.stdout) == (2, "")
-    expect ran.stderr.contains("{option} was given twice")
-    expect read_file("wordbook/rulings.json") is none
-  })
-}
-
-const every_command: List<Text> = [
-  "init", "check 1 a", "sheet 1 a", "apply marked", "accept ci", "name Bangor", "dialect ci",
-  "reject ci", "withdraw haf", "explain ci", "list",
-]
-
-// The options are taken from each command's help, so one that's added later is tried too.
-test "no option takes two values, even the same one, but any flag may be repeated" with scenarios {
-  command = each(every_command)
-  with_wordbook(() => {
-    write_file("a", "ci")
-    write_sheet("marked", ["w|ci"])
-    run_all(["name Haf"])
-    saved = read_file("wordbook/rulings.json")
-    help = output_of("{command} --help").lines().filter(line => line.starts_with("  --"))
-    expect help.size > 0
-    for line in help {
-      (option, value) = line.trim().cut_text("  ").0.cut(' ')
-      if value is none {
-        expect run_command("{command} {option} {option}").exit_code == 0
-        write_file("wordbook/rulings.json", saved else panic("Haf was saved"))
-        continue
-      }
-
-      var lines = ["wordbook", "other"].flat_map(second => [
-        "{command} {option} wordbook {option} {second}",
-        "{command} {option}={second} {option}=wordbook",
-      ])
-
-      if option == "--book" { lines.push("--book other {command} --book wordbook") }
-      for twice in lines {
-        ran = run_command(twice)
-        expect (ran.exit_code, ran.stdout) == (2, "")
-        expect ran.stderr.contains("{option} was given twice")
-      }
-    }
-
-    expect read_file("wordbook/rulings.json") == saved
-    expect ["wordbook/issues/1.json", "other/changes.txt"].all(file => read_file(file) is none)
-  })
-}
-
 test "a correction that's a changed form of its slip is accepted" with scenarios {
   with_wordbook(() => {
     expect_lines("reject gwyneb --for wyneb", [
@@ -2106,92 +1972,6 @@ test "an older book takes the rulings that make sense, and refuses the rest" wit
       "rwan        a dialect spelling for Mair",
       "wyneb       a word",
       "y           a word",
-    ])
-  })
-}
-
-test "a book in another folder is checked, explained and withdrawn from" with scenarios {
-  with_wordbook(() => {
-    write_file("papur/endings.txt", "au\nod\n")
-    write_file("papur/rulings.json", rulings_json([
-      ("bodd", `"word"`),
-      ("cath", `"word"`),
-      ("modd", `"word"`),
-      ("pentre", `"word"`),
-      ("pentref", `"word"`),
-      ("bangor", `{"name": "Bangor"}`),
-      ("cathau", `{"slip": "cathod"}`),
-      ("moyn", `{"dialect": {"name": "Dai", "key": "dai"}}`),
-      ("moyn", `{"dialect": {"name": "Mair", "key": "mair"}}`),
-    ]))
-
-    record = """
-      \{"writers": [
-        \{"lower_case": \{"pentref": 2, "modd": 1}},
-        \{"columnist": "mair", "lower_case": \{"moyn": 1}}
-      ]}
-      """
-    write_file("papur/issues/1.json", record)
-    article = """
-      Awdur: Dai
-      fodd, bangor, cathau, gathau
-      post@papur.cymru 3ydd www.papur.cymru
-      foyn, pentre, Fangor, Cathau
-      """
-    write_file("a.txt", article)
-
-    expect_lines("init --book papur", ["Wrote changes.txt."])
-    expect_lines("check 2 a.txt --book papur", [
-      "Issue 2: 8 words.",
-      "",
-      "No new words.",
-      "",
-      "Slips to correct (3)",
-      "  bangor     the name is written Bangor                                               a.txt:2",
-      "  cathau ×2  a slip for cathod                                                        a.txt:2, a.txt:4",
-      "  gathau     from cathau (soft c→g), a slip for cathod, or from cath (soft c→g, -au)  a.txt:2",
-      "",
-      "Spellings that depart from earlier issues (1)",
-      "  pentre  earlier pentref ×2, last in issue 1  a.txt:4",
-      "",
-      "Forms with more than one base word (1)",
-      `  fodd  bodd (soft b→f) or modd (soft m→f)  a.txt:2 "fodd" by Dai`,
-    ])
-
-    expect_lines("explain foyn --by dai --book papur", [
-      "foyn is accepted.",
-      "  moyn (a dialect spelling for Dai)  soft m→f",
-    ])
-
-    expect_lines("withdraw moyn --by Dai --book papur", [
-      "moyn is no longer a dialect spelling for Dai.",
-      "Its forms in the recorded issues:",
-      "  foyn  will be asked about again",
-    ])
-
-    expect_lines("withdraw Bangor --name --book papur", [
-      "Bangor is no longer a name.",
-      "Its forms in the recorded issues:",
-      "  bangor  will be asked about again",
-      "  fangor  will be asked about again",
-    ])
-
-    expect_lines("withdraw bodd --book papur", [
-      "bodd is no longer a word.",
-      "Its forms in the recorded issues:",
-      "  fodd  stays settled by modd (a word)",
-      "  modd  stays settled by modd (a word)",
-    ])
-
-    expect refusal_of("accept ci cathau --book papur")
-      == "cathau is already a slip for cathod. Withdraw that ruling first"
-    expect_lines("list --book papur", [
-      "cath     a word",
-      "cathau   a slip for cathod",
-      "modd     a word",
-      "moyn     a dialect spelling for Mair",
-      "pentre   a word",
-      "pentref  a word",
     ])
   })
 }
