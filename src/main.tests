@@ -4,6 +4,10 @@ import server/scenarios { read_file, run_command, write_file }
 import ./model { Correction, Entry, Given, Mark, Step, Use, Writer, Written }
 import ./samples
 import ./words { Form }
+import ./scenes/modeled {
+  Drawn, FormIndex, expect_standings_as_modeled, explained_as_modeled, report_on, report_on_issue,
+  take_step, written_of,
+}
 
 pub fn with_wordbook(scene: fn()) {
   scenarios.run(main, autostart: false, () => {
@@ -78,34 +82,10 @@ pub fn faults_of(file: Str) -> List<Text> {
   refusal.split_text("\nwordbook: ").map(line => Text(line))
 }
 
-test "each kind of ruling is remembered" with scenarios {
-  with_wordbook(() => {
-    expect_lines("accept Cath cath", ["cath is now a word.", "cath is already a word."])
-    run_all(["name Bangor", "dialect moyn --by 'Dai  Jones'", "reject cathau --for cathod"])
-    expect_lines("list", [
-      "Bangor  a name",
-      "cath    a word",
-      "cathau  a slip for cathod",
-      "moyn    a dialect spelling for Dai Jones",
-    ])
-  })
-}
-
 test "a slip can be repeated, however its correction's accent was typed" with scenarios {
   with_wordbook(() => {
     run_all(["reject tim --for tîm"])
     expect_lines("reject tim --for ti\u{302}m", ["tim is already a slip for tîm."])
-  })
-}
-
-test "if one ruling is refused, none is saved" with scenarios {
-  with_wordbook(() => {
-    run_all(["reject cathau"])
-    expect refusal_of("accept ci cathau") == "cathau is already a slip. Withdraw that ruling first"
-    expect refusal_of("accept ci 'dau air'").starts_with(`"dau air" isn't one word.`)
-    expect refusal_of("name Mair bangor") == "the name bangor needs a capital letter"
-    expect refusal_of("dialect moyn --by ' '") == "the columnist's name is blank"
-    expect_lines("list", ["cathau  a slip"])
   })
 }
 
@@ -333,26 +313,6 @@ test "only a ruling can be withdrawn, and not one of its forms" with scenarios {
   })
 }
 
-test "explain shows each way to a form" with scenarios {
-  with_wordbook(() => {
-    run_all(["accept gardd", "dialect ardd --by Dai", "reject cathau", "name Bangor"])
-    expect_lines("explain ardd --by Dai", [
-      "ardd is accepted.",
-      "  ardd (a dialect spelling for Dai)  as it stands",
-      "  gardd (a word)                     soft, drops g",
-    ])
-
-    expect_lines("explain hafal", [
-      "hafal is new. Its base word could be:",
-      "  hafal  as it stands",
-      "  afal   adds h",
-    ])
-
-    expect_lines("explain gathau", ["gathau is reported as a slip.", "  cathau (a slip)  soft c→g"])
-    expect_lines("explain bangor", ["bangor is the name Bangor without its capital."])
-  })
-}
-
 test "a base word is shown even if it's spelled like a settled form or a name" with scenarios {
   with_wordbook(() => {
     write_file(
@@ -399,171 +359,6 @@ test "a base word is shown even if it's spelled like a settled form or a name" w
   })
 }
 
-// Returns the model's words that are named in a text, in order.
-fn words_in(text: Str) -> List<Text> {
-  plain = text.lower_ascii()
-  plain.split_in(ascii_set(" ,"))
-    .filter_map(word => model.Word.from_name(word))
-    .map(word => Text(word.name))
-}
-
-// Checks an article that has each form on a line of its own. A form that's "" leaves a blank line.
-fn report_on(forms: [Text], has_capital: Bool, writer: Writer) -> Text {
-  text = forms.join("\n")
-  byline = if writer == :unsigned { "" } else { "Gan: {writer}\n" }
-  write_file("a", byline + if has_capital { text.upper_ascii() } else { text })
-  output_of("check 1 a")
-}
-
-// Expects one row for each new form and none for any other, and that each shows its base words.
-fn expect_queries_as_modeled(report: Str, article: [Written], entries: [Entry]) {
-  var asked = List<Text>(), heading = ""
-  for row in rows_in(report, "New words") {
-    words = row.cut_text(" a:").0.words().list()
-    if words.size == 2 { heading = words[0] }
-    form = words[words.size - 1].lower_ascii()
-    asked.push(form)
-
-    written = article.first_where(each => each.form == form) else panic("{form} wasn't written")
-    others = (row.cut_text("or from ").1 else "").replace(",", "")
-    shown = "{heading} {words[words.size - 1]} {others}".words().map(base => Text(base))
-    expect Set.of(shown.map(base => base.lower_ascii())) == written.offered_bases(entries)
-    for base in shown {
-      is_name = model.has_entry(entries, base.lower_ascii(), :name)
-      expect (base == base.lower_ascii()) == (is_name or not written.has_capital)
-    }
-  }
-
-  new = article.filter(written => written.is_asked_about(entries))
-  expect asked.sorted() == new.map(written => written.form).sorted()
-}
-
-// Returns the explanation, once its first line has been checked.
-fn explained_as_modeled(written: Written, entries: [Entry]) -> Text {
-  by = if written.writer == :unsigned { "" } else { " --by {written.writer}" }
-  explanation = output_of("explain {written.typed()}{by}")
-  expect explanation.lines()[0]
-    == "{written.form} is " + match written.standing(entries) {
-      :new => "new. Its base word could be:"
-      :accepted => "accepted."
-      :rejected | :changed_slip => "reported as a slip."
-      :lower_case_name => "the name {capitalized(written.form)} without its capital."
-    }
-
-  explanation
-}
-
-fn expect_explanation_as_modeled(written: Written, entries: [Entry]) {
-  explanation = explained_as_modeled(written, entries)
-  standing = written.standing(entries)
-  var slips = explanation.lines()[1..].map(row => row.trim().cut(' ').0.lower_ascii())
-  bases = slips.split_off(explanation.count("(a slip)"))
-  expect slips.sorted() == written.slips(entries).keys().sorted()
-  if standing == :rejected { expect slips[0] == written.form }
-  expect Set.of(bases)
-    == if standing == :new {
-      written.offered_bases(entries)
-    } else {
-      written.accepted_bases(entries)
-    }
-}
-
-// The settled forms in an article make no difference to how its new ones are grouped.
-fn expect_grouping_as_modeled(has_capital: Bool, writer: Writer, entries: [Entry]) {
-  article = model.forms.map(form => Written { form, has_capital, writer })
-  report = report_on(model.forms, has_capital, writer)
-  expect_queries_as_modeled(report, article, entries)
-
-  just_new: List<Text> =
-    article.map(written => if written.is_asked_about(entries) { written.form } else { "" })
-  without_settled = report_on(just_new, has_capital, writer)
-  expect rows_in(report, "New words") == rows_in(without_settled, "New words")
-}
-
-fn expect_report_as_modeled(written: Written, entries: [Entry]) {
-  report = report_on([written.form], written.has_capital, written.writer)
-  expect_queries_as_modeled(report, [written], entries)
-
-  standing = written.standing(entries)
-  bases = written.accepted_bases(entries).keys().sorted()
-  expect remarks_in(report, "Forms with more").map(remark => words_in(remark).sorted())
-    == if bases.size > 1 { [bases] } else { List<List<Text>>() }
-
-  slips = remarks_in(report, "Slips")
-  match standing {
-    :new | :accepted => expect slips == []
-    :rejected => expect slips == ["a slip"]
-    :lower_case_name => expect slips == ["the name is written {capitalized(written.form)}"]
-    :changed_slip => {
-      expect slips.size == 1
-      var named = slips[0].split_text(", a slip").map(part => words_in(part).sorted())
-      expect named.pop() == bases
-      expect named.map(words => words.join(" ")).sorted() == written.slips(entries).keys().sorted()
-    }
-  }
-}
-
-fn capitalized(word: Str) -> Text { word[..1].upper_ascii() + word[1..] }
-
-fn expect_all_as_modeled(has_capital: Bool, writer: Writer, entries: [Entry]) {
-  for form in model.forms {
-    written = Written { form, has_capital, writer }
-    expect_report_as_modeled(written, entries)
-    expect_explanation_as_modeled(written, entries)
-  }
-
-  expect_grouping_as_modeled(has_capital, writer, entries)
-}
-
-// Checks an issue that has one article for each writer, named after them.
-fn report_on_issue(number: Int, issue: [Written]) -> Text {
-  for writer in Writer.all {
-    byline = if writer == :unsigned { "" } else { "Gan: {writer}" }
-    lines = issue.filter(written => written.writer == writer).map(written => written.typed())
-    write_file("{writer}", "{byline}\n{lines.join("\n")}")
-  }
-
-  output_of("check {number} dai mair unsigned")
-}
-
-// Expects just the forms that the withdrawn ruling gave or that stand differently without it, and
-// whether each is asked about again.
-fn expect_withdrawal_as_modeled(output: Str, withdrawn: Entry, left: [Entry]) {
-  listed = output.lines()[2..]
-    .map(row => (Text(row.trim().cut(' ').0), row.ends_with("asked about again")))
-  given = model.everything().filter(
-    written => withdrawn.gives(written)
-      or written.standing(left) != written.standing(left + [withdrawn])
-  )
-  expect Set.of(listed)
-    == Set.of(given.map(written => (written.form, written.is_asked_about(left))))
-}
-
-fn take_step(step: Step, edit entries: List<Entry>) {
-  earlier = copy entries
-  ran = run_command(step.command())
-  expect ran.exit_code == if step.apply(edit entries) { 0 } else { 1 }
-  expect output_of("list").lines().map(row => row.words().list().join(" ")).sorted()
-    == entries.map(entry => entry.listing()).sorted()
-  if earlier.first_where(entry => not entries.has(entry)) is some(withdrawn) {
-    expect_withdrawal_as_modeled(ran.stdout, withdrawn, entries)
-  }
-}
-
-test "after any rulings and withdrawals, reports agree with the model" (
-  steps: List<Step>,
-  writer: Writer,
-  has_capital: Bool,
-) with scenarios {
-  set_time_limit(120s)
-  with_wordbook(() => {
-    var entries = List<Entry>()
-    _ = report_on_issue(2, model.everything())
-    for step in steps { take_step(step, edit entries) }
-    expect_all_as_modeled(has_capital, writer, entries)
-  })
-}
-
 // Drawn withdrawals seldom name a ruling that's there.
 test "any rulings can be withdrawn one by one, as the model says" (drawn: List<Entry>)
     with scenarios {
@@ -586,30 +381,6 @@ test "any ruling can be withdrawn beside any other, as the model says" with scen
     var entries = List<Entry>()
     _ = report_on_issue(1, model.everything())
     for step in [Step.rule(entry), :rule(other), :withdraw(entry)] { take_step(step, edit entries) }
-  })
-}
-
-// Drawn steps tend to settle every form, which leaves no new one to show.
-test "after any one ruling, reports agree with the model" with scenarios {
-  entry = Entry { word: each(model.Word.all), sort: each(model.Sort.all) }
-  has_capital = each(false, true)
-  with_wordbook(() => {
-    run_all([Step.rule(entry).command()])
-    expect_all_as_modeled(has_capital, :dai, [entry])
-  })
-}
-
-// Checks each form by itself, as Dai writes it with and without a capital.
-fn expect_standings_as_modeled(entries: [Entry]) {
-  with_wordbook(() => {
-    for entry in entries { run_all([Step.rule(entry).command()]) }
-    for form in model.forms {
-      for has_capital in [false, true] {
-        written = Written { form, has_capital, writer: :dai }
-        expect_report_as_modeled(written, entries)
-        expect_explanation_as_modeled(written, entries)
-      }
-    }
   })
 }
 
@@ -662,8 +433,6 @@ fn expect_departures_as_modeled(drawn: [Entry], past: [Use]) {
     expect reported.sorted() == expected.sorted()
   })
 }
-
-type FormIndex = Int where 0 <= it < model.forms.size
 
 test "after any rulings and earlier issues, departures agree with the model" (
   entries: List<Entry>,
@@ -1192,12 +961,6 @@ fn as_query_row(row: [Str], has_base: Bool) -> Text {
   if not columnist.is_empty() { parts.push("by {columnist}") }
   if not others.is_empty() { parts.push("or from {others}") }
   parts.join(" ")
-}
-
-type Drawn = (FormIndex, Bool, Writer)
-
-fn written_of(drawn: Drawn) -> Written {
-  Written { form: model.forms[drawn.0], has_capital: drawn.1, writer: drawn.2 }
 }
 
 test "after any rulings, a sheet has just the queries that check and the model have" (
