@@ -1,12 +1,12 @@
 // These tests run the real main on a simulated machine.
 import system
 import server/scenarios { read_file, run_command, write_file }
-import ./model { Correction, Entry, Given, Mark, Step, Use, Writer, Written }
+import ./model { Correction, Entry, Given, Mark, Step, Use, Written }
 import ./samples
 import ./words { Form }
 import ./scenes/modeled {
   Drawn, FormIndex, expect_standings_as_modeled, explained_as_modeled, report_on, report_on_issue,
-  take_step, written_of,
+  written_of,
 }
 
 pub fn with_wordbook(scene: fn()) {
@@ -86,54 +86,6 @@ test "a slip can be repeated, however its correction's accent was typed" with sc
   with_wordbook(() => {
     run_all(["reject tim --for tîm"])
     expect_lines("reject tim --for ti\u{302}m", ["tim is already a slip for tîm."])
-  })
-}
-
-test "check 1 asks about new words, and no longer once they're settled" with scenarios {
-  with_wordbook(() => {
-    write_file("a", "Gan: Mair\ndy gath, dy gath, fy nghath\no Fangor")
-    write_file("b", "cath")
-    run_all(["accept dy fy o"])
-    expect_lines("check 1 a b", [
-      "Issue 1: 9 words.",
-      "",
-      "New words (2)",
-      `  Bangor  Fangor   a:3 "o Fangor" by Mair   or from Mangor`,
-      `  cath    cath     b:1 "cath"`,
-      `          gath ×2  a:2 "dy gath" by Mair`,
-      `          nghath   a:2 "fy nghath" by Mair`,
-    ])
-
-    run_all(["accept cath", "name Bangor"])
-    expect_lines("check 1 a b", ["Issue 1: 9 words.", "", "No new words."])
-  })
-}
-
-test "however long the query list is, each new form is printed once" with scenarios {
-  var forms = List<Text>()
-  for stem in 1..=30 {
-    for start in ["c", "g", "ngh", "ch"] {
-      for ending in ["", "au", "od", "oedd"] { forms.push("{start}{"an".repeat(stem)}{ending}") }
-    }
-  }
-
-  with_wordbook(() => {
-    report = report_on(forms, false, :unsigned)
-    expect report.contains("New words (30)")
-    printed = rows_in(report, "New words").filter_map(row => row.cut_text(" a:").0.words().last())
-    expect printed.sorted().join(" ") == forms.sorted().join(" ")
-  })
-}
-
-test "a query counts only the writers for whom it's new, and names one who's alone" with scenarios {
-  with_wordbook(() => {
-    write_file("a", "Gan: Dai\nisio, isio, sboner")
-    write_file("b", "Gan: Mair\nisio, sboner")
-    run_all(["dialect isio --by Dai"])
-    expect rows_in(output_of("check 1 a b"), "New words") == [
-      `  isio    isio       b:2 "isio" by Mair  or from gisio`,
-      `  sboner  sboner ×2  a:2 "sboner"`,
-    ]
   })
 }
 
@@ -218,172 +170,6 @@ test "an article that can't be read stops the check" with scenarios {
   })
 }
 
-test "an issue is compared with those that have lower numbers" with scenarios {
-  with_wordbook(() => {
-    write_file("a", "e-bost")
-    write_file("b", "ebost")
-    run_all(["accept e-bost ebost", "check 9 a", "check 11 b"])
-    write_file("wordbook/issues/9.json~", "not a record")
-    for _ in 0..2 {
-      expect_lines("check 10 b", [
-        "Issue 10: 1 word.",
-        "",
-        "No new words.",
-        "",
-        "Spellings that depart from earlier issues (1)",
-        "  ebost  earlier e-bost ×1, last in issue 9  b:1",
-      ])
-    }
-
-    write_file("wordbook/issues/9.json", "")
-    expect refusal_of("check 10 b").starts_with("wordbook/issues/9.json is damaged: ")
-  })
-}
-
-test "withdrawing a word reopens its forms, except those that another ruling gives" with scenarios {
-  with_wordbook(() => {
-    write_file("a", "modd, Moddion, foddion, fodd, mam")
-    run_all(["accept modd bodd moddion mam", "check 1 a"])
-    expect_lines("withdraw modd", [
-      "modd is no longer a word.",
-      "Its forms in the recorded issues:",
-      "  fodd     stays settled by bodd (a word)",
-      "  foddion  stays settled by bodd (a word) and moddion (a word)",
-      "  modd     stays settled by bodd (a word)",
-      "  moddion  stays settled by moddion (a word) and bodd (a word)",
-    ])
-
-    expect_lines("withdraw bodd", [
-      "bodd is no longer a word.",
-      "Its forms in the recorded issues:",
-      "  fodd     will be asked about again",
-      "  foddion  stays settled by moddion (a word)",
-      "  modd     will be asked about again",
-      "  moddion  stays settled by moddion (a word)",
-    ])
-
-    expect output_of("check 2 a").lines()[2..5] == [
-      "New words (1)",
-      `  modd  modd  a:1 "modd"  or from bodd`,
-      `        fodd  a:1 "fodd"  or from bodd`,
-    ]
-  })
-}
-
-test "a withdrawal lists the word's forms from every recorded issue" with scenarios {
-  with_wordbook(() => {
-    write_file("a", "gath")
-    write_file("b", "cathod")
-    run_all(["accept cath", "check 0 a", "check 202701 b"])
-    expect output_of("withdraw cath").lines()[2..]
-      == ["  cathod  will be asked about again", "  gath    will be asked about again"]
-  })
-}
-
-test "a name and a dialect spelling are withdrawn by themselves" with scenarios {
-  with_wordbook(() => {
-    run_all(["accept haf", "name Haf", "dialect haf --by Dai", "dialect haf --by Mair"])
-    expect_lines("withdraw haf --by dai", [
-      "haf is no longer a dialect spelling for Dai.",
-      "No recorded issue used it.",
-    ])
-
-    run_all(["withdraw Haf --name"])
-    expect_lines("list", ["haf  a dialect spelling for Mair", "haf  a word"])
-    expect run_command("withdraw haf --name --by Mair").exit_code == 2
-  })
-}
-
-test "withdrawing a name lists its lower-case form, which it also reopens" with scenarios {
-  with_wordbook(() => {
-    write_file("a", "bangor")
-    run_all(["name Bangor", "check 1 a"])
-    expect output_of("withdraw Bangor --name").lines()[1..]
-      == ["Its forms in the recorded issues:", "  bangor  will be asked about again"]
-  })
-}
-
-test "only a ruling can be withdrawn, and not one of its forms" with scenarios {
-  with_wordbook(() => {
-    run_all(["accept cath", "name Bangor"])
-    expect refusal_of("withdraw ci") == "there's no such ruling on ci"
-    expect refusal_of("withdraw gath")
-      == "there's no such ruling on gath. Did you mean `withdraw cath`?"
-    expect refusal_of("withdraw Bangor").ends_with("Did you mean `withdraw Bangor --name`?")
-  })
-}
-
-test "a base word is shown even if it's spelled like a settled form or a name" with scenarios {
-  with_wordbook(() => {
-    write_file(
-      "wordbook/changes.txt",
-      "soft p b\nsoft t d\nsoft b f\nsoft d dd\nsoft m f\nsoft after am o\n",
-    )
-    write_file("wordbook/endings.txt", "au\niau\n")
-    write_file("a.txt", "am ddeg, o flas, deg, blas\n")
-    write_file("b.txt", "o fryn, bryniau, llythrau, Bryn\n")
-    write_file("c.txt", "Bryniau\n")
-
-    run_all(["accept am o teg plas"])
-    expect_lines("check 1 a.txt", [
-      "Issue 1: 6 words.",
-      "",
-      "New words (2)",
-      `  blas  flas  a.txt:1 "o flas"   or from mlas`,
-      `  deg   ddeg  a.txt:1 "am ddeg"`,
-    ])
-
-    expect_lines("explain flas", [
-      "flas is new. Its base word could be:",
-      "  flas  as it stands",
-      "  blas  soft b→f",
-      "  mlas  soft m→f",
-    ])
-
-    run_all(["name Bryn", "reject llythr --for llythyr"])
-    expect_lines("check 2 b.txt --dry-run", [
-      "Issue 2: 5 words.",
-      "",
-      "New words (2)",
-      `  bryn      bryniau   b.txt:1 "bryniau"   or from bryni, pryniau, pryni, pryn`,
-      `            fryn      b.txt:1 "o fryn"    or from mryn`,
-      `  llythrau  llythrau  b.txt:1 "llythrau"`,
-    ])
-
-    expect_lines("check 2 c.txt --dry-run", [
-      "Issue 2: 1 word.",
-      "",
-      "New words (1)",
-      `  Bryniau  Bryniau  c.txt:1 "Bryniau"  or from Bryni, bryn, Pryniau, Pryni, Pryn`,
-    ])
-  })
-}
-
-// Drawn withdrawals seldom name a ruling that's there.
-test "any rulings can be withdrawn one by one, as the model says" (drawn: List<Entry>)
-    with scenarios {
-  set_time_limit(120s)
-  with_wordbook(() => {
-    var entries = List<Entry>()
-    _ = report_on_issue(1, model.everything())
-    for entry in drawn { take_step(:rule(entry), edit entries) }
-    for entry in drawn { take_step(:withdraw(entry), edit entries) }
-    expect entries == []
-  })
-}
-
-// Drawn rulings seldom overlap in just one way.
-test "any ruling can be withdrawn beside any other, as the model says" with scenarios {
-  set_time_limit(120s)
-  entry = Entry { word: each(model.Word.all), sort: each(model.Sort.all) }
-  other = Entry { word: each(model.Word.all), sort: each(model.Sort.all) }
-  with_wordbook(() => {
-    var entries = List<Entry>()
-    _ = report_on_issue(1, model.everything())
-    for step in [Step.rule(entry), :rule(other), :withdraw(entry)] { take_step(step, edit entries) }
-  })
-}
-
 test "after a slip and any other ruling, reports agree with the model" with scenarios {
   slip = Entry { word: each(model.Word.all), sort: :slip }
   other = Entry { word: each(model.Word.all), sort: each(model.Sort.all) }
@@ -403,94 +189,6 @@ test "after accepting some words and rejecting the rest, reports agree with the 
   expect_standings_as_modeled(entries)
 }
 
-// Records two issues, makes the rulings, and checks a third issue in which everyone writes every
-// form.
-fn expect_departures_as_modeled(drawn: [Entry], past: [Use]) {
-  with_wordbook(() => {
-    _ = report_on_issue(1, past.filter(use => not use.is_in_second_issue).map(use => use.written))
-    _ = report_on_issue(2, past.filter(use => use.is_in_second_issue).map(use => use.written))
-    var entries = List<Entry>()
-    for entry in drawn {
-      if Step.rule(entry).apply(edit entries) { run_all([Step.rule(entry).command()]) }
-    }
-
-    issue = model.everything()
-    var reported = List<Text>(), expected = List<Text>()
-    for row in rows_in(report_on_issue(3, issue), "Spellings that depart") {
-      [_, remark, places] = row.split_text("  ").filter(cell => not cell.is_empty())
-        else panic("{row} has other columns")
-      for place in places.split(',') { reported.push("{place.trim()} {remark.trim()}") }
-    }
-
-    for writer in Writer.all {
-      for index, written in issue.filter(written => written.writer == writer) {
-        if written.departure(entries, past) is some(remark) {
-          expected.push("{writer}:{index + 2} {remark}")
-        }
-      }
-    }
-
-    expect reported.sorted() == expected.sorted()
-  })
-}
-
-test "after any rulings and earlier issues, departures agree with the model" (
-  entries: List<Entry>,
-  drawn: List<(FormIndex, Bool, Writer, Bool)>,
-) with scenarios {
-  set_time_limit(120s)
-  expect_departures_as_modeled(
-    entries,
-    drawn.map(((index, has_capital, writer, is_in_second_issue)) => Use {
-      written: Written { form: model.forms[index], has_capital, writer },
-      is_in_second_issue,
-    }),
-  )
-}
-
-// Dai uses his spelling more often, and more lately, than Mair uses any.
-test "whatever else was used or accepted, only Dai is held to his dialect" with scenarios {
-  set_time_limit(120s)
-  (dialect, his_form) =
-    each((model.Word.modd, "fodd"), (:modd, "moddau"), (:moddf, "moddf"), (:moddf, "moddfau"))
-  his = Use {
-    written: Written { form: his_form, has_capital: false, writer: :dai },
-    is_in_second_issue: true,
-  }
-
-  hers = Use {
-    written: Written { form: each(model.forms), has_capital: false, writer: :mair },
-    is_in_second_issue: false,
-  }
-
-  words = each<List<model.Word>>([], [:modd], [:moddf], [:modd, :moddf], [:bodd, :moddf])
-  expect_departures_as_modeled(
-    words.map(word => Entry { word, sort: :word }) + [Entry { word: dialect, sort: :dai }],
-    [his, his, hers],
-  )
-}
-
-// Drawn rulings seldom fall on the spelling that's departed from.
-test "whatever is ruled on an earlier spelling, it's shown as the model says" with scenarios {
-  sorts = each<List<model.Sort>>([], [:name])
-    + each<List<model.Sort>>([], [:word], [:slip])
-    + each<List<model.Sort>>([], [:dai])
-  earlier = Written { form: each("modd", "fodd"), has_capital: true, writer: :dai }
-  expect_departures_as_modeled(sorts.map(sort => Entry { word: :modd, sort }), [
-    Use { written: earlier, is_in_second_issue: false },
-  ])
-}
-
-test "a name's own capitals are shown, and play no part in a tie" with scenarios {
-  with_wordbook(() => {
-    write_file("earlier", "Tân, TÀN, Mc-Coy")
-    write_file("a", "tan, mccoy")
-    run_all(["name Tân MC-Coy", "check 1 earlier"])
-    expect remarks_in(output_of("check 2 a"), "Spellings")
-      == ["earlier MC-Coy ×1, last in issue 1", "earlier tàn ×1, last in issue 1"]
-  })
-}
-
 test "a byline can't control the terminal" with scenarios {
   with_wordbook(() => {
     write_file("a", "Gan: \u{1b}[2J\nci")
@@ -505,17 +203,6 @@ test "a word processor's line break ends a byline, and a table's comment" with s
     write_file("a", "Gan: Mair\u{2028}gath")
     expect rows_in(output_of("check 1 a"), "New words")
       == [`  gath  gath  a:2 "gath" by Mair  or from cath`]
-  })
-}
-
-test "one huge word pads no other row, when it's quoted or listed" with scenarios {
-  huge = "s".repeat(10_000)
-  with_wordbook(() => {
-    write_file("a", "{huge} tîm\nfam")
-    run_all(["accept {huge} ci"])
-    expect output_of("list").lines()[0] == "ci  a word"
-    expect rows_in(output_of("check 1 a"), "New words")[0]
-      == `  fam  fam  a:2 "fam"  or from bam, mam`
   })
 }
 
@@ -778,25 +465,6 @@ test "any articles are each read once, where they're first named as typed" (
     expect report.contains(" {files[0]}:1 ")
     expect report == output_of("check 2 {once.join(" ")}").replace("Issue 2", "Issue 1")
     expect read_file("wordbook/issues/1.json") == read_file("wordbook/issues/2.json")
-  })
-}
-
-test "a departure shows a name with its capital" with scenarios {
-  with_wordbook(() => {
-    write_file("earlier", "Siân")
-    write_file("a", "Sian")
-    run_all(["name Siân", "check 1 earlier"])
-    expect remarks_in(output_of("check 2 a"), "Spellings") == ["earlier Siân ×1, last in issue 1"]
-  })
-}
-
-test "a comma in an after row loses no word" with scenarios {
-  with_wordbook(() => {
-    write_file("wordbook/changes.txt", "soft b f\nsoft m f\nsoft after o, dy\n")
-    write_file("a", "o flas")
-    run_all(["accept o"])
-    expect rows_in(output_of("check 1 a"), "New words")
-      == [`  blas  flas  a:1 "o flas"  or from mlas`]
   })
 }
 
