@@ -1,13 +1,11 @@
 // These tests run the real main on a simulated machine.
 import system
 import server/scenarios { read_file, run_command, write_file }
-import ./model { Correction, Entry, Given, Mark, Step, Use, Written }
+import ./model { Entry, Mark, Step, Use }
 import ./samples
 import ./words { Form }
-import ./scenes/modeled {
-  Drawn, FormIndex, expect_standings_as_modeled, explained_as_modeled, report_on, report_on_issue,
-  written_of,
-}
+import ./scenes/modeled { Drawn, FormIndex, report_on, report_on_issue, written_of }
+import ./scenes/slips { name_advice }
 
 pub fn with_wordbook(scene: fn()) {
   scenarios.run(main, autostart: false, () => {
@@ -82,111 +80,12 @@ pub fn faults_of(file: Str) -> List<Text> {
   refusal.split_text("\nwordbook: ").map(line => Text(line))
 }
 
-test "a slip can be repeated, however its correction's accent was typed" with scenarios {
-  with_wordbook(() => {
-    run_all(["reject tim --for tîm"])
-    expect_lines("reject tim --for ti\u{302}m", ["tim is already a slip for tîm."])
-  })
-}
-
-test "check shows each slip's places, and both of a form's base words" with scenarios {
-  with_wordbook(() => {
-    write_file("a", "cathau, fodd\nCathau, gathau, bangor\ncathau")
-    run_all(["accept cath bodd modd", "name Bangor", "reject cathau --for cathod"])
-    expect_lines("check 1 a", [
-      "Issue 1: 6 words.",
-      "",
-      "No new words.",
-      "",
-      "Slips to correct (3)",
-      "  bangor     the name is written Bangor                                               a:2",
-      "  cathau ×3  a slip for cathod                                                        a:1, a:2, a:3",
-      "  gathau     from cathau (soft c→g), a slip for cathod, or from cath (soft c→g, -au)  a:2",
-      "",
-      "Forms with more than one base word (1)",
-      `  fodd  bodd (soft b→f) or modd (soft m→f)  a:1 "fodd"`,
-    ])
-  })
-}
-
-test "a form that two slips give is shown with both of their corrections" with scenarios {
-  with_wordbook(() => {
-    write_file("a", "fodd")
-    run_all(["reject bodd --for bod", "reject modd --for mod"])
-    expect rows_in(output_of("check 1 a"), "Slips") == [
-      "  fodd  from bodd (soft b→f), a slip for bod, or from modd (soft m→f), a slip for mod  a:1",
-    ]
-
-    expect_lines("explain fodd", [
-      "fodd is reported as a slip.",
-      "  bodd (a slip for bod)  soft b→f",
-      "  modd (a slip for mod)  soft m→f",
-    ])
-  })
-}
-
-test "a rejected form that two accepted words give is shown with both" with scenarios {
-  with_wordbook(() => {
-    write_file("a", "fodd")
-    run_all(["accept bodd modd", "reject fodd"])
-    expect output_of("check 1 a").lines()[4..] == [
-      "Slips to correct (1)",
-      "  fodd  a slip  a:1",
-      "",
-      "Forms with more than one base word (1)",
-      `  fodd  bodd (soft b→f) or modd (soft m→f)  a:1 "fodd"`,
-    ]
-  })
-}
-
-test "a slip's changed form is accepted if an accepted word gives it another way" with scenarios {
-  with_wordbook(() => {
-    write_file("a.txt", "o flaen, dy gathau, mlaen\n")
-    run_all(["reject mlaen --for ymlaen", "reject cathau --for cathod", "accept blaen cath dy o"])
-    expect_lines("check 1 a.txt", [
-      "Issue 1: 5 words.",
-      "",
-      "No new words.",
-      "",
-      "Slips to correct (2)",
-      "  gathau  from cathau (soft c→g), a slip for cathod, or from cath (soft c→g, -au)  a.txt:1",
-      "  mlaen   a slip for ymlaen                                                        a.txt:1",
-    ])
-
-    expect_lines("explain flaen", ["flaen is accepted.", "  blaen (a word)  soft b→f"])
-
-    write_file("a", "flâen")
-    expect remarks_in(output_of("check 2 a --dry-run"), "Spellings")
-      == ["earlier blaen ×1, last in issue 1"]
-    expect output_of("withdraw mlaen").lines()[2] == "  flaen  stays settled by blaen (a word)"
-  })
-}
-
 test "an article that can't be read stops the check" with scenarios {
   with_wordbook(() => {
     write_file("latin1", [0x74, 0xe2, 0x6e])
     expect refusal_of("check 1 missing") == "missing: no such file or folder"
     expect refusal_of("check 1 latin1").contains("UTF-8")
   })
-}
-
-test "after a slip and any other ruling, reports agree with the model" with scenarios {
-  slip = Entry { word: each(model.Word.all), sort: :slip }
-  other = Entry { word: each(model.Word.all), sort: each(model.Sort.all) }
-  if other.word != slip.word or other.sort is :name | :dai | :mair {
-    expect_standings_as_modeled([slip, other])
-  }
-}
-
-// Here a form can have a slip and two accepted base words, or two slips.
-test "after accepting some words and rejecting the rest, reports agree with the model"
-    with scenarios {
-  var entries = List<Entry>()
-  for word in model.Word.all {
-    entries.push(Entry { word, sort: each(model.Sort.word, :slip) })
-  }
-
-  expect_standings_as_modeled(entries)
 }
 
 test "a byline can't control the terminal" with scenarios {
@@ -465,29 +364,6 @@ test "any articles are each read once, where they're first named as typed" (
     expect report.contains(" {files[0]}:1 ")
     expect report == output_of("check 2 {once.join(" ")}").replace("Issue 2", "Issue 1")
     expect read_file("wordbook/issues/1.json") == read_file("wordbook/issues/2.json")
-  })
-}
-
-test "an empty correction is refused" with scenarios {
-  with_wordbook(() => {
-    expect refusal_of(`reject foo --for ""`) == "the correction is blank"
-    expect read_file("wordbook/rulings.json") is none
-  })
-}
-
-test "a correction with nothing to see is refused if it's typed, and is none if it's saved"
-    with scenarios {
-  unseen = samples.spaces.char_list().map(c => "{c}") + samples.line_ends
-  blank = each(unseen + ["", "\u{ad}", "\u{200b} \u{feff}"])
-  with_wordbook(() => {
-    expect refusal_of("reject ci foo --for '{blank}'") == "the correction is blank"
-    expect read_file("wordbook/rulings.json") is none
-
-    escaped = blank.char_list().map(c => `\u` + Int(c).hex(4)).join("")
-    write_rulings([("foo", `{"slip": "*"}`.replace("*", escaped)), ("Foo", `{"slip": null}`)])
-    expect_lines("list", ["foo  a slip"])
-    expect_lines("reject foo", ["foo is already a slip."])
-    run_all(["reject ci --for 'y{blank}ci'"])
   })
 }
 
@@ -865,336 +741,6 @@ test "any form of a word can be marked above or below any slip, as the model say
   slip = Entry { word: each(model.Word.all), sort: :slip }
   rejection = Mark { entry: slip, form: "modd", has_capital: false }
   expect_sheet_as_modeled([], each<List<Mark>>([mark, rejection], [rejection, mark]))
-}
-
-// A small wordbook, with a slip from before corrections were accepted.
-fn write_book_with_old_slip() {
-  write_file("wordbook/changes.txt", "soft c g\nsoft t d\nsoft after dy\n")
-  write_file("wordbook/endings.txt", "au\nod\n")
-  write_rulings([("cath", `"word"`), ("dy", `"word"`), ("mlaen", `{"slip": "ymlaen"}`)])
-}
-
-test "a new slip's correction becomes an ordinary word, and a saved one's doesn't" with scenarios {
-  with_wordbook(() => {
-    write_book_with_old_slip()
-    write_file("a.txt", "dy dîm, tîm, tim, ymlaen\n")
-    expect_lines("reject tim timm --for tîm", [
-      "tim is now a slip for tîm.",
-      "timm is now a slip for tîm.",
-      "tîm is now a word.",
-    ])
-
-    expect_lines("check 1 a.txt", [
-      "Issue 1: 5 words.",
-      "",
-      "New words (1)",
-      `  ymlaen  ymlaen  a.txt:1 "ymlaen"`,
-      "",
-      "Slips to correct (1)",
-      "  tim  a slip for tîm  a.txt:1",
-    ])
-
-    expect_lines("reject gatth --for gath", ["gatth is now a slip for gath."])
-    expect_lines("withdraw tîm", [
-      "tîm is no longer a word.",
-      "Its forms in the recorded issues:",
-      "  dîm  will be asked about again",
-      "  tîm  will be asked about again",
-    ])
-
-    expect_lines("reject tim --for tîm", ["tim is already a slip for tîm."])
-  })
-}
-
-test "a correction outlasts its slip, and isn't accepted by a refused command" with scenarios {
-  with_wordbook(() => {
-    expect_lines("reject llythr --for llythyr", [
-      "llythr is now a slip for llythyr.",
-      "llythyr is now a word.",
-    ])
-
-    run_all(["withdraw llythr"])
-    expect refusal_of("reject tim llythyr --for tîm").starts_with("llythyr is already a word.")
-    expect_lines("list", ["llythyr  a word"])
-  })
-}
-
-test "correcting a columnist's slip doesn't make their dialect the rule for others" with scenarios {
-  with_wordbook(() => {
-    run_all(["dialect isio --by Mair"])
-    expect_lines("reject isho --for isio", ["isho is now a slip for isio."])
-    expect output_of("explain isio --by Dai").starts_with("isio is new.")
-    expect_lines("accept isio", ["isio is now a word."])
-  })
-}
-
-test "a sheet's corrections are accepted last and in order, but not by a dry run" with scenarios {
-  printed = """
-    capal is now a slip for capel.
-    gapal is now a slip for gapel.
-    ysgl is now a slip for ysgol.
-    ynol is now a slip for yn ôl.
-    maeyr is now a slip for mae'r.
-    bangro is now a slip for Bangor.
-    mlaen is already a slip for ymlaen.
-    ysgol is now a word.
-    llythr is now a slip for llythyr.
-    llthyr is now a slip for llythyr.
-    capel is now a word.
-    llythyr is now a word.
-    Unmarked rows: 1.
-
-    """
-  with_wordbook(() => {
-    write_book_with_old_slip()
-    run_all(["reject tim timm --for tîm", "reject gatth --for gath", "withdraw tîm"])
-    write_sheet("marked.tsv", [
-      "s|capal|||capel",
-      "s|gapal|||gapel",
-      "s|ysgl|||ysgol",
-      "s|ynol|||yn ôl",
-      "s|maeyr|||mae'r",
-      "s|Bangro|||Bangor",
-      "s|mlaen|||ymlaen",
-      "|eglwys",
-      "w|ysgol",
-      "s|llythr|||llythyr",
-      "s|llthyr|||llythyr",
-    ])
-
-    saved = read_file("wordbook/rulings.json")
-    expect output_of("apply marked.tsv --dry-run") == printed + "Nothing was saved.\n"
-    expect read_file("wordbook/rulings.json") == saved
-
-    expect output_of("apply marked.tsv") == printed
-    expect_lines("list", [
-      "bangro   a slip for Bangor",
-      "capal    a slip for capel",
-      "capel    a word",
-      "cath     a word",
-      "dy       a word",
-      "gapal    a slip for gapel",
-      "gatth    a slip for gath",
-      "llthyr   a slip for llythyr",
-      "llythr   a slip for llythyr",
-      "llythyr  a word",
-      "maeyr    a slip for mae'r",
-      "mlaen    a slip for ymlaen",
-      "tim      a slip for tîm",
-      "timm     a slip for tîm",
-      "ynol     a slip for yn ôl",
-      "ysgl     a slip for ysgol",
-      "ysgol    a word",
-    ])
-  })
-}
-
-// Each ruling of the model's, and if it's a slip, its correction and whether it has a capital.
-type Corrected = (Entry, Correction, Bool)
-
-// Makes the `typed` rulings one by one, and then the `marked` ones on a sheet, which is tried with
-// its faulty rows and then without. A slip that's repeated has the correction that it first had.
-fn expect_corrections_as_modeled(typed: [Corrected], marked: [Corrected]) {
-  with_wordbook(() => {
-    var entries = List<Entry>(), given = Map<model.Word, Correction>()
-    for (entry, drawn, has_capital) in typed {
-      correction = copy given.get(entry.word) else drawn
-      var command = Step.rule(entry).command(), asked = List<Correction>()
-      if entry.sort == :slip {
-        command = "reject {entry.word.typed(has_capital)} --for \"{correction.typed()}\""
-        if not entries.has(entry) { asked.push(correction) }
-      }
-
-      if entry.make(correction, has_capital, edit entries, edit given) {
-        expect output_of(command).lines()[1..].join("\n")
-          == lines_for(edit entries, given, asked).join("\n")
-      } else {
-        _ = refusal_of(command)
-      }
-    }
-
-    var rows = List<Text>(), different = List<Entry>(), asked = List<Correction>()
-    var faulty = List<Int>()
-    for at, (entry, drawn, has_capital) in marked {
-      correction = copy given.get(entry.word) else drawn
-      rows.push(
-        if entry.sort == :slip {
-          "s|{entry.word.typed(has_capital)}||dai|{correction.typed()}"
-        } else {
-          Mark { entry, form: entry.word.name, has_capital: true }.row()
-        }
-      )
-
-      is_new = not entries.has(entry)
-      if entry.make(correction, has_capital, edit entries, edit given) {
-        different.push_unique(entry)
-        if entry.sort == :slip and is_new { asked.push(correction) }
-      } else {
-        faulty.push(at)
-      }
-    }
-
-    if not faulty.is_empty() {
-      write_sheet("marked", rows)
-      expect faults_of("marked").map(fault => Text(fault.cut(' ').0))
-        == faulty.map(at => "marked:{at + 1}:")
-      for at in reverse faulty { _ = rows.remove(at) }
-    }
-
-    write_sheet("marked", rows)
-    expect output_of("apply marked").lines()[different.size..].join("\n")
-      == (lines_for(edit entries, given, asked) + ["Unmarked rows: 0."]).join("\n")
-
-    listings = entries.map(
-      entry => entry.listing()
-        + if entry.sort == :slip { " for {given[entry.word].typed()}" } else { "" }
-    )
-
-    expect output_of("list").lines().map(row => row.words().list().join(" ")).sorted()
-      == listings.sorted()
-
-    for _, correction in given {
-      form = correction.word.name
-      written = Written { form, has_capital: correction.shape == :with_capital, writer: :dai }
-      _ = explained_as_modeled(written, model.bearing_on(form, entries, given))
-    }
-  })
-}
-
-fn lines_for(edit entries: List<Entry>, given: Given, asked: [Correction]) -> List<Text> {
-  model.accept_corrections(edit entries, given, asked).map(word => "{word} is now a word.")
-}
-
-test "after any rulings, any sheet's corrections are accepted as the model says" (
-  typed: (Corrected?, Corrected?),
-  marked: List<Corrected>,
-) with scenarios {
-  set_time_limit(120s)
-  expect_corrections_as_modeled([typed.0, typed.1].filter_map(ruling => ruling), marked)
-}
-
-// Drawn sheets seldom have a correction with just one ruling in its way.
-test "any correction can be typed or marked beside any ruling, as the model says" with scenarios {
-  set_time_limit(120s)
-  other = Entry { word: each(model.Word.all), sort: each(model.Sort.all) }
-  beside = (other, Correction { word: :bodd, shape: :plain }, false)
-  slip = (
-    Entry { word: :moddf, sort: :slip },
-    Correction { word: each(model.Word.all), shape: :plain },
-    false,
-  )
-  if each(true, false) {
-    expect_corrections_as_modeled([beside, slip], [])
-  } else {
-    expect_corrections_as_modeled([], [slip, beside])
-  }
-}
-
-test "any slip can have any correction, as the model says" with scenarios {
-  slip = Entry { word: each(model.Word.all), sort: :slip }
-  correction = Correction { word: each(model.Word.all), shape: each(model.Shape.all) }
-  expect_corrections_as_modeled([(slip, correction, false)], [])
-}
-
-// Drawn rulings seldom fall on one spelling.
-test "a name, a word and a slip for itself come in any order, as the model says" with scenarios {
-  set_time_limit(120s)
-  var rulings = List<Corrected>()
-  for _ in 0..3 {
-    sort = each(model.Sort.name, :word, :slip)
-    shape = if sort == :slip { each(model.Shape.all) } else { :plain }
-    has_capital = sort == :slip and each(false, true)
-    rulings.push((Entry { word: :modd, sort }, Correction { word: :modd, shape }, has_capital))
-  }
-
-  typed = each(0..=3)
-  expect_corrections_as_modeled(rulings[..typed], rulings[typed..])
-}
-
-test "a correction that's a changed form of its slip is accepted" with scenarios {
-  with_wordbook(() => {
-    expect_lines("reject gwyneb --for wyneb", [
-      "gwyneb is now a slip for wyneb.",
-      "wyneb is now a word.",
-    ])
-
-    write_file("a", "wyneb, Wyneb, ngwyneb")
-    expect remarks_in(output_of("check 1 a"), "Slips")
-      == ["from gwyneb (nasal g→ng), a slip for wyneb"]
-  })
-}
-
-test "a saved slip's correction is new in every command, and in earlier issues" with scenarios {
-  with_wordbook(() => {
-    write_rulings([("gallt", `{"slip": "Allt"}`)])
-    write_file("a", "allt, gallt")
-    expect_lines("reject gallt --for Allt", ["gallt is already a slip for Allt."])
-    expect_lines("explain allt", ["allt is new. Its base word could be:", "  allt  as it stands"])
-    expect sheet_rows("sheet 1 a") == ["|allt|allt|||1|a:1 allt||"]
-    expect remarks_in(output_of("check 1 a"), "Slips") == ["a slip for Allt"]
-
-    write_file("a", "âllt")
-    expect remarks_in(output_of("check 2 a"), "Spellings") == ["earlier allt ×1, last in issue 1"]
-    expect output_of("withdraw gallt").lines()[2..] == ["  gallt  will be asked about again"]
-  })
-}
-
-test "a word can't be a slip for itself, unless its correction is an accepted name" with scenarios {
-  advice = "cymru can't be a slip for its own spelling. If it's a name, accept it with `name` first, and give that as the correction"
-  with_wordbook(() => {
-    expect refusal_of("reject ci cymru --for Cymru") == advice
-    expect refusal_of("reject ﬀordd --for ffordd") == advice.replace("cymru", "ffordd")
-    write_sheet("marked", ["s|cymru|||Cymru", "n|Cymru", "s|cymru|||Cymru"])
-    expect faults_of("marked") == ["marked:1: {advice}"]
-    expect read_file("wordbook/rulings.json") is none
-
-    run_all(["name Cymru"])
-    expect refusal_of("reject cymru --for cymru") == advice
-    expect refusal_of("reject gymru --for Gymru") == advice.replace("cymru", "gymru")
-    expect_lines("reject cymru --for Cymru", ["cymru is now a slip for Cymru."])
-  })
-}
-
-test "a saved slip for its own spelling is still a slip, and can be repeated" with scenarios {
-  with_wordbook(() => {
-    write_rulings([("cymru", `{"slip": "Cymru"}`)])
-    write_file("a", "Cymru, Gymru")
-    expect remarks_in(output_of("check 1 a"), "Slips")
-      == ["a slip for Cymru", "from cymru (soft c→g), a slip for Cymru"]
-    expect_lines("reject cymru --for Cymru", ["cymru is already a slip for Cymru."])
-  })
-}
-
-const name_advice =
-  "Caernarvon is an accepted name. To reject it, run `withdraw Caernarvon --name` first"
-
-test "an accepted name can't be rejected with a capital" with scenarios {
-  typed = each("Caernarvon", "CAERNARVON")
-  with_wordbook(() => {
-    write_sheet("marked", ["n|Caernarvon", "s|{typed}|caernarvon||Caernarfon", "w|caernarvon"])
-    expect faults_of("marked") == ["marked:2: {name_advice}"]
-
-    run_all(["name Caernarvon"])
-    expect refusal_of("reject ci {typed} --for Caernarfon") == name_advice
-    expect_lines("list", ["Caernarvon  a name"])
-
-    run_all(["withdraw Caernarvon --name", "reject {typed}"])
-    expect output_of("explain {typed}").starts_with("caernarvon is reported as a slip.")
-  })
-}
-
-test "a name and a slip can still share a spelling" with scenarios {
-  rulings = each<List<Str>>(
-    ["name Caernarvon", "reject caernarvon"],
-    ["reject Caernarvon", "name Caernarvon"],
-  )
-
-  with_wordbook(() => {
-    run_all(rulings)
-    expect_lines("list", ["Caernarvon  a name", "caernarvon  a slip"])
-    expect_lines("reject caernarvon", ["caernarvon is already a slip."])
-    expect refusal_of("reject Caernarvon") == name_advice
-  })
 }
 
 test "a contraction after a quote, a bracket, a full stop or a space isn't a word" with scenarios {
