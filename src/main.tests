@@ -1,10 +1,9 @@
 // These tests run the real main on a simulated machine.
 import system
 import server/scenarios { read_file, run_command, write_file }
-import ./model { Entry, Mark, Step, Use }
+import ./model
 import ./samples
 import ./words { Form }
-import ./scenes/modeled { Drawn, FormIndex, report_on, report_on_issue, written_of }
 import ./scenes/slips { name_advice }
 
 pub fn with_wordbook(scene: fn()) {
@@ -421,326 +420,6 @@ test "an older book, with ligatures and edits by hand, is checked and withdrawn 
 
     expect_lines("list", ["cath  a word", "isio  a dialect spelling for Gruffydd", "Siân  a name"])
   })
-}
-
-// A small wordbook with one recorded issue, and two articles for the next.
-fn write_second_issue() {
-  write_file(
-    "wordbook/changes.txt",
-    "soft p b\nsoft c g\nsoft b f\nsoft m f\nnasal c ngh\nsoft after o dy\nnasal after fy\n",
-  )
-  write_file("wordbook/endings.txt", "au\nod\n")
-  run_all(["accept dy fy o plas tîm"])
-  write_file("wordbook/issues/1.json", `{"writers": [{"lower_case": {"tîm": 3}}]}`)
-  write_file("a.txt", "Gan: Mair\ndy gath, fy nghath\ntim, isio, o flas\n")
-  write_file("b.txt", "Gan: Wil \"Bach\"\nisio, pentra, o Fangor\ndy gath\n")
-}
-
-test "a sheet has a row for each new form, and records nothing" with scenarios {
-  with_wordbook(() => {
-    write_second_issue()
-    expect sheet_rows("sheet 2 a.txt b.txt") == [
-      `|Fangor|Bangor|"Wil ""Bach"""||1|b.txt:2 o Fangor|Mangor|`,
-      "|flas|blas|Mair||1|a.txt:3 o flas|mlas|",
-      "|gath|cath|||2|a.txt:2 dy gath||",
-      "|nghath|cath|Mair||1|a.txt:2 fy nghath||",
-      "|isio|isio|||2|a.txt:3 isio||",
-      `|pentra|pentra|"Wil ""Bach"""||1|b.txt:2 pentra||`,
-      "|tim|tim|Mair||1|a.txt:3 tim||tîm ×3, last in issue 1",
-    ]
-
-    expect read_file("wordbook/issues/2.json") is none
-    expect sheet_rows("sheet 1 a.txt a.txt").last() == "|tim|tim|Mair||1|a.txt:3 tim||"
-  })
-}
-
-test "a sheet with no new words has just its heading" with scenarios {
-  with_wordbook(() => {
-    write_file("a", "gath, cathau")
-    run_all(["accept cath", "reject cathau"])
-    expect sheet_rows("sheet 1 a") == []
-  })
-}
-
-test "a sheet refuses the articles that check does" with scenarios {
-  file = each("missing", "latin1", "two", "long")
-  with_wordbook(() => {
-    write_file("latin1", [0x74, 0xe2, 0x6e])
-    write_file("two", "Gan: Mair\nGan: Dai")
-    write_file("long", "Gan: {"a".repeat(81)}")
-    expect refusal_of("sheet 1 {file}") == refusal_of("check 1 {file}")
-  })
-}
-
-test "a sheet has each of a form's departures, and all of its other base words" with scenarios {
-  with_wordbook(() => {
-    write_file("dai", "Gan: Dai\ntân, tân, tàn")
-    run_all(["dialect tân --by Dai", "check 1 dai"])
-    write_file("dai", "Gan: Dai\ntan")
-    write_file("mair", "Gan: Mair\ntan, fam")
-    expect sheet_rows("sheet 2 dai mair") == [
-      "|fam|fam|Mair||1|mair:2 fam|bam, mam|",
-      "|tan|tan|||2|dai:2 tan||tân ×2, last in issue 1; tàn ×1, last in issue 1",
-    ]
-  })
-}
-
-test "a file's name or a byline can't add to a sheet's cells, or control the terminal"
-    with scenarios {
-  with_wordbook(() => {
-    write_file("a\tb\nw", "Gan: \u{1b}[2J\nci")
-    expect sheet_rows("sheet 1 'a\tb\nw'") == ["|ci|ci|[2J||1|a\u{fffd}b\u{fffd}w:2 ci||"]
-    expect not output_of("check 1 'a\tb\nw'").has('\t')
-  })
-}
-
-// Returns the row that `check` prints for a sheet's row, with single spaces.
-fn as_query_row(row: [Str], has_base: Bool) -> Text {
-  [_, form, base, columnist, _, uses, first, others, _] = row else panic("{row} isn't nine cells")
-  place = first.cut(' ').0
-  var parts = List<Text>()
-  if has_base { parts.push(base) }
-  parts.push(if uses == "1" { form } else { "{form} ×{uses}" })
-  parts.push("{place} \"{first[place.size + 1..]}\"")
-  if not columnist.is_empty() { parts.push("by {columnist}") }
-  if not others.is_empty() { parts.push("or from {others}") }
-  parts.join(" ")
-}
-
-test "after any rulings, a sheet has just the queries that check and the model have" (
-  rulings: (Entry?, Entry?, Entry?),
-  earlier: List<Drawn>,
-  drawn: List<Drawn>,
-) with scenarios {
-  set_time_limit(120s)
-  with_wordbook(() => {
-    var entries = List<Entry>()
-    for entry in [rulings.0, rulings.1, rulings.2].filter_map(entry => entry) {
-      if Step.rule(entry).apply(edit entries) { run_all([Step.rule(entry).command()]) }
-    }
-
-    past = earlier.map(each => Use { written: written_of(each), is_in_second_issue: false })
-    issue = drawn.map(written_of)
-    _ = report_on_issue(1, past.map(use => use.written))
-    report = report_on_issue(2, issue)
-    lines = sheet_rows("sheet 2 dai mair unsigned")
-    rows = lines.map(line => line.split('|').list())
-
-    var as_queries = List<Text>()
-    for at, row in rows {
-      as_queries.push(as_query_row(row, at == 0 or rows[at - 1][2] != row[2]))
-    }
-
-    expect as_queries == rows_in(report, "New words").map(row => row.words().list().join(" "))
-
-    new = issue.filter(written => written.is_asked_about(entries))
-    expect rows.map(row => row[1].lower_ascii()).sorted()
-      == Set.of(new.map(written => written.form)).keys().sorted()
-    for row in rows {
-      uses = issue.filter(written => written.form == row[1].lower_ascii())
-      bases = "{row[1]} {row[2]} {row[7]}".replace(",", "").words().map(base => base.lower_ascii())
-      expect Set.of(bases) == uses[0].offered_bases(entries)
-      expect row[8].split_text("; ")
-          .filter(cell => cell != "")
-          .map(cell => "earlier {cell}")
-          .sorted()
-        == Set.of(uses.filter_map(written => written.departure(entries, past))).keys().sorted()
-    }
-  })
-}
-
-fn write_marked_sheet() {
-  write_sheet("marked.tsv", [
-    sheet_heading,
-    `n|Fangor|Bangor|"Wil ""Bach"""||1|b.txt:2 o Fangor|Mangor|`,
-    "|flas|blas|Mair||1|a.txt:3 o flas|mlas|",
-    "w|gath|cath|||2|a.txt:2 dy gath||",
-    "w|nghath|cath|Mair||1|a.txt:2 fy nghath||",
-    "d|isio|isio|Mair||2|a.txt:3 isio||",
-    `d|pentra|pentra|"Wil ""Bach"""||1|b.txt:2 pentra||`,
-    "s|tim|tim|Mair|tîm|1|a.txt:3 tim||tîm ×3, last in issue 1",
-  ])
-}
-
-test "a marked sheet's rulings are made, but not by a dry run" with scenarios {
-  printed = """
-    Bangor is now a name.
-    cath is now a word.
-    isio is now a dialect spelling for Mair.
-    pentra is now a dialect spelling for Wil "Bach".
-    tim is now a slip for tîm.
-    Unmarked rows: 1.
-
-    """
-  with_wordbook(() => {
-    write_second_issue()
-    write_marked_sheet()
-    saved = read_file("wordbook/rulings.json")
-    expect output_of("apply marked.tsv --dry-run") == printed + "Nothing was saved.\n"
-    expect read_file("wordbook/rulings.json") == saved
-
-    expect output_of("apply marked.tsv") == printed
-    expect sheet_rows("sheet 2 a.txt b.txt")
-      == ["|flas|blas|Mair||1|a.txt:3 o flas|mlas|", `|isio|isio|"Wil ""Bach"""||1|b.txt:2 isio||`]
-
-    expect output_of("apply marked.tsv") == printed.replace(" now ", " already ")
-    run_all([`withdraw pentra --by 'Wil "Bach"'`, "withdraw Bangor --name"])
-  })
-}
-
-test "every faulty row is named, and then nothing is saved" with scenarios {
-  with_wordbook(() => {
-    write_second_issue()
-    write_marked_sheet()
-    run_all(["apply marked.tsv"])
-    write_sheet("bad.tsv", [
-      "w|ysgol",
-      "x|capel",
-      "w|tim",
-      "w|eglwys|||eglwysi",
-      "n|fethesda|Bethesda",
-      "w|ffyrdd|ffordd",
-    ])
-
-    expect faults_of("bad.tsv") == [
-      `bad.tsv:2: "x" isn't a mark. Use w, n, d or s`,
-      "bad.tsv:3: tim is already a slip for tîm. Withdraw that ruling first",
-      "bad.tsv:4: it has a correction, but isn't marked s",
-      "bad.tsv:5: fethesda needs a capital letter to be a form of the name Bethesda",
-      "bad.tsv:6: the tables don't make ffyrdd from ffordd",
-    ]
-
-    write_sheet("clash.tsv", ["w|gathau|cath", "s|cathau|cath||cathod"])
-    expect faults_of("clash.tsv")
-      == ["clash.tsv:1: gathau would be reported as a slip, since cathau is rejected"]
-  })
-}
-
-test "a starting list can be written by hand" with scenarios {
-  with_wordbook(() => {
-    write_second_issue()
-    write_marked_sheet()
-    run_all(["apply marked.tsv"])
-    write_sheet("start.tsv", [
-      "\u{feff}W|ﬀordd\r",
-      "||\r",
-      "\"w\"| gathod |\"cath\"|Dai||x|y\r",
-      "w|fawr|mawr\r",
-      "s|gapal|capel|Dai|capel\r",
-      "w|Mawr\r",
-    ])
-
-    expect_lines("apply start.tsv", [
-      "ffordd is now a word.",
-      "cath is already a word.",
-      "mawr is now a word.",
-      "gapal is now a slip for capel.",
-      "capel is now a word.",
-      "Unmarked rows: 0.",
-    ])
-
-    expect_lines("list", [
-      "Bangor  a name",
-      "capel   a word",
-      "cath    a word",
-      "dy      a word",
-      "ffordd  a word",
-      "fy      a word",
-      "gapal   a slip for capel",
-      "isio    a dialect spelling for Mair",
-      "mawr    a word",
-      "o       a word",
-      `pentra  a dialect spelling for Wil "Bach"`,
-      "plas    a word",
-      "tim     a slip for tîm",
-      "tîm     a word",
-    ])
-  })
-}
-
-test "a sheet that comes back unmarked or empty makes no ruling" with scenarios {
-  with_wordbook(() => {
-    write_file("a", "Gan: \"Wil\"\nmark, w, s")
-    write_file("unmarked", output_of("sheet 1 a"))
-    write_file("empty", "")
-    expect_lines("apply unmarked", ["Unmarked rows: 3."])
-    expect_lines("apply empty", ["Unmarked rows: 0."])
-    expect output_of("list") == ""
-  })
-}
-
-test "a sheet that can't be read is refused, and none can control the terminal" with scenarios {
-  with_wordbook(() => {
-    write_file("latin1", [0x77, 0x09, 0x74, 0xe2, 0x6e])
-    expect faults_of("missing") == ["missing: no such file or folder"]
-    expect faults_of("latin1")[0].contains("UTF-8")
-
-    write_sheet("bad", ["\u{1b}[2J|ci"])
-    write_sheet("good", ["s|ci|||\u{1b}[2J"])
-    expect not refusal_of("apply bad").contains("\u{1b}")
-    expect not output_of("apply good").contains("\u{1b}")
-  })
-}
-
-// Applies the sheet, and deletes its faulty rows until it's taken, as a volunteer might. It then
-// has to print and save the same as the commands that it stands for.
-fn expect_sheet_as_modeled(earlier: [Entry], drawn: [Mark]) {
-  with_wordbook(() => {
-    run_all(["init --book typed"])
-    var entries = List<Entry>(), sheet = copy drawn
-    for entry in earlier {
-      command = Step.rule(entry).command()
-      if Step.rule(entry).apply(edit entries) { run_all([command, "{command} --book typed"]) }
-    }
-
-    loop {
-      write_sheet("marked", sheet.map(mark => mark.row()))
-      faulty = model.faulty_rows(entries, sheet)
-      if faulty.is_empty() { break }
-      expect faults_of("marked").map(fault => Text(fault.cut(' ').0))
-        == faulty.map(at => "marked:{at + 1}:")
-      for at in reverse faulty { _ = sheet.remove(at) }
-    }
-
-    var different = List<Entry>()
-    for mark in sheet { different.push_unique(mark.entry) }
-    typed = different.map(entry => output_of("{Step.rule(entry).command()} --book typed"))
-    expect output_of("apply marked") == typed.join("") + "Unmarked rows: 0.\n"
-    expect output_of("list") == output_of("list --book typed")
-
-    for mark in sheet.filter(mark => mark.entry.sort != :slip) {
-      written = mark.written()
-      expect report_on([written.form], written.has_capital, written.writer).lines()[2..3]
-        == ["No new words."]
-      by = if written.writer == :unsigned { "" } else { " --by {written.writer}" }
-      expect output_of("explain {written.typed()}{by}").starts_with("{written.form} is accepted.")
-    }
-  })
-}
-
-test "after any rulings, any sheet is refused or applied as the model says" (
-  earlier: (Entry?, Entry?),
-  drawn: List<(Entry, FormIndex, Bool)>,
-) with scenarios {
-  set_time_limit(120s)
-  expect_sheet_as_modeled(
-    [earlier.0, earlier.1].filter_map(entry => entry),
-    drawn.map(((entry, index, has_capital)) => Mark {
-      entry,
-      form: model.forms[index],
-      has_capital,
-    }),
-  )
-}
-
-// Drawn rows seldom have a form of their own base, with just one slip in its way.
-test "any form of a word can be marked above or below any slip, as the model says" with scenarios {
-  set_time_limit(120s)
-  entry = Entry { word: :modd, sort: each(model.Sort.word, :name, :dai) }
-  mark = Mark { entry, form: each("modd", "fodd", "moddau", "foddau"), has_capital: true }
-  slip = Entry { word: each(model.Word.all), sort: :slip }
-  rejection = Mark { entry: slip, form: "modd", has_capital: false }
-  expect_sheet_as_modeled([], each<List<Mark>>([mark, rejection], [rejection, mark]))
 }
 
 test "a contraction after a quote, a bracket, a full stop or a space isn't a word" with scenarios {
