@@ -74,3 +74,29 @@ pub fn faults_of(file: Str) -> List<Text> {
   expect read_file("wordbook/rulings.json") == saved
   refusal.split_text("\nwordbook: ").map(line => Text(line))
 }
+
+// Writes each character as an escape in a JSON string.
+pub fn escaped(text: Str) -> Text { text.char_list().map(c => `\u` + Int(c).hex(4)).join("") }
+
+// Files to write and commands to run, in which a star stands for some text. A file whose name
+// starts with book/ is in the session's own wordbook, and so are the ones in `saved`.
+pub data Session { files: List<(Text, Text)>, commands: List<Text>, saved: List<Text> }
+
+// Expects the same to be printed and saved, whichever text the stars stand for.
+pub fn Session.expect_same(self, pasted: Str, plain: Str) {
+  with_wordbook(() => {
+    expect @transcript(pasted, book: "pasted") == @transcript(plain, book: "plain")
+  })
+}
+
+fn Session.transcript(self, star: Str, book: Str) -> List<Text> {
+  run_all(["init --book {book}"])
+  for (file, text) in @files {
+    filling: Text = if file.ends_with(".json") { escaped(star) } else { star }
+    write_file(file.replace("book/", "{book}/"), text.replace("*", filling))
+  }
+
+  runs = @commands.map(command => run_command("{command.replace("*", star)} --book {book}"))
+  runs.map(ran => "{ran.exit_code} {ran.stdout} {ran.stderr}")
+    + @saved.map(file => read_file("{book}/{file}") else panic("{file} wasn't saved"))
+}

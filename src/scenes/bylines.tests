@@ -1,7 +1,9 @@
 // Bylines, and columnists' names wherever they're written.
 import system
-import server/scenarios { read_file, run_command, write_file }
-import ../main { expect_lines, output_of, refusal_of, rows_in, run_all, with_wordbook }
+import server/scenarios { read_file, write_file }
+import ../main {
+  Session, expect_lines, output_of, refusal_of, rows_in, rulings_json, run_all, with_wordbook,
+}
 import ../samples
 
 test "a word processor's line break ends a byline, and a table's comment" with scenarios {
@@ -76,58 +78,44 @@ test "whatever its byline has, a printed row that's marked d settles its form" (
   })
 }
 
-// Puts `hidden` in each place that has a columnist's name, and returns all that's printed and
-// saved.
-fn transcript_of_names(hidden: Str, book: Str) -> List<Text> {
-  run_all(["init --book {book}"])
-  escaped = hidden.char_list().map(c => `\u` + Int(c).hex(4)).join("")
-  rulings = """
-    \{"rulings": [
-      \{"word": "dŵr", "kind": \{"dialect": \{"name": "Siân* * Huws", "key": "siân* * huws"}}},
-      \{"word": "dŵr", "kind": \{"dialect": \{"name": "Siân Huws", "key": "siân huws"}}}
-    ]}
-    """
-  write_file("{book}/rulings.json", rulings.replace("*", escaped))
+// U+0000 can't be in a command line, so it's left to the test above.
+test "a control character in a columnist's name changes nothing that's printed or saved"
+    with scenarios {
+  control = Char(u8(each(0x01..=0x9f)))
+  if control.is_space() or control is ' '..='~' { return }
+  rulings = rulings_json([
+    ("dŵr", `{"dialect": {"name": "Siân* * Huws", "key": "siân* * huws"}}`),
+    ("dŵr", `{"dialect": {"name": "Siân Huws", "key": "siân huws"}}`),
+  ])
+
   record = """
     \{"writers": [
       \{"columnist": "* sia*\u{302}n * huws*", "lower_case": \{"dŵr": 2}},
       \{"columnist": "siân huws", "lower_case": \{"dŵr": 1}}
     ]}
     """
-  write_file("{book}/issues/1.json", record.replace("*", escaped))
-
   name = "* Sia*\u{302}n * Huws*"
-  for (file, text) in [
-    ("a", "Gan: Siân Huws\ndwr, isio, moyn, rwan\nGan: {name}"),
-    ("b", "Gan: *\ndwr"),
-    ("c", "Gan: {"a*".repeat(80)}\nci"),
-    ("marked", "d\tisio\t\t{name}\nd\trwan\t\t*\"Siân Huws\"*\n\t\t\t*"),
-  ] {
-    write_file(file, text.replace("*", hidden))
+  session = Session {
+    files: [
+      ("book/rulings.json", rulings),
+      ("book/issues/1.json", record),
+      ("a", "Gan: Siân Huws\ndwr, isio, moyn, rwan\nGan: {name}"),
+      ("b", "Gan: *\ndwr"),
+      ("c", "Gan: {"a*".repeat(80)}\nci"),
+      ("marked", "d\tisio\t\t{name}\nd\trwan\t\t*\"Siân Huws\"*\n\t\t\t*"),
+    ],
+    commands: [
+      "sheet 2 a b c",
+      "apply marked",
+      "dialect moyn --by '{name}'",
+      "dialect moyn --by '*'",
+      "explain isio --by '{name}'",
+      "check 2 a b c",
+      "withdraw dŵr --by '{name}'",
+      "list",
+    ],
+    saved: ["rulings.json", "issues/2.json"],
   }
 
-  commands = [
-    "sheet 2 a b c",
-    "apply marked",
-    "dialect moyn --by '{name}'",
-    "dialect moyn --by '*'",
-    "explain isio --by '{name}'",
-    "check 2 a b c",
-    "withdraw dŵr --by '{name}'",
-    "list",
-  ]
-
-  runs = commands.map(command => run_command("{command.replace("*", hidden)} --book {book}"))
-  runs.map(ran => "{ran.exit_code} {ran.stdout} {ran.stderr}")
-    + ["rulings.json", "issues/2.json"].map(file => read_file("{book}/{file}") else panic("{file}"))
-}
-
-// U+0000 can't be in a command line, so it's left to the test above.
-test "a control character in a columnist's name changes nothing that's printed or saved"
-    with scenarios {
-  control = Char(u8(each(0x01..=0x9f)))
-  if control.is_space() or control is ' '..='~' { return }
-  with_wordbook(() => {
-    expect transcript_of_names("{control}", "pasted") == transcript_of_names("", "plain")
-  })
+  session.expect_same(pasted: "{control}", plain: "")
 }

@@ -1,7 +1,8 @@
 // The ligatures that come with text from a PDF.
-import server/scenarios { read_file, run_command, write_file }
+import server/scenarios { write_file }
 import ../main {
-  expect_lines, output_of, refusal_of, remarks_in, rows_in, run_all, with_wordbook, write_rulings,
+  Session, expect_lines, output_of, refusal_of, remarks_in, rows_in, run_all, with_wordbook,
+  write_rulings,
 }
 
 test "a settled word isn't asked about when it's pasted with a ligature" with scenarios {
@@ -32,47 +33,37 @@ const ligatures: List<(Text, Text)> = [
   ("ﬆ", "st"),
 ]
 
-// Puts `letters` in every place that takes text, and returns all that's printed and saved.
-fn transcript_with(letters: Str, book: Str) -> List<Text> {
-  run_all(["init --book {book}"])
-  for (file, text) in [
-    ("{book}/changes.txt", "me*al c g\nme*al * b\nme*al after a*\n"),
-    ("{book}/endings.txt", "*au\n"),
-    ("a", "Gan: Gru*ydd\na* gath, bordd, *ordd*au, Gru*, co*\u{302}, i*o, tra*, po*@a.cymru"),
-    ("b", "co*, Gru*\u{302}"),
-    ("long", "Gan: {"*".repeat(41)}"),
-  ] {
-    write_file(file, text.replace("*", letters))
-  }
-
-  commands = [
-    "check 1 a",
-    "check 1 long",
-    "accept *ordd a*",
-    "name Gru*",
-    "dialect i*o --by Gru*ydd",
-    "reject tra* --for tre*",
-    "accept tra*",
-    "accept '* *'",
-    "name gru*",
-    "check 1 a",
-    "check 2 b",
-    "explain i*o --by Gru*ydd",
-    "withdraw i*o --by Gru*ydd",
-    "withdraw *ordd*au",
-    "list",
-  ]
-
-  runs = commands.map(command => run_command("{command.replace("*", letters)} --book {book}"))
-  runs.map(ran => "{ran.exit_code} {ran.stdout} {ran.stderr}")
-    + ["rulings.json", "issues/1.json"].map(file => read_file("{book}/{file}") else panic("{file}"))
-}
-
 test "a ligature changes nothing that's printed or saved, wherever it's written" with scenarios {
   (ligature, letters) = each(ligatures)
-  with_wordbook(() => {
-    expect transcript_with(ligature, "pasted") == transcript_with(letters, "plain")
-  })
+  session = Session {
+    files: [
+      ("book/changes.txt", "me*al c g\nme*al * b\nme*al after a*\n"),
+      ("book/endings.txt", "*au\n"),
+      ("a", "Gan: Gru*ydd\na* gath, bordd, *ordd*au, Gru*, co*\u{302}, i*o, tra*, po*@a.cymru"),
+      ("b", "co*, Gru*\u{302}"),
+      ("long", "Gan: {"*".repeat(41)}"),
+    ],
+    commands: [
+      "check 1 a",
+      "check 1 long",
+      "accept *ordd a*",
+      "name Gru*",
+      "dialect i*o --by Gru*ydd",
+      "reject tra* --for tre*",
+      "accept tra*",
+      "accept '* *'",
+      "name gru*",
+      "check 1 a",
+      "check 2 b",
+      "explain i*o --by Gru*ydd",
+      "withdraw i*o --by Gru*ydd",
+      "withdraw *ordd*au",
+      "list",
+    ],
+    saved: ["rulings.json", "issues/1.json"],
+  }
+
+  session.expect_same(pasted: ligature, plain: letters)
 }
 
 test "rulings and issues that were saved with ligatures are read as letters" with scenarios {

@@ -1,8 +1,8 @@
 // How slips are reported, and which can't be made.
 import server/scenarios { read_file, write_file }
 import ../main {
-  expect_lines, faults_of, output_of, refusal_of, remarks_in, rows_in, run_all, with_wordbook,
-  write_rulings, write_sheet,
+  escaped, expect_lines, faults_of, output_of, refusal_of, remarks_in, rows_in, run_all,
+  with_wordbook, write_rulings, write_sheet,
 }
 import ../model { Entry }
 import ../samples
@@ -122,8 +122,10 @@ test "a correction with nothing to see is refused if it's typed, and is none if 
     expect refusal_of("reject ci foo --for '{blank}'") == "the correction is blank"
     expect read_file("wordbook/rulings.json") is none
 
-    escaped = blank.char_list().map(c => `\u` + Int(c).hex(4)).join("")
-    write_rulings([("foo", `{"slip": "*"}`.replace("*", escaped)), ("Foo", `{"slip": null}`)])
+    write_rulings([
+      ("foo", `{"slip": "*"}`.replace("*", escaped(blank))),
+      ("Foo", `{"slip": null}`),
+    ])
     expect_lines("list", ["foo  a slip"])
     expect_lines("reject foo", ["foo is already a slip."])
     run_all(["reject ci --for 'y{blank}ci'"])
