@@ -1,11 +1,9 @@
 // Books that an older version saved, or that were edited by hand.
 import server/scenarios { read_file, run_command, write_file }
 import ../main {
-  expect_lines, faults_of, output_of, refusal_of, rows_in, run_all, with_wordbook, write_rulings,
-  write_sheet,
+  expect_lines, faults_of, output_of, refusal_of, rows_in, rulings_json, run_all, with_wordbook,
+  write_rulings, write_sheet,
 }
-import ../model
-import ../words { Form }
 import ./slips { name_advice }
 
 test "a word that was saved with a capital is settled, and can be withdrawn" with scenarios {
@@ -50,60 +48,71 @@ test "a name that was saved with nothing but control characters keeps its ruling
   })
 }
 
-table Spelling | text: Str {
-  lower        | "tîm"
-  capital      | "Tîm"
-  decomposed   | "Ti\u{302}m"
-  hidden       | "TÎ\u{ad}M"
-  curly        | "Ca’l"
+// Each text as it's written by hand, as it's read, and as a ruling's word.
+table Spelling | text: Str    | tidy: Str | word: Str {
+  lower        | "tîm"        | "tîm"     | "tîm"
+  capital      | "Tîm"        | "Tîm"     | "tîm"
+  decomposed   | "Ti\u{302}m" | "Tîm"     | "tîm"
+  hidden       | "TÎ\u{ad}M"  | "TÎM"     | "tîm"
+  curly        | "Ca’l"       | "Ca'l"    | "ca'l"
 }
 
-// Returns the kind as it would be written by hand, and the command that makes the same ruling.
-fn by_hand_and_typed(word: Str, sort: model.Sort, other: Str) -> (Text, Text) {
-  match sort {
-    :word => (`"word"`, "accept \"{word}\"")
-    :name => ("\{\"name\": \"{word}\"}", "name \"{word}\"")
-    :slip => ("\{\"slip\": \"{other}\"}", "reject \"{word}\" --for \"{other}\"")
-    :dai | :mair => {
-      name = " {sort}  {other}"
-      (
-        "\{\"dialect\": \{\"name\": \"{name}\", \"key\": \"{name}\"}}",
-        "dialect \"{word}\" --by \"{name}\"",
-      )
-    }
+type Sort = word | slip | name | dai | mair
+
+// A ruling that's edited into rulings.json. `other` is a slip's correction, or else the end of a
+// columnist's name.
+data ByHand { spelling: Spelling, sort: Sort, other: Spelling }
+
+fn ByHand.columnist(self) -> Text { " {@sort}  {@other.text}" }
+
+fn ByHand.saved(self) -> (Text, Text) {
+  kind: Text = match @sort {
+    :word => `"word"`
+    :name => "\{\"name\": \"{@spelling.text}\"}"
+    :slip => "\{\"slip\": \"{@other.text}\"}"
+    :dai | :mair => "\{\"dialect\": \{\"name\": \"{@columnist()}\", \"key\": \"{@columnist()}\"}}"
+  }
+
+  (@spelling.text, kind)
+}
+
+fn ByHand.command(self) -> Text {
+  match @sort {
+    :word => "accept \"{@spelling.text}\""
+    :name => "name \"{@spelling.text}\""
+    :slip => "reject \"{@spelling.text}\" --for \"{@other.text}\""
+    :dai | :mair => "dialect \"{@spelling.text}\" --by \"{@columnist()}\""
   }
 }
 
-type ByHand = (Spelling, model.Sort, Spelling)
+// Types the rulings into a second wordbook, and returns false if any is refused. `reject` only
+// repeats a slip for its own spelling, so that book starts with a tidy copy of each. It also
+// refuses an accepted name, so names come last.
+fn type_all(rulings: [ByHand]) -> Bool {
+  run_all(["init --book typed"])
+  var own_slips = Map<Text, Text>()
+  for ByHand { spelling, sort, other } in rulings {
+    if sort == :slip and other.word == spelling.word {
+      own_slips[spelling.word] = "\{\"slip\": \"{other.tidy}\"}"
+    }
+  }
 
-fn Spelling.word(self) -> Text { Form.of(words.normalize(@text)).word }
+  write_file("typed/rulings.json", rulings_json(own_slips.map((word, kind) => (word, kind))))
+  for ruling in rulings.sorted_by(ruling => ruling.sort == :name) {
+    ran = run_command("{ruling.command()} --book typed")
+    if ran.exit_code != 0 { return false }
 
-// Two slips may be saved that can't be typed. One on a name is typed in lower case, and one for its
-// own spelling with a mark before its correction, which is then taken out of the file.
-fn expect_saved_as_typed(first: ByHand, second: ByHand) {
+    // Only a slip that's typed accepts its correction.
+    if ran.stdout.ends_with("\ntîm is now a word.\n") { run_all(["withdraw tîm --book typed"]) }
+  }
+
+  true
+}
+
+fn expect_saved_as_typed(rulings: [ByHand]) {
   with_wordbook(() => {
-    run_all(["init --book typed"])
-    var saved = List<(Text, Text)>(), is_refused = false
-    for (word, sort, other) in [first, second] {
-      saved.push((word.text, by_hand_and_typed(word.text, sort, other.text).0))
-      is_on_name = sort == :slip and first.1 == :name and first.0.word() == word.word()
-      mark = if sort == :slip and other.word() == word.word() { "= " } else { "" }
-      typed: Text = if is_on_name { word.word() } else { word.text }
-      ran = run_command("{by_hand_and_typed(typed, sort, mark + other.text).1} --book typed")
-      if ran.exit_code != 0 { is_refused = true }
-
-      // Only a slip that's typed accepts its correction.
-      if sort == :slip and ran.stdout.ends_with("\ntîm is now a word.\n") {
-        run_all(["withdraw tîm --book typed"])
-      }
-    }
-
-    if read_file("typed/rulings.json") is some(text) {
-      write_file("typed/rulings.json", text.replace("= ", ""))
-    }
-
-    write_rulings(saved)
-    if is_refused {
+    write_rulings(rulings.map(ruling => ruling.saved()))
+    if not type_all(rulings) {
       expect refusal_of("list").starts_with("wordbook/rulings.json is damaged: ")
       return
     }
@@ -120,14 +129,14 @@ test "any saved rulings act as if they had been typed, or are refused as they wo
   first: ByHand,
   second: ByHand,
 ) with scenarios {
-  expect_saved_as_typed(first, second)
+  expect_saved_as_typed([first, second])
 }
 
 test "a saved slip opens beside any ruling, even if it's on a name or for itself" with scenarios {
-  expect_saved_as_typed(
-    (:capital, each(model.Sort.all), :capital),
-    (:hidden, :slip, each(Spelling.lower, :capital, :curly)),
-  )
+  expect_saved_as_typed([
+    ByHand { spelling: :capital, sort: each(Sort.all), other: :capital },
+    ByHand { spelling: :hidden, sort: :slip, other: each(Spelling.lower, :capital, :curly) },
+  ])
 }
 
 test "an older book, with ligatures and edits by hand, is checked and withdrawn from"
