@@ -1,8 +1,8 @@
 // Spellings that depart from earlier issues.
 import server/scenarios { write_file }
 import ../main { expect_lines, output_of, refusal_of, remarks_in, rows_in, run_all, with_wordbook }
-import ../model { Entry, Step, Use, Writer, Written }
-import ./modeled { FormIndex, report_on_issue }
+import ../model { Entry, Use, Writer, Written }
+import ./modeled { Drawn, make_drawn, report_on_issue, written_of }
 
 test "an issue is compared with those that have lower numbers" with scenarios {
   with_wordbook(() => {
@@ -51,11 +51,7 @@ fn expect_departures_as_modeled(drawn: [Entry], past: [Use]) {
   with_wordbook(() => {
     _ = report_on_issue(1, past.filter(use => not use.is_in_second_issue).map(use => use.written))
     _ = report_on_issue(2, past.filter(use => use.is_in_second_issue).map(use => use.written))
-    var entries = List<Entry>()
-    for entry in drawn {
-      if Step.rule(entry).apply(edit entries) { run_all([Step.rule(entry).command()]) }
-    }
-
+    entries = make_drawn(drawn)
     issue = model.everything()
     var reported = List<Text>(), expected = List<Text>()
     for row in rows_in(report_on_issue(3, issue), "Spellings that depart") {
@@ -78,16 +74,13 @@ fn expect_departures_as_modeled(drawn: [Entry], past: [Use]) {
 
 test "after any rulings and earlier issues, departures agree with the model" (
   entries: List<Entry>,
-  drawn: List<(FormIndex, Bool, Writer, Bool)>,
+  drawn: List<(Drawn, Bool)>,
 ) with scenarios {
   set_time_limit(120s)
-  expect_departures_as_modeled(
-    entries,
-    drawn.map(((index, has_capital, writer, is_in_second_issue)) => Use {
-      written: Written { form: model.forms[index], has_capital, writer },
-      is_in_second_issue,
-    }),
-  )
+  expect_departures_as_modeled(entries, drawn.map(((each, is_in_second_issue)) => Use {
+    written: written_of(each),
+    is_in_second_issue,
+  }))
 }
 
 // Dai uses his spelling more often, and more lately, than Mair uses any.

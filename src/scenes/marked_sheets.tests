@@ -5,7 +5,7 @@ import ../main {
   write_sheet,
 }
 import ../model { Entry, Mark, Step, Use }
-import ./modeled { FormIndex, report_on }
+import ./modeled { FormIndex, make_drawn, report_on }
 import ./sheets { write_second_issue }
 
 fn write_marked_sheet() {
@@ -145,13 +145,11 @@ test "a sheet that can't be read is refused, and none can control the terminal" 
 // has to print and save the same as the commands that it stands for.
 fn expect_sheet_as_modeled(earlier: [Entry], drawn: [Mark]) {
   with_wordbook(() => {
+    entries = make_drawn(earlier)
     run_all(["init --book typed"])
-    var entries = List<Entry>(), sheet = copy drawn
-    for entry in earlier {
-      command = Step.rule(entry).command()
-      if Step.rule(entry).apply(edit entries) { run_all([command, "{command} --book typed"]) }
-    }
+    for entry in entries { run_all(["{Step.rule(entry).command()} --book typed"]) }
 
+    var sheet = copy drawn
     loop {
       write_sheet("marked", sheet.map(mark => mark.row()))
       faulty = model.faulty_rows(entries, sheet)

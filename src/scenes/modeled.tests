@@ -30,6 +30,16 @@ pub fn report_on_issue(number: Int, issue: [Written]) -> Text {
   output_of("check {number} dai mair unsigned")
 }
 
+// Makes each ruling that the model doesn't refuse, and returns the entries that this leaves.
+pub fn make_drawn(drawn: [Entry]) -> List<Entry> {
+  var entries = List<Entry>()
+  for entry in drawn {
+    if Step.rule(entry).apply(edit entries) { run_all([Step.rule(entry).command()]) }
+  }
+
+  entries
+}
+
 pub fn take_step(step: Step, edit entries: List<Entry>) {
   earlier = copy entries
   ran = run_command(step.command())

@@ -1,8 +1,8 @@
 // The sheet that `sheet` prints.
 import server/scenarios { read_file, write_file }
 import ../main { output_of, refusal_of, rows_in, run_all, sheet_rows, with_wordbook }
-import ../model { Entry, Step, Use }
-import ./modeled { Drawn, report_on_issue, written_of }
+import ../model { Entry, Use }
+import ./modeled { Drawn, make_drawn, report_on_issue, written_of }
 
 // A small wordbook with one recorded issue, and two articles for the next.
 pub fn write_second_issue() {
@@ -95,11 +95,7 @@ test "after any rulings, a sheet has just the queries that check and the model h
 ) with scenarios {
   set_time_limit(120s)
   with_wordbook(() => {
-    var entries = List<Entry>()
-    for entry in [rulings.0, rulings.1, rulings.2].filter_map(entry => entry) {
-      if Step.rule(entry).apply(edit entries) { run_all([Step.rule(entry).command()]) }
-    }
-
+    entries = make_drawn([rulings.0, rulings.1, rulings.2].filter_map(entry => entry))
     past = earlier.map(each => Use { written: written_of(each), is_in_second_issue: false })
     issue = drawn.map(written_of)
     _ = report_on_issue(1, past.map(use => use.written))
