@@ -1,5 +1,5 @@
-// A plain model of the rules in NOTES.md. It lists each word's forms by hand, and calls none of the
-// program's code.
+// A plain model of the rules in README.md and NOTES.md. It lists each word's forms by hand, and
+// calls none of the program's code.
 
 // The words are chosen so that their forms overlap in every way, and so that some are spelled
 // alike.
@@ -22,6 +22,7 @@ pub const forms: List<Text> = [
 
 // Every base word that the starter tables allow.
 table allowed_bases(form: Str) -> Str {
+  "podd"    => "podd"
   "bodd"    => "bodd podd"
   "fodd"    => "fodd bodd modd"
   "modd"    => "modd bodd"
@@ -35,53 +36,107 @@ table allowed_bases(form: Str) -> Str {
 }
 
 pub type Writer = dai | mair | unsigned
-pub type Sort = word | slip | name | dai | mair
-pub data Entry { word: Word, sort: Sort }
-pub type Step = rule(Entry) | withdraw(Entry)
+pub type Sort = word | slip(Correction?) | name | dai | mair
 
-pub fn Step.command(self) -> Text {
-  match self {
-    :rule(entry) => match entry.sort {
-      :word => "accept {entry.word}"
-      :slip => "reject {entry.word}"
-      :name => "name {entry.word.capitalized}"
-      :dai | :mair => "dialect {entry.word} --by {entry.sort}"
-    }
-    :withdraw(entry) => match entry.sort {
-      :word | :slip => "withdraw {entry.word}"
-      :name => "withdraw {entry.word} --name"
-      :dai | :mair => "withdraw {entry.word} --by {entry.sort}"
-    }
+// One of each, for tests that try them all.
+pub const sorts: List<Sort> = [:word, :slip(none), :name, :dai, :mair]
+
+// What a slip is rejected for.
+pub data Correction { word: Word, shape: Shape }
+pub type Shape = plain | with_capital | with_contraction
+
+fn Correction.typed(self) -> Text {
+  match @shape {
+    :plain => @word.name
+    :with_capital => @word.capitalized
+    :with_contraction => "{@word}'r"
   }
 }
 
-// Returns false if the step has to be refused.
-pub fn Step.apply(self, edit entries: List<Entry>) -> Bool {
-  match self {
-    :rule(entry) => {
-      if entries.any(other => other != entry and competes(entry, other)) { return false }
-      entries.push_unique(entry)
-      true
-    }
-    :withdraw(entry) => {
-      was_there = entries.any(other => competes(entry, other))
-      entries.retain(other => not competes(entry, other))
-      was_there
-    }
+// A ruling.
+pub data Entry { word: Word, sort: Sort }
+
+pub fn Entry.is_slip(self) -> Bool { @sort is :slip(_) }
+
+pub fn Entry.correction(self) -> Correction? {
+  if @sort is :slip(correction) { correction } else { none }
+}
+
+// Whether the entry is a slip whose correction is spelled this way, apart from capitals.
+fn Entry.advises(self, spelling: Str) -> Bool {
+  @correction() is some(correction) and correction.typed().lower_ascii() == spelling
+}
+
+// Only a slip is ever typed either with or without a capital.
+pub fn Entry.command(self, has_capital: Bool = false) -> Text {
+  match @sort {
+    :word => "accept {@word}"
+    :slip(none) => "reject {@word.typed(has_capital)}"
+    :slip(some(correction)) => "reject {@word.typed(has_capital)} --for \"{correction.typed()}\""
+    :name => "name {@word.capitalized}"
+    :dai | :mair => "dialect {@word} --by {@sort}"
+  }
+}
+
+pub fn Entry.withdrawal(self) -> Text {
+  match @sort {
+    :word | :slip(_) => "withdraw {@word}"
+    :name => "withdraw {@word} --name"
+    :dai | :mair => "withdraw {@word} --by {@sort}"
+  }
+}
+
+pub fn Entry.description(self) -> Text {
+  match @sort {
+    :word | :name => "a {@sort}"
+    :slip(none) => "a slip"
+    :slip(some(correction)) => "a slip for {correction.typed()}"
+    :dai | :mair => "a dialect spelling for {@sort}"
   }
 }
 
 // The entry's line in `wordbook list`, with single spaces.
-pub fn Entry.listing(self) -> Text {
-  match @sort {
-    :word | :slip => "{@word} a {@sort}"
-    :name => "{@word.capitalized} a name"
-    :dai | :mair => "{@word} a dialect spelling for {@sort}"
+pub fn Entry.listing(self) -> Text { "{@word.typed(@sort == :name)} {@description()}" }
+
+// Makes the ruling, whether it's typed or marked. Returns false if it has to be refused.
+pub fn Entry.make(self, edit entries: List<Entry>, has_capital: Bool = false) -> Bool {
+  is_name = has_entry(entries, @word.name, :name)
+  if @is_slip() and has_capital and is_name { return false }
+  if entries.has(self) { return true }
+  if entries.any(other => competes(self, other)) { return false }
+
+  is_for_name = is_name and @correction()?.shape == :with_capital
+  if @advises(@word.name) and not is_for_name { return false }
+  entries.push(self)
+  true
+}
+
+// Ends a command or a sheet, by accepting the corrections of the slips that weren't there
+// `earlier`. Returns the words that it adds.
+pub fn accept_corrections(edit entries: List<Entry>, earlier: [Entry]) -> List<Word> {
+  asked = entries.filter(entry => not earlier.has(entry)).filter_map(entry => entry.correction())
+  var accepted = List<Word>()
+  for Correction { word, shape } in asked {
+    is_new_for_all = Writer.all.all(
+      writer => Written { form: word.name, has_capital: false, writer }.standing(entries) == :new
+    )
+
+    if shape == :plain and is_new_for_all {
+      entries.push(Entry { word, sort: :word })
+      accepted.push(word)
+    }
   }
+
+  accepted
+}
+
+// Removes the ruling that the entry's withdrawal names, and returns it.
+pub fn Entry.withdraw(self, edit entries: List<Entry>) -> Entry? {
+  entries.remove(try entries.find_where(other => competes(self, other)))
 }
 
 fn competes(a: Entry, b: Entry) -> Bool {
-  a == b or (a.word == b.word and a.sort is :word | :slip and b.sort is :word | :slip)
+  a == b or (a.word == b.word and a.sort is :word | :slip(_) and b.sort is :word | :slip(_))
 }
 
 pub data Written { form: Text, has_capital: Bool, writer: Writer }
@@ -107,7 +162,7 @@ pub fn Entry.gives(self, written: Written) -> Bool {
   is_derived = is_changed or @word.with_ending.words().has(written.form)
   match @sort {
     :word => is_derived
-    :slip => is_changed
+    :slip(_) => is_changed and (written.form == @word.name or not @advises(written.form))
     :name => is_changed and written.has_capital
     :dai => is_derived and written.writer == :dai
     :mair => is_derived and written.writer == :mair
@@ -116,6 +171,10 @@ pub fn Entry.gives(self, written: Written) -> Bool {
 
 pub fn has_entry(entries: [Entry], word: Str, sort: Sort) -> Bool {
   entries.any(entry => entry.word.name == word and entry.sort == sort)
+}
+
+pub fn slip_on(entries: [Entry], word: Str) -> Entry? {
+  entries.first_where(entry => entry.word.name == word and entry.is_slip())
 }
 
 pub type Standing = new | accepted | rejected | changed_slip | lower_case_name
@@ -133,14 +192,14 @@ pub fn Written.is_asked_about(self, entries: [Entry]) -> Bool {
 }
 
 // Whether an accepted word gives the form, and neither the form nor a spelling on the way to it is
-// rejected.
+// rejected. A slip whose correction is the form doesn't count as being on the way.
 fn Written.is_good(self, entries: [Entry]) -> Bool {
-  not has_entry(entries, @form, :slip)
+  slip_on(entries, @form) is none
     and entries.any(
-      entry => entry.sort != :slip
+      entry => not entry.is_slip()
         and entry.gives(self)
         and (entry.word.changed.words().has(@form)
-          or not has_entry(entries, "{entry.word}au", :slip))
+          or not (slip_on(entries, "{entry.word}au") is some(slip) and not slip.advises(@form)))
     )
 }
 
@@ -148,20 +207,20 @@ fn Written.is_good(self, entries: [Entry]) -> Bool {
 pub fn Written.slips(self, entries: [Entry]) -> Set<Text> {
   accepted = @accepted_bases(entries)
   if accepted.has(@form) or @is_good(entries) { return Set() }
-  slips = entries.filter(entry => entry.sort == :slip and entry.gives(self))
+  slips = entries.filter(entry => entry.is_slip() and entry.gives(self))
   Set.of(slips.map(entry => Text(entry.word.name))).difference(accepted)
 }
 
 // The base words that a new form has to be shown with, including the form itself.
 pub fn Written.offered_bases(self, entries: [Entry]) -> Set<Text> {
   allowed = allowed_bases(@form).words().map(base => Text(base))
-  Set.of(allowed.filter(base => not has_entry(entries, base, :slip)))
+  Set.of(allowed.filter(base => slip_on(entries, base) is none))
 }
 
 pub fn Written.accepted_bases(self, entries: [Entry]) -> Set<Text> {
   Set.of(
     entries
-      .filter(entry => entry.sort != :slip and entry.gives(self))
+      .filter(entry => not entry.is_slip() and entry.gives(self))
       .map(entry => Text(entry.word.name))
   )
 }
@@ -244,7 +303,8 @@ pub fn Mark.row(self) -> Text {
     :word => "w|{typed}|{word}|dai"
     :name => "n|{typed}|{word.capitalized}|dai"
     :dai | :mair => "d|{typed}|{word}|{@entry.sort}"
-    :slip => "s|{word}|{typed}|dai"
+    :slip(none) => "s|{word.typed(@has_capital)}|{typed}|dai"
+    :slip(some(correction)) => "s|{word.typed(@has_capital)}|{typed}|dai|{correction.typed()}"
   }
 }
 
@@ -252,7 +312,7 @@ pub fn Mark.written(self) -> Written {
   writer: Writer = match @entry.sort {
     :dai => :dai
     :mair => :mair
-    :word | :name | :slip => :unsigned
+    :word | :name | :slip(_) => :unsigned
   }
 
   Written { form: @form, has_capital: @has_capital, writer }
@@ -262,81 +322,13 @@ pub fn Mark.written(self) -> Written {
 pub fn faulty_rows(saved: [Entry], sheet: [Mark]) -> List<Int> {
   var entries = copy saved, faulty = Set<Int>()
   for at, mark in sheet {
-    if not Step.rule(mark.entry).apply(edit entries) { _ = faulty.add(at) }
+    if not mark.entry.make(edit entries, mark.has_capital) { _ = faulty.add(at) }
   }
 
   for at, mark in sheet {
     is_listed = mark.written().standing(entries) == :accepted and mark.entry.gives(mark.written())
-    if mark.entry.sort != :slip and not is_listed { _ = faulty.add(at) }
+    if not mark.entry.is_slip() and not is_listed { _ = faulty.add(at) }
   }
 
   faulty.keys().sorted()
-}
-
-// What a slip is rejected for.
-pub data Correction { word: Word, shape: Shape }
-pub type Shape = plain | with_capital | with_contraction
-
-pub fn Correction.typed(self) -> Text {
-  match @shape {
-    :plain => @word.name
-    :with_capital => @word.capitalized
-    :with_contraction => "{@word}'r"
-  }
-}
-
-// Each slip's correction.
-pub type Given = Map<Word, Correction>
-
-// Makes a ruling. If it's a slip, it has the correction, and may be typed with a capital. Returns
-// false if that has to be refused.
-pub fn Entry.make(
-  self,
-  correction: Correction,
-  has_capital: Bool,
-  edit entries: List<Entry>,
-  edit given: Given,
-) -> Bool {
-  if @sort == :slip and has_capital and has_entry(entries, @word.name, :name) { return false }
-  if @sort == :slip and not entries.has(self) {
-    is_own_spelling = correction.typed().lower_ascii() == @word.name
-    is_name = correction.shape == :with_capital and has_entry(entries, @word.name, :name)
-    if is_own_spelling and not is_name { return false }
-  }
-
-  if not Step.rule(self).apply(edit entries) { return false }
-  if @sort == :slip { given[@word] = correction }
-  true
-}
-
-// The entries that a form is judged by. A slip has no say on another spelling that's its
-// correction.
-pub fn bearing_on(form: Str, entries: [Entry], given: Given) -> List<Entry> {
-  entries.filter(
-    entry => entry.sort != :slip
-      or entry.word.name == form
-      or given[entry.word].typed().lower_ascii() != form
-  )
-}
-
-// Adds the corrections of some new slips to entries that have those slips, and returns the words.
-pub fn accept_corrections(
-  edit entries: List<Entry>,
-  given: Given,
-  asked: [Correction],
-) -> List<Word> {
-  var accepted = List<Word>()
-  for Correction { word, shape } in asked {
-    bearing = bearing_on(word.name, entries, given)
-    is_new_for_all = Writer.all.all(
-      writer => Written { form: word.name, has_capital: false, writer }.standing(bearing) == :new
-    )
-
-    if shape == :plain and is_new_for_all {
-      entries.push(Entry { word, sort: :word })
-      accepted.push(word)
-    }
-  }
-
-  accepted
 }

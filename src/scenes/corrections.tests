@@ -1,11 +1,14 @@
 // Accepting a new slip's correction as a word.
 import server/scenarios { read_file, write_file }
 import ../main {
-  expect_lines, faults_of, output_of, refusal_of, remarks_in, run_all, sheet_rows, with_wordbook,
+  expect_lines, output_of, refusal_of, remarks_in, run_all, sheet_rows, with_wordbook,
   write_rulings, write_sheet,
 }
-import ../model { Correction, Entry, Given, Mark, Step, Written }
-import ./modeled { explained_as_modeled }
+import ../model { Correction, Entry, Mark, Written }
+import ./modeled {
+  correction_lines, expect_explanation_as_modeled, expect_list_as_modeled, make_as_modeled,
+  without_faulty_rows,
+}
 
 // A small wordbook, with a slip from before corrections were accepted.
 fn write_book_with_old_slip() {
@@ -157,122 +160,99 @@ test "a sheet's corrections are accepted last and in order, but not by a dry run
   })
 }
 
-// Each ruling of the model's, and if it's a slip, its correction and whether it has a capital.
-type Corrected = (Entry, Correction, Bool)
+// A ruling, and whether it's typed with a capital, if it's a slip.
+type Typed = (Entry, Bool)
 
-// Makes the `typed` rulings one by one, and then the `marked` ones on a sheet, which is tried with
-// its faulty rows and then without. A slip that's repeated has the correction that it first had.
-fn expect_corrections_as_modeled(typed: [Corrected], marked: [Corrected]) {
+// Marks the rulings on a sheet, and expects it to end by accepting the model's corrections.
+fn apply_as_modeled(marked: [Typed], edit entries: List<Entry>) {
+  drawn = marked.map(((entry, has_capital)) => Mark {
+    entry,
+    form: entry.word.name,
+    has_capital: has_capital or not entry.is_slip(),
+  })
+
+  earlier = copy entries
+  var different = List<Entry>()
+  for mark in without_faulty_rows(earlier, drawn) {
+    expect mark.entry.make(edit entries, mark.has_capital)
+    different.push_unique(mark.entry)
+  }
+
+  expect output_of("apply marked").lines()[different.size..].join("\n")
+    == (correction_lines(edit entries, earlier) + ["Unmarked rows: 0."]).join("\n")
+}
+
+// Makes the `typed` rulings one by one, and then the `marked` ones on a sheet.
+fn expect_corrections_as_modeled(typed: [Typed], marked: [Typed]) {
   with_wordbook(() => {
-    var entries = List<Entry>(), given = Map<model.Word, Correction>()
-    for (entry, drawn, has_capital) in typed {
-      correction = copy given.get(entry.word) else drawn
-      var command = Step.rule(entry).command(), asked = List<Correction>()
-      if entry.sort == :slip {
-        command = "reject {entry.word.typed(has_capital)} --for \"{correction.typed()}\""
-        if not entries.has(entry) { asked.push(correction) }
-      }
+    var entries = List<Entry>()
+    for (entry, has_capital) in typed { make_as_modeled(entry, edit entries, has_capital) }
+    apply_as_modeled(marked, edit entries)
 
-      if entry.make(correction, has_capital, edit entries, edit given) {
-        expect output_of(command).lines()[1..].join("\n")
-          == lines_for(edit entries, given, asked).join("\n")
-      } else {
-        _ = refusal_of(command)
-      }
-    }
-
-    var rows = List<Text>(), different = List<Entry>(), asked = List<Correction>()
-    var faulty = List<Int>()
-    for at, (entry, drawn, has_capital) in marked {
-      correction = copy given.get(entry.word) else drawn
-      rows.push(
-        if entry.sort == :slip {
-          "s|{entry.word.typed(has_capital)}||dai|{correction.typed()}"
-        } else {
-          Mark { entry, form: entry.word.name, has_capital: true }.row()
-        }
-      )
-
-      is_new = not entries.has(entry)
-      if entry.make(correction, has_capital, edit entries, edit given) {
-        different.push_unique(entry)
-        if entry.sort == :slip and is_new { asked.push(correction) }
-      } else {
-        faulty.push(at)
-      }
-    }
-
-    if not faulty.is_empty() {
-      write_sheet("marked", rows)
-      expect faults_of("marked").map(fault => Text(fault.cut(' ').0))
-        == faulty.map(at => "marked:{at + 1}:")
-      for at in reverse faulty { _ = rows.remove(at) }
-    }
-
-    write_sheet("marked", rows)
-    expect output_of("apply marked").lines()[different.size..].join("\n")
-      == (lines_for(edit entries, given, asked) + ["Unmarked rows: 0."]).join("\n")
-
-    listings = entries.map(
-      entry => entry.listing()
-        + if entry.sort == :slip { " for {given[entry.word].typed()}" } else { "" }
-    )
-
-    expect output_of("list").lines().map(row => row.words().list().join(" ")).sorted()
-      == listings.sorted()
-
-    for _, correction in given {
-      form = correction.word.name
-      written = Written { form, has_capital: correction.shape == :with_capital, writer: :dai }
-      _ = explained_as_modeled(written, model.bearing_on(form, entries, given))
+    expect_list_as_modeled(entries)
+    for Correction { word, shape } in entries.filter_map(entry => entry.correction()) {
+      written = Written { form: word.name, has_capital: shape == :with_capital, writer: :dai }
+      expect_explanation_as_modeled(written, entries)
     }
   })
 }
 
-fn lines_for(edit entries: List<Entry>, given: Given, asked: [Correction]) -> List<Text> {
-  model.accept_corrections(edit entries, given, asked).map(word => "{word} is now a word.")
+// Two drawn slips on a word seldom have the same correction, so this has the later repeat the
+// first.
+fn with_slips_repeated(drawn: [Typed]) -> List<Typed> {
+  var entries = List<Entry>(), rulings = List<Typed>()
+  for (entry, has_capital) in drawn {
+    repeated = if entry.is_slip() {
+      model.slip_on(entries, entry.word.name) else entry
+    } else {
+      entry
+    }
+
+    _ = repeated.make(edit entries, has_capital)
+    rulings.push((repeated, has_capital))
+  }
+
+  rulings
 }
 
 test "after any rulings, any sheet's corrections are accepted as the model says" (
-  typed: (Corrected?, Corrected?),
-  marked: List<Corrected>,
+  earlier: (Typed?, Typed?),
+  marked: List<Typed>,
 ) with scenarios {
   set_time_limit(120s)
-  expect_corrections_as_modeled([typed.0, typed.1].filter_map(ruling => ruling), marked)
+  typed = [earlier.0, earlier.1].filter_map(ruling => ruling)
+  rulings = with_slips_repeated(typed + marked)
+  expect_corrections_as_modeled(rulings[..typed.size], rulings[typed.size..])
 }
 
 // Drawn sheets seldom have a correction with just one ruling in its way.
 test "any correction can be typed or marked beside any ruling, as the model says" with scenarios {
   set_time_limit(120s)
-  other = Entry { word: each(model.Word.all), sort: each(model.Sort.all) }
-  beside = (other, Correction { word: :bodd, shape: :plain }, false)
-  slip = (
-    Entry { word: :moddf, sort: :slip },
-    Correction { word: each(model.Word.all), shape: :plain },
-    false,
-  )
+  sort = each(model.sorts + [model.Sort.slip(Correction { word: :bodd, shape: :plain })])
+  other = (Entry { word: each(model.Word.all), sort }, false)
+  correction = Correction { word: each(model.Word.all), shape: :plain }
+  slip = (Entry { word: :moddf, sort: :slip(correction) }, false)
   if each(true, false) {
-    expect_corrections_as_modeled([beside, slip], [])
+    expect_corrections_as_modeled([other, slip], [])
   } else {
-    expect_corrections_as_modeled([], [slip, beside])
+    expect_corrections_as_modeled([], [slip, other])
   }
 }
 
 test "any slip can have any correction, as the model says" with scenarios {
-  slip = Entry { word: each(model.Word.all), sort: :slip }
   correction = Correction { word: each(model.Word.all), shape: each(model.Shape.all) }
-  expect_corrections_as_modeled([(slip, correction, false)], [])
+  slip = Entry { word: each(model.Word.all), sort: :slip(correction) }
+  expect_corrections_as_modeled([(slip, false)], [])
 }
 
 // Drawn rulings seldom fall on one spelling.
 test "a name, a word and a slip for itself come in any order, as the model says" with scenarios {
   set_time_limit(120s)
-  var rulings = List<Corrected>()
+  slips = model.Shape.all.map(shape => model.Sort.slip(Correction { word: :modd, shape }))
+  var rulings = List<Typed>()
   for _ in 0..3 {
-    sort = each(model.Sort.name, :word, :slip)
-    shape = if sort == :slip { each(model.Shape.all) } else { :plain }
-    has_capital = sort == :slip and each(false, true)
-    rulings.push((Entry { word: :modd, sort }, Correction { word: :modd, shape }, has_capital))
+    entry = Entry { word: :modd, sort: each(slips + [model.Sort.name, :word]) }
+    rulings.push((entry, entry.is_slip() and each(false, true)))
   }
 
   typed = each(0..=3)

@@ -108,7 +108,7 @@ test "whatever else was used or accepted, only Dai is held to his dialect" with 
 // Drawn rulings seldom fall on the spelling that's departed from.
 test "whatever is ruled on an earlier spelling, it's shown as the model says" with scenarios {
   sorts = each<List<model.Sort>>([], [:name])
-    + each<List<model.Sort>>([], [:word], [:slip])
+    + each<List<model.Sort>>([], [:word], [:slip(none)])
     + each<List<model.Sort>>([], [:dai])
   earlier = Written { form: each("modd", "fodd"), has_capital: true, writer: :dai }
   expect_departures_as_modeled(sorts.map(sort => Entry { word: :modd, sort }), [

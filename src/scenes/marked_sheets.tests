@@ -4,8 +4,8 @@ import ../main {
   expect_lines, faults_of, output_of, refusal_of, run_all, sheet_heading, sheet_rows, with_wordbook,
   write_sheet,
 }
-import ../model { Entry, Mark, Step, Use }
-import ./modeled { FormIndex, make_drawn, report_on }
+import ../model { Entry, Mark, Use }
+import ./modeled { FormIndex, make_drawn, report_on, without_faulty_rows }
 import ./sheets { write_second_issue }
 
 fn write_marked_sheet() {
@@ -141,31 +141,22 @@ test "a sheet that can't be read is refused, and none can control the terminal" 
   })
 }
 
-// Applies the sheet, and deletes its faulty rows until it's taken, as a volunteer might. It then
-// has to print and save the same as the commands that it stands for.
+// A sheet with no faulty rows and no corrections has to print and save the same as the commands
+// that it stands for.
 fn expect_sheet_as_modeled(earlier: [Entry], drawn: [Mark]) {
   with_wordbook(() => {
     entries = make_drawn(earlier)
     run_all(["init --book typed"])
-    for entry in entries { run_all(["{Step.rule(entry).command()} --book typed"]) }
+    for entry in entries { run_all(["{entry.command()} --book typed"]) }
 
-    var sheet = copy drawn
-    loop {
-      write_sheet("marked", sheet.map(mark => mark.row()))
-      faulty = model.faulty_rows(entries, sheet)
-      if faulty.is_empty() { break }
-      expect faults_of("marked").map(fault => Text(fault.cut(' ').0))
-        == faulty.map(at => "marked:{at + 1}:")
-      for at in reverse faulty { _ = sheet.remove(at) }
-    }
-
+    sheet = without_faulty_rows(entries, drawn)
     var different = List<Entry>()
     for mark in sheet { different.push_unique(mark.entry) }
-    typed = different.map(entry => output_of("{Step.rule(entry).command()} --book typed"))
+    typed = different.map(entry => output_of("{entry.command()} --book typed"))
     expect output_of("apply marked") == typed.join("") + "Unmarked rows: 0.\n"
     expect output_of("list") == output_of("list --book typed")
 
-    for mark in sheet.filter(mark => mark.entry.sort != :slip) {
+    for mark in sheet.filter(mark => not mark.entry.is_slip()) {
       written = mark.written()
       expect report_on([written.form], written.has_capital, written.writer).lines()[2..3]
         == ["No new words."]
@@ -183,7 +174,7 @@ test "after any rulings, any sheet is refused or applied as the model says" (
   expect_sheet_as_modeled(
     [earlier.0, earlier.1].filter_map(entry => entry),
     drawn.map(((entry, index, has_capital)) => Mark {
-      entry,
+      entry: if entry.is_slip() { Entry { ..entry, sort: :slip(none) } } else { entry },
       form: model.forms[index],
       has_capital,
     }),
@@ -195,7 +186,7 @@ test "any form of a word can be marked above or below any slip, as the model say
   set_time_limit(120s)
   entry = Entry { word: :modd, sort: each(model.Sort.word, :name, :dai) }
   mark = Mark { entry, form: each("modd", "fodd", "moddau", "foddau"), has_capital: true }
-  slip = Entry { word: each(model.Word.all), sort: :slip }
+  slip = Entry { word: each(model.Word.all), sort: :slip(none) }
   rejection = Mark { entry: slip, form: "modd", has_capital: false }
   expect_sheet_as_modeled([], each<List<Mark>>([mark, rejection], [rejection, mark]))
 }

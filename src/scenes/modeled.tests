@@ -1,7 +1,7 @@
 // Helpers that compare what's printed with src/model.tests.
-import server/scenarios { run_command, write_file }
-import ../main { output_of, remarks_in, rows_in, run_all, with_wordbook }
-import ../model { Entry, Step, Writer, Written }
+import server/scenarios { write_file }
+import ../main { faults_of, output_of, refusal_of, remarks_in, rows_in, with_wordbook, write_sheet }
+import ../model { Entry, Mark, Writer, Written }
 
 pub type FormIndex = Int where 0 <= it < model.forms.size
 
@@ -30,25 +30,62 @@ pub fn report_on_issue(number: Int, issue: [Written]) -> Text {
   output_of("check {number} dai mair unsigned")
 }
 
-// Makes each ruling that the model doesn't refuse, and returns the entries that this leaves.
+pub fn expect_list_as_modeled(entries: [Entry]) {
+  expect output_of("list").lines().map(row => row.words().list().join(" ")).sorted()
+    == entries.map(entry => entry.listing()).sorted()
+}
+
+// Accepts the model's corrections, and returns the lines that have to confirm them.
+pub fn correction_lines(edit entries: List<Entry>, earlier: [Entry]) -> List<Text> {
+  model.accept_corrections(edit entries, earlier).map(word => "{word} is now a word.")
+}
+
+// Types a ruling, and expects it to be refused, or made with its correction, as the model's is.
+pub fn make_as_modeled(entry: Entry, edit entries: List<Entry>, has_capital: Bool = false) {
+  earlier = copy entries
+  command = entry.command(has_capital)
+  if entry.make(edit entries, has_capital) {
+    expect output_of(command).lines()[1..].join("\n")
+      == correction_lines(edit entries, earlier).join("\n")
+  } else {
+    _ = refusal_of(command)
+  }
+}
+
+// Types each ruling into a new wordbook, and returns the entries that this leaves.
 pub fn make_drawn(drawn: [Entry]) -> List<Entry> {
   var entries = List<Entry>()
-  for entry in drawn {
-    if Step.rule(entry).apply(edit entries) { run_all([Step.rule(entry).command()]) }
-  }
-
+  for entry in drawn { make_as_modeled(entry, edit entries) }
   entries
 }
 
-pub fn take_step(step: Step, edit entries: List<Entry>) {
-  earlier = copy entries
-  ran = run_command(step.command())
-  expect ran.exit_code == if step.apply(edit entries) { 0 } else { 1 }
-  expect output_of("list").lines().map(row => row.words().list().join(" ")).sorted()
-    == entries.map(entry => entry.listing()).sorted()
-  if earlier.first_where(entry => not entries.has(entry)) is some(withdrawn) {
-    expect_withdrawal_as_modeled(ran.stdout, withdrawn, entries)
+// Writes the sheet as `marked`, and deletes its faulty rows until it has none, as a volunteer
+// might. Returns the rows that are left.
+pub fn without_faulty_rows(entries: [Entry], drawn: [Mark]) -> List<Mark> {
+  var sheet = copy drawn
+  loop {
+    write_sheet("marked", sheet.map(mark => mark.row()))
+    faulty = model.faulty_rows(entries, sheet)
+    if faulty.is_empty() { return sheet }
+    expect faults_of("marked").map(fault => Text(fault.cut(' ').0))
+      == faulty.map(at => "marked:{at + 1}:")
+    for at in reverse faulty { _ = sheet.remove(at) }
   }
+}
+
+pub type Step = rule(Entry) | withdraw(Entry)
+
+pub fn take_step(step: Step, edit entries: List<Entry>) {
+  match step {
+    :rule(entry) => make_as_modeled(entry, edit entries)
+    :withdraw(entry) => if entry.withdraw(edit entries) is some(withdrawn) {
+      expect_withdrawal_as_modeled(output_of(entry.withdrawal()), withdrawn, entries)
+    } else {
+      _ = refusal_of(entry.withdrawal())
+    }
+  }
+
+  expect_list_as_modeled(entries)
 }
 
 // Expects just the forms that the withdrawn ruling gave or that stand differently without it, and
@@ -77,7 +114,7 @@ pub fn expect_all_as_modeled(has_capital: Bool, writer: Writer, entries: [Entry]
 // Checks each form by itself, as Dai writes it with and without a capital.
 pub fn expect_standings_as_modeled(entries: [Entry]) {
   with_wordbook(() => {
-    for entry in entries { run_all([Step.rule(entry).command()]) }
+    expect make_drawn(entries) == entries
     for form in model.forms {
       for has_capital in [false, true] {
         written = Written { form, has_capital, writer: :dai }
@@ -100,11 +137,13 @@ fn expect_report_as_modeled(written: Written, entries: [Entry]) {
   slips = remarks_in(report, "Slips")
   match standing {
     :new | :accepted => expect slips == []
-    :rejected => expect slips == ["a slip"]
+    :rejected => expect slips
+      == [(model.slip_on(entries, written.form) else panic("it's rejected")).description()]
     :lower_case_name => expect slips == ["the name is written {capitalized(written.form)}"]
     :changed_slip => {
       expect slips.size == 1
-      var named = slips[0].split_text(", a slip").map(part => words_in(part).sorted())
+      var named = slips[0].split_text(", a slip")
+        .map(part => words_in(part.cut_text("from ").1 else "").sorted())
       expect named.pop() == bases
       expect named.map(words => words.join(" ")).sorted() == written.slips(entries).keys().sorted()
     }
@@ -146,11 +185,20 @@ fn expect_queries_as_modeled(report: Str, article: [Written], entries: [Entry]) 
   expect asked.sorted() == new.map(written => written.form).sorted()
 }
 
-fn expect_explanation_as_modeled(written: Written, entries: [Entry]) {
-  explanation = explained_as_modeled(written, entries)
+pub fn expect_explanation_as_modeled(written: Written, entries: [Entry]) {
   standing = written.standing(entries)
+  by = if written.writer == :unsigned { "" } else { " --by {written.writer}" }
+  explanation = output_of("explain {written.typed()}{by}")
+  expect explanation.lines()[0]
+    == "{written.form} is " + match standing {
+      :new => "new. Its base word could be:"
+      :accepted => "accepted."
+      :rejected | :changed_slip => "reported as a slip."
+      :lower_case_name => "the name {capitalized(written.form)} without its capital."
+    }
+
   var slips = explanation.lines()[1..].map(row => row.trim().cut(' ').0.lower_ascii())
-  bases = slips.split_off(explanation.count("(a slip)"))
+  bases = slips.split_off(explanation.count("(a slip"))
   expect slips.sorted() == written.slips(entries).keys().sorted()
   if standing == :rejected { expect slips[0] == written.form }
   expect Set.of(bases)
@@ -159,21 +207,6 @@ fn expect_explanation_as_modeled(written: Written, entries: [Entry]) {
     } else {
       written.accepted_bases(entries)
     }
-}
-
-// Returns the explanation, once its first line has been checked.
-pub fn explained_as_modeled(written: Written, entries: [Entry]) -> Text {
-  by = if written.writer == :unsigned { "" } else { " --by {written.writer}" }
-  explanation = output_of("explain {written.typed()}{by}")
-  expect explanation.lines()[0]
-    == "{written.form} is " + match written.standing(entries) {
-      :new => "new. Its base word could be:"
-      :accepted => "accepted."
-      :rejected | :changed_slip => "reported as a slip."
-      :lower_case_name => "the name {capitalized(written.form)} without its capital."
-    }
-
-  explanation
 }
 
 // Returns the model's words that are named in a text, in order.

@@ -1,8 +1,8 @@
 // Making rulings, and explaining what they do to a form.
 import server/scenarios
 import ../main { expect_lines, refusal_of, run_all, with_wordbook }
-import ../model { Entry, Step, Writer }
-import ./modeled { expect_all_as_modeled, report_on_issue, take_step }
+import ../model { Entry, Writer }
+import ./modeled { Step, expect_all_as_modeled, report_on_issue, take_step }
 
 test "each kind of ruling is remembered" with scenarios {
   with_wordbook(() => {
@@ -64,10 +64,10 @@ test "after any rulings and withdrawals, reports agree with the model" (
 
 // Drawn steps tend to settle every form, which leaves no new one to show.
 test "after any one ruling, reports agree with the model" with scenarios {
-  entry = Entry { word: each(model.Word.all), sort: each(model.Sort.all) }
+  entry = Entry { word: each(model.Word.all), sort: each(model.sorts) }
   has_capital = each(false, true)
   with_wordbook(() => {
-    run_all([Step.rule(entry).command()])
+    run_all([entry.command()])
     expect_all_as_modeled(has_capital, :dai, [entry])
   })
 }

@@ -82,8 +82,8 @@ test "a slip's changed form is accepted if an accepted word gives it another way
 }
 
 test "after a slip and any other ruling, reports agree with the model" with scenarios {
-  slip = Entry { word: each(model.Word.all), sort: :slip }
-  other = Entry { word: each(model.Word.all), sort: each(model.Sort.all) }
+  slip = Entry { word: each(model.Word.all), sort: :slip(none) }
+  other = Entry { word: each(model.Word.all), sort: each(model.sorts) }
   if other.word != slip.word or other.sort is :name | :dai | :mair {
     expect_standings_as_modeled([slip, other])
   }
@@ -94,7 +94,7 @@ test "after accepting some words and rejecting the rest, reports agree with the 
     with scenarios {
   var entries = List<Entry>()
   for word in model.Word.all {
-    entries.push(Entry { word, sort: each(model.Sort.word, :slip) })
+    entries.push(Entry { word, sort: each(model.Sort.word, :slip(none)) })
   }
 
   expect_standings_as_modeled(entries)
