@@ -13,7 +13,6 @@ import ./report
 import ./requests { Request }
 import ./standing
 import ./verdicts { Usage }
-import ./words { Form }
 
 pub fn init(path: Path) -> Text {
   made = folder.create(path)
@@ -71,7 +70,7 @@ pub fn apply(path: Path, file: Str, rows: [Row], is_dry_run: Bool) -> Text {
 pub fn accept(path: Path, typed: [Text]) -> Text { record(path, requests_on(typed, :word)) }
 
 pub fn accept_names(path: Path, typed: [Text]) -> Text {
-  record(path, typed.map(name => Request.of(parse.name_ruling(name), name)))
+  record(path, typed.map(name => parse.name_request(name)))
 }
 
 pub fn accept_dialect(path: Path, typed: [Text], columnist: Str) -> Text {
@@ -102,7 +101,7 @@ pub fn withdraw(path: Path, typed: Str, is_name: Bool, columnist: Text?) -> Text
     :paper
   }
 
-  subject = Subject { word: Form.of(parse.word(typed)).word, scope }
+  subject = Subject { word: parse.form(typed).word, scope }
   opened = folder.open(path)
   past = opened.read_history(_ => true)
   var rulings = copy opened.rulings
@@ -117,7 +116,7 @@ pub fn withdraw(path: Path, typed: Str, is_name: Bool, columnist: Text?) -> Text
 
 pub fn explain(path: Path, typed: Str, columnist: Text?) -> Text {
   usage = Usage {
-    form: Form.of(parse.word(typed)),
+    form: parse.form(typed),
     columnist: columnist.map(name => parse.columnist(name).key),
   }
 
@@ -190,5 +189,5 @@ fn confirmation(ruling: Ruling, is_new: Bool) -> Text {
 }
 
 fn requests_on(typed: [Text], kind: Kind) -> List<Request> {
-  typed.map(word => Request.of(parse.ruling(word, kind), word))
+  typed.map(word => parse.request(word, kind))
 }

@@ -44,14 +44,16 @@ fn Cells.meaning(self) -> Meaning {
   }
 
   base = if @base.is_empty() { @form } else { @base }
-  ruling = match mark {
+  var request = match mark {
     "" => return :unmarked
-    "w" => parse.ruling(base, :word)
-    "n" => parse.name_ruling(base)
-    "d" => parse.ruling(base, :dialect(parse.columnist(@columnist)))
-    "s" => parse.ruling(@form, :slip(correction))
+    "w" => parse.request(base, :word)
+    "n" => parse.name_request(base)
+    "d" => parse.request(base, :dialect(parse.columnist(@columnist)))
+    "s" => return :marked(parse.request(@form, :slip(correction)))
     else => fail Problem { message: "\"{@mark}\" isn't a mark. Use w, n, d or s" }
   }
 
-  :marked(Request.of(ruling, @form))
+  // The ruling is on the base word, but it's the row's form that has to be accepted.
+  if @form != base { request.usage.form = parse.form(@form) }
+  :marked(request)
 }

@@ -2,9 +2,12 @@
 import unicode
 import ./book { Columnist, Kind, Ruling }
 import ./problem { Problem }
+import ./requests { Request }
 import ./words { Form }
 
-pub fn word(typed: Str) -> Text {
+pub fn form(typed: Str) -> Form { Form.of(word(typed)) }
+
+fn word(typed: Str) -> Text {
   words.single_word(typed) else fail Problem {
     message: "\"{words.without_ligatures(typed)}\" isn't one word. Give each word by itself, with no digits or contractions",
   }
@@ -23,27 +26,28 @@ fn unless_blank(typed: Str) -> Text? {
   if unicode.trim(plain).is_empty() { none } else { plain }
 }
 
-pub fn ruling(typed: Str, kind: Kind) -> Ruling { Ruling { word: Form.of(word(typed)).word, kind } }
+pub fn request(typed: Str, take kind: Kind) -> Request { Request.of(form(typed), kind) }
 
-pub fn name_ruling(typed: Str) -> Ruling {
+pub fn name_request(typed: Str) -> Request {
   written = word(typed)
-  form = Form.of(written)
-  if not form.is_capitalized {
+  name = Form.of(written)
+  if not name.is_capitalized {
     fail Problem { message: "the name {written} needs a capital letter" }
   }
 
-  Ruling { word: form.word, kind: :name(written) }
+  Request.of(name, :name(written))
 }
 
 // Reads a saved ruling as if it had just been typed. Nobody types a name's lower-case word or a
 // columnist's key, so those are worked out again. A blank correction is read as none.
 pub fn saved_ruling(saved: Ruling) -> Ruling {
-  match saved.kind {
-    :word => ruling(saved.word, :word)
-    :name(written) => name_ruling(written)
-    :dialect(writer) =>
-      ruling(saved.word, :dialect(Columnist.saved(writer.name) else fail blank_name))
-    :slip(some(text)) => ruling(saved.word, :slip(unless_blank(text)))
-    :slip(none) => ruling(saved.word, :slip(none))
+  kind: Kind = match saved.kind {
+    :word => :word
+    :name(written) => return name_request(written).ruling
+    :dialect(writer) => :dialect(Columnist.saved(writer.name) else fail blank_name)
+    :slip(some(text)) => :slip(unless_blank(text))
+    :slip(none) => :slip(none)
   }
+
+  Ruling { word: form(saved.word).word, kind }
 }

@@ -1,6 +1,5 @@
 // The rulings that volunteers ask for, whether in a command or on a sheet.
-import ./book { Book, Ruling, Subject }
-import ./parse
+import ./book { Book, Kind, Ruling, Subject }
 import ./problem { Problem }
 import ./tables { Tables }
 import ./verdicts { Usage }
@@ -10,9 +9,10 @@ import ./words { Form }
 // spelling.
 pub data Request { ruling: Ruling, usage: Usage }
 
-pub fn Request.of(ruling: Ruling, typed: Str) -> Request {
-  columnist = if ruling.kind is :dialect(writer) { writer.key } else { none }
-  Request { ruling, usage: Usage { form: Form.of(parse.word(typed)), columnist } }
+// Asks for a ruling on the very form.
+pub fn Request.of(take form: Form, take kind: Kind) -> Request {
+  columnist = if kind is :dialect(writer) { writer.key } else { none }
+  Request { ruling: Ruling { word: form.word, kind }, usage: Usage { form, columnist } }
 }
 
 // Returns false if the book says this already. Fails if it says something else, or if a slip
