@@ -66,8 +66,9 @@ pub fn Ruling.repeats(self, earlier: Ruling) -> Bool {
   earlier == self or earlier.kind is :dialect(_)
 }
 
-// Returns a slip's correction as an article's form would have it.
-pub fn Ruling.corrected_form(self) -> Form? {
+// Returns what a slip tells people to write, as an article would have it. Its capitals and the
+// spaces around it don't make it another spelling, though either keeps it from being accepted.
+pub fn Ruling.advised_form(self) -> Form? {
   :slip(some(correction)) = @kind else return none
   Form.of(unicode.trim(correction))
 }

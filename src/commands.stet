@@ -40,11 +40,11 @@ pub fn sheet(path: Path, number: IssueNumber, issue: Issue) -> Text {
 pub fn apply(path: Path, file: Str, rows: [Row], is_dry_run: Bool) -> Text {
   // What's saved has every ruling that the folder had, and just what the marks ask for, which
   // includes new slips' corrections. With it, each form that's marked w, n or d is accepted.
-  claim before folder.Folder.save_rulings(opened, saved) {
-    outcome.keeps_every_ruling(opened.rulings, saved)
-      and outcome.adds_only_asked(opened.rulings, saved, rows)
-      and outcome.meets_every_mark(saved, opened.grammar, rows)
-      and outcome.settles_every_correction(opened.rulings, saved, opened.grammar, rows)
+  claim before folder.Folder.save_rulings(opened, now) {
+    outcome.keeps_every_ruling(opened.rulings, now)
+      and outcome.adds_only_asked(opened.rulings, now, rows)
+      and outcome.meets_every_mark(now, opened.grammar, rows)
+      and outcome.settles_every_correction(opened.rulings, now, opened.grammar, rows)
   }
 
   claim folder.Folder.save_rulings.calls.size <= 1
@@ -67,26 +67,26 @@ pub fn apply(path: Path, file: Str, rows: [Row], is_dry_run: Bool) -> Text {
   output
 }
 
-pub fn accept(path: Path, typed: [Text]) -> Text { record(path, requests_on(typed, :word)) }
+pub fn accept(path: Path, typed: [Text]) -> Text { make_rulings(path, requests_on(typed, :word)) }
 
 pub fn accept_names(path: Path, typed: [Text]) -> Text {
-  record(path, typed.map(name => parse.name_request(name)))
+  make_rulings(path, typed.map(name => parse.name_request(name)))
 }
 
 pub fn accept_dialect(path: Path, typed: [Text], columnist: Str) -> Text {
-  record(path, requests_on(typed, :dialect(parse.columnist(columnist))))
+  make_rulings(path, requests_on(typed, :dialect(parse.columnist(columnist))))
 }
 
 pub fn reject(path: Path, typed: [Text], correction: Text?) -> Text {
-  record(path, requests_on(typed, :slip(correction.map(text => parse.correction(text)))))
+  make_rulings(path, requests_on(typed, :slip(correction.map(text => parse.correction(text)))))
 }
 
 pub fn withdraw(path: Path, typed: Str, is_name: Bool, columnist: Text?) -> Text {
   // What's saved differs from what the folder had by just one ruling, which is gone.
-  claim before folder.Folder.save_rulings(opened, saved) {
+  claim before folder.Folder.save_rulings(opened, now) {
     any gone, _ in opened.rulings.rulings {
-      not saved.rulings.has(gone) and every other: Subject {
-        other == gone or saved.rulings.get(other) == opened.rulings.rulings.get(other)
+      not now.rulings.has(gone) and every other: Subject {
+        other == gone or now.rulings.get(other) == opened.rulings.rulings.get(other)
       }
     }
   }
@@ -132,26 +132,26 @@ pub fn list(path: Path) -> Text {
 }
 
 // Saves all of the rulings and the corrections that they accept, or none if one is refused.
-fn record(path: Path, asked: [Request]) -> Text {
+fn make_rulings(path: Path, asked: [Request]) -> Text {
   // What's saved has every ruling that the folder had, and one on each new subject.
-  claim before folder.Folder.save_rulings(opened, saved) {
-    (every subject, was in opened.rulings.rulings { saved.rulings.get(subject) == was })
-      and every request in asked { saved.rulings.has(request.ruling.subject()) }
+  claim before folder.Folder.save_rulings(opened, now) {
+    (every subject, kept in opened.rulings.rulings { now.rulings.get(subject) == kept })
+      and every request in asked { now.rulings.has(request.ruling.subject()) }
   }
 
   // That one save settles each new slip's correction. It has no other ruling that wasn't typed, and
   // no correction that's someone's dialect spelling.
-  claim before folder.Folder.save_rulings(opened, saved) {
+  claim before folder.Folder.save_rulings(opened, now) {
     every slip in asked {
-      not corrections.leaves_new(saved, opened.rulings, opened.grammar, slip.ruling)
+      not corrections.leaves_new(opened.rulings, now, opened.grammar, slip.ruling)
     }
   }
 
-  claim before folder.Folder.save_rulings(opened, saved) {
-    every subject, ruling in saved.rulings {
+  claim before folder.Folder.save_rulings(opened, now) {
+    every subject, ruling in now.rulings {
       opened.rulings.rulings.has(subject)
         or asked.any(request => request.ruling == ruling)
-        or (not corrections.is_dialect(saved, ruling.word)
+        or (not corrections.is_dialect(now, ruling.word)
           and any slip in asked { corrections.asks_for(opened.rulings, slip.ruling, ruling) })
     }
   }
@@ -176,7 +176,7 @@ fn record(path: Path, asked: [Request]) -> Text {
     output.add(confirmation(request.ruling, is_new))
   }
 
-  for word in corrections.accept(edit rulings, opened.rulings, opened.grammar, new_rulings) {
+  for word in corrections.accept(opened.rulings, edit rulings, opened.grammar, new_rulings) {
     output.add(confirmation(word, is_new: true))
   }
 

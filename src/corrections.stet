@@ -7,9 +7,9 @@ import ./tables { Tables }
 import ./verdicts { Reading, Usage }
 import ./words { Form }
 
-// Whether `slip` isn't saved yet, and `word` accepts its correction: one word with no capital.
-pub spec fn asks_for(saved: Book, slip: Ruling, word: Ruling) -> Bool {
-  not saved.rulings.has(slip.subject())
+// Whether `slip` is new, and `word` accepts its correction: one word with no capital.
+pub spec fn asks_for(was: Book, slip: Ruling, word: Ruling) -> Bool {
+  not was.rulings.has(slip.subject())
     and slip.kind is :slip(some(correction))
     and word.kind is :word
     and words.single_word(correction) == word.word
@@ -24,9 +24,9 @@ spec fn is_new_for_all(rulings: Book, grammar: Tables, word: Text) -> Bool {
 }
 
 // Whether the slip asks for a correction that's still new for everyone.
-pub spec fn leaves_new(rulings: Book, saved: Book, grammar: Tables, slip: Ruling) -> Bool {
+pub spec fn leaves_new(was: Book, now: Book, grammar: Tables, slip: Ruling) -> Bool {
   any word: Ruling {
-    asks_for(saved, slip, word) and is_new_for_all(rulings, grammar, word.word)
+    asks_for(was, slip, word) and is_new_for_all(now, grammar, word.word)
   }
 }
 
@@ -38,52 +38,52 @@ pub spec fn is_dialect(rulings: Book, word: Text) -> Bool {
   any _, ruling in rulings.rulings { ruling.word == word and ruling.kind is :dialect(_) }
 }
 
-// `rulings` is `saved` with the `asked` ones made. Returns the words that it adds, in order.
-pub fn accept(edit rulings: Book, saved: Book, grammar: Tables, asked: [Ruling]) -> List<Ruling> {
+// `now` is `was` with the `asked` ones made. Returns the words that it adds, in order.
+pub fn accept(was: Book, edit now: Book, grammar: Tables, asked: [Ruling]) -> List<Ruling> {
   // No ruling is changed or removed, and just the words that are returned are added.
-  claim verdicts.only_adds_words(old rulings, rulings)
-  claim every word in result { rulings.rulings.get(word.subject()) == word }
-  claim every subject, ruling in rulings.rulings {
-    (old rulings).rulings.has(subject) != result.has(ruling)
+  claim verdicts.only_adds_words(old now, now)
+  claim every word in result { now.rulings.get(word.subject()) == word }
+  claim every subject, ruling in now.rulings {
+    (old now).rulings.has(subject) != result.has(ruling)
   }
 
   // Each of them is a new slip's correction that was new for everyone, and none such is left new.
   claim every word in result {
-    any slip in asked { asks_for(saved, slip, word) }
+    any slip in asked { asks_for(was, slip, word) }
   }
 
-  claim every word in result { is_new_for_all(old rulings, grammar, word.word) }
-  claim every slip in asked { not leaves_new(rulings, saved, grammar, slip) }
+  claim every word in result { is_new_for_all(old now, grammar, word.word) }
+  claim every slip in asked { not leaves_new(was, now, grammar, slip) }
 
   // No columnist's dialect spelling becomes a word for the whole paper.
-  claim every word in result { not is_dialect(old rulings, word.word) }
+  claim every word in result { not is_dialect(old now, word.word) }
 
-  dialect = dialect_spellings(rulings)
+  dialect = dialect_spellings(now)
   var accepted = List<Ruling>()
   for at, slip in asked {
-    invariant verdicts.only_adds_words(old rulings, rulings)
-    invariant every word in accepted { rulings.rulings.get(word.subject()) == word }
-    invariant every subject, ruling in rulings.rulings {
-      (old rulings).rulings.has(subject) != accepted.has(ruling)
+    invariant verdicts.only_adds_words(old now, now)
+    invariant every word in accepted { now.rulings.get(word.subject()) == word }
+    invariant every subject, ruling in now.rulings {
+      (old now).rulings.has(subject) != accepted.has(ruling)
     }
 
-    invariant every word in accepted { is_new_for_all(old rulings, grammar, word.word) }
-    invariant every done in asked[..at] { not leaves_new(rulings, saved, grammar, done) }
+    invariant every word in accepted { is_new_for_all(old now, grammar, word.word) }
+    invariant every done in asked[..at] { not leaves_new(was, now, grammar, done) }
 
-    form = form_of(slip) else continue
-    if saved.rulings.has(slip.subject()) or not is_new(rulings, grammar, dialect, form) { continue }
+    form = acceptable_form(slip) else continue
+    if was.rulings.has(slip.subject()) or not is_new(now, grammar, dialect, form) { continue }
     word = Ruling { word: form.word, kind: :word }
-    prove asks_for(saved, slip, word)
-    proof nothing_becomes_new(old rulings, rulings, grammar)
-    spec earlier = rulings
+    prove asks_for(was, slip, word)
+    proof nothing_becomes_new(old now, now, grammar)
+    spec earlier = now
 
     // So `add` can't fail.
-    prove not rulings.rulings.has(word.subject())
-    _ = rulings.add(word) catch _ { panic("a new word has no ruling to conflict with") }
-    proof nothing_becomes_new(earlier, rulings, grammar)
+    prove not now.rulings.has(word.subject())
+    _ = now.add(word) catch _ { panic("a new word has no ruling to conflict with") }
+    proof nothing_becomes_new(earlier, now, grammar)
     proof derivations.gives_itself(grammar, word.word)
     proof settles(
-      rulings,
+      now,
       grammar,
       Reading { ruling: word, derivation: Derivation { base: word.word } },
       word.word,
@@ -94,8 +94,9 @@ pub fn accept(edit rulings: Book, saved: Book, grammar: Tables, asked: [Ruling])
   accepted
 }
 
-// Returns a slip's correction, if that's one word with no capital.
-fn form_of(slip: Ruling) -> Form? {
+// Returns a slip's correction, if `accept` would take it as it stands and it has no capital. That's
+// stricter than `Ruling.advised_form`, since this makes a ruling that nobody typed.
+fn acceptable_form(slip: Ruling) -> Form? {
   :slip(some(correction)) = slip.kind else return none
   form = Form.of(try words.single_word(correction))
   if form.is_capitalized { none } else { form }

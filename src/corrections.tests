@@ -3,11 +3,11 @@ import ./samples { book_of, dialect_of, starter_tables }
 
 // Rejects each word for its correction, and returns the corrections that are accepted.
 fn accepted_for(slips: [(Str, Str)], earlier: [(Str, Kind)] = []) -> List<Text> {
-  saved = book_of(earlier)
+  was = book_of(earlier)
   asked = slips.map(((word, correction)) => Ruling { word, kind: :slip(correction) })
-  var rulings = copy saved
-  for slip in asked { _ = rulings.add(slip) }
-  accept(edit rulings, saved, starter_tables(), asked).map(ruling => ruling.word)
+  var now = copy was
+  for slip in asked { _ = now.add(slip) }
+  accept(was, edit now, starter_tables(), asked).map(ruling => ruling.word)
 }
 
 test "a correction is accepted if it's one word with no capital" {

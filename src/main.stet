@@ -12,7 +12,7 @@ import ./problem { Problem, Problems }
 
 // Rulings are only saved by these three, whose claims say that none is lost.
 claim never uses folder.Folder.save_rulings except [
-  commands.record,
+  commands.make_rulings,
   commands.apply,
   commands.withdraw,
 ]

@@ -46,7 +46,7 @@ spec fn is_correction(was: Book, rows: [Row], word: Ruling) -> Bool {
 pub spec fn settles_every_correction(was: Book, now: Book, grammar: Tables, rows: [Row]) -> Bool {
   every row in rows {
     if row.meaning is :marked(request) {
-      not corrections.leaves_new(now, was, grammar, request.ruling)
+      not corrections.leaves_new(was, now, grammar, request.ruling)
     }
   }
 }
@@ -77,15 +77,13 @@ spec fn is_accepted_by_it(rulings: Book, grammar: Tables, request: Request) -> B
   verdicts.is_accepted_from(rulings, grammar, request.usage, request.ruling.subject())
 }
 
-pub fn of(saved: Book, grammar: Tables, rows: [Row]) -> Outcome {
-  claim if succeeds { keeps_every_ruling(saved, result.rulings) }
-  claim if succeeds { adds_only_asked(saved, result.rulings, rows) }
+pub fn of(was: Book, grammar: Tables, rows: [Row]) -> Outcome {
+  claim if succeeds { keeps_every_ruling(was, result.rulings) }
+  claim if succeeds { adds_only_asked(was, result.rulings, rows) }
   claim if succeeds { meets_every_mark(result.rulings, grammar, rows) }
-  claim if succeeds {
-    settles_every_correction(saved, result.rulings, grammar, rows)
-  }
+  claim if succeeds { settles_every_correction(was, result.rulings, grammar, rows) }
 
-  var draft = Draft.of(saved, rows)
+  var draft = Draft.of(was, rows)
 
   // A later row can make a slip of an earlier one's form, so all are judged by the whole sheet.
   var faults = List<Fault>()
@@ -116,7 +114,7 @@ pub fn of(saved: Book, grammar: Tables, rows: [Row]) -> Outcome {
   }
 
   spec uncorrected = draft.rulings
-  corrected = corrections.accept(edit draft.rulings, saved, grammar, marked)
+  corrected = corrections.accept(was, edit draft.rulings, grammar, marked)
   proof marks_stay_met(uncorrected, draft.rulings, grammar, rows)
   Outcome { rulings: draft.rulings, marked, corrected }
 }
@@ -144,16 +142,16 @@ spec fn Draft.accounts_for(self, rows: [Row]) -> Bool {
 }
 
 // Each row is taken as a command would be, given the saved rulings and the rows above it.
-fn Draft.of(saved: Book, rows: [Row]) -> Draft {
-  claim keeps_every_ruling(saved, result.rulings)
+fn Draft.of(was: Book, rows: [Row]) -> Draft {
+  claim keeps_every_ruling(was, result.rulings)
   claim every subject, ruling in result.rulings.rulings {
-    saved.rulings.has(subject) or is_marked(rows, ruling)
+    was.rulings.has(subject) or is_marked(rows, ruling)
   }
 
   claim every _, first in result.firsts { is_marked(rows, first.ruling) }
   claim result.accounts_for(rows)
 
-  var draft = Draft { rulings: saved }
+  var draft = Draft { rulings: was }
   for at, row in rows {
     invariant draft.accounts_for(rows[..at])
     invariant every subject, first in draft.firsts {
@@ -163,7 +161,7 @@ fn Draft.of(saved: Book, rows: [Row]) -> Draft {
     :marked(request) = row.meaning else continue
     _ = request.grant(edit draft.rulings) catch e {
       draft.refusals[at] = match e {
-        book.AlreadyRuled(clash) => conflict(saved, draft.firsts, clash.ruling)
+        book.AlreadyRuled(clash) => conflict(was, draft.firsts, clash.ruling)
         Problem(problem) => problem.message
       }
 
@@ -178,8 +176,8 @@ fn Draft.of(saved: Book, rows: [Row]) -> Draft {
 }
 
 // Says why another ruling can't take the place of one that's saved, or marked further up.
-fn conflict(saved: Book, firsts: Map<Subject, FirstMark>, earlier: Ruling) -> Text {
-  if saved.rulings.has(earlier.subject()) { return earlier.refusal() }
+fn conflict(was: Book, firsts: Map<Subject, FirstMark>, earlier: Ruling) -> Text {
+  if was.rulings.has(earlier.subject()) { return earlier.refusal() }
   line_number = firsts[earlier.subject()].line_number
   "{earlier.spelling()} is already marked as {earlier.description()}, on line {line_number}"
 }

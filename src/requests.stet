@@ -28,7 +28,7 @@ pub fn Request.grant(self, edit rulings: Book) -> Bool {
   // Nobody who writes a new slip's correction is told to correct it to itself.
   claim if succeeds and result {
     every grammar: Tables, writer: Usage {
-      if @ruling.corrected_form() == writer.form and writer.form.word == @ruling.word {
+      if @ruling.advised_form() == writer.form and writer.form.word == @ruling.word {
         verdicts.judge(rulings, grammar, writer) is :accepted(_)
       }
     }
@@ -40,10 +40,10 @@ pub fn Request.grant(self, edit rulings: Book) -> Bool {
     }
   }
 
-  if @ruling.corrected_form() is some(corrected)
-      and corrected.word == @ruling.word
+  if @ruling.advised_form() is some(advised)
+      and advised.word == @ruling.word
       and not rulings.rulings.has(@ruling.subject())
-      and name_for(rulings, corrected) is none {
+      and name_for(rulings, advised) is none {
     fail Problem {
       message: "{@ruling.word} can't be a slip for its own spelling. If it's a name, accept it with `name` first, and give that as the correction",
     }

@@ -238,7 +238,7 @@ fn passes_on_slip(rulings: Book, spelling: Str, word: Str) -> Bool {
 
 // A slip's changed forms leave out its correction.
 fn leaves_out(ruling: Ruling, word: Str) -> Bool {
-  ruling.word != word and ruling.corrected_form() is some(corrected) and corrected.word == word
+  ruling.word != word and ruling.advised_form() is some(corrected) and corrected.word == word
 }
 
 pub fn rejects(rulings: Book, word: Str) -> Bool {
