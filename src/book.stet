@@ -73,6 +73,10 @@ pub fn Ruling.advised_form(self) -> Form? {
   Form.of(unicode.trim(correction))
 }
 
+pub spec fn keeps_every_ruling(was: Book, now: Book) -> Bool {
+  every subject, ruling in was.rulings { now.rulings.get(subject) == ruling }
+}
+
 pub fn Book.new() -> Book { Book { rulings: Map() } }
 
 // Returns false if the book says this already. Fails if it says something else.

@@ -1,8 +1,8 @@
 // What each command does. They return the text to print.
 import io
 import ./articles { Issue }
-import ./book { Kind, Ruling, Scope, Subject }
-import ./corrections
+import ./book { Kind, Scope, Subject }
+import ./draft { Grant }
 import ./folder
 import ./history { IssueNumber, Record }
 import ./marks { Row }
@@ -38,13 +38,9 @@ pub fn sheet(path: Path, number: IssueNumber, issue: Issue) -> Text {
 }
 
 pub fn apply(path: Path, file: Str, rows: [Row], is_dry_run: Bool) -> Text {
-  // What's saved has every ruling that the folder had, and just what the marks ask for, which
-  // includes new slips' corrections. With it, each form that's marked w, n or d is accepted.
   claim before folder.Folder.save_rulings(opened, now) {
-    outcome.keeps_every_ruling(opened.rulings, now)
-      and outcome.adds_only_asked(opened.rulings, now, rows)
+    draft.grants_just(opened.rulings, now, opened.grammar, outcome.requests_in(rows))
       and outcome.meets_every_mark(now, opened.grammar, rows)
-      and outcome.settles_every_correction(opened.rulings, now, opened.grammar, rows)
   }
 
   claim folder.Folder.save_rulings.calls.size <= 1
@@ -52,18 +48,13 @@ pub fn apply(path: Path, file: Str, rows: [Row], is_dry_run: Bool) -> Text {
   claim if is_dry_run { io.save never called }
 
   opened = folder.open(path)
-  made = outcome.of(opened.rulings, opened.grammar, rows) catch e {
+  made = outcome.of_sheet(opened.rulings, opened.grammar, rows) catch e {
     fail Problems { messages: e.faults.map(fault => "{file}:{fault.line_number}: {fault.reason}") }
   }
 
-  var output = ""
-  for ruling in made.marked {
-    output.add(confirmation(ruling, is_new: not opened.rulings.rulings.has(ruling.subject())))
-  }
-
-  for word in made.corrected { output.add(confirmation(word, is_new: true)) }
+  var output = confirmations(made.grants)
   output.add("Unmarked rows: {rows.count(row => row.meaning is :unmarked)}.\n")
-  if is_dry_run { output.add("Nothing was saved.\n") } else { opened.save_rulings(made.rulings) }
+  if is_dry_run { output.add("Nothing was saved.\n") } else { opened.save_rulings(made.now) }
   output
 }
 
@@ -133,59 +124,28 @@ pub fn list(path: Path) -> Text {
 
 // Saves all of the rulings and the corrections that they accept, or none if one is refused.
 fn make_rulings(path: Path, asked: [Request]) -> Text {
-  // What's saved has every ruling that the folder had, and one on each new subject.
   claim before folder.Folder.save_rulings(opened, now) {
-    (every subject, kept in opened.rulings.rulings { now.rulings.get(subject) == kept })
-      and every request in asked { now.rulings.has(request.ruling.subject()) }
-  }
-
-  // That one save settles each new slip's correction. It has no other ruling that wasn't typed, and
-  // no correction that's someone's dialect spelling.
-  claim before folder.Folder.save_rulings(opened, now) {
-    every slip in asked {
-      not corrections.leaves_new(opened.rulings, now, opened.grammar, slip.ruling)
-    }
-  }
-
-  claim before folder.Folder.save_rulings(opened, now) {
-    every subject, ruling in now.rulings {
-      opened.rulings.rulings.has(subject)
-        or asked.any(request => request.ruling == ruling)
-        or (not corrections.is_dialect(now, ruling.word)
-          and any slip in asked { corrections.asks_for(opened.rulings, slip.ruling, ruling) })
-    }
+    draft.grants_just(opened.rulings, now, opened.grammar, asked)
   }
 
   claim folder.Folder.save_rulings.calls.size <= 1
   claim if succeeds { folder.Folder.save_rulings returned _ }
 
   opened = folder.open(path)
-  new_rulings = asked.map(request => request.ruling)
-  var rulings = copy opened.rulings, output = ""
-  for at, request in asked {
-    invariant outcome.keeps_every_ruling(opened.rulings, rulings)
-    invariant every done in asked[..at] { rulings.rulings.has(done.ruling.subject()) }
-    invariant every subject, made in rulings.rulings {
-      opened.rulings.rulings.has(subject) or new_rulings.has(made)
-    }
-
-    is_new = request.grant(edit rulings) catch book.AlreadyRuled { ruling: earlier } {
-      fail Problem { message: earlier.refusal() }
-    }
-
-    output.add(confirmation(request.ruling, is_new))
-  }
-
-  for word in corrections.accept(opened.rulings, edit rulings, opened.grammar, new_rulings) {
-    output.add(confirmation(word, is_new: true))
-  }
-
-  opened.save_rulings(rulings)
-  output
+  made = outcome.of_command(opened.rulings, opened.grammar, asked)
+  opened.save_rulings(made.now)
+  confirmations(made.grants)
 }
 
-fn confirmation(ruling: Ruling, is_new: Bool) -> Text {
-  "{ruling.spelling()} is {if is_new { "now" } else { "already" }} {ruling.description()}.\n"
+fn confirmations(grants: [Grant]) -> Text {
+  var lines = ""
+  for Grant { ruling, is_new } in grants {
+    lines.add(
+      "{ruling.spelling()} is {if is_new { "now" } else { "already" }} {ruling.description()}.\n"
+    )
+  }
+
+  lines
 }
 
 fn requests_on(typed: [Text], kind: Kind) -> List<Request> {

@@ -1,75 +1,45 @@
-// Works out what a marked sheet does to the rulings, or which of its rows are faulty.
+// Works out what a command or a marked sheet does to the rulings, or why it's refused.
 import ./book { Book, Ruling, Subject }
-import ./corrections
+import ./draft { Draft, Outcome }
 import ./marks { Row }
 import ./problem { Problem }
 import ./requests { Request }
 import ./tables { Tables }
 import ./verdicts
 
-pub data Outcome {
-  rulings: Book,
-  marked: List<Ruling>,     // each different one, where it's first marked
-  corrected: List<Ruling>,  // the corrections that are accepted as words
-}
-
 pub data Fault { line_number: Int, reason: Text }
 pub data FaultyRows { faults: List<Fault> }
 
-data FirstMark { line_number: Int, ruling: Ruling }
+// A command stops at the first request that's refused, and confirms each word that was typed.
+pub fn of_command(was: Book, grammar: Tables, asked: [Request]) -> Outcome {
+  claim if succeeds { draft.grants_just(was, result.now, grammar, asked) }
 
-// The rulings with a sheet's marks made, apart from those that a command would refuse.
-data Draft {
-  rulings: Book,
-  firsts: Map<Subject, FirstMark> = Map(),
-  refusals: Map<Int, Text> = Map(),  // by the row's position
-}
+  var made = Draft.of(was)
+  for at, request in asked {
+    invariant made.was == was and made.is_of(asked[..at])
 
-pub spec fn keeps_every_ruling(was: Book, now: Book) -> Bool {
-  every subject, ruling in was.rulings { now.rulings.get(subject) == ruling }
-}
-
-pub spec fn adds_only_asked(was: Book, now: Book, rows: [Row]) -> Bool {
-  every subject, ruling in now.rulings {
-    was.rulings.has(subject)
-      or is_marked(rows, ruling)
-      or (is_correction(was, rows, ruling) and not corrections.is_dialect(now, ruling.word))
-  }
-}
-
-spec fn is_correction(was: Book, rows: [Row], word: Ruling) -> Bool {
-  any row in rows {
-    row.meaning is :marked(request) and corrections.asks_for(was, request.ruling, word)
-  }
-}
-
-pub spec fn settles_every_correction(was: Book, now: Book, grammar: Tables, rows: [Row]) -> Bool {
-  every row in rows {
-    if row.meaning is :marked(request) {
-      not corrections.leaves_new(was, now, grammar, request.ruling)
+    made.add(request) catch book.AlreadyRuled { ruling: earlier } {
+      fail Problem { message: earlier.refusal() }
     }
   }
+
+  made.finish(grammar)
 }
 
-spec fn is_marked(rows: [Row], ruling: Ruling) -> Bool {
-  any row in rows { row.meaning is :marked(request) and request.ruling == ruling }
+pub spec fn requests_in(rows: [Row]) -> [Request] {
+  rows.filter_map(row => if row.meaning is :marked(request) { request } else { none })
 }
 
-pub spec fn meets_every_mark(rulings: Book, grammar: Tables, rows: [Row]) -> Bool {
+// Whether every row could be read, and each form that's marked w, n or d is accepted.
+pub spec fn meets_every_mark(now: Book, grammar: Tables, rows: [Row]) -> Bool {
   every row in rows {
     match row.meaning {
       :unmarked => true
       :faulty(_) => false
-      :marked(request) => is_ruled(rulings, request.ruling)
-        and (request.ruling.kind is :slip(_) or is_accepted_by_it(rulings, grammar, request))
+      :marked(request) =>
+        request.ruling.kind is :slip(_) or is_accepted_by_it(now, grammar, request)
     }
   }
-}
-
-// Whether the book has the ruling, though perhaps with its columnist's name typed another way.
-spec fn is_ruled(rulings: Book, ruling: Ruling) -> Bool {
-  rulings.rulings.get(ruling.subject()) is some(made)
-    and (made == ruling or ruling.kind is :dialect(_))
 }
 
 // Whether the form is accepted, with the request's ruling among its base words.
@@ -77,27 +47,29 @@ spec fn is_accepted_by_it(rulings: Book, grammar: Tables, request: Request) -> B
   verdicts.is_accepted_from(rulings, grammar, request.usage, request.ruling.subject())
 }
 
-pub fn of(was: Book, grammar: Tables, rows: [Row]) -> Outcome {
-  claim if succeeds { keeps_every_ruling(was, result.rulings) }
-  claim if succeeds { adds_only_asked(was, result.rulings, rows) }
-  claim if succeeds { meets_every_mark(result.rulings, grammar, rows) }
-  claim if succeeds { settles_every_correction(was, result.rulings, grammar, rows) }
+// A sheet names every faulty row, and confirms each different ruling once.
+pub fn of_sheet(was: Book, grammar: Tables, rows: [Row]) -> Outcome {
+  claim if succeeds {
+    draft.grants_just(was, result.now, grammar, requests_in(rows))
+  }
 
-  var draft = Draft.of(was, rows)
+  claim if succeeds { meets_every_mark(result.now, grammar, rows) }
+
+  var made = Draft.of(was)
+  refusals = add_marks(edit made, rows)
 
   // A later row can make a slip of an earlier one's form, so all are judged by the whole sheet.
   var faults = List<Fault>()
   for at, row in rows {
-    invariant if faults.is_empty() { meets_every_mark(draft.rulings, grammar, rows[..at]) }
+    invariant if faults.is_empty() { meets_every_mark(made.now, grammar, rows[..at]) }
     invariant if faults.is_empty() {
-      every i, done in rows[..at] { done.meaning is :unmarked or not draft.refusals.has(i) }
+      every i, done in rows[..at] { done.meaning is :unmarked or not refusals.has(i) }
     }
 
     reason = match row.meaning {
       :unmarked => continue
       :faulty(unreadable) => unreadable
-      :marked(request) =>
-        draft.refusals.get(at) else objection(draft.rulings, grammar, request) else continue
+      :marked(request) => refusals.get(at) else objection(made.now, grammar, request) else continue
     }
 
     faults.push(Fault { line_number: row.line_number, reason })
@@ -106,17 +78,11 @@ pub fn of(was: Book, grammar: Tables, rows: [Row]) -> Outcome {
   if not faults.is_empty() { fail FaultyRows { faults } }
 
   // Corrections come last, so they can't rescue a faulty row.
-  marked = draft.firsts.map((_, first) => first.ruling)
-  prove every row in rows {
-    if row.meaning is :marked(request) and request.ruling.kind is :slip(_) {
-      marked.has(request.ruling)
-    }
-  }
-
-  spec uncorrected = draft.rulings
-  corrected = corrections.accept(was, edit draft.rulings, grammar, marked)
-  proof marks_stay_met(uncorrected, draft.rulings, grammar, rows)
-  Outcome { rulings: draft.rulings, marked, corrected }
+  spec uncorrected = made.now
+  var outcome = made.finish(grammar), confirmed = Set<Subject>()
+  proof marks_stay_met(uncorrected, outcome.now, grammar, rows)
+  outcome.grants.retain(grant => confirmed.add(grant.ruling.subject()))
+  outcome
 }
 
 proof fn marks_stay_met(was: Book, now: Book, grammar: Tables, rows: [Row]) {
@@ -130,55 +96,49 @@ proof fn marks_stay_met(was: Book, now: Book, grammar: Tables, rows: [Row]) {
   }
 }
 
-// Whether each marked row is refused, or else has its ruling made and listed.
-spec fn Draft.accounts_for(self, rows: [Row]) -> Bool {
-  every at, row in rows {
-    if row.meaning is :marked(request) and not @refusals.has(at) {
-      is_ruled(@rulings, request.ruling)
-        and @firsts.get(request.ruling.subject()) is some(first)
-        and (first.ruling == request.ruling or request.ruling.kind is :dialect(_))
-    }
-  }
-}
+// Takes each row as a command would be taken, given the rows above it. Returns why each row that's
+// left out was refused, by its position.
+fn add_marks(edit made: Draft, rows: [Row]) -> Map<Int, Text> {
+  proved require made.grants.is_empty()
+  claim made.was == (old made).was
+  claim (any at, row in rows { row.meaning is :marked(_) and result.has(at) })
+    or made.is_of(requests_in(rows))
 
-// Each row is taken as a command would be, given the saved rulings and the rows above it.
-fn Draft.of(was: Book, rows: [Row]) -> Draft {
-  claim keeps_every_ruling(was, result.rulings)
-  claim every subject, ruling in result.rulings.rulings {
-    was.rulings.has(subject) or is_marked(rows, ruling)
-  }
-
-  claim every _, first in result.firsts { is_marked(rows, first.ruling) }
-  claim result.accounts_for(rows)
-
-  var draft = Draft { rulings: was }
+  var refusals = Map<Int, Text>(), first_lines = Map<Subject, Int>()
   for at, row in rows {
-    invariant draft.accounts_for(rows[..at])
-    invariant every subject, first in draft.firsts {
-      first.ruling.subject() == subject and is_ruled(draft.rulings, first.ruling)
+    invariant made.was == (old made).was
+    invariant every i, done in rows[..at] {
+      if done.meaning is :marked(request) and not refusals.has(i) {
+        any grant in made.grants { grant.ruling == request.ruling }
+      }
+    }
+
+    invariant every grant in made.grants {
+      any marked in rows {
+        marked.meaning is :marked(request) and request.ruling == grant.ruling
+      }
     }
 
     :marked(request) = row.meaning else continue
-    _ = request.grant(edit draft.rulings) catch e {
-      draft.refusals[at] = match e {
-        book.AlreadyRuled(clash) => conflict(was, draft.firsts, clash.ruling)
+    made.add(request) catch e {
+      refusals[at] = match e {
+        book.AlreadyRuled(clash) => conflict(made.was, first_lines, clash.ruling)
         Problem(problem) => problem.message
       }
 
       continue
     }
 
-    first = FirstMark { line_number: row.line_number, ruling: request.ruling }
-    _ = draft.firsts.get_or_insert(request.ruling.subject(), first)
+    _ = first_lines.get_or_insert(request.ruling.subject(), row.line_number)
   }
 
-  draft
+  refusals
 }
 
 // Says why another ruling can't take the place of one that's saved, or marked further up.
-fn conflict(was: Book, firsts: Map<Subject, FirstMark>, earlier: Ruling) -> Text {
+fn conflict(was: Book, first_lines: Map<Subject, Int>, earlier: Ruling) -> Text {
   if was.rulings.has(earlier.subject()) { return earlier.refusal() }
-  line_number = firsts[earlier.subject()].line_number
+  line_number = first_lines[earlier.subject()]
   "{earlier.spelling()} is already marked as {earlier.description()}, on line {line_number}"
 }
 

@@ -5,11 +5,11 @@ import ./samples { book_of, dialect_of, starter_tables }
 // Returns the sheet's faults, or else its marks and corrections. A bar stands for a tab.
 fn tried(lines: [Text], saved: [(Str, Kind)] = []) -> List<Text> {
   rows = marks.rows(lines.join("\n").replace("|", "\t"))
-  made = of(book_of(saved), starter_tables(), rows) catch FaultyRows(e) {
+  made = of_sheet(book_of(saved), starter_tables(), rows) catch FaultyRows(e) {
     return e.faults.map(fault => "{fault.line_number}: {fault.reason}")
   }
 
-  (made.marked + made.corrected).map(ruling => "{ruling.spelling()}, {ruling.description()}")
+  made.grants.map(grant => "{grant.ruling.spelling()}, {grant.ruling.description()}")
 }
 
 test "each different ruling comes once, where it's first marked" {

@@ -468,7 +468,7 @@ pub proof fn correction_ignores_its_slip(
 }
 
 pub spec fn only_adds_words(was: Book, now: Book) -> Bool {
-  (every subject, ruling in was.rulings { now.rulings.get(subject) == ruling })
+  book.keeps_every_ruling(was, now)
     and every subject, ruling in now.rulings { was.rulings.has(subject) or ruling.kind is :word }
 }
 
