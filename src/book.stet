@@ -79,6 +79,33 @@ pub spec fn keeps_every_ruling(was: Book, now: Book) -> Bool {
 
 pub fn Book.new() -> Book { Book { rulings: Map() } }
 
+pub fn Book.ruling_on(self, word: Str, scope: Scope) -> read Ruling? {
+  from self
+
+  @rulings.get(Subject { word, scope })
+}
+
+// Returns the accepted name that's spelled like a word in lower case.
+pub fn Book.name_spelled(self, word: Str) -> read Ruling? {
+  from self
+
+  @ruling_on(word, :names)
+}
+
+// Whether this very word is accepted for the whole paper.
+pub fn Book.accepts(self, word: Str) -> Bool { @ruling_on(word, :paper)?.kind is some(:word) }
+
+// Whether the paper has rejected this very word.
+pub spec fn is_rejected(rulings: Book, word: Text) -> Bool {
+  any _, ruling in rulings.rulings { ruling.word == word and ruling.kind is :slip(_) }
+}
+
+pub fn Book.rejects(self, word: Str) -> Bool {
+  claim result == is_rejected(self, word)
+
+  @ruling_on(word, :paper)?.kind is some(:slip(_))
+}
+
 // Returns false if the book says this already. Fails if it says something else.
 pub fn Book.add(edit self, ruling: Ruling) -> Bool {
   // No ruling is lost or replaced, and only this one is added.

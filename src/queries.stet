@@ -38,7 +38,7 @@ spec fn are_its_bases(rulings: Book, grammar: Tables, word: Str, bases: [Derivat
   every derivation: Derivation {
     bases.has(derivation)
       == (derivations.gives(grammar, derivation, word)
-        and not verdicts.is_rejected(rulings, derivation.base))
+        and not book.is_rejected(rulings, derivation.base))
   }
 }
 
@@ -189,7 +189,7 @@ fn unfamiliar_usages(
 pub fn possible_bases(rulings: Book, grammar: Tables, word: Str) -> List<Derivation> {
   claim are_its_bases(rulings, grammar, word, result)
 
-  derivations.of(word, grammar).filter(derivation => not verdicts.rejects(rulings, derivation.base))
+  derivations.of(word, grammar).filter(derivation => not rulings.rejects(derivation.base))
 }
 
 fn weigh(forms: [NewForm], grammar: Tables) -> Map<Text, Evidence> {

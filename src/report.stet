@@ -1,7 +1,7 @@
 // Lays out what's printed about an issue.
 import unicode
 import ./articles { Issue, Sighting }
-import ./book { Book, Columnist, Subject }
+import ./book { Book, Columnist }
 import ./cells
 import ./departures { Departure, Precedents }
 import ./history { History }
@@ -123,9 +123,8 @@ fn earlier_spelling(rulings: Book, departure: Departure) -> Text {
 
 // A name gets its capitals back, unless it's also an accepted word.
 fn as_written(rulings: Book, word: Str) -> Text {
-  name = rulings.rulings.get(Subject { word, scope: :names }) else return word
-  is_word = rulings.rulings.get(Subject { word, scope: :paper })?.kind is some(:word)
-  if is_word { word } else { name.spelling() }
+  name = rulings.name_spelled(word) else return word
+  if rulings.accepts(word) { word } else { name.spelling() }
 }
 
 fn both_bases(verdict: Verdict) -> Text? {
@@ -205,8 +204,7 @@ fn counted(word: Str, sightings: [Sighting]) -> Text {
 
 // A base word that's spelled like an accepted name is offered as an ordinary word.
 fn cased_base(rulings: Book, base: Str, sightings: [Sighting]) -> Text {
-  is_name = rulings.rulings.has(Subject { word: base, scope: :names })
-  if is_name { base } else { cased(base, sightings) }
+  if rulings.name_spelled(base) is not none { base } else { cased(base, sightings) }
 }
 
 // A word that always had a capital may be a name, so it keeps one.

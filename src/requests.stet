@@ -1,5 +1,5 @@
 // The rulings that volunteers ask for, whether in a command or on a sheet.
-import ./book { Book, Kind, Ruling, Subject }
+import ./book { Book, Kind, Ruling }
 import ./problem { Problem }
 import ./tables { Tables }
 import ./verdicts { Usage }
@@ -54,9 +54,5 @@ pub fn Request.grant(self, edit rulings: Book) -> Bool {
 
 // Returns the accepted name that the form is, which takes a capital.
 fn name_for(rulings: Book, form: Form) -> Ruling? {
-  if form.is_capitalized {
-    rulings.rulings.get(Subject { word: form.word, scope: :names })
-  } else {
-    none
-  }
+  if form.is_capitalized { rulings.name_spelled(form.word) } else { none }
 }

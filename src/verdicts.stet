@@ -2,7 +2,7 @@
 part proofs/verdicts
 
 import unicode
-import ./book { Book, Ruling, Scope, Subject }
+import ./book { Book, Ruling, Scope, Subject, is_rejected }
 import ./derivations { Derivation }
 import ./tables { Tables }
 import ./words { Form }
@@ -95,8 +95,7 @@ pub fn judge(rulings: Book, grammar: Tables, usage: Usage) -> Verdict {
   }
 
   if found.is_empty() {
-    name =
-      rulings.rulings.get(Subject { word: usage.form.word, scope: :names }) else return :unfamiliar
+    name = rulings.name_spelled(usage.form.word) else return :unfamiliar
     return :lower_case_name(name)
   }
 
@@ -122,7 +121,7 @@ pub fn judge(rulings: Book, grammar: Tables, usage: Usage) -> Verdict {
 
 // Rejecting mlaen leaves flaen to blaen, but rejecting cathau takes gathau from cath.
 fn is_good_form(rulings: Book, word: Str, accepted: [Reading]) -> Bool {
-  not rejects(rulings, word)
+  not rulings.rejects(word)
     and accepted.any(
       reading => reading.derivation.ending is none
         or not passes_on_slip(rulings, reading.derivation.with_ending(), word)
@@ -131,19 +130,13 @@ fn is_good_form(rulings: Book, word: Str, accepted: [Reading]) -> Bool {
 
 // Whether `spelling` is rejected, and so is `word`, which is one of its forms.
 fn passes_on_slip(rulings: Book, spelling: Str, word: Str) -> Bool {
-  ruling = rulings.rulings.get(Subject { word: spelling, scope: :paper }) else return false
+  ruling = rulings.ruling_on(spelling, :paper) else return false
   ruling.kind is :slip(_) and not leaves_out(ruling, word)
 }
 
 // A slip's changed forms leave out its correction.
 fn leaves_out(ruling: Ruling, word: Str) -> Bool {
   ruling.word != word and ruling.advised_form() is some(corrected) and corrected.word == word
-}
-
-pub fn rejects(rulings: Book, word: Str) -> Bool {
-  claim result == is_rejected(rulings, word)
-
-  rulings.rulings.get(Subject { word, scope: :paper })?.kind is some(:slip(_))
 }
 
 // A slip gives way to a ruling on the form itself, and to a name or a dialect spelling that's
@@ -234,7 +227,7 @@ fn add_reading(
   derivation: Derivation,
   form: Form,
 ) {
-  ruling = rulings.rulings.get(Subject { word: derivation.base, scope }) else return
+  ruling = rulings.ruling_on(derivation.base, scope) else return
   if leaves_out(ruling, form.word) { return }
 
   // With endings, the name Siôn would hide Sioned, and a slip would hide real words.

@@ -68,11 +68,6 @@ spec fn slip_stands(rulings: Book, grammar: Tables, usage: Usage, slip: Reading)
   }
 }
 
-// Whether the paper has rejected this very word.
-pub spec fn is_rejected(rulings: Book, word: Text) -> Bool {
-  any _, ruling in rulings.rulings { ruling.word == word and ruling.kind is :slip(_) }
-}
-
 // Whether this very form has been accepted for this writer.
 spec fn is_accepted(rulings: Book, usage: Usage) -> Bool {
   any _, ruling in rulings.rulings {
@@ -186,7 +181,7 @@ pub proof fn withdrawal_hides_no_change(
   )
 
   accepted = readings(was, candidates, usage).filter(reading => reading.ruling.kind is not :slip(_))
-  prove rejects(was, usage.form.word) == rejects(now, usage.form.word)
+  prove was.rejects(usage.form.word) == now.rejects(usage.form.word)
   prove is_good_form(was, usage.form.word, accepted) == is_good_form(now, usage.form.word, accepted)
 }
 
