@@ -85,28 +85,12 @@ pub fn judge(rulings: Book, grammar: Tables, usage: Usage) -> Verdict {
     found.has(reading) == reaches(rulings, grammar, usage, reading)
   }
 
-  prove every reading in found {
-    if reading.ruling.word == usage.form.word {
-      found.has(Reading {
-        ruling: reading.ruling,
-        derivation: Derivation { base: usage.form.word },
-      })
-    }
-  }
-
   if found.is_empty() {
     name = rulings.name_spelled(usage.form.word) else return :unfamiliar
     return :lower_case_name(name)
   }
 
   accepted = found.filter(reading => reading.ruling.kind is not :slip(_))
-  if is_good_form(rulings, usage.form.word, accepted) { return :accepted(accepted) }
-
-  prove not is_good(rulings, grammar, usage)
-  prove every reading in found {
-    is_standing_slip(reading, accepted) == slip_stands(rulings, grammar, usage, reading)
-  }
-
   prove every _, ruling in rulings.rulings {
     if ruling.word == usage.form.word
         and is_for(ruling, usage)
@@ -115,37 +99,40 @@ pub fn judge(rulings: Book, grammar: Tables, usage: Usage) -> Verdict {
     }
   }
 
-  slips = found.filter(reading => is_standing_slip(reading, accepted))
+  proof standing_is_exact(rulings, grammar, usage, found)
+  slips = found.filter(reading => is_standing_slip(reading, found, usage.form.word))
+  prove every slip: Reading {
+    slips.has(slip) == slip_stands(rulings, grammar, usage, slip)
+  }
+
+  prove if is_rejected(rulings, usage.form.word) and not is_accepted(rulings, usage) {
+    is_standing_slip(found[0], found, usage.form.word)
+  }
+
   if slips.is_empty() { :accepted(accepted) } else { :slip(slips, others: accepted) }
 }
 
-// Rejecting mlaen leaves flaen to blaen, but rejecting cathau takes gathau from cath.
-fn is_good_form(rulings: Book, word: Str, accepted: [Reading]) -> Bool {
-  not rulings.rejects(word)
-    and accepted.any(
-      reading => reading.derivation.ending is none
-        or not passes_on_slip(rulings, reading.derivation.with_ending(), word)
-    )
+// Whether a reading is a slip that gives way to no other. `found` is all the readings of `word`.
+fn is_standing_slip(slip: Reading, found: [Reading], word: Str) -> Bool {
+  slip.ruling.kind is :slip(_) and not found.any(other => {
+    if other.ruling.kind is :slip(_) { return false }
+
+    // It gives way to a ruling that accepts the very form,
+    if other.derivation.is_unchanged() { return true }
+
+    // to a name or a dialect spelling that's spelled as the slip is,
+    if other.ruling.word == slip.ruling.word { return true }
+
+    // and to any other, unless the form or a spelling on the way to it is rejected. So rejecting
+    // mlaen leaves flaen to blaen, but rejecting cathau takes gathau from cath.
+    not has_slip_on(found, word)
+      and (other.derivation.ending is none
+        or not has_slip_on(found, other.derivation.with_ending()))
+  })
 }
 
-// Whether `spelling` is rejected, and so is `word`, which is one of its forms.
-fn passes_on_slip(rulings: Book, spelling: Str, word: Str) -> Bool {
-  ruling = rulings.ruling_on(spelling, :paper) else return false
-  ruling.kind is :slip(_) and not leaves_out(ruling, word)
-}
-
-// A slip's changed forms leave out its correction.
-fn leaves_out(ruling: Ruling, word: Str) -> Bool {
-  ruling.word != word and ruling.advised_form() is some(corrected) and corrected.word == word
-}
-
-// A slip gives way to a ruling on the form itself, and to a name or a dialect spelling that's
-// spelled as the slip is.
-fn is_standing_slip(reading: Reading, accepted: [Reading]) -> Bool {
-  reading.ruling.kind is :slip(_)
-    and not accepted.any(
-      other => other.derivation.is_unchanged() or other.ruling.word == reading.ruling.word
-    )
+fn has_slip_on(found: [Reading], spelling: Str) -> Bool {
+  found.any(reading => reading.ruling.kind is :slip(_) and reading.ruling.word == spelling)
 }
 
 // Returns true if the form is the subject's word or one of its derived forms, for this writer, or
@@ -228,11 +215,19 @@ fn add_reading(
   form: Form,
 ) {
   ruling = rulings.ruling_on(derivation.base, scope) else return
-  if leaves_out(ruling, form.word) { return }
+  if covers(ruling, derivation, form.word) { found.push(Reading { ruling, derivation }) }
+}
 
-  // With endings, the name Siôn would hide Sioned, and a slip would hide real words.
-  if derivation.ending is none or ruling.kind is :word | :dialect(_) {
-    found.push(Reading { ruling, derivation })
+// Whether a ruling on the derivation's base word has a say on `word`, which the derivation makes.
+// With endings, the name Siôn would hide Sioned, and a slip would hide real words. A slip's changed
+// forms also leave out its correction.
+fn covers(ruling: Ruling, derivation: Derivation, word: Str) -> Bool {
+  match ruling.kind {
+    :word | :dialect(_) => true
+    :name(_) => derivation.ending is none
+    :slip(_) => derivation.ending is none
+      and (ruling.word == word
+        or not (ruling.advised_form() is some(advised) and advised.word == word))
   }
 }
 

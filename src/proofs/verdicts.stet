@@ -9,6 +9,7 @@ spec fn is_for(ruling: Ruling, usage: Usage) -> Bool {
 
 // Whether the ruling is a slip, and `word` is the spelling that it tells people to write.
 pub spec fn advises(ruling: Ruling, word: Text) -> Bool {
+  opaque
   ruling.kind is :slip(some(correction)) and Form.of(unicode.trim(correction)).word == word
 }
 
@@ -100,6 +101,81 @@ pub spec fn is_accepted_from(
   }
 }
 
+spec fn are_its_readings(rulings: Book, grammar: Tables, usage: Usage, found: [Reading]) -> Bool {
+  every reading: Reading {
+    found.has(reading) == reaches(rulings, grammar, usage, reading)
+  }
+}
+
+// A form's readings have the slip on any spelling that it's a changed form of, unless it's that
+// slip's correction.
+proof fn finds_slip(
+  rulings: Book,
+  grammar: Tables,
+  usage: Usage,
+  found: [Reading],
+  derivation: Derivation,
+) {
+  require are_its_readings(rulings, grammar, usage, found)
+  require derivation.ending is none, derivations.gives(grammar, derivation, usage.form.word)
+  claim has_slip_on(found, derivation.base)
+    == (rulings.rulings.get(Subject { word: derivation.base, scope: :paper }) is some(slip)
+      and slip.kind is :slip(_)
+      and (slip.word == usage.form.word or not advises(slip, usage.form.word)))
+
+  prove if rulings.rulings.get(Subject { word: derivation.base, scope: :paper }) is some(ruling) {
+    found.has(Reading { ruling, derivation })
+      == reaches(rulings, grammar, usage, Reading { ruling, derivation })
+  }
+}
+
+// So they're all that it takes to tell whether a slip stands.
+proof fn standing_is_exact(rulings: Book, grammar: Tables, usage: Usage, found: [Reading]) {
+  require are_its_readings(rulings, grammar, usage, found)
+  claim every reading: Reading {
+    (found.has(reading) and is_standing_slip(reading, found, usage.form.word))
+      == slip_stands(rulings, grammar, usage, reading)
+  }
+
+  word = usage.form.word
+  derivations.gives_itself(grammar, word)
+  finds_slip(rulings, grammar, usage, found, Derivation { base: word })
+  prove has_slip_on(found, word) == is_rejected(rulings, word)
+
+  prove every reading in found {
+    if reading.derivation.ending is not none and not is_rejected(rulings, word) {
+      has_slip_on(found, reading.derivation.with_ending())
+        == is_by_way_of_slip(rulings, reading.derivation, word)
+    }
+  } by {
+    derivations.passes_through(grammar, reading.derivation, word)
+    midway = Derivation {
+      base: reading.derivation.with_ending(),
+      change: reading.derivation.change,
+    }
+
+    finds_slip(rulings, grammar, usage, found, midway)
+    prove every _, slip in rulings.rulings {
+      if slip.kind is :slip(_)
+          and derivations.ending_gives(
+            reading.derivation.ending, reading.derivation.base, slip.word,
+          ) {
+        rulings.rulings.get(Subject { word: midway.base, scope: :paper }) == slip
+      }
+    }
+  }
+
+  prove every reading in found {
+    if reading.ruling.word == word {
+      found.has(Reading { ruling: reading.ruling, derivation: Derivation { base: word } })
+    }
+  }
+
+  prove every reading in found {
+    if reading.derivation.is_unchanged() { reading.ruling.word == word }
+  }
+}
+
 // Whatever is ruled for one columnist, the verdict on anyone else's form is the same.
 pub proof fn dialect_is_private(one: Book, other: Book, grammar: Tables, usage: Usage, key: Text) {
   require usage.columnist != key
@@ -163,26 +239,12 @@ pub proof fn withdrawal_hides_no_change(
     }
   }
 
-  prove every derivation in candidates {
-    passes_on_slip(was, derivation.with_ending(), usage.form.word)
-      == passes_on_slip(now, derivation.with_ending(), usage.form.word)
-  } by {
-    derivations.passes_through(grammar, derivation, usage.form.word)
-    midway = Derivation { base: derivation.with_ending(), change: derivation.change }
-    prove candidates.has(midway)
-    prove readings_by(was, midway, usage) == readings_by(now, midway, usage)
-  }
-
   flat_map_same(
     candidates,
     derivation => readings_by(was, derivation, usage),
     candidates,
     derivation => readings_by(now, derivation, usage),
   )
-
-  accepted = readings(was, candidates, usage).filter(reading => reading.ruling.kind is not :slip(_))
-  prove was.rejects(usage.form.word) == now.rejects(usage.form.word)
-  prove is_good_form(was, usage.form.word, accepted) == is_good_form(now, usage.form.word, accepted)
 }
 
 // A slip makes no difference to the verdict on its correction, if that's another spelling.
