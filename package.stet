@@ -4,5 +4,5 @@ limits src/main.stet
   may read args
   may edit $--book, wordbook
   only src/folder, src/main may use files
-  only src/report may use unicode.format_table
+  only src/layout may use unicode.format_table
   only src/corrections, src/folder, src/requests may use src/book.Book.add

@@ -5,6 +5,7 @@ import ./book { Kind, Scope, Subject }
 import ./draft { Grant }
 import ./folder
 import ./history { IssueNumber, Record }
+import ./layout
 import ./marks { Row }
 import ./outcome
 import ./parse
@@ -119,7 +120,7 @@ pub fn list(path: Path) -> Text {
   opened = folder.open(path)
   rows: List<List<Text>> =
     opened.rulings.sorted_rulings().map(ruling => [ruling.spelling(), ruling.description()])
-  report.table_of(rows)
+  layout.table_of(rows)
 }
 
 // Saves all of the rulings and the corrections that they accept, or none if one is refused.

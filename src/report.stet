@@ -5,19 +5,16 @@ import ./book { Book, Columnist }
 import ./cells
 import ./departures { Departure, Precedents }
 import ./history { History }
+import ./layout { Cells }
 import ./letters
 import ./queries { NewForm, Query }
 import ./tables { Tables }
 import ./verdicts { Reading, Verdict }
 import ./words { Form }
 
-const max_aligned_bytes = 200
-
-const sheet_heading: Row = [
+const sheet_heading: Cells = [
   "mark", "form", "base", "columnist", "correction", "uses", "where", "others", "earlier",
 ]
-
-type Row = List<Text>
 
 // What there is to say about an issue, before it's laid out.
 data Findings { asked: List<Query>, slips: Remarks, departed: Remarks, doubles: Remarks }
@@ -94,10 +91,10 @@ fn Remarks.for_each_word(self) -> Map<Text, List<Text>> {
   remarks
 }
 
-fn Remarks.rows(self, places: fn([Sighting]) -> Text, prefix: Str = "") -> List<Row> {
+fn Remarks.rows(self, places: fn([Sighting]) -> Text, prefix: Str = "") -> List<Cells> {
   @by_word.keys().sorted_by(key => letters.sort_key(key.0)).map(key => {
     sightings = @by_word[key]
-    row: Row = [counted(key.0, sightings), prefix + key.1, places(sightings)]
+    row: Cells = [counted(key.0, sightings), prefix + key.1, places(sightings)]
     row
   })
 }
@@ -148,11 +145,11 @@ fn described(reading: Reading) -> Text {
 }
 
 // The base word is only printed on its first row.
-fn query_rows(rulings: Book, query: Query) -> List<Row> {
-  var rows = List<Row>()
+fn query_rows(rulings: Book, query: Query) -> List<Cells> {
+  var rows = List<Cells>()
   for form in query.forms {
     base = if rows.is_empty() { shown_base(rulings, query) } else { "" }
-    var row: Row = [base, counted(form.word, form.sightings), first_place(form.sightings)]
+    var row: Cells = [base, counted(form.word, form.sightings), first_place(form.sightings)]
     others = shown_others(rulings, query, form)
     if not others.is_empty() { row.push("or from {others.join(", ")}") }
     rows.push(row)
@@ -169,32 +166,9 @@ fn shown_others(rulings: Book, query: Query, form: NewForm) -> List<Text> {
   query.other_bases(form).map(other => cased_base(rulings, other, form.sightings))
 }
 
-fn section(title: Str, count: Int, rows: [Row]) -> Text {
+fn section(title: Str, count: Int, rows: [Cells]) -> Text {
   if rows.is_empty() { return "" }
-  "\n{title} ({count})\n" + indented_table(rows)
-}
-
-pub fn indented_table(rows: [List<Text>]) -> Text { table_of(rows, indent: "  ") }
-
-// A row with a huge cell is laid out by itself, or every other row would be padded to match it.
-pub fn table_of(rows: [List<Text>], indent: Str = "") -> Text {
-  columns = rows.map(row => row.size).max() else return ""
-  aligned = unicode.format_table(rows.filter(row => is_narrow(row, columns)), [])
-  var lines = aligned.split('\n'), table = ""
-  for row in rows {
-    if is_narrow(row, columns) {
-      table.add("{indent}{lines.next() else panic("each row has a line")}\n")
-    } else {
-      table.add("{indent}{unicode.format_table([row], [])}")
-    }
-  }
-
-  table
-}
-
-// The table's last column is never padded, so its cells may be any size.
-fn is_narrow(row: Row, columns: Int) -> Bool {
-  row.first_items(columns - 1).all(cell => cell.size <= max_aligned_bytes)
+  "\n{title} ({count})\n" + layout.indented_table(rows)
 }
 
 fn counted(word: Str, sightings: [Sighting]) -> Text {

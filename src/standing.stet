@@ -2,9 +2,9 @@
 import ./book { Book, Ruling, Subject }
 import ./derivations { Derivation }
 import ./history { History }
+import ./layout
 import ./letters
 import ./queries
-import ./report
 import ./tables { Tables }
 import ./verdicts { Reading, Usage, Verdict }
 
@@ -18,13 +18,13 @@ pub fn explanation(rulings: Book, grammar: Tables, usage: Usage) -> Text {
     :unfamiliar => {
       bases = queries.possible_bases(rulings, grammar, word)
       "{word} is new. Its base word could be:\n"
-        + report.indented_table(bases.map(found => [found.base, how(found)]))
+        + layout.indented_table(bases.map(found => [found.base, how(found)]))
     }
   }
 }
 
 fn reading_table(found: [Reading]) -> Text {
-  report.indented_table(found.map(reading => [titled(reading.ruling), how(reading.derivation)]))
+  layout.indented_table(found.map(reading => [titled(reading.ruling), how(reading.derivation)]))
 }
 
 fn how(derivation: Derivation) -> Text {
@@ -48,7 +48,7 @@ pub fn after_withdrawal(
 
   if rows.is_empty() { return "No recorded issue used it.\n" }
   sorted = rows.keys().sorted_by(row => (letters.sort_key(row[0]), row[1]))
-  "Its forms in the recorded issues:\n" + report.indented_table(sorted)
+  "Its forms in the recorded issues:\n" + layout.indented_table(sorted)
 }
 
 fn what_remains(verdict: Verdict) -> Text {

@@ -4,10 +4,10 @@ test "one huge word doesn't widen the other rows" {
     == "  ci    1\n  {huge}  2\n  cath  3\n"
 }
 
-type Cells = List<Bool> where 1 <= it.size <= 4
+type Sizes = List<Bool> where 1 <= it.size <= 4
 
-test "no row is padded to match a huge cell, wherever that is" (drawn: List<Cells>) {
+test "no row is padded to match a huge cell, wherever that is" (drawn: List<Sizes>) {
   huge = "a".repeat(5000)
-  rows: List<Row> = drawn.map(cells => cells.map(is_huge => if is_huge { huge } else { "ci" }))
+  rows: List<Cells> = drawn.map(cells => cells.map(is_huge => if is_huge { huge } else { "ci" }))
   expect indented_table(rows) == rows.map(row => "  {row.join("  ")}\n").join("")
 }
