@@ -75,3 +75,9 @@ pub fn Sighting.phrase(self) -> Text {
 }
 
 pub fn Sighting.place(self) -> Text { "{@file}:{@line_number}" }
+
+// A form that only one columnist uses may be dialect, so that columnist is named.
+pub fn only_columnist(sightings: [Sighting]) -> Columnist? {
+  columnist = try sightings[0].columnist
+  if sightings.all(other => other.columnist?.key == columnist.key) { columnist } else { none }
+}

@@ -3,6 +3,7 @@ import io
 import ./articles { Issue }
 import ./book { Kind, Scope, Subject }
 import ./draft { Grant }
+import ./findings
 import ./folder
 import ./history { IssueNumber, Record }
 import ./layout
@@ -26,16 +27,17 @@ pub fn check(path: Path, number: IssueNumber, issue: Issue, is_dry_run: Bool) ->
   opened = folder.open(path)
   word_count = issue.sightings.values().sum(sightings => sightings.size)
   past = opened.read_history(other => other < number)
-  findings = report.of(opened.rulings, opened.grammar, past, issue)
+  sections = report.of(opened.rulings, findings.of(opened.rulings, opened.grammar, past, issue))
   if not is_dry_run { opened.save_issue(number, Record.of(issue)) }
-  "Issue {number}: {word_count.with_noun("word", "words")}.\n{findings}"
+  "Issue {number}: {word_count.with_noun("word", "words")}.\n{sections}"
 }
 
 pub fn sheet(path: Path, number: IssueNumber, issue: Issue) -> Text {
   claim io.save never called
 
   opened = folder.open(path)
-  report.sheet(opened.rulings, opened.grammar, opened.read_history(other => other < number), issue)
+  past = opened.read_history(other => other < number)
+  report.sheet(opened.rulings, findings.of(opened.rulings, opened.grammar, past, issue))
 }
 
 pub fn apply(path: Path, file: Str, rows: [Row], is_dry_run: Bool) -> Text {
