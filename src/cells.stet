@@ -11,11 +11,13 @@ fn quoted(cell: Str) -> Text {
   if cell.has('"') { "\"{cell.replace(`"`, `""`)}\"" } else { cell }
 }
 
-// Returns a line's cells, without their quotes or the spaces around them.
-pub fn of(line: Str) -> List<Text> { line.split('\t').map(cell => unquoted(unicode.trim(cell))) }
+// Returns a line's cells as they're written. A tab ends a cell, even between quotes.
+pub fn split(line: Str) -> List<Str> { line.split('\t').list() }
 
-// A cell that was written by hand may have quotes of its own, as in Wil "Bach".
-fn unquoted(cell: Str) -> Text {
+// Returns what a cell says, without its quotes or the spaces around it. One that was written by
+// hand may have quotes of its own, as in Wil "Bach".
+pub fn content(written: Str) -> Text {
+  cell = unicode.trim(written)
   opened = cell.strip_prefix(`"`) else return cell
   inside = opened.strip_suffix(`"`) else return cell
   if inside.replace(`""`, "").has('"') { cell } else { unicode.trim(inside).replace(`""`, `"`) }

@@ -1,5 +1,7 @@
 import ./samples
 
+fn of(line: Str) -> List<Text> { split(line).map(content) }
+
 test "only a cell with a double quote is quoted" {
   expect line_of(["", "a, b's", `Wil "Bach"`, `"`, ""]).split('\t').list()
     == ["", "a, b's", `"Wil ""Bach"""`, `""""`, "\n"]

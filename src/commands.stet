@@ -13,6 +13,7 @@ import ./parse
 import ./problem { Problem, Problems }
 import ./report
 import ./requests { Request }
+import ./sheets
 import ./standing
 import ./verdicts { Usage }
 
@@ -37,7 +38,7 @@ pub fn sheet(path: Path, number: IssueNumber, issue: Issue) -> Text {
 
   opened = folder.open(path)
   past = opened.read_history(other => other < number)
-  report.sheet(opened.rulings, findings.of(opened.rulings, opened.grammar, past, issue))
+  sheets.of(opened.rulings, findings.of(opened.rulings, opened.grammar, past, issue))
 }
 
 pub fn apply(path: Path, file: Str, rows: [Row], is_dry_run: Bool) -> Text {

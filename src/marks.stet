@@ -3,22 +3,23 @@ import ./cells
 import ./parse
 import ./problem { Problem }
 import ./requests { Request }
+import ./sheets { Column }
 import ./words
 
 pub data Row { line_number: Int, meaning: Meaning }
 pub type Meaning = unmarked | marked(Request) | faulty(reason: Text)
 
-// The cells that are read. Any others are for the volunteers.
-data Cells { mark: Text, form: Text, base: Text, columnist: Text, correction: Text }
+// The cells of a row that are read. Any others are for the volunteers.
+data RowCells { mark: Text, form: Text, base: Text, columnist: Text, correction: Text }
 
-const blank = Cells.of("")
+const blank = RowCells.of("")
 
 pub fn rows(text: Str) -> List<Row> {
   var found = List<Row>()
   plain = words.normalize_file(text)
   for index, line in plain.lines() {
-    row = Cells.of(line)
-    if row == blank or (index == 0 and row.mark == "mark") { continue }
+    row = RowCells.of(line)
+    if row == blank or (index == 0 and row.mark == Column.mark.heading) { continue }
     meaning = row.meaning() catch e { Meaning.faulty(e.message) }
     found.push(Row { line_number: index + 1, meaning })
   }
@@ -26,17 +27,22 @@ pub fn rows(text: Str) -> List<Row> {
   found
 }
 
-fn Cells.of(line: Str) -> Cells {
-  var row = cells.of(line)
-  row.grow_to(5, "")
-
-  // A name's control characters are dropped first, since they may be outside its quotes.
-  name = line.split('\t').get(3) else ""
-  columnist = cells.of(words.without_controls(name))[0]
-  Cells { mark: row[0], form: row[1], base: row[2], columnist, correction: row[4] }
+fn RowCells.of(line: Str) -> RowCells {
+  written = cells.split(line)
+  RowCells {
+    mark: cells.content(cell_in(written, :mark)),
+    form: cells.content(cell_in(written, :form)),
+    base: cells.content(cell_in(written, :base)),
+    // A name's control characters are dropped first, since they may be outside its quotes.
+    columnist: cells.content(words.without_controls(cell_in(written, :columnist))),
+    correction: cells.content(cell_in(written, :correction)),
+  }
 }
 
-fn Cells.meaning(self) -> Meaning {
+// A short row's missing cells are empty.
+fn cell_in(written: [Str], column: Column) -> Str { written.get(Int(column)) else "" }
+
+fn RowCells.meaning(self) -> Meaning {
   mark = @mark.lower_ascii()
   correction = if @correction.is_empty() { none } else { parse.correction(@correction) }
   if correction is not none and mark is "" | "w" | "n" | "d" {
