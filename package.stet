@@ -5,4 +5,4 @@ limits src/main.stet
   may edit $--book, wordbook
   only src/folder, src/main may use files
   only src/layout may use unicode.format_table
-  only src/corrections, src/folder, src/requests may use src/book.Book.add
+  only src/corrections, src/older, src/requests may use src/book.Book.add

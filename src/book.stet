@@ -29,24 +29,16 @@ pub type Book { pub readonly rulings: Map<Subject, Ruling> }
 pub data AlreadyRuled { ruling: Ruling }
 pub data NotRuled { subject: Subject }
 
-// Returns none if the name is blank.
-pub fn Columnist.named(typed: Str) -> Columnist? {
-  Columnist.as_printed(words.without_controls(typed))
-}
+// Tidies a name, wherever it was written, and returns none if that leaves it blank. It then has
+// only what a sheet can print, so it comes back from one as the same columnist.
+pub fn Columnist.named(written: Str) -> Columnist? {
+  plain = words.normalize(words.without_controls(written))
 
-// An older book may have a name or a key that's all control characters. It's read as it's printed,
-// so that it's still somebody's.
-pub fn Columnist.saved(name: Str) -> Columnist? {
-  Columnist.named(name) else Columnist.as_printed(name)
-}
-
-// A name has only what a sheet can print, so it comes back from one as the same columnist.
-fn Columnist.as_printed(typed: Str) -> Columnist? {
-  plain = words.normalize(typed)
+  // No control character is left, but a byte that isn't UTF-8 may be.
   name = printf.replace_control_chars(unicode.words(plain).join(" "))
   if name.is_empty() { return none }
 
-  // A saved key is read as a name is, and folding the case of ŉ makes a curly apostrophe.
+  // Folding the case of ŉ makes a curly apostrophe, and a key has to stay the same if it's tidied.
   Columnist { key: words.normalize(unicode.name_key(name)), name }
 }
 

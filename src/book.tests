@@ -28,11 +28,3 @@ test "a word, a name and each columnist's spelling have their own rulings" {
     "haf: a word",
   ]
 }
-
-test "a saved name or key is read as the same columnist" (typed: Text) {
-  for name in [typed, "ŉ{typed}"] {
-    columnist = Columnist.named(name) else continue
-    expect Columnist.saved(columnist.name) == columnist
-    expect Columnist.saved(columnist.key)?.key == columnist.key
-  }
-}

@@ -3,7 +3,7 @@ import io
 import json { Json }
 import ./book { Book, Ruling }
 import ./history { History, IssueNumber, Record }
-import ./parse
+import ./older
 import ./problem { Problem }
 import ./tables { Tables }
 
@@ -59,7 +59,7 @@ pub fn Folder.read_history(self, is_wanted: fn(IssueNumber) -> Bool) -> History 
   names = io.list_names("{@path}/issues") catch io.Error { reason: :missing, .. } { return past }
   for number in names.filter_map(name => issue_number(name)).filter(is_wanted) {
     file: Path = "{@path}/issues/{number}.json"
-    past.add(number, decode<Record>(file, io.read(file)))
+    past.add(number, older.counts_in(decode<Record>(file, io.read(file))))
   }
 
   past
@@ -90,17 +90,9 @@ fn read_tables(path: Path) -> Tables {
 
 fn read_rulings(path: Path) -> Book {
   file: Path = "{path}/rulings.json"
-  var rulings = Book.new()
-  contents = io.read(file) catch io.Error { reason: :missing, .. } { return rulings }
-  for saved in decode<SavedRulings>(file, contents).rulings {
-    ruling = parse.saved_ruling(saved) catch e {
-      fail Problem { message: "{file} is damaged: {e.message}" }
-    }
-
-    _ = rulings.add(ruling) catch _ {
-      fail Problem { message: "{file} is damaged: it has two rulings on {ruling.word}" }
-    }
+  contents = io.read(file) catch io.Error { reason: :missing, .. } { return Book.new() }
+  saved = decode<SavedRulings>(file, contents)
+  older.book_of(saved.rulings) catch e {
+    fail Problem { message: "{file} is damaged: {e.message}" }
   }
-
-  rulings
 }

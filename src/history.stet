@@ -1,18 +1,15 @@
 // What past issues wrote. Only forms are recorded, and they're judged afresh each time, so that a
 // later ruling or withdrawal applies to them too.
 import json { Json }
-import unicode
 import ./articles { Issue }
-import ./book { Columnist }
 import ./verdicts { Usage }
-import ./words { Form }
 
 pub type IssueNumber = Int where it >= 0
 
 // How often each writer used each form in one issue.
-pub type Record { writers: List<Writer> }
+pub type Record { pub readonly writers: List<Writer> }
 
-data Writer {
+pub data Writer {
   columnist: Text?,
   lower_case: Map<Text, u32> = Map(),
   capitalized: Map<Text, u32> = Map(),
@@ -20,7 +17,7 @@ data Writer {
 
 pub Record is Json { is_saved = true }
 
-type Count = Int where it >= 0
+pub type Count = Int where it >= 0
 
 pub data Uses { count: Count, last_issue: IssueNumber }
 
@@ -39,22 +36,10 @@ pub fn Record.of(issue: Issue) -> Record {
 
 pub fn History.new() -> History { History { uses: Map() } }
 
-pub fn History.add(edit self, number: IssueNumber, record: Record) {
-  for writer in record.writers {
-    columnist = writer.columnist.map(key => Columnist.saved(key)?.key else key)
-    for is_capitalized in [false, true] {
-      for word, count in if is_capitalized { writer.capitalized } else { writer.lower_case } {
-        usage = Usage { form: Form { word: in_plain_letters(word), is_capitalized }, columnist }
-        @uses.get_or_insert(usage, Uses.none_yet()).add(Uses { count, last_issue: number })
-      }
-    }
+pub fn History.add(edit self, number: IssueNumber, take counts: List<(Usage, Count)>) {
+  for (usage, count) in take counts {
+    @uses.get_or_insert(usage, Uses.none_yet()).add(Uses { count, last_issue: number })
   }
-}
-
-// An older record may have ligatures. An accent after one belongs to its last letter.
-fn in_plain_letters(saved: Str) -> Text {
-  plain = words.without_ligatures(saved)
-  if plain == saved { plain } else { unicode.nfc(plain) }
 }
 
 pub fn Uses.none_yet() -> Uses { Uses { count: 0, last_issue: 0 } }

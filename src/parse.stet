@@ -1,6 +1,6 @@
-// Reads what volunteers type, whether in a command or by hand in rulings.json.
+// Reads what volunteers type, whether in a command, on a sheet or by hand in rulings.json.
 import unicode
-import ./book { Columnist, Kind, Ruling }
+import ./book { Columnist, Kind }
 import ./problem { Problem }
 import ./requests { Request }
 import ./words { Form }
@@ -13,7 +13,7 @@ fn word(typed: Str) -> Text {
   }
 }
 
-const blank_name = Problem { message: "the columnist's name is blank" }
+pub const blank_name = Problem { message: "the columnist's name is blank" }
 
 pub fn columnist(typed: Str) -> Columnist { Columnist.named(typed) else fail blank_name }
 
@@ -21,7 +21,7 @@ pub fn correction(typed: Str) -> Text {
   unless_blank(typed) else fail Problem { message: "the correction is blank" }
 }
 
-fn unless_blank(typed: Str) -> Text? {
+pub fn unless_blank(typed: Str) -> Text? {
   plain = words.normalize(typed)
   if unicode.trim(plain).is_empty() { none } else { plain }
 }
@@ -36,18 +36,4 @@ pub fn name_request(typed: Str) -> Request {
   }
 
   Request.of(name, :name(written))
-}
-
-// Reads a saved ruling as if it had just been typed. Nobody types a name's lower-case word or a
-// columnist's key, so those are worked out again. A blank correction is read as none.
-pub fn saved_ruling(saved: Ruling) -> Ruling {
-  kind: Kind = match saved.kind {
-    :word => :word
-    :name(written) => return name_request(written).ruling
-    :dialect(writer) => :dialect(Columnist.saved(writer.name) else fail blank_name)
-    :slip(some(text)) => :slip(unless_blank(text))
-    :slip(none) => :slip(none)
-  }
-
-  Ruling { word: form(saved.word).word, kind }
 }

@@ -2,6 +2,7 @@
 import ./articles { Issue }
 import ./history { History, Record }
 import ./book { Book, Columnist, Kind, Ruling }
+import ./older
 import ./tables { Tables }
 
 // Everything that Unicode says must end a line.
@@ -37,7 +38,10 @@ pub fn dialect_of(name: Str) -> Kind { :dialect(Columnist.named(name) else panic
 // Each issue is one article, and they're numbered from 1.
 pub fn history_of(issues: [Str]) -> History {
   var past = History.new()
-  for index, text in issues { past.add(index + 1, Record.of(issue_of(text))) }
+  for index, text in issues {
+    past.add(index + 1, older.counts_in(Record.of(issue_of(text))))
+  }
+
   past
 }
 

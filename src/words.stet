@@ -79,9 +79,13 @@ pub fn without_ligatures(text: Str) -> Text {
   plain
 }
 
+pub fn without_controls(text: Str) -> Text { replace_controls(text, "") }
+
 // Keeps those that are read as spaces or line ends.
-pub fn without_controls(text: Str) -> Text {
-  unicode.split_where(text, c => unicode.category(c) == :control and not c.is_space()).join("")
+pub fn replace_controls(text: Str, replacement: Str) -> Text {
+  unicode
+    .split_where(text, c => unicode.category(c) == :control and not c.is_space())
+    .join(replacement)
 }
 
 // Editors also have many ways to end a line. A page break that starts a line doesn't end another.
