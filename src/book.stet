@@ -71,28 +71,29 @@ pub spec fn keeps_every_ruling(was: Book, now: Book) -> Bool {
 
 pub fn Book.new() -> Book { Book { rulings: Map() } }
 
-pub fn Book.ruling_on(self, word: Str, scope: Scope) -> read Ruling? {
+// These take a Text, since a Str would be copied to make the key.
+pub fn Book.ruling_on(self, word: Text, scope: Scope) -> read Ruling? {
   from self
 
   @rulings.get(Subject { word, scope })
 }
 
 // Returns the accepted name that's spelled like a word in lower case.
-pub fn Book.name_spelled(self, word: Str) -> read Ruling? {
+pub fn Book.name_spelled(self, word: Text) -> read Ruling? {
   from self
 
   @ruling_on(word, :names)
 }
 
 // Whether this very word is accepted for the whole paper.
-pub fn Book.accepts(self, word: Str) -> Bool { @ruling_on(word, :paper)?.kind is some(:word) }
+pub fn Book.accepts(self, word: Text) -> Bool { @ruling_on(word, :paper)?.kind is some(:word) }
 
 // Whether the paper has rejected this very word.
 pub spec fn is_rejected(rulings: Book, word: Text) -> Bool {
   any _, ruling in rulings.rulings { ruling.word == word and ruling.kind is :slip(_) }
 }
 
-pub fn Book.rejects(self, word: Str) -> Bool {
+pub fn Book.rejects(self, word: Text) -> Bool {
   claim result == is_rejected(self, word)
 
   @ruling_on(word, :paper)?.kind is some(:slip(_))

@@ -58,6 +58,7 @@ pub fn counts_in(saved: Record) -> List<(Usage, Count)> {
 
 // An accent after a ligature belongs to its last letter.
 fn in_plain_letters(saved: Str) -> Text {
+  if saved.is_ascii() { return saved }
   plain = words.without_ligatures(saved)
   if plain == saved { plain } else { unicode.nfc(plain) }
 }
