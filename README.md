@@ -1,160 +1,188 @@
 # wordbook
 
-Builds a community paper's own Welsh word list, issue by issue. It knows that *gath* and *nghath* are *cath*, asks only about words that are really new, and points out spellings that depart from earlier issues.
+The wordbook builds a community paper's own Welsh word list, issue by issue. Welsh words change their first letters, so a plain spelling list asks about *cath*, *gath* and *nghath* one by one. The wordbook knows that those are *forms* of one *base word*, and asks only about words that are really new. Each answer that you give is a *ruling*, and settles the word until you withdraw it. The wordbook also lists known slips, and spellings that depart from earlier issues.
 
 Build it with `stet build`, and copy tmp/main onto your PATH as `wordbook`.
 
-## An example
+## From articles to settled words
 
-    $ wordbook init
-    Wrote changes.txt and endings.txt.
-    $ printf 'Gan: Mair\ndy gath, fy nghath\ntîm, isio\n' > mair.txt
-    $ wordbook check 1 mair.txt
-    Issue 1: 6 words.
+**1. Make the wordbook.** You only do this once. It makes the folder ./wordbook, with a table of [first-letter changes](starter/changes.txt) and a table of [endings](starter/endings.txt). You can edit both, and each explains its format.
 
-    New words (5)
-      cath  gath    mair.txt:2 "dy gath" by Mair
-            nghath  mair.txt:2 "fy nghath" by Mair
-      dy    dy      mair.txt:2 "dy" by Mair         or from ty
-      fy    fy      mair.txt:2 "fy" by Mair         or from by, my
-      isio  isio    mair.txt:3 "isio" by Mair       or from gisio
-      tîm   tîm     mair.txt:3 "tîm" by Mair
-    $ wordbook accept cath dy fy tîm > /dev/null
-    $ wordbook dialect isio --by Mair
-    isio is now a dialect spelling for Mair.
-    $ printf 'Gan: Dai\ncathod, tim, isio\n' > dai.txt
-    $ wordbook check 2 dai.txt
-    Issue 2: 3 words.
+```console
+$ wordbook init
+Wrote changes.txt and endings.txt.
+```
 
-    New words (2)
-      isio  isio  dai.txt:2 "isio" by Dai  or from gisio
-      tim   tim   dai.txt:2 "tim" by Dai
+**2. Save each article as a plain UTF-8 file.** A line that starts with `Gan:`, `Awdur:` or `By:` names its columnist. The rest of that line is taken as the name, so put the byline on a line of its own.
 
-    Spellings that depart from earlier issues (1)
-      tim  earlier tîm ×1, last in issue 1  dai.txt:2
+```console
+$ printf 'Gan: Mair\ndy gath, fy nghath\ntîm, isio, Fangor, llythr\n' > mair.txt
+```
 
-Each query shows the likely base word, the form that was written, where it first came, and its other possible base words. Those are all that the tables allow, apart from rejected slips, so *flas* is shown with *blas* even after *plas* is accepted. The list starts empty, so the first issue's is long.
+**3. Print the new words as a sheet.** Give the issue's number and all of its articles. An issue is a whole number, and lower numbers are earlier. The first issue's sheet is long, since the list starts empty. Here the tabs are shown as bars.
+
+```console
+$ wordbook sheet 1 mair.txt > queries.tsv
+$ tr '\t' '|' < queries.tsv
+mark|form|base|columnist|correction|uses|where|others|earlier
+|gath|cath|Mair||1|mair.txt:2 dy gath||
+|nghath|cath|Mair||1|mair.txt:2 fy nghath||
+|dy|dy|Mair||1|mair.txt:2 dy|ty|
+|Fangor|Fangor|Mair||1|mair.txt:3 Fangor|Bangor, Mangor|
+|fy|fy|Mair||1|mair.txt:2 fy|by, my|
+|isio|isio|Mair||1|mair.txt:3 isio|gisio|
+|llythr|llythr|Mair||1|mair.txt:3 llythr||
+|tîm|tîm|Mair||1|mair.txt:3 tîm||
+```
+
+Each row has a form as it was written, and its likely base word. The `others` column has its other possible base words, and `earlier` has any spelling from an earlier issue that it departs from.
+
+**4. Mark the sheet in a spreadsheet.** Open it as tab-separated UTF-8, with the columns as text so that no cell is taken for a formula. Mark each row, correct any base word that was guessed wrongly, and save the sheet in the same format.
+
+| Mark | What it does |
+|-|-|
+| `w` | It accepts the base as a word, with its changed first letters and endings. |
+| `n` | It accepts the base as a name, with its changed first letters. |
+| `d` | It accepts the base as a dialect spelling, for the row's columnist alone. |
+| `s` | It rejects the form itself as a slip. A correction, if you give one, is [usually accepted as a word](#corrections). |
+| none | It leaves the row for later. |
+
+This command stands in for the spreadsheet. It corrects the base of *Fangor*, and leaves *nghath* unmarked, since accepting *cath* settles it too.
+
+```console
+$ tr '|' '\t' > marked.tsv <<'END'
+mark | form   | base   | columnist | correction
+w    | gath   | cath   | Mair
+     | nghath | cath   | Mair
+w    | dy     | dy     | Mair
+n    | Fangor | Bangor | Mair
+w    | fy     | fy     | Mair
+d    | isio   | isio   | Mair
+s    | llythr | llythr | Mair      | llythyr
+w    | tîm    | tîm    | Mair
+END
+```
+
+**5. Apply the sheet.** If any row is [faulty](#marked-sheets), `apply` names each one with its line and its reason, and saves nothing.
+
+```console
+$ wordbook apply marked.tsv
+cath is now a word.
+dy is now a word.
+Bangor is now a name.
+fy is now a word.
+isio is now a dialect spelling for Mair.
+llythr is now a slip for llythyr.
+tîm is now a word.
+llythyr is now a word.
+Unmarked rows: 1.
+```
+
+**6. Check the issue.** This lists what's left to ask or to correct, and records the issue's spellings. Give it all of the articles each time, since it replaces its record of that issue.
+
+```console
+$ wordbook check 1 mair.txt
+Issue 1: 8 words.
+
+No new words.
+
+Slips to correct (1)
+  llythr  a slip for llythyr  mair.txt:3
+```
+
+Next month, *cathod* passes as a form of *cath*. But *isio* was accepted only for Mair, and *tim* departs from *tîm*. A few words like these are quicker to settle by command than on a sheet.
+
+```console
+$ printf 'Gan: Dai\ncathod, tim, isio\n' > dai.txt
+$ wordbook check 2 dai.txt
+Issue 2: 3 words.
+
+New words (2)
+  isio  isio  dai.txt:2 "isio" by Dai  or from gisio
+  tim   tim   dai.txt:2 "tim" by Dai
+
+Spellings that depart from earlier issues (1)
+  tim  earlier tîm ×1, last in issue 1  dai.txt:2
+$ wordbook dialect isio --by Dai
+isio is now a dialect spelling for Dai.
+$ wordbook reject tim --for tîm
+tim is now a slip for tîm.
+```
+
+## Commands
 
 | Command | What it does |
 |-|-|
-| `init` | Makes the folder, with two tables to start from. |
-| `check ISSUE ARTICLE...` | Prints the new words, known slips, departures and forms with two base words. Give it all of the issue's articles, since it replaces its record of that issue. `--dry-run` records nothing. |
-| `sheet ISSUE ARTICLE...` | Prints `check`'s new words as a sheet to mark, and records nothing. |
-| `apply SHEET` | Makes the rulings that are marked on a sheet. `--dry-run` saves nothing. |
-| `accept WORD...` | Accepts base words, with their changed first letters and endings. |
-| `name NAME...` | Accepts names, with their changed first letters. |
-| `dialect WORD... --by COLUMNIST` | Accepts spellings in that columnist's articles alone. |
-| `reject WORD... [--for CORRECTION]` | Remembers slips, which are then listed for correction and not asked about. [Some slips](#slips-that-are-refused) are refused, as is a blank correction. A new slip's correction [may be accepted as a word](#accepting-a-correction). |
-| `withdraw WORD [--name \| --by COLUMNIST]` | Withdraws a ruling, and lists the recorded forms that it settled. |
-| `explain FORM [--by COLUMNIST]` | Shows how a form comes from each of its base words. |
-| `list` | Prints every ruling. |
+| `init` | It makes the folder and its two tables. |
+| `sheet ISSUE ARTICLE...` | It prints the new words as a sheet, and records nothing. |
+| `apply SHEET` | It makes the marked rulings. With `--dry-run`, it saves nothing. |
+| `check ISSUE ARTICLE...` | It prints the new words, slips, departures and forms with two base words. It records the issue, unless you give `--dry-run`. |
+| `accept WORD...` | It accepts base words, as `w` does. |
+| `name NAME...` | It accepts names, as `n` does. |
+| `dialect WORD... --by COLUMNIST` | It accepts a columnist's spellings, as `d` does. |
+| `reject WORD... [--for CORRECTION]` | It remembers slips, as `s` does. |
+| `withdraw WORD [--name \| --by COLUMNIST]` | It withdraws a ruling, and lists the recorded forms that the ruling settled. |
+| `explain FORM [--by COLUMNIST]` | It shows how a form comes from each of its base words. |
+| `list` | It prints every ruling. |
 
-An article is a plain UTF-8 file. A line such as `Gan: Mair` (or `Awdur:` or `By:`) names its columnist. All the rest of that line is the name, so put the byline on its own line. `check` refuses an article, and records nothing, if the name has more than 80 characters once its spaces and accents are tidied. A shorter run-on isn't noticed, and its words aren't checked. `--by` has no limit. Control characters in a columnist's name, other than spaces and line ends, are ignored: in bylines, `--by`, sheets, and saved rulings and issues.
-
-An apostrophe followed by just r, n, i, u, w, m, th or ch, in either case, is a contraction wherever it stands, as in *mae'n*, *“Y Cymro”’n* or *Mae 'r*. It isn't counted or checked, but it helps to guess the next word's base. *'ma* and *'chydig* are read as *ma* and *chydig*. The rule has two limits: the word *i* straight after an opening single quote is taken for a contraction, and so is the end of *da'th* or *mla'n*, which are read as *da* and *mla*.
-
-The ligatures that come with text from a PDF (U+FB00 to U+FB06, such as ﬀ) are read, printed and saved as their plain letters, everywhere but in file names. That includes rulings and issues that were saved with them, whose counts are added together.
-
-A file name that's repeated in one `check` or `sheet` is read once, where it first comes. Names are compared as they're typed, so `mair.txt` and `./mair.txt` count as two articles.
-
-An issue is a whole number, and lower numbers are earlier.
-
-Everything is kept in ./wordbook, or in `--book FOLDER`. Volunteers edit changes.txt and endings.txt there, and [each](starter/changes.txt) [file](starter/endings.txt) explains its format. The exit code is 0 even if there are queries, 1 if something is refused or can't be read or saved, 2 for a wrong command line, and 3 if the output was lost. Giving `--for`, `--by` or `--book` twice is a wrong command line, even with the same value, and saves nothing. Other options may repeat.
-
-Each ruling in rulings.json is read as if it had just been typed, so *Cath* edited in as a word is *cath*, and rulings that become the same are one. If two conflict, every command that reads the file refuses it and names the word, as in `it has two rulings on cath`. To mend it, open rulings.json in a text editor, find the entries for that word, which may have capitals or a ligature, and delete the one that you don't want, from its `{` to its `}`, with the comma between it and its neighbor. A ruling that couldn't have been typed, such as one on two words, is refused too: correct it or delete it. But the [slips that `reject` refuses](#slips-that-are-refused) are read as any other is.
-
-## Marking the queries on a sheet
-A long list is quicker to settle in a spreadsheet. This carries on from the example, with tabs shown as columns.
-
-    $ printf 'Gan: Dai\nisio, tim, Fangor\nfy nghi, capel\n' > dai.txt
-    $ wordbook sheet 2 dai.txt > queries.tsv
-    $ cat queries.tsv
-    mark  form    base    columnist  correction  uses  where              others          earlier
-          capel   capel   Dai                    1     dai.txt:3 capel
-          nghi    ci      Dai                    1     dai.txt:3 fy nghi
-          Fangor  Fangor  Dai                    1     dai.txt:2 Fangor   Bangor, Mangor
-          isio    isio    Dai                    1     dai.txt:2 isio     gisio
-          tim     tim     Dai                    1     dai.txt:2 tim                      tîm ×1, last in issue 1
-
-Cells are printed as they are, so open it as tab-separated UTF-8, with the columns as text so that none is taken for a formula. Mark the rows, correct any base word that was guessed wrongly, and save it in the same format.
-
-    $ cut -f 1-5 marked.tsv
-    mark  form    base    columnist  correction
-          capel   capel   Dai
-    w     nghi    ci      Dai
-    n     Fangor  Bangor  Dai
-    d     isio    isio    Dai
-    s     tim     tim     Dai        tîm
-    $ wordbook apply marked.tsv
-    ci is now a word.
-    Bangor is now a name.
-    isio is now a dialect spelling for Dai.
-    tim is now a slip for tîm.
-    Unmarked rows: 1.
-
-| Mark, in either case | What it does |
-|-|-|
-| `w` | Accepts the base as a word. |
-| `n` | Accepts the base as a name. |
-| `d` | Accepts the base as a dialect spelling for the row's columnist. Other marks ignore that cell. |
-| `s` | Rejects the form itself, never its base, with the correction if there is one, which [may be accepted as a word](#accepting-a-correction). |
-| none | Leaves the row for later. |
-
-An empty base means the form as it stands. Only the first five cells are read, missing ones are empty and the heading can be left out, so a starting list can be just `w`, a tab and a word on each line. A cell may be in double quotes, with its own doubled, and spaces around it don't matter. The text is otherwise read as an article's is. The rulings are listed and withdrawn as usual, and `check` still has to be run to record the issue.
-
-If any row is faulty, `apply` names each one with its reason, as in `marked.tsv:12`, and saves nothing. A row is faulty if:
-- its mark is unknown, or it has a correction and isn't marked `s`;
-- it's marked, and its form isn't one word, or a command would refuse its ruling, given the saved rulings and the rows above it;
-- it's marked `w`, `n` or `d`, and with the whole sheet applied, its form wouldn't be accepted from its base. So *ffyrdd* can't be marked as coming from *ffordd*, a name's form needs its capital, and *gathau* can't be marked as coming from *cath* if any row rejects *cathau*.
-
-## Slips that are refused
-`reject` refuses these, and saves nothing. A sheet's `s` row is faulty in the same cases, given the saved rulings and the rows above it.
-- A new slip whose correction is its own spelling, apart from capitals, unless the correction is an accepted name. So `name Cymru` has to come before `reject cymru --for Cymru`.
-- A word that's typed with a capital and spelled as an accepted name, which would still pass. So `withdraw Caernarvon --name` has to come before `reject Caernarvon`. It can be rejected in lower case, and a name can be accepted after the slip. Either way, the name passes with its capital.
-
-## Accepting a correction
-Giving a correction accepts it, so it isn't asked about once the article is put right.
-
-    $ wordbook reject llythr --for llythyr
-    llythr is now a slip for llythyr.
-    llythyr is now a word.
-    $ wordbook reject gatth --for gath
-    gatth is now a slip for gath.
-
-When `reject --for` or a sheet's `s` row makes a new slip, its correction is accepted as by `accept`, if:
-- it's one word that `accept` would take, so *yn ôl* and *mae'r* are only remembered;
-- it has no capital letter, since a name can't be told from the start of a sentence;
-- `explain` would still call it new, once the slips and the sheet's marked rulings are made. So with *cath* accepted, *gath* adds nothing. A slip's changed forms leave out its own correction, so `reject gwyneb --for wyneb` accepts *wyneb*;
-- and it isn't a columnist's dialect spelling or one of its forms, which would then be the rule for everyone. Use `accept` if that's what you want.
-
-A sheet's corrections are taken last, in the order of their rows, and each counts those accepted before it. So after *capel*, *gapel* adds nothing. They play no part in which rows are faulty.
-
-Each correction that's accepted gets one line, after those for the other rulings and before `Unmarked rows`. Any other gets none. A dry run prints the same lines, and saves nothing. A slip and its accepted correction are saved together or not at all, and accepting one never changes or removes a ruling, or makes a command fail.
-
-The word is then an ordinary ruling, with its changed first letters and endings, and is listed and withdrawn by itself. Withdrawing the slip leaves the word, and withdrawing the word leaves the slip. Repeating a slip does nothing, and the corrections of slips that were already saved stay as they are.
+Add `--book FOLDER` to use a folder other than ./wordbook. The exit code is 0 even if there are queries. It's 1 if something is refused or can't be read or saved, 2 for a wrong command line, and 3 if the output was lost.
 
 ## What's proved
-These hold for any rulings and any tables. They start from the forms, rows and rulings as they were read, and stop before anything is printed or written to a file. The steps before and after are [only tested](#whats-only-tested).
-- **Base words.** The base words that are found for a form are exactly those that the tables turn into it. For a row with `before`, telling which letter comes next is only tested.
-- **Settled words.** A word that has a ruling is never new for a writer whom the ruling is for. A form is accepted or called a slip exactly when a ruling covers one of its base words. It then comes with every accepted base word, and no other. Any other form is new, unless it's a name without its capital.
-- **Two base words.** A form is picked out as having more than one base word exactly when two different accepted words give it, even if it's a slip.
-- **Slips.** A form is called a slip exactly when a rejected word gives it and no other ruling overrides that, by the rules in NOTES.md. It comes with every such rejected word. A word that was itself accepted for a writer is never a slip for them. Apart from that, a rejected word always is. Any other form of an accepted word is accepted, unless that word plus its ending was rejected. A slip makes no difference to whether its correction is accepted, a slip or new, if that's a different spelling. Telling capitals and spaces from spelling is only tested.
-- **New words.** A form that's new for someone who wrote it gets exactly one row in the query list, and no other form gets any. The row has just the places where the form was new. It has every base word except those that have themselves been rejected, and is filed under one of them. `sheet` and `explain` use the same code.
-- **Dialect.** One columnist's dialect spellings make no difference to whether anyone else's form is accepted, a slip or new. Nor does that columnist's use of them in earlier issues change anyone else's departures.
-- **Departures.** Among the earlier spellings that are like it, a form departs from the one that NOTES.md says, and earlier slips count for nothing. The count and the last issue are right, given each form's totals from the earlier issues. Adding up those totals, and telling whether two spellings are alike, are only tested.
-- **Bylines.** An article is refused if a byline has a name of more than 80 characters. That `check` then stops, that a shorter name is taken, and that no other line is skipped are only tested.
-- **Rulings.** A command that adds rulings keeps all those that were there, unchanged. `withdraw` removes one ruling and keeps the rest. Each form then loses just the base word that this ruling gave it. A form that it didn't give is judged as before, unless it's the withdrawn name without its capital. That the rulings added or withdrawn are those that were typed is only tested.
-- **Rejecting.** Just after a word is rejected, it's a slip as it was typed, in an article with no byline. If a new slip's correction is its own spelling, that correction is then accepted as it was typed. Later rulings, even further down a sheet, can change either. That no other slip is refused is only tested.
-- **Sheets.** `sheet` saves nothing. `apply` saves at most once, and never in a dry run or if a row was read as faulty. It keeps every ruling that was there, adds each one that a row marks, and adds no other but the corrections below. Each form that's marked `w`, `n` or `d` is then accepted from its row's base word, and for `d` that's for the row's columnist. Naming the faulty rows, and that a sheet with none is taken, are only tested.
-- **Corrections.** A slip and its accepted correction go in one save, and accepting the correction never conflicts with, changes or removes a ruling. The only words that are added without being typed or marked as words are new slips' corrections. Each is one word with no capital, was new for every writer, and isn't a dialect spelling, though one of its forms may be spelled like one. A correction that's one word with no capital is left out only if a ruling already covers it. That needn't mean that it's accepted: it may be a slip, a name without its capital, or one columnist's dialect, and so still new for the others. Telling what's one word or a capital, that corrections come after all the other rulings, and that each counts those before it are only tested.
+These hold for any rulings and tables. They start from the forms, rows and rulings as they were read, and stop before anything is printed or written to a file. They're about calls that finish, so they don't rule out a panic or running out of memory.
 
-The proofs are about calls that finish, and don't rule out a panic or running out of memory.
+- **Base words.** The base words that are found for a form are exactly those that the tables turn into it. A form is picked out as having more than one exactly when two different accepted words give it.
+- **Settled words.** A form is accepted or called a slip exactly when a ruling for its writer covers one of its base words, and it comes with every accepted base word and no other. Any other form is new, unless it's a name without its capital.
+- **New words.** Each new form gets exactly one row among the queries, and no other form gets any. The row has just the places where the form was new, and every base word that hasn't itself been rejected.
+- **Slips.** A form is called a slip exactly when a rejected word gives it and no other ruling overrides that, by the rules in NOTES.md. A word that was itself accepted for a writer is never a slip for them, and otherwise a rejected word always is. Nobody is told to correct a slip's changed form to itself.
+- **Dialect.** One columnist's dialect spellings never change whether anyone else's form is accepted, a slip or new. Nor does that columnist's use of them in earlier issues change anyone else's departures.
+- **Departures.** Given the earlier spellings that are like a form, and their totals, it departs from the one that NOTES.md says.
+- **Making rulings.** A command or a sheet keeps every ruling that was there, makes each one that it asks for, and adds no others but new slips' corrections. It saves at most once. Each form that's marked `w`, `n` or `d` is then accepted from its row's base word. `sheet` saves nothing, and nor does a dry run, or a sheet with a row that was read as faulty.
+- **Corrections.** A new slip's correction is added as a word only if it's one word with no capital, was new for every writer, and isn't a dialect spelling. No such correction is left new for everyone.
+- **Withdrawing.** `withdraw` removes one ruling and keeps the rest. Each form loses just the base word that this ruling gave it. A form that the ruling didn't give is judged as before, unless it's the withdrawn name without its capital.
+- **Bylines.** An article is refused if a byline's name has more than 80 characters.
 
 ## What's only tested
-- **Reading:** splitting articles into words, bylines, tables, marked sheets, and what's typed in a command or edited into rulings.json. Generated tables have to be read as they were meant, and a session with any ligature has to print and save the same as one with its letters. So does one with any control character in a columnist's name, as one without. Contractions are tried after generated text, a `d` mark with generated bylines, and each command with each option given twice.
-- **Choosing:** which base word heads a query, whether two spellings are alike, and which issues count as earlier.
-- **Printing:** everything that's printed. After random rulings, withdrawals and earlier issues, the queries, slips, base words, departures, explanations and withdrawn forms are compared with a plain model of a few words. So are a sheet's rows, which also have to match `check`'s, and a marked sheet's faulty rows. A sheet that's applied has to print and list the same as its commands would, if it has no corrections. Which slips are refused, which corrections are accepted, and in what order, is compared with the model.
-- **Saving:** that rulings and issues are read back as they were saved, that a sheet, or a slip with its correction, is saved whole or not at all, and that an issue's record has the right counts. That's tested with simulated crashes, power cuts and two commands at once.
+- **Reading** articles, bylines, tables, sheets, commands and saved files is only tested, often on generated text. That includes telling what's one word, a capital or the next letter, and which ruling a command or a row means.
+- **Choosing** is only tested: which base word heads a query, which spellings are alike, which issues are earlier, and the order in which corrections are accepted.
+- **Refusing** is mostly tested. The tests show that a sound sheet, slip or byline is taken, that each faulty row is named, and that `check` stops at a refused article.
+- **Printing** is only tested. After random rulings, withdrawals and issues, the reports, sheets, explanations and refusals are compared with a plain model of a few words.
+- **Saving** is tested with simulated crashes, power cuts and two commands at once. Rulings have to be saved whole or not at all, and an issue's counts have to be recorded and added up correctly.
 
-## What's checked as it runs
-A table is refused if a row has the wrong shape, changes nothing, or has a beginning or an ending that isn't letters. Commas between the words that an `after` row lists count as spaces, and nothing else in such a row is checked. A saved file is refused if it isn't in our format, has a ruling that couldn't have been typed, apart from the slips that `reject` refuses, or has two rulings that conflict.
+Run `stet prove` for the proofs, and `stet test --scripts` for the tests, which run the example above. The tests of whole commands are in src/scenes, by topic.
+
+## Fine points
+NOTES.md has the rules that are finer still.
+
+### Marked sheets
+A mark may be in either case, and an empty base means the form as it stands. Only the first five cells are read, and the heading and empty cells at the end can be left out. So a starting list can be just `w`, a tab and a word on each line.
+
+A row is faulty in these cases:
+- Its mark is unknown, or it has a correction and isn't marked `s`.
+- It's marked, and its form isn't one word, or a command would refuse its ruling after the rows above it.
+- It's marked `w`, `n` or `d`, but with the whole sheet applied, its form wouldn't be accepted from its base. So *ffyrdd* can't be marked as coming from *ffordd*, and a name's form needs its capital.
+
+### Slips that are refused
+- A slip's correction can't be blank.
+- A new slip can't have its own spelling as its correction, whatever the capitals, unless the correction is an accepted name. So `name Cymru` has to come before `reject cymru --for Cymru`.
+- An accepted name can't be rejected with its capital, since it would still pass. So `withdraw Caernarvon --name` has to come before `reject Caernarvon`.
+
+### Corrections
+A new slip's correction is accepted as a word, so that it isn't asked about once the article is put right. It's only remembered with the slip in these cases:
+- It isn't one word that `accept` would take, as with *yn ôl* and *mae'r*.
+- It has a capital anywhere, since a name can't be told from the start of a sentence.
+- It's no longer new once the other rulings are made, as with *gath* when *cath* is accepted.
+- It's any columnist's dialect spelling or one of its forms, which would then be the rule for everyone.
+
+The accepted word is an ordinary ruling. Withdrawing the slip leaves the word, and withdrawing the word leaves the slip.
+
+### Articles
+An apostrophe followed by just r, n, i, u, w, m, th or ch is a contraction wherever it stands, as in *mae'n*. It isn't counted or checked, but it helps to guess the next word's base. So *da'th* is read as *da*, and the word *i* is missed straight after an opening single quote.
+
+An article is refused, and nothing is recorded, if its byline's name has more than 80 characters. A shorter run-on isn't noticed, and its words aren't checked.
+
+The ligatures that come with text from a PDF, such as ﬀ, are read as their plain letters. Control characters in a columnist's name are ignored.
+
+### Files that you edit
+A table is refused if a row has the wrong shape, changes nothing, or has a beginning or an ending that isn't letters.
+
+Each ruling in rulings.json is read as if it had just been typed, so *Cath* edited in as a word is *cath*, and rulings that become the same are one. The file is refused if it isn't in our format, if a ruling couldn't have been typed, or if two conflict, as in `it has two rulings on cath`. To mend it, find that word's entries, which may have capitals or a ligature. Delete the one that you don't want, from its `{` to its `}`, with the comma between it and its neighbor.

@@ -1,5 +1,5 @@
 #!/bin/sh
-# Runs README.md's examples with the built program, $PROGRAM, in an empty folder.
+# Takes the built program, $PROGRAM, through two issues, and then through what only a shell can do.
 set -eu
 
 wordbook() { "$PROGRAM" "$@"; }
