@@ -106,7 +106,6 @@ fn add_marks(edit made: Draft, rows: [Row]) -> Map<Int, Text> {
 
   var refusals = Map<Int, Text>(), first_lines = Map<Subject, Int>()
   for at, row in rows {
-    invariant made.was == (old made).was
     invariant every i, done in rows[..at] {
       if done.meaning is :marked(request) and not refusals.has(i) {
         any grant in made.grants { grant.ruling == request.ruling }

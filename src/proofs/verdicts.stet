@@ -139,7 +139,6 @@ proof fn standing_is_exact(rulings: Book, grammar: Tables, usage: Usage, found: 
 
   word = usage.form.word
   derivations.gives_itself(grammar, word)
-  finds_slip(rulings, grammar, usage, found, Derivation { base: word })
   prove has_slip_on(found, word) == is_rejected(rulings, word)
 
   prove every reading in found {
@@ -148,6 +147,7 @@ proof fn standing_is_exact(rulings: Book, grammar: Tables, usage: Usage, found: 
         == is_by_way_of_slip(rulings, reading.derivation, word)
     }
   } by {
+    // The base word with its ending gives the form too, so a slip on it is among the readings.
     derivations.passes_through(grammar, reading.derivation, word)
     midway = Derivation {
       base: reading.derivation.with_ending(),
@@ -155,14 +155,6 @@ proof fn standing_is_exact(rulings: Book, grammar: Tables, usage: Usage, found: 
     }
 
     finds_slip(rulings, grammar, usage, found, midway)
-    prove every _, slip in rulings.rulings {
-      if slip.kind is :slip(_)
-          and derivations.ending_gives(
-            reading.derivation.ending, reading.derivation.base, slip.word,
-          ) {
-        rulings.rulings.get(Subject { word: midway.base, scope: :paper }) == slip
-      }
-    }
   }
 
   prove every reading in found {
